@@ -1,0 +1,43 @@
+# Notes
+
+## Open questions
+The brief is silent on these. Each says what the app does for now.
+
+- **How long does a champion have to defend?** Seven calendar days, which a referee can change. The days count from when a challenger reaches the front, so nothing is due while the line is empty, and each new challenger starts the count again.
+- **What if the players disagree about a result, or one never answers?** A referee upholds the report or throws it out. That's the only way that a result counts without the other player's confirmation.
+- **Can the belt be claimed by forfeit while a result is waiting?** Not if that's a win for the champion which was reported by the due date. Otherwise a beaten challenger could ignore it and take the belt.
+- **Whose holidays count?** Both players'. Otherwise a challenger could stay away and come back to claim a forfeit.
+- **Who may have an account?** Anyone who can reach the server and confirm an email address. share/joining.stet can make it invitation only.
+
+## Rules that must always hold
+
+### Who may see and do what
+- **A visitor** sees only the sign-in form.
+- **A player** sees the belt, the line, the history, the news and the excused holidays. They join and leave the line, report and answer their own results, claim a forfeit, and ask for a holiday.
+- **A referee** is a player who also names the first champion, decides disputes, excuses holidays, takes people out of the line, sets the house rules, and invites or disables players.
+- **An admin** is a referee who also gives out roles.
+
+### The belt
+1. Only a referee names the first champion, and only once.
+2. From then on there is exactly one champion at a time, and reigns never overlap.
+3. The belt passes only to the player who is first in line, and always does when they win.
+4. A result or a forfeit against someone who has already lost the belt is refused.
+5. A past reign, a result or an item of news is never changed or removed.
+
+### The line
+6. Nobody is in the line twice, and the champion isn't in it.
+7. Nobody jumps the line. People join only at the back, and only by their own choice.
+8. A beaten player is out of the line, and so rejoins only at the back.
+9. Nobody loses their place, unless they leave, play their match or are taken out by a referee.
+10. Whenever someone is waiting, the champion owes a match to whoever is first.
+
+### Results and forfeits
+11. Only the two players report a result, and nobody confirms their own report.
+12. A player can't make a report of their own defeat go away.
+13. Only the challenger claims a forfeit, and only after the due date has passed.
+
+### Referees and holidays
+14. A due date moves only by a referee's decision, and never once it has passed.
+15. A holiday is excused only beforehand, by a referee, and never by the person who takes it.
+16. The champion and the challenger can't act as referees, whatever their role.
+17. A request for a holiday, and its reason, are seen only by whoever asked and by referees.

@@ -1,0 +1,51 @@
+// The first screen: who holds the belt, and who is coming for it.
+import locale
+import widgets/dialog
+import ../../src/belt { Champion }
+import ./belt_picture { BeltPicture }
+import ./layout { Shell }
+import ./player_views { PlayerSelect }
+
+view BeltScreen() at "/" in Shell {
+  live shown = await Server.belt.show()
+
+  <div class="arena wide-arena">
+    <BeltPicture engraving={@shown.champion?.player.name else "Unclaimed"}/>
+    <div class="stack">
+      if @shown.champion is some(champion) {
+        <Reigning champion={champion}/>
+      } else {
+        <h1>"No champion yet"</h1>
+        <p>"A referee names the first one. After that, the belt has to be won."</p>
+      }
+    </div>
+  </div>
+  if @shown.may_name_champion { <FirstChampionForm/> }
+}
+
+view Reigning(champion: Champion) {
+  <hgroup>
+    <h1>{champion.player.name}</h1>
+    <p>"Champion since {locale.date(champion.since)} · Reign {champion.reign_number}"</p>
+  </hgroup>
+  <dl class="figures">
+    <div><dt>"Days held"</dt><dd>{champion.days_held}</dd></div>
+  </dl>
+}
+
+view FirstChampionForm() {
+  action name_champion(player_id: Text) {
+    skip if running
+
+    detail = "This can't be undone. From now on, the belt only changes hands in a title match."
+    if await dialog.confirm("Name the first champion?", detail: detail, accept: "Name them") {
+      await Server.belt.name_first_champion(player_id)
+    }
+  }
+
+  <form class="card" on.submit={name_champion(form)}>
+    <h2>"Get the championship started"</h2>
+    <PlayerSelect label="First champion"/>
+    <footer><button class="primary">"Hand over the belt"</button></footer>
+  </form>
+}

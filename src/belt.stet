@@ -1,0 +1,27 @@
+// Who holds the belt.
+import time
+import time { Date }
+import server/backend { Now, Tx, User }
+import ./access
+import ./players { Player }
+import ./state { Reign, State }
+
+pub data Champion { player: Player, reign_number: Int, since: Date, days_held: Int }
+pub data Belt { champion: Champion?, may_name_champion: Bool }
+
+export query show(user: User, db: State, now: Now) -> Belt {
+  champion = db.current_reign().map(reign => Champion {
+    player: Player(db, user, reign.champion_id),
+    reign_number: db.reigns.size(),
+    since: reign.began,
+    days_held: time.days_between(reign.began, time.date(now)),
+  })
+
+  Belt { champion, may_name_champion: access.naming_refusal(db, user) is none }
+}
+
+export mutation name_first_champion(user: User, edit db: State, edit tx: Tx, player_id: Text) {
+  access.check(access.naming_refusal(db, user))
+  players.check_active(tx, player_id)
+  db.reigns.insert(1, Reign { champion_id: player_id, began: time.date(tx.now) })
+}

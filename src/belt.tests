@@ -1,0 +1,43 @@
+import test_tabs { css }
+import server/scenarios { day, wait }
+import ./main { play }
+import ./office { Office, id_of, new_office, refusal }
+import ./people
+
+test "a referee names the first champion, whose days are then counted" with scenarios, test_tabs {
+  play(() => {
+    Office { referee, bo, .. } = new_office()
+    (desk, wall) = (referee.open_tab("/"), bo.open_tab("/"))
+    expect wall.is_visible("No champion yet") and not wall.is_visible("Hand over the belt")
+
+    desk.type("First champion", "Ann")
+    desk.click("Hand over the belt")
+    desk.click("Name them")
+    expect not desk.is_visible("Hand over the belt")
+
+    scenarios.move_clock(day * 3)
+    wait(5m)
+    expect wall.texts(css(".arena hgroup > *")) == ["Ann", "Champion since Mar 1, 2027 · Reign 1"]
+    expect wall.texts(css(".figures dd")) == ["3"]
+  })
+}
+
+test "only a referee names the first champion, only once, and only someone who can play"
+    with scenarios {
+  play(() => {
+    Office { referee, ann, bo, cy } = new_office()
+    (ann_id, cy_id) = (id_of(ann), id_of(cy))
+    expect refusal(ann, Server.belt.name_first_champion(ann_id))
+      == "Only a referee can name the first champion."
+
+    referee.send(Server.people.set_disabled(cy_id, true))
+    for id in [cy_id, "nobody"] {
+      expect refusal(referee, Server.belt.name_first_champion(id))
+        == "Choose a player who can sign in."
+    }
+
+    referee.send(Server.belt.name_first_champion(ann_id))
+    expect refusal(referee, Server.belt.name_first_champion(id_of(bo)))
+      == "The first champion has been named. Now the belt has to be won."
+  })
+}

@@ -8,6 +8,8 @@
 }
 
 h1, h2 { overflow-wrap: anywhere }
+.name { font-weight: 600; overflow-wrap: anywhere }
+.ringside { display: grid; grid-template-columns: minmax(0, 1fr); gap: 1.5rem; align-items: start }
 .short-form { max-width: 30rem }
 
 /* The belt is always shown under a spotlight, in light mode too. */
@@ -28,6 +30,7 @@ h1, h2 { overflow-wrap: anywhere }
 .figures dd { margin: 0; color: var(--gold); font: 700 clamp(1.5rem, 3vw, 2rem) / 1.3 var(--font-heading) }
 
 @media (width >= 56rem) {
+  .ringside { grid-template-columns: minmax(0, 5fr) minmax(0, 3fr) }
   .wide-arena { grid-template-columns: 6fr 5fr; justify-items: start; text-align: start }
   .wide-arena .figures { justify-content: start }
 }

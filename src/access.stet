@@ -17,3 +17,34 @@ pub fn naming_refusal(db: State, user: User) -> Text? {
 
   none
 }
+
+const not_neutral = "You're in the title match, so another referee has to do that."
+
+fn is_in_title_match(db: State, user_id: Str) -> Bool {
+  champion_id = db.champion_id() else return false
+  champion_id == user_id or db.line.first() == user_id
+}
+
+pub fn refereeing_refusal(db: State, user: User) -> Text? {
+  if user.role < Role.referee.rank() { return "Only a referee can do that." }
+  if is_in_title_match(db, user.id) { not_neutral } else { none }
+}
+
+// ## The line
+
+pub fn joining_refusal(db: State, user: User) -> Text? {
+  if db.champion_id() == user.id { return "You hold the belt, so the line comes to you." }
+  if db.line.has(user.id) { return "You're already in the line." }
+  none
+}
+
+pub fn removal_refusal(db: State, user: User, player_id: Str) -> Text? {
+  if not db.line.has(player_id) { return "That player is no longer in the line." }
+  if player_id == user.id { none } else { refereeing_refusal(db, user) }
+}
+
+// Locking a rival out of the app would be a way to dodge them, or to win by forfeit.
+pub fn disabling_refusal(db: State, referee_id: Str, player_id: Str) -> Text? {
+  is_competing = db.line.has(player_id) or db.champion_id() == player_id
+  if is_competing and is_in_title_match(db, referee_id) { not_neutral } else { none }
+}

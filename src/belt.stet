@@ -1,8 +1,8 @@
 // Who holds the belt.
-import time
 import time { Date }
 import server/backend { Now, Tx, User }
 import ./access
+import ./line
 import ./players { Player }
 import ./state { Reign, State }
 
@@ -24,4 +24,5 @@ export mutation name_first_champion(user: User, edit db: State, edit tx: Tx, pla
   access.check(access.naming_refusal(db, user))
   players.check_active(tx, player_id)
   db.reigns.insert(1, Reign { champion_id: player_id, began: time.date(tx.now) })
+  line.take_out(edit db, player_id)
 }

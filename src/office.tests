@@ -2,6 +2,8 @@
 import calls { ExportCall }
 import server/scenarios { TestClient }
 import ./account { joined, signed_in }
+import ./belt
+import ./line
 import ./players
 
 // The admin is the referee, and doesn't play.
@@ -9,6 +11,19 @@ pub data Office { referee: TestClient, ann: TestClient, bo: TestClient, cy: Test
 
 pub fn new_office() -> Office {
   Office { referee: signed_in("admin"), ann: joined("Ann"), bo: joined("Bo"), cy: joined("Cy") }
+}
+
+// Ann holds the belt from Monday, March 1, 2027. Bo is first in line, and Cy is second.
+pub fn started_office() -> Office {
+  office = new_office()
+  office.referee.send(Server.belt.name_first_champion(id_of(office.ann)))
+  office.bo.send(Server.line.join())
+  office.cy.send(Server.line.join())
+  office
+}
+
+pub fn names_in_line(client: TestClient) -> List<Text> {
+  client.send(Server.line.show()).places.map(place => place.player.name)
 }
 
 pub fn id_of(client: TestClient) -> Text {

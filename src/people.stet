@@ -7,9 +7,10 @@
 import server/backend { After, Staff, Tx }
 import server/members
 import server/password_reset
+import ./access
 import ./account { UserName }
 import ./account_mail
-import ./roles
+import ./line
 import ./roles { Role }
 import ./state { database, State }
 
@@ -78,16 +79,19 @@ export mutation set_role(staff: Staff, edit _db: State, edit tx: Tx, id: Text, r
   members.set_role(edit tx, id, role.rank(), members.as_staff(staff), database)
 }
 
-// For someone who has left. They're signed out and can't sign in, and their rows stay.
+// For someone who has left. They're signed out and can't sign in, and they lose their place in
+// the line. Their history stays.
 export mutation set_disabled(
   staff: Staff,
-  edit _db: State,
+  edit db: State,
   edit tx: Tx,
   id: Text,
   is_disabled: Bool,
 ) {
   if is_disabled {
+    access.check(access.disabling_refusal(db, tx.user_id, id))
     members.disable(edit tx, id, members.as_staff(staff), database)
+    line.take_out(edit db, id)
   } else {
     members.enable(edit tx, id, members.as_staff(staff), database)
   }

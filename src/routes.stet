@@ -4,6 +4,7 @@ import server/http
 import ./account
 import ./account_mail
 import ./belt
+import ./line
 import ./people
 import ./players
 import ./reset
@@ -20,6 +21,7 @@ pub fn config() -> http.Config {
 pub fn add(edit router: backend.Router) {
   account.add_routes(edit router)
   belt.add_routes(edit router)
+  line.add_routes(edit router)
   people.add_routes(edit router)
   players.add_routes(edit router)
   reset.add_routes(edit router)

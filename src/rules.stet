@@ -1,32 +1,46 @@
-// The rules of NOTES.md. They run after every change, and if one is broken, nothing is saved.
-// They're the last defense, so they don't ask access.stet, which gives people their refusals.
+// The rules of NOTES.md. They run after every change, and if one is broken, nothing is saved. Each
+// `proved require` also has the prover show that no mutation can break its rule.
+//
+// The files in rules/ say what each one means. They're the last defense, so they don't ask
+// access.stet, which gives people their refusals.
 part of state
 
-fn name_rules(before: State, after: State, edit tx: saved_state.Tx) {
-  only_own_name = after.names.all_changes(before.names, (id, _, _) => id == tx.user_id)
-  tx.guard_rule(
-    "only a referee can set someone else's name",
-    only_own_name or tx.role >= Role.referee.rank(),
-  )
-}
+pub State is saved_state.Stored {
+  keeps_members = true
+  keeps_jobs = true
+  staff_role = Role.referee.rank()  // The lowest rank for an export that takes `Staff`.
 
-fn belt_rules(before: State, after: State, edit tx: saved_state.Tx) {
-  tx.guard_rule(
-    "the history is never changed",
-    after.reigns.all_old_rows(before.reigns, _ => false),
-  )
+  fn rules(before: State, after: State, edit tx: Tx) {
+    // A new field won't compile until it's listed here, as a reminder to give it a rule.
+    State { names, reigns: _, line: _ } = after
 
-  follows_the_last = after.reigns.all_changes(before.reigns, (number, _, new_reign) => {
-    reign = new_reign else return false
-    last = before.current_reign() else return number == 1
-    number == before.reigns.size() + 1 and last.began <= reign.began
-  })
+    only_own_name = names.all_changes(before.names, (id, _, _) => id == tx.user_id)
+    tx.guard_rule(
+      "only a referee can set someone else's name",
+      only_own_name or tx.role >= Role.referee.rank(),
+    )
 
-  tx.guard_rule("reigns follow one another, and never overlap", follows_the_last)
+    history = tx.keeps_rule("the history is never changed", history_is_fixed(before, after))
+    proved require history
 
-  is_first = before.champion_id() is none and after.champion_id() is not none
-  tx.guard_rule(
-    "only a referee names the first champion",
-    not is_first or tx.role >= Role.referee.rank(),
-  )
+    succession = tx.keeps_rule("reigns never overlap", reigns_follow_on(before, after))
+    proved require succession
+
+    naming = tx.keeps_rule("a referee names the first champion", is_fairly_named(before, after, tx))
+    proved require naming
+
+    order = tx.keeps_rule("nobody jumps the line", line_keeps_order(before, after, tx))
+    proved require order
+
+    places = tx.keeps_rule("nobody is pushed out of the line", places_are_kept(before, after, tx))
+    proved require places
+  }
+
+  // These are true of an empty State, and each change keeps them true. A new release also tests
+  // them on the rows that it starts with.
+  fn invariants(before: State, after: State, edit checks: saved_state.Checks) {
+    stays_sound = after.has_sound_line() or not before.has_sound_line()
+    one_place = checks.keeps_rule("everyone has one place at most", stays_sound)
+    proved require one_place
+  }
 }

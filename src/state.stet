@@ -1,10 +1,12 @@
 // What the server saves. rules.stet has the rules that every change to it has to follow.
 part rules
+part rules/belt_rules
+part rules/line_rules
+part rules/referee_rules
 
-import time
 import time { Date }
 import server/members
-import server/saved_state
+import server/saved_state { Tx }
 import server/store
 import ./roles { Role }
 
@@ -20,22 +22,12 @@ pub type State {
   // By user id. Show these to others, and not email addresses.
   pub names: store.Table<Text, UserName> = store.Table(),
   pub reigns: store.Table<Int, Reign> = store.Table(),  // numbered from 1
+
+  // The challengers' ids, from the front. It's no longer than the office is large.
+  pub line: List<Text> = [],
 }
 
 pub State is store.Tables
-
-pub State is saved_state.Stored {
-  keeps_members = true
-  keeps_jobs = true
-  staff_role = Role.referee.rank()  // The lowest rank for an export that takes `Staff`.
-
-  fn rules(before: State, after: State, edit tx: saved_state.Tx) {
-    // A new table won't compile until it's listed here, as a reminder to give it a rule.
-    State { names: _, reigns: _ } = after
-    name_rules(before, after, edit tx)
-    belt_rules(before, after, edit tx)
-  }
-}
 
 pub const database = saved_state.Database<State>.new()
 

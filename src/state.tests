@@ -18,9 +18,9 @@ fn put_reign(edit db: State, number: Int, champion_id: Str, day: Int) {
   db.reigns.put(number, Reign { champion_id, began: march(day) })
 }
 
-// Ann has been the champion since March 2.
+// Ann has been the champion since March 2. Bo, Cy and Di are in line.
 fn sample() -> State {
-  var db = State {}
+  var db = State { line: ["bo", "cy", "di"] }
   put_reign(edit db, 1, "ann", 2)
   db
 }
@@ -43,4 +43,21 @@ test "a reign is never changed or removed" {
 test "a reign can't begin before the last one did, or skip a number" {
   expect broken_rule(sample(), "ref", db => put_reign(edit db, 2, "bo", 1)).contains("overlap")
   expect broken_rule(sample(), "ref", db => put_reign(edit db, 3, "bo", 5)).contains("overlap")
+}
+
+test "people join only at the back, and only by their own choice" {
+  expect broken_rule(sample(), "ed", db => db.line.push("ed")) == ""
+  expect broken_rule(sample(), "ref", db => db.line.push("ed")).contains("jumps")
+  expect broken_rule(sample(), "ed", db => db.line.insert(each(0..3), "ed")).contains("jumps")
+  expect broken_rule(sample(), each("di", "ref"), db => db.line.swap(1, 2)).contains("jumps")
+}
+
+test "nobody is in the line twice, and the champion isn't in it" {
+  id = each("ann", "cy")
+  expect broken_rule(sample(), id, db => db.line.push(id)).contains("one place")
+}
+
+test "only its holder or a referee gives up a place" {
+  expect broken_rule(sample(), each("di", "ref"), db => db.line.truncate(2)) == ""
+  expect broken_rule(sample(), each("ann", "cy"), db => db.line.truncate(2)).contains("pushed out")
 }

@@ -2,12 +2,15 @@
 import locale
 import widgets/dialog
 import ../../src/belt { Champion }
+import ../../src/line
 import ./belt_picture { BeltPicture }
 import ./layout { Shell }
+import ./line_view { LineSection }
 import ./player_views { PlayerSelect }
 
 view BeltScreen() at "/" in Shell {
   live shown = await Server.belt.show()
+  live waiting = await Server.line.show()
 
   <div class="arena wide-arena">
     <BeltPicture engraving={@shown.champion?.player.name else "Unclaimed"}/>
@@ -20,7 +23,10 @@ view BeltScreen() at "/" in Shell {
       }
     </div>
   </div>
-  if @shown.may_name_champion { <FirstChampionForm/> }
+  <div class="ringside">
+    if @shown.may_name_champion { <FirstChampionForm/> }
+    <LineSection shown={@waiting}/>
+  </div>
 }
 
 view Reigning(champion: Champion) {

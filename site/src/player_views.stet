@@ -1,5 +1,10 @@
 // Ways to show or choose a player.
-import ../../src/players
+import ../../src/players { Player }
+
+pub view PlayerName(player: Player) {
+  <span class="name">{player.name}</span>
+  if player.is_me { " " <span class="badge">"You"</span> }
+}
 
 // Gives its form a `player_id`.
 pub view PlayerSelect(label: Str) {

@@ -1,0 +1,56 @@
+// The line of challengers.
+import avatar { Avatar }
+import icons { Icon }
+import widgets/dialog
+import ../../src/line { Line, Place }
+import ./player_views { PlayerName }
+
+pub view LineSection(shown: Line) {
+  <section class="card stack">
+    <h2>"The line"</h2>
+    if shown.places.is_empty() {
+      <p class="empty">"Nobody is waiting for a shot at the belt."</p>
+    } else {
+      <ol class="list line">
+        for i, place in shown.places key place.player.id {
+          <PlaceRow number={i + 1} place={place}/>
+        }
+      </ol>
+    }
+    if shown.may_join {
+      <button class="primary" on.click={await Server.line.join()}>"Join the line"</button>
+    }
+  </section>
+}
+
+view PlaceRow(number: Int, place: Place) {
+  live player = place.player
+
+  action remove(question: Text, answer: Text) {
+    skip if running
+
+    detail = "The only way back in is at the end of the line."
+    if await dialog.confirm(question, detail: detail, accept: answer, is_destructive: true) {
+      await Server.line.remove(@player.id)
+    }
+  }
+
+  <li>
+    <span class="place" class.first={number == 1}>{number}</span>
+    <Avatar name={@player.name}/>
+    <div><PlayerName player={@player}/></div>
+    if place.may_remove and @player.is_me {
+      <button class="ghost small" on.click={remove("Leave the line?", "Give up my place")}>
+        "Leave"
+      </button>
+    } else if place.may_remove {
+      <button
+        class="ghost small icon"
+        aria-label="Take {@player.name} out of the line"
+        on.click={remove("Take {@player.name} out of the line?", "Take them out")}
+      >
+        <Icon name={icons.x}/>
+      </button>
+    }
+  </li>
+}

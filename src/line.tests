@@ -1,0 +1,89 @@
+import tasks
+import test_tabs { css }
+import server/scenarios { becomes_true }
+import ./belt
+import ./main { play }
+import ./office { Office, id_of, names_in_line, new_office, refusal, started_office }
+import ./people { invited }
+
+test "players join at the back, and one who leaves can't get their place back"
+    with scenarios, test_tabs {
+  play(() => {
+    Office { bo, cy, .. } = new_office()
+    tab = bo.open_tab("/")
+    expect tab.is_visible("Nobody is waiting for a shot at the belt.")
+    tab.click("Join the line")
+    cy.send(Server.line.join())
+    expect becomes_true(15s, () => tab.texts(css(".line .name")) == ["Bo", "Cy"])
+    expect not tab.is_visible("Join the line") and not tab.is_visible("Take Cy out of the line")
+
+    tab.click("Leave")
+    tab.click("Give up my place")
+    tab.click("Join the line")
+    expect tab.texts(css(".line .place, .line .name")) == ["1", "Cy", "2", "Bo"]
+  })
+}
+
+test "the champion can't join, and nobody joins twice, even from two devices at once"
+    with scenarios {
+  play(() => {
+    Office { referee, ann, .. } = started_office()
+    expect refusal(ann, Server.line.join()) == "You hold the belt, so the line comes to you."
+    simulate(only: [], () => {
+      answers = tasks.map_index(2, _ => refusal(referee, Server.line.join()))
+      expect answers.sorted() == ["", "You're already in the line."]
+    })
+
+    expect names_in_line(ann) == ["Bo", "Cy", "Admin"]
+  })
+}
+
+test "the first champion comes out of the line" with scenarios {
+  play(() => {
+    Office { referee, ann, bo, .. } = new_office()
+    bo.send(Server.line.join())
+    ann.send(Server.line.join())
+    referee.send(Server.belt.name_first_champion(id_of(ann)))
+    expect names_in_line(ann) == ["Bo"]
+  })
+}
+
+test "only a referee takes someone else out of the line" with scenarios, test_tabs {
+  play(() => {
+    Office { referee, bo, cy, .. } = started_office()
+    removing = Server.line.remove(id_of(bo))
+    expect refusal(cy, removing) == "Only a referee can do that."
+
+    desk = referee.open_tab("/")
+    desk.click("Take Bo out of the line")
+    desk.click("Take them out")
+    expect names_in_line(cy) == ["Cy"]
+    expect refusal(referee, removing) == "That player is no longer in the line."
+  })
+}
+
+test "disabling an account takes it out of the line" with scenarios {
+  play(() => {
+    Office { referee, bo, .. } = started_office()
+    referee.send(Server.people.set_disabled(id_of(bo), true))
+    expect names_in_line(referee) == ["Cy"]
+  })
+}
+
+test "referees who are in the title match can't get rid of each other, or of anyone in line"
+    with scenarios {
+  play(() => {
+    (Office { referee, bo, .. }, (di, di_id)) = (new_office(), invited("Di", :admin))
+    referee.send(Server.belt.name_first_champion(id_of(referee)))
+    di.send(Server.line.join())
+    bo.send(Server.line.join())
+
+    partial = "You're in the title match, so another referee has to do that."
+    for id in [di_id, id_of(bo)] {
+      expect refusal(referee, Server.line.remove(id)) == partial
+      expect refusal(referee, Server.people.set_disabled(id, true)) == partial
+    }
+
+    expect refusal(di, Server.people.set_disabled(id_of(referee), true)) == partial
+  })
+}

@@ -1,0 +1,17 @@
+// How the line may change.
+part of state
+
+// Nobody is in the line twice, or in it while they hold the belt.
+fn State.has_sound_line(self) -> Bool {
+  @line.all(id => @line.count(other => other == id) == 1 and @champion_id() != id)
+}
+
+// Either the user has joined at the back, or those who are left are in the order that they were.
+fn line_keeps_order(before: State, after: State, tx: Tx) -> Bool {
+  after.line == before.line + [tx.user_id]
+    or after.line == before.line.filter(id => after.line.has(id))
+}
+
+fn places_are_kept(before: State, after: State, tx: Tx) -> Bool {
+  is_by_neutral_referee(before, tx) or before.line.all(id => after.line.has(id) or id == tx.user_id)
+}

@@ -22,7 +22,7 @@ const not_neutral = "You're in the title match, so another referee has to do tha
 
 fn is_in_title_match(db: State, user_id: Str) -> Bool {
   champion_id = db.champion_id() else return false
-  champion_id == user_id or db.line.first() == user_id
+  champion_id == user_id or db.challenger_id() == user_id
 }
 
 pub fn refereeing_refusal(db: State, user: User) -> Text? {

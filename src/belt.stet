@@ -14,7 +14,7 @@ export query show(user: User, db: State, now: Now) -> Belt {
     player: Player(db, user, reign.champion_id),
     reign_number: db.reigns.size(),
     since: reign.began,
-    days_held: time.days_between(reign.began, time.date(now)),
+    days_held: time.days_between(reign.began, db.today(now)),
   })
 
   Belt { champion, may_name_champion: access.naming_refusal(db, user) is none }
@@ -23,6 +23,6 @@ export query show(user: User, db: State, now: Now) -> Belt {
 export mutation name_first_champion(user: User, edit db: State, edit tx: Tx, player_id: Text) {
   access.check(access.naming_refusal(db, user))
   players.check_active(tx, player_id)
-  db.reigns.insert(1, Reign { champion_id: player_id, began: time.date(tx.now) })
+  db.reigns.insert(1, Reign { champion_id: player_id, began: db.today(tx.now) })
   line.take_out(edit db, player_id)
 }

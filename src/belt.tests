@@ -1,7 +1,7 @@
 import test_tabs { css }
-import server/scenarios { day, wait }
+import server/scenarios { wait }
 import ./main { play }
-import ./office { Office, id_of, new_office, refusal }
+import ./office { Office, id_of, new_office, pass_days, refusal }
 import ./people
 
 test "a referee names the first champion, whose days are then counted" with scenarios, test_tabs {
@@ -15,10 +15,10 @@ test "a referee names the first champion, whose days are then counted" with scen
     desk.click("Name them")
     expect not desk.is_visible("Hand over the belt")
 
-    scenarios.move_clock(day * 3)
+    pass_days(3)
     wait(5m)
     expect wall.texts(css(".arena hgroup > *")) == ["Ann", "Champion since Mar 1, 2027 · Reign 1"]
-    expect wall.texts(css(".figures dd")) == ["3"]
+    expect wall.texts(css(".figures dd")) == ["3", "None due"]
   })
 }
 

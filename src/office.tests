@@ -1,8 +1,9 @@
 // The people and the steps that the scenes share.
 import calls { ExportCall }
-import server/scenarios { TestClient }
+import server/scenarios { TestClient, day, move_clock }
 import ./account { joined, signed_in }
 import ./belt
+import ./bouts { TitleMatch }
 import ./line
 import ./players
 
@@ -25,6 +26,12 @@ pub fn started_office() -> Office {
 pub fn names_in_line(client: TestClient) -> List<Text> {
   client.send(Server.line.show()).places.map(place => place.player.name)
 }
+
+pub fn title_match(client: TestClient) -> TitleMatch {
+  client.send(Server.bouts.current()) else panic("there's no title match")
+}
+
+pub fn pass_days(days: Int) { move_clock(day * days) }
 
 pub fn id_of(client: TestClient) -> Text {
   me = client.send(Server.players.active()).first_where(player => player.is_me)

@@ -4,6 +4,7 @@ import server/http
 import ./account
 import ./account_mail
 import ./belt
+import ./bouts
 import ./line
 import ./people
 import ./players
@@ -21,6 +22,7 @@ pub fn config() -> http.Config {
 pub fn add(edit router: backend.Router) {
   account.add_routes(edit router)
   belt.add_routes(edit router)
+  bouts.add_routes(edit router)
   line.add_routes(edit router)
   people.add_routes(edit router)
   players.add_routes(edit router)

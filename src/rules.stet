@@ -10,9 +10,13 @@ pub State is saved_state.Stored {
   keeps_jobs = true
   staff_role = Role.referee.rank()  // The lowest rank for an export that takes `Staff`.
 
+  fn add_to_change(before: State, edit after: State, edit tx: Tx) {
+    after.set_next_bout(before, tx.now)
+  }
+
   fn rules(before: State, after: State, edit tx: Tx) {
     // A new field won't compile until it's listed here, as a reminder to give it a rule.
-    State { names, reigns: _, line: _ } = after
+    State { names, reigns: _, line: _, bout: _, bouts_set: _, house_rules: _ } = after
 
     only_own_name = names.all_changes(before.names, (id, _, _) => id == tx.user_id)
     tx.guard_rule(
@@ -34,6 +38,9 @@ pub State is saved_state.Stored {
 
     places = tx.keeps_rule("nobody is pushed out of the line", places_are_kept(before, after, tx))
     proved require places
+
+    fresh = tx.keeps_rule("each match starts afresh", bouts_start_afresh(before, after, tx))
+    proved require fresh
   }
 
   // These are true of an empty State, and each change keeps them true. A new release also tests
@@ -42,5 +49,9 @@ pub State is saved_state.Stored {
     stays_sound = after.has_sound_line() or not before.has_sound_line()
     one_place = checks.keeps_rule("everyone has one place at most", stays_sound)
     proved require one_place
+
+    stays_owed = after.owes_a_bout_when_challenged() or not before.owes_a_bout_when_challenged()
+    no_dodging = checks.keeps_rule("the champion owes a match to whoever is first", stays_owed)
+    proved require no_dodging
   }
 }

@@ -1,6 +1,8 @@
 // What the server saves. rules.stet has the rules that every change to it has to follow.
+part matchmaking
 part rules
 part rules/belt_rules
+part rules/bout_rules
 part rules/line_rules
 part rules/referee_rules
 
@@ -8,6 +10,7 @@ import time { Date }
 import server/members
 import server/saved_state { Tx }
 import server/store
+import ./calendar { DaysToDefend }
 import ./roles { Role }
 
 // A form shows the message that follows each `where`.
@@ -18,6 +21,12 @@ pub type UserName = Text
 // gap between two reigns, or a second champion.
 pub data Reign { champion_id: Text, began: Date }
 
+// The match that the champion owes to whoever is first in line. It keeps the number of days that
+// the house rules gave when it was set.
+pub data Bout { number: Int, set_on: Date, days: DaysToDefend, due: Date }
+
+pub data HouseRules { days_to_defend: DaysToDefend = 7, time_zone: Text = "UTC" }
+
 pub type State {
   // By user id. Show these to others, and not email addresses.
   pub names: store.Table<Text, UserName> = store.Table(),
@@ -25,6 +34,9 @@ pub type State {
 
   // The challengers' ids, from the front. It's no longer than the office is large.
   pub line: List<Text> = [],
+  pub bout: Bout? = none,
+  bouts_set: Int = 0,
+  pub house_rules: HouseRules = HouseRules {},
 }
 
 pub State is store.Tables
@@ -45,3 +57,6 @@ pub fn State.name_of(self, user_id: Str) -> Text { @names.get(user_id) else "" }
 pub fn State.current_reign(self) -> Reign? { @reigns.get(@reigns.size()) }
 
 pub fn State.champion_id(self) -> Text? { @current_reign()?.champion_id }
+
+// The date in the office, which is the same for everyone wherever they are.
+pub fn State.today(self, now: Moment) -> Date { calendar.date_in(@house_rules.time_zone, now) }

@@ -10,6 +10,7 @@ fn broken_rule(before: State, user_id: Str, day: Int = 5, make_edit: fn(edit Sta
   var after = copy before
   var tx = saved_state.fake_tx(user_id, march(day).start_of_day(), role.rank())
   make_edit(edit after)
+  after.set_next_bout(before, tx.now)
   saved_state.run_rules(before, after, edit tx)
   if tx.broken_rule is some(rule) { "{rule.text()}" } else { "" }
 }
@@ -18,10 +19,12 @@ fn put_reign(edit db: State, number: Int, champion_id: Str, day: Int) {
   db.reigns.put(number, Reign { champion_id, began: march(day) })
 }
 
-// Ann has been the champion since March 2. Bo, Cy and Di are in line.
+// Ann has been the champion since March 2. Bo, Cy and Di are in line, and Bo's match is due
+// on March 9.
 fn sample() -> State {
   var db = State { line: ["bo", "cy", "di"] }
   put_reign(edit db, 1, "ann", 2)
+  db.set_next_bout(State {}, march(2).start_of_day())
   db
 }
 
@@ -60,4 +63,16 @@ test "nobody is in the line twice, and the champion isn't in it" {
 test "only its holder or a referee gives up a place" {
   expect broken_rule(sample(), each("di", "ref"), db => db.line.truncate(2)) == ""
   expect broken_rule(sample(), each("ann", "cy"), db => db.line.truncate(2)).contains("pushed out")
+}
+
+test "a match can't be called off while its challenger is waiting" {
+  expect broken_rule(sample(), each("ann", "ref"), db => db.bout = none).contains("afresh")
+}
+
+test "a new challenger can't inherit the last one's match, or go without one" {
+  var after = sample()
+  after.line = ["cy", "di"]
+  expect not bouts_start_afresh(sample(), after, saved_state.fake_tx("bo", march(5).start_of_day()))
+  after.bout = none
+  expect not after.owes_a_bout_when_challenged()
 }

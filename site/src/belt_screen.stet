@@ -1,22 +1,26 @@
 // The first screen: who holds the belt, and who is coming for it.
 import locale
+import time { Date }
 import widgets/dialog
 import ../../src/belt { Champion }
+import ../../src/bouts
 import ../../src/line
 import ./belt_picture { BeltPicture }
 import ./layout { Shell }
 import ./line_view { LineSection }
+import ./match_view { MatchSection }
 import ./player_views { PlayerSelect }
 
 view BeltScreen() at "/" in Shell {
   live shown = await Server.belt.show()
+  live bout = await Server.bouts.current()
   live waiting = await Server.line.show()
 
   <div class="arena wide-arena">
     <BeltPicture engraving={@shown.champion?.player.name else "Unclaimed"}/>
     <div class="stack">
       if @shown.champion is some(champion) {
-        <Reigning champion={champion}/>
+        <Reigning champion={champion} due={@bout?.due}/>
       } else {
         <h1>"No champion yet"</h1>
         <p>"A referee names the first one. After that, the belt has to be won."</p>
@@ -24,18 +28,24 @@ view BeltScreen() at "/" in Shell {
     </div>
   </div>
   <div class="ringside">
-    if @shown.may_name_champion { <FirstChampionForm/> }
+    if @shown.may_name_champion { <FirstChampionForm/> } else { <MatchSection bout={@bout}/> }
     <LineSection shown={@waiting}/>
   </div>
 }
 
-view Reigning(champion: Champion) {
+view Reigning(champion: Champion, due: Date?) {
   <hgroup>
     <h1>{champion.player.name}</h1>
     <p>"Champion since {locale.date(champion.since)} · Reign {champion.reign_number}"</p>
   </hgroup>
   <dl class="figures">
     <div><dt>"Days held"</dt><dd>{champion.days_held}</dd></div>
+    <div>
+      <dt>"Next defense"</dt>
+      <dd>
+        if due is some(day) { {locale.date(day, :month_and_day)} } else { "None due" }
+      </dd>
+    </div>
   </dl>
 }
 

@@ -3,7 +3,8 @@ part of state
 
 // Nobody is in the line twice, or in it while they hold the belt.
 fn State.has_sound_line(self) -> Bool {
-  @line.all(id => @line.count(other => other == id) == 1 and @champion_id() != id)
+  if @champion_id() is some(id) and @line.has(id) { return false }
+  @line.all(id => @line.count(other => other == id) <= 1)
 }
 
 // Either the user has joined at the back, or those who are left are in the order that they were.

@@ -1,0 +1,55 @@
+// The next title match.
+import avatar { Avatar }
+import locale
+import ../../src/bouts { TitleMatch }
+import ../../src/players { Player }
+import ./player_views { PlayerName }
+
+pub view MatchSection(bout: TitleMatch?) {
+  <section class="card stack">
+    <div class="row">
+      <h2>"Next title match"</h2>
+      if bout is some(next) { <Countdown days_left={next.days_left}/> }
+    </div>
+    if bout is some(next) {
+      <MatchDetails bout={next} key={next.number}/>
+    } else {
+      <p class="empty">
+        "There's no match to play. The clock starts when a champion is challenged."
+      </p>
+    }
+  </section>
+}
+
+view MatchDetails(bout: TitleMatch) {
+  <div class="pitch">
+    <Corner title="Champion" player={bout.champion}/>
+    <span class="versus">"vs"</span>
+    <Corner title="Challenger" player={bout.challenger}/>
+  </div>
+  <p class="deadline muted">"Due by the end of {locale.date(bout.due, :full)}"</p>
+}
+
+view Corner(title: Str, player: Player) {
+  <div class="corner">
+    <Avatar class="portrait" name={player.name}/>
+    <p><PlayerName player={player}/></p>
+    <small>{title}</small>
+  </div>
+}
+
+view Countdown(days_left: Int) {
+  <span
+    class="badge end countdown"
+    class.danger={days_left < 0}
+    class.warning={0 <= days_left <= 1}
+  >
+    if days_left < 0 {
+      "{days_left.abs().with_noun("day", "days")} overdue"
+    } else if days_left == 0 {
+      "Due today"
+    } else {
+      "{days_left.with_noun("day", "days")} left"
+    }
+  </span>
+}

@@ -33,7 +33,7 @@ The brief is silent on these. Each says what the app does for now.
 
 ### Results and forfeits
 11. Only the two players report a result, and nobody confirms their own report.
-12. A player can't make a report of their own defeat go away.
+12. A player can't withdraw a report of their own defeat, or escape it by leaving the line.
 13. Only the challenger claims a forfeit, and only after the due date has passed.
 
 ### Referees and holidays

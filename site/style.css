@@ -10,6 +10,11 @@
 h1, h2 { overflow-wrap: anywhere }
 .name { font-weight: 600; overflow-wrap: anywhere }
 .ringside { display: grid; grid-template-columns: minmax(0, 1fr); gap: 1.5rem; align-items: start }
+.pair { display: grid; grid-template-columns: repeat(2, minmax(0, 1fr)); gap: 1rem }
+.notice { --gap: 0.6rem; padding: 1.1rem; border-radius: var(--radius); background: var(--muted); text-align: center }
+.notice strong { font: 700 1.25rem var(--font-heading) }
+.notice .row { justify-content: center }
+.notice .row:empty { display: none }
 .short-form { max-width: 30rem }
 
 /* The belt is always shown under a spotlight, in light mode too. */

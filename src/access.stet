@@ -1,9 +1,10 @@
 // Who may see and do what. Each `refusal` is the reason why the user may not do something, or none
 // if they may. Queries ask these too, so the page offers only what the server would allow.
 import calls
+import time { Date }
 import server/backend { User }
 import ./roles { Role }
-import ./state { State }
+import ./state { Bout, Report, State }
 
 pub fn check(refusal: Text?) {
   if refusal is some(reason) { fail calls.forbidden(reason) }
@@ -40,11 +41,42 @@ pub fn joining_refusal(db: State, user: User) -> Text? {
 
 pub fn removal_refusal(db: State, user: User, player_id: Str) -> Text? {
   if not db.line.has(player_id) { return "That player is no longer in the line." }
-  if player_id == user.id { none } else { refereeing_refusal(db, user) }
+  if player_id != user.id { return refereeing_refusal(db, user) }
+  if db.challenger_id() == user.id and db.bout?.report is not none {
+    return "Your match's result has to be settled before you leave."
+  }
+
+  none
 }
 
 // Locking a rival out of the app would be a way to dodge them, or to win by forfeit.
 pub fn disabling_refusal(db: State, referee_id: Str, player_id: Str) -> Text? {
   is_competing = db.line.has(player_id) or db.champion_id() == player_id
   if is_competing and is_in_title_match(db, referee_id) { not_neutral } else { none }
+}
+
+// ## The title match
+
+pub type BoutAction = report | confirm | withdraw
+
+pub fn bout_refusal(db: State, user: User, _today: Date, bout: Bout, action: BoutAction) -> Text? {
+  if not is_in_title_match(db, user.id) {
+    return "Only the champion and whoever is first in line can do that."
+  }
+
+  match (action, bout.report) {
+    (:report, none) => none
+    (:report, some(_)) => "A result has already been reported. Answer that one first."
+    (_, none) => "That report no longer stands."
+    (_, some(report)) => answer_refusal(db, user, report, action)
+  }
+}
+
+fn answer_refusal(db: State, user: User, report: Report, action: BoutAction) -> Text? {
+  is_winner = report.score.is_defense() == (db.champion_id() == user.id)
+  match action {
+    :confirm if report.reporter_id == user.id => "The other player has to confirm your report."
+    :withdraw if not is_winner => "Only its winner can withdraw a report."
+    else => none
+  }
 }

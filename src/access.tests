@@ -15,6 +15,7 @@ test "each route keeps users apart" with scenarios {
     :shared("/_calls/belt/*"),
     :shared("/_calls/bouts/*"),
     :shared("/_calls/line/*"),
+    :shared("/_calls/results/*"),
     :shared("/_calls/players/active"),
   ])
 }

@@ -6,7 +6,7 @@ import ./line
 import ./players { Player }
 import ./state { Reign, State }
 
-pub data Champion { player: Player, reign_number: Int, since: Date, days_held: Int }
+pub data Champion { player: Player, reign_number: Int, since: Date, days_held: Int, defenses: Int }
 pub data Belt { champion: Champion?, may_name_champion: Bool }
 
 export query show(user: User, db: State, now: Now) -> Belt {
@@ -14,7 +14,8 @@ export query show(user: User, db: State, now: Now) -> Belt {
     player: Player(db, user, reign.champion_id),
     reign_number: db.reigns.size(),
     since: reign.began,
-    days_held: time.days_between(reign.began, db.today(now)),
+    days_held: max(0, time.days_between(reign.began, db.today(now))),
+    defenses: db.results.count_under(db.reigns.size()),  // Any other result would have ended it.
   })
 
   Belt { champion, may_name_champion: access.naming_refusal(db, user) is none }

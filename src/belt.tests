@@ -18,7 +18,7 @@ test "a referee names the first champion, whose days are then counted" with scen
     pass_days(3)
     wait(5m)
     expect wall.texts(css(".arena hgroup > *")) == ["Ann", "Champion since Mar 1, 2027 · Reign 1"]
-    expect wall.texts(css(".figures dd")) == ["3", "None due"]
+    expect wall.texts(css(".figures dd")) == ["3", "0", "None due"]
   })
 }
 

@@ -1,24 +1,45 @@
-// The title match between the champion and whoever is first in line.
+// The title match between the champion and whoever is first in line, as the page shows it.
 import time { Date }
 import server/backend { Now, User }
+import ./access { BoutAction }
+import ./outcomes { Score }
 import ./players { Player }
-import ./state { State }
+import ./state { Bout, State }
+
+// The page sends this back, so that a screen that's out of date can't decide a later match.
+pub data MatchId { reign: Int, number: Int }
+
+pub fn MatchId.new(db: State, bout: Bout) -> MatchId {
+  MatchId { reign: db.reigns.size(), number: bout.number }
+}
+
+// What someone was looking at when they answered a report.
+pub data ReportedScore { id: MatchId, score: Score }
+
+pub data WaitingReport { reported: ReportedScore, reporter: Player }
 
 pub data TitleMatch {
-  number: Int,
+  id: MatchId,
   champion: Player,
   challenger: Player,
   due: Date,
   days_left: Int,  // This is 0 on the due date, and negative after it.
+  report: WaitingReport?,
+  offered: List<BoutAction>,
 }
 
 export query current(user: User, db: State, now: Now) -> TitleMatch? {
-  bout = try db.bout
+  (bout, today) = (try db.bout, db.today(now))
   TitleMatch {
-    number: bout.number,
+    id: MatchId(db, bout),
     champion: Player(db, user, try db.champion_id()),
     challenger: Player(db, user, try db.challenger_id()),
     due: bout.due,
-    days_left: time.days_between(db.today(now), bout.due),
+    days_left: time.days_between(today, bout.due),
+    report: bout.report.map(report => WaitingReport {
+      reported: ReportedScore { id: MatchId(db, bout), score: report.score },
+      reporter: Player(db, user, report.reporter_id),
+    }),
+    offered: BoutAction.all.filter(it => access.bout_refusal(db, user, today, bout, it) is none),
   }
 }

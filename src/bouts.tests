@@ -10,7 +10,7 @@ test "the champion owes a match to whoever is first, and the page counts down to
     tab = started_office().cy.open_tab("/")
     expect tab.texts(css(".corner .name, .corner small")) == ["Ann", "Champion", "Bo", "Challenger"]
     expect tab.is_visible("Due by the end of Monday, March 8, 2027")
-    expect tab.texts(css(".figures dd")) == ["0", "Mar 8"]
+    expect tab.texts(css(".figures dd")) == ["0", "0", "Mar 8"]
 
     for (days, countdown) in [
       (0, "7 days left"), (6, "1 day left"), (1, "Due today"), (1, "1 day overdue"),

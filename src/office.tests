@@ -1,11 +1,13 @@
 // The people and the steps that the scenes share.
-import calls { ExportCall }
+import calls { ExportCall, Seen }
 import server/scenarios { TestClient, day, move_clock }
 import ./account { joined, signed_in }
 import ./belt
-import ./bouts { TitleMatch }
+import ./bouts { ReportedScore, TitleMatch }
 import ./line
+import ./outcomes { Goals, Score }
 import ./players
+import ./results
 
 // The admin is the referee, and doesn't play.
 pub data Office { referee: TestClient, ann: TestClient, bo: TestClient, cy: TestClient }
@@ -29,6 +31,29 @@ pub fn names_in_line(client: TestClient) -> List<Text> {
 
 pub fn title_match(client: TestClient) -> TitleMatch {
   client.send(Server.bouts.current()) else panic("there's no title match")
+}
+
+pub fn champion_name(client: TestClient) -> Text? {
+  client.send(Server.belt.show()).champion?.player.name
+}
+
+// The call that reports this score for the match that the client now sees.
+pub fn reporting(client: TestClient, champion: Goals, challenger: Goals) -> ExportCall<()> {
+  Server.results.report(title_match(client).id, Score { champion, challenger })
+}
+
+pub fn seen_report(client: TestClient) -> Seen<ReportedScore> {
+  Seen.of(title_match(client).report?.reported else panic("nothing has been reported"))
+}
+
+pub fn play_match(
+  champion: TestClient,
+  challenger: TestClient,
+  champions_goals: Goals,
+  challengers_goals: Goals,
+) {
+  challenger.send(reporting(challenger, champions_goals, challengers_goals))
+  champion.send(Server.results.confirm(seen_report(champion)))
 }
 
 pub fn pass_days(days: Int) { move_clock(day * days) }

@@ -16,7 +16,7 @@ pub State is saved_state.Stored {
 
   fn rules(before: State, after: State, edit tx: Tx) {
     // A new field won't compile until it's listed here, as a reminder to give it a rule.
-    State { names, reigns: _, line: _, bout: _, bouts_set: _, house_rules: _ } = after
+    State { names, reigns: _, results: _, line: _, bout: _, bouts_set: _, house_rules: _ } = after
 
     only_own_name = names.all_changes(before.names, (id, _, _) => id == tx.user_id)
     tx.guard_rule(
@@ -33,6 +33,9 @@ pub State is saved_state.Stored {
     naming = tx.keeps_rule("a referee names the first champion", is_fairly_named(before, after, tx))
     proved require naming
 
+    passing = tx.keeps_rule("the belt goes to the winner", belt_follows_results(before, after))
+    proved require passing
+
     order = tx.keeps_rule("nobody jumps the line", line_keeps_order(before, after, tx))
     proved require order
 
@@ -41,6 +44,12 @@ pub State is saved_state.Stored {
 
     fresh = tx.keeps_rule("each match starts afresh", bouts_start_afresh(before, after, tx))
     proved require fresh
+
+    reports = tx.keeps_rule("reports are the players' own", reports_are_honest(before, after, tx))
+    proved require reports
+
+    agreement = tx.keeps_rule("every result is earned", results_are_earned(before, after, tx))
+    proved require agreement
   }
 
   // These are true of an empty State, and each change keeps them true. A new release also tests

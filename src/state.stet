@@ -11,6 +11,7 @@ import server/members
 import server/saved_state { Tx }
 import server/store
 import ./calendar { DaysToDefend }
+import ./outcomes { Outcome, Score }
 import ./roles { Role }
 
 // A form shows the message that follows each `where`.
@@ -23,14 +24,20 @@ pub data Reign { champion_id: Text, began: Date }
 
 // The match that the champion owes to whoever is first in line. It keeps the number of days that
 // the house rules gave when it was set.
-pub data Bout { number: Int, set_on: Date, days: DaysToDefend, due: Date }
+pub data Bout { number: Int, set_on: Date, days: DaysToDefend, due: Date, report: Report? = none }
+
+// A score that one player has given, and that doesn't count yet.
+pub data Report { score: Score, reporter_id: Text, made_on: Date }
+
+pub data Result { challenger_id: Text, decided_on: Date, outcome: Outcome }
 
 pub data HouseRules { days_to_defend: DaysToDefend = 7, time_zone: Text = "UTC" }
 
 pub type State {
   // By user id. Show these to others, and not email addresses.
   pub names: store.Table<Text, UserName> = store.Table(),
-  pub reigns: store.Table<Int, Reign> = store.Table(),  // numbered from 1
+  pub reigns: store.Table<Int, Reign> = store.Table(),           // numbered from 1
+  pub results: store.Table<(Int, Int), Result> = store.Table(),  // by reign, and then by bout
 
   // The challengers' ids, from the front. It's no longer than the office is large.
   pub line: List<Text> = [],

@@ -76,3 +76,92 @@ test "a new challenger can't inherit the last one's match, or go without one" {
   after.bout = none
   expect not after.owes_a_bout_when_challenged()
 }
+
+const defense = Score { champion: 10, challenger: 6 }
+const upset = Score { champion: 6, challenger: 10 }
+
+fn put_report(edit db: State, report: Report?) {
+  if edit db.bout is some(bout) { bout.report = report }
+}
+
+fn report_by(reporter_id: Str, score: Score, day: Int = 5) -> Report {
+  Report { score, reporter_id, made_on: march(day) }
+}
+
+fn sample_with(report: Report) -> State {
+  var db = sample()
+  put_report(edit db, report)
+  db
+}
+
+// Saves a result with none of the mutations' checks.
+fn force_result(edit db: State, outcome: Outcome, challenger_id: Str = "bo") {
+  db.results.put((1, 1), Result { challenger_id, decided_on: march(5), outcome })
+  db.line.retain(id => id != challenger_id)
+  if not outcome.is_defense() { put_reign(edit db, 2, challenger_id, 5) }
+}
+
+test "a report is made by one of the two players, in their own name and on its own date" {
+  expect broken_rule(sample(), "bo", db => put_report(edit db, report_by("bo", upset))) == ""
+  (user_id, report) = each(
+    ("cy", report_by("cy", upset)),
+    ("bo", report_by("ann", upset)),
+    ("ann", report_by("ann", defense, day: 4)),
+  )
+  expect broken_rule(sample(), user_id, db => put_report(edit db, report)).contains("reports are")
+}
+
+test "a report's loser can't remove it or turn it around" {
+  lost = sample_with(report_by("bo", defense))
+  expect broken_rule(lost, "ann", db => put_report(edit db, none)) == ""
+  expect broken_rule(lost, "bo", db => put_report(edit db, none)).contains("reports are")
+  expect broken_rule(lost, "bo", db => put_report(edit db, report_by("bo", upset)))
+    .contains("reports are")
+  expect broken_rule(lost, "bo", db => db.line = ["cy", "di"]).contains("reports are")
+}
+
+test "a result needs the other player to confirm the same score" {
+  won = sample_with(report_by("bo", upset))
+  expect broken_rule(won, "ann", db => force_result(edit db, :played(upset))) == ""
+  (before, user_id, score) = each(
+    (copy won, "bo", upset),
+    (copy won, "ref", upset),
+    (copy won, "ann", defense),
+    (sample(), "ann", upset),
+  )
+  expect broken_rule(before, user_id, db => force_result(edit db, :played(score)))
+    .contains("earned")
+}
+
+test "a result is only for this reign, and for whoever is first in line" {
+  lost = sample_with(report_by("bo", defense))
+  expect broken_rule(
+    lost,
+    "ann",
+    db => force_result(edit db, :played(defense), challenger_id: "cy"),
+  ).contains("earned")
+  stray = Result { challenger_id: "bo", decided_on: march(5), outcome: :played(defense) }
+  expect broken_rule(lost, "ann", db => db.results.put((0, 1), stray)).contains("earned")
+}
+
+test "the belt moves only by a win, and then always to the winner" {
+  expect broken_rule(sample(), "ref", db => put_reign(edit db, 2, "ed", 5)).contains("the winner")
+  expect broken_rule(sample_with(report_by("bo", upset)), "ann", db => {
+    force_result(edit db, :played(upset))
+    if each(true, false) { db.reigns.remove(2) } else { put_reign(edit db, 2, "ed", 5) }
+  }).contains("the winner")
+}
+
+test "a beaten player can't stay at the front, or go there" {
+  (loser_id, score, rule) = each(("bo", defense, "the winner"), ("ann", upset, "jumps"))
+  expect broken_rule(sample_with(report_by("bo", score)), "ann", db => {
+    force_result(edit db, :played(score))
+    db.line.insert(0, loser_id)
+  }).contains(rule)
+}
+
+test "a result is never removed" {
+  var before = sample()
+  force_result(edit before, :played(defense))
+  expect broken_rule(before, "ref", db => db.results.remove((1, 1))).contains("history")
+}

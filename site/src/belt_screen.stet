@@ -40,6 +40,7 @@ view Reigning(champion: Champion, due: Date?) {
   </hgroup>
   <dl class="figures">
     <div><dt>"Days held"</dt><dd>{champion.days_held}</dd></div>
+    <div><dt>"Defenses"</dt><dd>{champion.defenses}</dd></div>
     <div>
       <dt>"Next defense"</dt>
       <dd>

@@ -4,6 +4,7 @@ import locale
 import ../../src/bouts { TitleMatch }
 import ../../src/players { Player }
 import ./player_views { PlayerName }
+import ./result_views { ReportForm, ReportPanel }
 
 pub view MatchSection(bout: TitleMatch?) {
   <section class="card stack">
@@ -12,7 +13,7 @@ pub view MatchSection(bout: TitleMatch?) {
       if bout is some(next) { <Countdown days_left={next.days_left}/> }
     </div>
     if bout is some(next) {
-      <MatchDetails bout={next} key={next.number}/>
+      <MatchDetails bout={next} key={next.id.number}/>
     } else {
       <p class="empty">
         "There's no match to play. The clock starts when a champion is challenged."
@@ -28,6 +29,8 @@ view MatchDetails(bout: TitleMatch) {
     <Corner title="Challenger" player={bout.challenger}/>
   </div>
   <p class="deadline muted">"Due by the end of {locale.date(bout.due, :full)}"</p>
+  if bout.report is some(report) { <ReportPanel bout={bout} report={report}/> }
+  if bout.offered.has(:report) { <ReportForm bout={bout}/> }
 }
 
 view Corner(title: Str, player: Player) {

@@ -3,6 +3,7 @@ part of state
 
 fn history_is_fixed(before: State, after: State) -> Bool {
   after.reigns.all_old_rows(before.reigns, _ => false)
+    and after.results.all_old_rows(before.results, _ => false)
 }
 
 fn reigns_follow_on(before: State, after: State) -> Bool {
@@ -17,4 +18,24 @@ fn reigns_follow_on(before: State, after: State) -> Bool {
 
 fn is_fairly_named(before: State, after: State, tx: Tx) -> Bool {
   before.reigns.size() > 0 or after.reigns.size() == 0 or tx.role >= Role.referee.rank()
+}
+
+// The result that this change has given to the match that was on.
+fn new_result(before: State, after: State) -> Result? {
+  key: (Int, Int) = (before.reigns.size(), (try before.bout).number)
+  if before.results.has(key) { none } else { after.results.get(key) }
+}
+
+// With no result, the reign goes on. With one, the winner has the belt, and the challenger is out
+// of the line.
+fn belt_follows_results(before: State, after: State) -> Bool {
+  if before.champion_id() is none { return true }
+  reign_goes_on = after.reigns.size() == before.reigns.size()
+  decided = new_result(before, after) else return reign_goes_on
+  if after.line.has(decided.challenger_id) { return false }
+  if decided.outcome.is_defense() {
+    reign_goes_on
+  } else {
+    after.champion_id() == decided.challenger_id
+  }
 }

@@ -14,6 +14,48 @@ fn bouts_start_afresh(before: State, after: State, tx: Tx) -> Bool {
   if has_same_contenders(before, after) { return after.bout?.number == before.bout?.number }
   bout = after.bout else return true
   bout.number > before.bouts_set
+    and bout.report is none
     and bout.set_on == after.today(tx.now)
     and time.days_between(bout.set_on, bout.due) >= after.house_rules.days_to_defend
+}
+
+// A report is made by one of the two players, in their own name, and its loser can't get rid of it.
+fn reports_are_honest(before: State, after: State, tx: Tx) -> Bool {
+  if not before.owes_a_bout_when_challenged() { return true }  // An invariant rules this out.
+  match (before.bout?.report, after.bout?.report) {
+    (none, none) => true
+    (none, some(made)) => is_by_contender(before, tx)
+      and made.reporter_id == tx.user_id
+      and made.made_on == before.today(tx.now)
+    (some(earlier), some(later)) => earlier == later
+    (some(gone), none) => is_by_winner(before, tx, gone)
+      or is_by_neutral_referee(before, tx)
+      or new_result(before, after) is not none
+  }
+}
+
+fn is_by_winner(before: State, tx: Tx, report: Report) -> Bool {
+  if report.score.is_defense() {
+    before.champion_id() == tx.user_id
+  } else {
+    before.line.first() == tx.user_id
+  }
+}
+
+// A result is for the match that's on: this reign's champion against whoever is first in line.
+fn results_are_earned(before: State, after: State, tx: Tx) -> Bool {
+  after.results.all_changes(before.results, (key, _, new_row) => {
+    bout = before.bout else return false
+    decided = new_row else return false
+    key.0 == before.reigns.size()
+      and key.1 == bout.number
+      and before.line.first() == decided.challenger_id
+      and is_earned(before, tx, bout, decided.outcome)
+  })
+}
+
+fn is_earned(before: State, tx: Tx, bout: Bout, outcome: Outcome) -> Bool {
+  :played(score) = outcome else return false
+  report = bout.report else return false
+  is_by_contender(before, tx) and report.reporter_id != tx.user_id and report.score == score
 }

@@ -1,0 +1,57 @@
+// Reporting a result, and answering a report.
+import calls
+import ../../src/bouts { TitleMatch, WaitingReport }
+import ../../src/outcomes { Score }
+import ../../src/results
+import ./layout { Field }
+
+pub view ReportForm(bout: TitleMatch) {
+  // allow(unchecked-edit): The fields start empty, and a report never replaces another.
+  <form key={bout.id.number} on.submit={await Server.results.report(bout.id, form)}>
+    <ScoreFields bout={bout}/>
+    <button class="primary">"Report the result"</button>
+  </form>
+}
+
+view ScoreFields(bout: TitleMatch) {
+  <div class="pair">
+    <Field label="{bout.champion.name}'s goals" name="champion" inputmode="numeric" required/>
+    <Field label="{bout.challenger.name}'s goals" name="challenger" inputmode="numeric" required/>
+  </div>
+}
+
+pub view ReportPanel(bout: TitleMatch, report: WaitingReport) {
+  live decision = calls.deciding_on(report.reported)
+
+  <div class="notice stack report">
+    <p role="status"><strong>{summary(bout, report.reported.score)}</strong></p>
+    <p class="muted">"Reported by {report.reporter.name}. {next_step(bout, report)}"</p>
+    <div class="row">
+      if bout.offered.has(:confirm) {
+        <button class="primary" on.click={await Server.results.confirm(@decision.seen)}>
+          "Confirm the result"
+        </button>
+      }
+      if bout.offered.has(:withdraw) {
+        <button on.click={await Server.results.withdraw(@decision.seen)}>"Withdraw it"</button>
+      }
+    </div>
+  </div>
+}
+
+fn summary(bout: TitleMatch, score: Score) -> Text {
+  if score.champion > score.challenger {
+    "{bout.champion.name} keeps the belt, {score.champion}–{score.challenger}"
+  } else {
+    "{bout.challenger.name} takes the belt, {score.challenger}–{score.champion}"
+  }
+}
+
+fn next_step(bout: TitleMatch, report: WaitingReport) -> Text {
+  other = if report.reporter.id == bout.champion.id { bout.challenger } else { bout.champion }
+  if other.is_me {
+    "It counts once you confirm it."
+  } else {
+    "It counts once {other.name} confirms it."
+  }
+}

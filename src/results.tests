@@ -1,0 +1,160 @@
+import tasks
+import test_tabs { css }
+import server/scenarios { anonymous, becomes_true, kill, start, wait }
+import ./belt
+import ./main { play }
+import ./office {
+  Office, champion_name, id_of, names_in_line, pass_days, play_match, refusal, reporting,
+  seen_report, started_office, title_match,
+}
+
+with scenarios
+
+test "a challenger's win passes the belt once the champion confirms it" with test_tabs {
+  play(() => {
+    Office { ann, bo, .. } = started_office()
+    pass_days(2)
+    (anns, bos) = (ann.open_tab("/"), bo.open_tab("/"))
+    bos.type("Ann's goals", "7")
+    bos.type("Bo's goals", "7")
+    bos.click("Report the result")
+    expect bos.is_visible("A title match can't end in a draw.")
+
+    bos.type("Bo's goals", "10")
+    bos.click("Report the result")
+    expect bos.texts(css(".report p"))
+      == ["Bo takes the belt, 10–7", "Reported by Bo. It counts once Ann confirms it."]
+    expect not bos.is_visible("Confirm the result") and champion_name(bo) == "Ann"
+
+    expect becomes_true(15s, () => anns.is_visible("Confirm the result"))
+    anns.click("Confirm the result")
+    expect anns.texts(css(".arena hgroup > *")) == ["Bo", "Champion since Mar 3, 2027 · Reign 2"]
+    expect anns.texts(css(".figures dd")) == ["0", "0", "Mar 10"]
+    anns.click("Join the line")
+    expect anns.texts(css(".line .name")) == ["Cy", "Ann"]
+  })
+}
+
+test "a defense is counted, and its loser rejoins only at the back" with test_tabs {
+  play(() => {
+    Office { ann, bo, cy, .. } = started_office()
+    pass_days(4)
+    ann.send(reporting(ann, 10, 4))
+    expect cy.open_tab("/").is_visible("Ann keeps the belt, 10–4")
+    bo.send(Server.results.confirm(seen_report(bo)))
+    expect names_in_line(bo) == ["Cy"]
+    bo.send(Server.line.join())
+    expect names_in_line(bo) == ["Cy", "Bo"]
+    expect bo.open_tab("/").texts(css(".figures dd")) == ["4", "1", "Mar 12"]
+  })
+}
+
+test "only the two players report and confirm, and never their own report" {
+  play(() => {
+    Office { referee, ann, cy, .. } = started_office()
+    outsider = "Only the champion and whoever is first in line can do that."
+    expect anonymous().send(reporting(cy, 0, 10)) fails e and e.kind is :signed_out
+    expect refusal(cy, reporting(cy, 0, 10)) == outsider and title_match(cy).offered.is_empty()
+
+    ann.send(reporting(ann, 10, 4))
+    confirming = Server.results.confirm(seen_report(ann))
+    expect refusal(ann, confirming) == "The other player has to confirm your report."
+    expect refusal(cy, confirming) == outsider and refusal(referee, confirming) == outsider
+  })
+}
+
+test "only its winner withdraws a report, and its loser can't walk away from it" with test_tabs {
+  play(() => {
+    Office { ann, bo, .. } = started_office()
+    bo.send(reporting(bo, 10, 4))
+    seen = seen_report(bo)
+    expect refusal(bo, Server.results.withdraw(seen)).contains("Only its winner can withdraw")
+    expect refusal(bo, Server.line.remove(id_of(bo))).contains("has to be settled")
+
+    ann.open_tab("/").click("Withdraw it")
+    expect refusal(ann, Server.results.confirm(seen)) == "That report no longer stands."
+  })
+}
+
+test "nobody confirms a score that they haven't seen" {
+  play(() => {
+    Office { ann, bo, .. } = started_office()
+    bo.send(reporting(bo, 9, 10))
+    seen = seen_report(ann)
+    bo.send(Server.results.withdraw(seen))
+    bo.send(reporting(bo, 0, 10))
+    expect ann.send(Server.results.confirm(seen)) fails e and e.code == "changed_elsewhere"
+  })
+}
+
+test "a result against someone who has lost the belt is refused, even if they've won it back" {
+  play(() => {
+    Office { ann, bo, cy, .. } = started_office()
+    stale = reporting(bo, 3, 10)
+    play_match(ann, bo, 3, 10)
+    expect refusal(bo, stale) == "Ann has already lost the belt, so that match is over."
+
+    ann.send(Server.line.join())
+    against_cy = reporting(bo, 10, 0)
+    play_match(bo, cy, 10, 0)
+    expect refusal(bo, against_cy) == "That match has already been decided or called off."
+    play_match(bo, ann, 8, 10)
+    bo.send(Server.line.join())
+    expect refusal(bo, stale) == "Ann has already lost the belt, so that match is over."
+  })
+}
+
+test "a report that arrives after the belt has moved tells its sender so" with test_tabs {
+  play(() => {
+    Office { ann, bo, .. } = started_office()
+    tab = ann.open_tab("/")
+    tab.type("Ann's goals", "10")
+    tab.type("Bo's goals", "2")
+    tab.set_network(:late_request(5s))
+    tab.click("Report the result")
+    play_match(ann, bo, 3, 10)
+    expect becomes_true(20s, () => tab.has_text(css("body"), "Ann has already lost the belt"))
+    wait(10s)  // The page has sent it twice by now, and the first copy is still on its way.
+    expect title_match(bo).report is none
+  })
+}
+
+test "of two reports at once, one stands and the other player is asked to answer it" {
+  play(() => {
+    Office { ann, bo, .. } = started_office()
+    (players, reports) = ([copy ann, copy bo], [reporting(ann, 10, 8), reporting(bo, 8, 10)])
+    simulate(only: [], () => {
+      answers = tasks.map_index(2, i => refusal(players[i], reports[i]))
+      expect answers.sorted() == ["", "A result has already been reported. Answer that one first."]
+      expect title_match(ann).report?.reporter.is_me == (answers[0] == "")
+    })
+  })
+}
+
+test "a defense counts once, whatever the network does" with test_tabs {
+  play(() => {
+    Office { ann, bo, .. } = started_office()
+    bo.send(reporting(bo, 10, 4))
+    tab = ann.open_tab("/")
+    tab.set_network(each(:lost_request(1), :lost_reply(1), :repeat(5s)))
+    tab.click("Confirm the result")
+    wait(45s)
+    expect ann.send(Server.belt.show()).champion?.defenses == 1 and names_in_line(bo) == ["Cy"]
+  })
+}
+
+test "the belt passes exactly once, even if the server crashes or its disk fails" {
+  play(() => {
+    Office { ann, bo, .. } = started_office()
+    bo.send(reporting(bo, 4, 10))
+    confirming = Server.results.confirm(seen_report(ann))
+    same_call = ann.with_header("idempotency-key", "confirming")
+    _ = simulate(() => same_call.post_call(confirming))
+    same_call.send(confirming)
+
+    kill()
+    start([])
+    expect champion_name(bo) == "Bo" and names_in_line(bo) == ["Cy"]
+    expect title_match(bo).id == MatchId { reign: 2, number: 2 }
+  })
+}

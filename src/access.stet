@@ -57,14 +57,15 @@ pub fn disabling_refusal(db: State, referee_id: Str, player_id: Str) -> Text? {
 
 // ## The title match
 
-pub type BoutAction = report | confirm | withdraw
+pub type BoutAction = report | confirm | withdraw | claim_forfeit
 
-pub fn bout_refusal(db: State, user: User, _today: Date, bout: Bout, action: BoutAction) -> Text? {
+pub fn bout_refusal(db: State, user: User, today: Date, bout: Bout, action: BoutAction) -> Text? {
   if not is_in_title_match(db, user.id) {
     return "Only the champion and whoever is first in line can do that."
   }
 
   match (action, bout.report) {
+    (:claim_forfeit, _) => forfeit_refusal(db, user, today, bout)
     (:report, none) => none
     (:report, some(_)) => "A result has already been reported. Answer that one first."
     (_, none) => "That report no longer stands."
@@ -79,4 +80,18 @@ fn answer_refusal(db: State, user: User, report: Report, action: BoutAction) -> 
     :withdraw if not is_winner => "Only its winner can withdraw a report."
     else => none
   }
+}
+
+fn forfeit_refusal(db: State, user: User, today: Date, bout: Bout) -> Text? {
+  if db.challenger_id() != user.id { return "Only the challenger can claim a forfeit." }
+  if today <= bout.due { return "The champion still has time to play you." }
+
+  // The champion's word only counts for something if it came in time.
+  report = bout.report else return none
+  is_credible = report.made_on <= bout.due or report.reporter_id == user.id
+  if is_credible and report.score.is_defense() {
+    return "The reported result has to be settled first."
+  }
+
+  none
 }

@@ -42,6 +42,10 @@ pub fn reporting(client: TestClient, champion: Goals, challenger: Goals) -> Expo
   Server.results.report(title_match(client).id, Score { champion, challenger })
 }
 
+pub fn claiming(client: TestClient) -> ExportCall<()> {
+  Server.results.claim_forfeit(title_match(client).id)
+}
+
 pub fn seen_report(client: TestClient) -> Seen<ReportedScore> {
   Seen.of(title_match(client).report?.reported else panic("nothing has been reported"))
 }

@@ -25,6 +25,12 @@ export mutation withdraw(user: User, edit db: State, edit tx: Tx, seen: Seen<Rep
   db.bout = Bout { ..bout, report: none }
 }
 
+export mutation claim_forfeit(user: User, edit db: State, edit tx: Tx, id: MatchId) {
+  today = db.today(tx.now)
+  bout = bout_to_act_on(db, user, today, id, :claim_forfeit)
+  settle(edit db, bout, :forfeit, today)
+}
+
 // Returns the match that the user was looking at, if it's still on and they may do this to it.
 fn bout_to_act_on(db: State, user: User, today: Date, id: MatchId, action: BoutAction) -> Bout {
   if id.reign < db.reigns.size() and db.reigns.get(id.reign) is some(ended) {

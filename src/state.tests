@@ -165,3 +165,10 @@ test "a result is never removed" {
   force_result(edit before, :played(defense))
   expect broken_rule(before, "ref", db => db.results.remove((1, 1))).contains("history")
 }
+
+test "a forfeit is the challenger's, after the due date, unless they were beaten in time" {
+  expect broken_rule(sample(), "bo", day: 10, db => force_result(edit db, :forfeit)) == ""
+  beaten = sample_with(report_by("ann", defense, day: 9))
+  (before, user_id, day) = each((sample(), "bo", 9), (sample(), "ref", 10), (beaten, "bo", 10))
+  expect broken_rule(before, user_id, day, db => force_result(edit db, :forfeit)).contains("earned")
+}

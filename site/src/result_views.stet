@@ -1,5 +1,6 @@
 // Reporting a result, and answering a report.
 import calls
+import widgets/dialog
 import ../../src/bouts { TitleMatch, WaitingReport }
 import ../../src/outcomes { Score }
 import ../../src/results
@@ -54,4 +55,21 @@ fn next_step(bout: TitleMatch, report: WaitingReport) -> Text {
   } else {
     "It counts once {other.name} confirms it."
   }
+}
+
+pub view ForfeitPanel(bout: TitleMatch) {
+  action claim_belt() {
+    skip if running
+
+    detail = "The history will show that you took it without playing."
+    if await dialog.confirm("Take the belt by forfeit?", detail: detail, accept: "Claim the belt") {
+      await Server.results.claim_forfeit(bout.id)
+    }
+  }
+
+  <div class="notice stack">
+    <p><strong>"{bout.champion.name} is out of time"</strong></p>
+    <p class="muted">"The belt is yours to claim, unless you'd still rather play for it."</p>
+    <div class="row"><button on.click={claim_belt()}>"Claim the belt by forfeit"</button></div>
+  </div>
 }

@@ -55,7 +55,15 @@ fn results_are_earned(before: State, after: State, tx: Tx) -> Bool {
 }
 
 fn is_earned(before: State, tx: Tx, bout: Bout, outcome: Outcome) -> Bool {
-  :played(score) = outcome else return false
+  :played(score) = outcome else return is_forfeit_earned(before, tx, bout)
   report = bout.report else return false
   is_by_contender(before, tx) and report.reporter_id != tx.user_id and report.score == score
+}
+
+fn is_forfeit_earned(before: State, tx: Tx, bout: Bout) -> Bool {
+  if bout.report is some(report) and report.made_on <= bout.due and report.score.is_defense() {
+    return false
+  }
+
+  before.line.first() == tx.user_id and before.today(tx.now) > bout.due
 }

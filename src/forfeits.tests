@@ -1,0 +1,91 @@
+import tasks
+import test_tabs { css }
+import server/scenarios { kill, move_clock, start, wait }
+import ./main { play }
+import ./office {
+  Office, champion_name, claiming, names_in_line, pass_days, refusal, reporting, seen_report,
+  started_office, title_match,
+}
+import ./results
+
+with scenarios
+
+test "the challenger claims the belt once the due date is over, and not a minute sooner"
+    with test_tabs {
+  play(() => {
+    Office { ann, bo, cy, .. } = started_office()
+    pass_days(7)
+    move_clock(14h + 58m)  // It's 23:58 on the due date.
+    tab = bo.open_tab("/")
+    expect not tab.is_visible("Claim the belt by forfeit")
+    expect refusal(bo, claiming(bo)) == "The champion still has time to play you."
+
+    wait(6m)
+    expect refusal(ann, claiming(ann)) == "Only the challenger can claim a forfeit."
+    expect refusal(cy, claiming(cy)).contains("whoever is first in line")
+    tab.click("Claim the belt by forfeit")
+    tab.click("Claim the belt")
+    expect tab.texts(css(".arena hgroup > *")) == ["Bo", "Champion since Mar 9, 2027 · Reign 2"]
+    expect tab.texts(css(".figures dd")) == ["0", "0", "Mar 16"] and names_in_line(bo) == ["Cy"]
+  })
+}
+
+test "a forfeit against someone who has lost the belt is refused, after a restart too" {
+  play(() => {
+    Office { bo, cy, .. } = started_office()
+    pass_days(8)
+    against_ann = claiming(bo)
+    bo.send(against_ann)
+    kill()
+    start([])
+    expect refusal(cy, against_ann) == "Ann has already lost the belt, so that match is over."
+    expect refusal(cy, claiming(cy)) == "The champion still has time to play you."
+  })
+}
+
+test "a beaten challenger can't ignore the report and claim a forfeit" {
+  play(() => {
+    Office { ann, bo, .. } = started_office()
+    pass_days(7)
+    ann.send(reporting(ann, 10, 3))
+    pass_days(1)
+    expect refusal(bo, claiming(bo)) == "The reported result has to be settled first."
+  })
+}
+
+test "a challenger who has admitted a late defeat can't claim a forfeit" {
+  play(() => {
+    bo = started_office().bo
+    pass_days(8)
+    bo.send(reporting(bo, 10, 3))
+    expect refusal(bo, claiming(bo)) == "The reported result has to be settled first."
+  })
+}
+
+test "a champion can't stall by ignoring a defeat, or by making up a late win" {
+  play(() => {
+    Office { ann, bo, .. } = started_office()
+    is_ignoring = each(true, false)
+    if is_ignoring { bo.send(reporting(bo, 3, 10)) }
+    pass_days(8)
+    if not is_ignoring { ann.send(reporting(ann, 10, 0)) }
+    bo.send(claiming(bo))
+    expect champion_name(bo) == "Bo" and title_match(bo).report is none
+  })
+}
+
+test "of a confirmation and a forfeit at once, just one passes the belt" {
+  play(() => {
+    Office { ann, bo, .. } = started_office()
+    bo.send(reporting(bo, 3, 10))
+    pass_days(8)
+    (players, sent) =
+      ([copy ann, copy bo], [Server.results.confirm(seen_report(ann)), claiming(bo)])
+    simulate(only: [], () => {
+      answers = tasks.map_index(2, i => refusal(players[i], sent[i]))
+      expect answers.sorted() == ["", "Ann has already lost the belt, so that match is over."]
+    })
+
+    expect title_match(bo).id.reign == 2
+  })
+}

@@ -57,9 +57,12 @@ pub fn disabling_refusal(db: State, referee_id: Str, player_id: Str) -> Text? {
 
 // ## The title match
 
-pub type BoutAction = report | confirm | withdraw | claim_forfeit
+pub type BoutAction = report | confirm | withdraw | dispute | claim_forfeit | referee
+
+const report_is_gone = "That report no longer stands."
 
 pub fn bout_refusal(db: State, user: User, today: Date, bout: Bout, action: BoutAction) -> Text? {
+  if action is :referee { return ruling_refusal(db, user, today, bout) }
   if not is_in_title_match(db, user.id) {
     return "Only the champion and whoever is first in line can do that."
   }
@@ -68,16 +71,21 @@ pub fn bout_refusal(db: State, user: User, today: Date, bout: Bout, action: Bout
     (:claim_forfeit, _) => forfeit_refusal(db, user, today, bout)
     (:report, none) => none
     (:report, some(_)) => "A result has already been reported. Answer that one first."
-    (_, none) => "That report no longer stands."
+    (_, none) => report_is_gone
     (_, some(report)) => answer_refusal(db, user, report, action)
   }
 }
 
 fn answer_refusal(db: State, user: User, report: Report, action: BoutAction) -> Text? {
+  if report.is_disputed {
+    return "That report is disputed, so a referee has to decide it."
+  }
+
   is_winner = report.score.is_defense() == (db.champion_id() == user.id)
   match action {
     :confirm if report.reporter_id == user.id => "The other player has to confirm your report."
     :withdraw if not is_winner => "Only its winner can withdraw a report."
+    :dispute if is_winner => "That report says that you won. If it's wrong, withdraw it."
     else => none
   }
 }
@@ -89,9 +97,16 @@ fn forfeit_refusal(db: State, user: User, today: Date, bout: Bout) -> Text? {
   // The champion's word only counts for something if it came in time.
   report = bout.report else return none
   is_credible = report.made_on <= bout.due or report.reporter_id == user.id
-  if is_credible and report.score.is_defense() {
+  if is_credible and (report.score.is_defense() or report.is_disputed) {
     return "The reported result has to be settled first."
   }
 
   none
+}
+
+fn ruling_refusal(db: State, user: User, today: Date, bout: Bout) -> Text? {
+  if refereeing_refusal(db, user) is some(reason) { return reason }
+  report = bout.report else return report_is_gone
+  if report.is_disputed or today > bout.due { return none }
+  "The players still have time to settle this themselves."
 }

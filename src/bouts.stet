@@ -16,7 +16,7 @@ pub fn MatchId.new(db: State, bout: Bout) -> MatchId {
 // What someone was looking at when they answered a report.
 pub data ReportedScore { id: MatchId, score: Score }
 
-pub data WaitingReport { reported: ReportedScore, reporter: Player }
+pub data WaitingReport { reported: ReportedScore, reporter: Player, is_disputed: Bool }
 
 pub data TitleMatch {
   id: MatchId,
@@ -39,6 +39,7 @@ export query current(user: User, db: State, now: Now) -> TitleMatch? {
     report: bout.report.map(report => WaitingReport {
       reported: ReportedScore { id: MatchId(db, bout), score: report.score },
       reporter: Player(db, user, report.reporter_id),
+      is_disputed: report.is_disputed,
     }),
     offered: BoutAction.all.filter(it => access.bout_refusal(db, user, today, bout, it) is none),
   }

@@ -25,6 +25,30 @@ export mutation withdraw(user: User, edit db: State, edit tx: Tx, seen: Seen<Rep
   db.bout = Bout { ..bout, report: none }
 }
 
+export mutation dispute(user: User, edit db: State, edit tx: Tx, seen: Seen<ReportedScore>) {
+  (bout, waiting) = report_to_answer(db, user, db.today(tx.now), seen, :dispute)
+  db.bout = Bout { ..bout, report: Report { ..waiting, is_disputed: true } }
+}
+
+// A referee gives the true score, which needn't be the one that was reported.
+export mutation decide(
+  user: User,
+  edit db: State,
+  edit tx: Tx,
+  seen: Seen<ReportedScore>,
+  score: Score,
+) {
+  today = db.today(tx.now)
+  (bout, _) = report_to_answer(db, user, today, seen, :referee)
+  settle(edit db, bout, :played(score), today)
+}
+
+// A referee finds that no match was played. The due date stands, so a false report buys no time.
+export mutation throw_out(user: User, edit db: State, edit tx: Tx, seen: Seen<ReportedScore>) {
+  (bout, _) = report_to_answer(db, user, db.today(tx.now), seen, :referee)
+  db.bout = Bout { ..bout, report: none }
+}
+
 export mutation claim_forfeit(user: User, edit db: State, edit tx: Tx, id: MatchId) {
   today = db.today(tx.now)
   bout = bout_to_act_on(db, user, today, id, :claim_forfeit)

@@ -27,7 +27,7 @@ pub data Reign { champion_id: Text, began: Date }
 pub data Bout { number: Int, set_on: Date, days: DaysToDefend, due: Date, report: Report? = none }
 
 // A score that one player has given, and that doesn't count yet.
-pub data Report { score: Score, reporter_id: Text, made_on: Date }
+pub data Report { score: Score, reporter_id: Text, made_on: Date, is_disputed: Bool = false }
 
 pub data Result { challenger_id: Text, decided_on: Date, outcome: Outcome }
 

@@ -172,3 +172,14 @@ test "a forfeit is the challenger's, after the due date, unless they were beaten
   (before, user_id, day) = each((sample(), "bo", 9), (sample(), "ref", 10), (beaten, "bo", 10))
   expect broken_rule(before, user_id, day, db => force_result(edit db, :forfeit)).contains("earned")
 }
+
+test "a disputed report stays disputed, and only a referee settles it" {
+  disputed = sample_with(Report { ..report_by("bo", upset), is_disputed: true })
+  expect broken_rule(disputed, "ref", db => force_result(edit db, :played(defense))) == ""
+  expect broken_rule(disputed, "ann", db => force_result(edit db, :played(upset)))
+    .contains("earned")
+  expect broken_rule(disputed, "bo", day: 10, db => force_result(edit db, :forfeit))
+    .contains("earned")
+  expect broken_rule(disputed, "bo", db => put_report(edit db, report_by("bo", upset)))
+    .contains("reports are")
+}

@@ -24,6 +24,15 @@ view ScoreFields(bout: TitleMatch) {
 pub view ReportPanel(bout: TitleMatch, report: WaitingReport) {
   live decision = calls.deciding_on(report.reported)
 
+  action dispute() {
+    skip if running
+
+    detail = "Only a referee can settle it then. If it's a slip, ask its winner to withdraw it."
+    if await dialog.confirm("Dispute this report?", detail: detail, accept: "Dispute it") {
+      await Server.results.dispute(@decision.seen)
+    }
+  }
+
   <div class="notice stack report">
     <p role="status"><strong>{summary(bout, report.reported.score)}</strong></p>
     <p class="muted">"Reported by {report.reporter.name}. {next_step(bout, report)}"</p>
@@ -36,8 +45,27 @@ pub view ReportPanel(bout: TitleMatch, report: WaitingReport) {
       if bout.offered.has(:withdraw) {
         <button on.click={await Server.results.withdraw(@decision.seen)}>"Withdraw it"</button>
       }
+      if bout.offered.has(:dispute) { <button on.click={dispute()}>"Call the referee"</button> }
     </div>
   </div>
+  if bout.offered.has(:referee) { <RulingForm bout={bout} report={report}/> }
+}
+
+view RulingForm(bout: TitleMatch, report: WaitingReport) {
+  live decision = calls.deciding_on(report.reported)
+
+  <form key={bout.id.number} on.submit={await Server.results.decide(@decision.seen, form)}>
+    <p>
+      "It's your call, referee. Enter the true score, or throw the report out if they never played."
+    </p>
+    <ScoreFields bout={bout}/>
+    <footer>
+      <button class="primary">"Make this the result"</button>
+      <button type="button" on.click={await Server.results.throw_out(@decision.seen)}>
+        "Throw the report out"
+      </button>
+    </footer>
+  </form>
 }
 
 fn summary(bout: TitleMatch, score: Score) -> Text {
@@ -49,6 +77,7 @@ fn summary(bout: TitleMatch, score: Score) -> Text {
 }
 
 fn next_step(bout: TitleMatch, report: WaitingReport) -> Text {
+  if report.is_disputed { return "It's disputed, so a referee will decide." }
   other = if report.reporter.id == bout.champion.id { bout.challenger } else { bout.champion }
   if other.is_me {
     "It counts once you confirm it."

@@ -27,7 +27,8 @@ fn reports_are_honest(before: State, after: State, tx: Tx) -> Bool {
     (none, some(made)) => is_by_contender(before, tx)
       and made.reporter_id == tx.user_id
       and made.made_on == before.today(tx.now)
-    (some(earlier), some(later)) => earlier == later
+    (some(earlier), some(later)) => later == earlier
+      or later == Report { ..earlier, is_disputed: true }
     (some(gone), none) => is_by_winner(before, tx, gone)
       or is_by_neutral_referee(before, tx)
       or new_result(before, after) is not none
@@ -57,11 +58,20 @@ fn results_are_earned(before: State, after: State, tx: Tx) -> Bool {
 fn is_earned(before: State, tx: Tx, bout: Bout, outcome: Outcome) -> Bool {
   :played(score) = outcome else return is_forfeit_earned(before, tx, bout)
   report = bout.report else return false
-  is_by_contender(before, tx) and report.reporter_id != tx.user_id and report.score == score
+  if is_by_neutral_referee(before, tx) {
+    return report.is_disputed or before.today(tx.now) > bout.due
+  }
+
+  is_by_contender(before, tx)
+    and report.reporter_id != tx.user_id
+    and report.score == score
+    and not report.is_disputed
 }
 
 fn is_forfeit_earned(before: State, tx: Tx, bout: Bout) -> Bool {
-  if bout.report is some(report) and report.made_on <= bout.due and report.score.is_defense() {
+  if bout.report is some(report)
+      and report.made_on <= bout.due
+      and (report.score.is_defense() or report.is_disputed) {
     return false
   }
 

@@ -1,0 +1,87 @@
+import test_tabs { css }
+import server/scenarios
+import ./belt
+import ./line
+import ./main { play }
+import ./office {
+  Office, champion_name, claiming, id_of, names_in_line, new_office, pass_days, refusal, reporting,
+  seen_report, started_office, title_match,
+}
+import ./outcomes { Score }
+import ./results
+
+with scenarios
+
+const defense = Score { champion: 10, challenger: 5 }
+
+test "a false report is disputed, holds up the forfeit, and is put right by the referee"
+    with test_tabs {
+  play(() => {
+    Office { referee, ann, bo, .. } = started_office()
+    bo.send(reporting(bo, 5, 10))
+    anns = ann.open_tab("/")
+    anns.click("Call the referee")
+    anns.click("Dispute it")
+    expect anns.is_visible("Reported by Bo. It's disputed, so a referee will decide.")
+
+    pass_days(8)
+    expect refusal(bo, claiming(bo)) == "The reported result has to be settled first."
+    expect refusal(bo, Server.results.withdraw(seen_report(bo))).contains("a referee has to decide")
+
+    desk = referee.open_tab("/")
+    desk.type("Ann's goals", "10")
+    desk.type("Bo's goals", "5")
+    desk.click("Make this the result")
+    expect desk.texts(css(".arena h1, .figures dd")) == ["Ann", "8", "1", "Mar 16"]
+    expect names_in_line(bo) == ["Cy"]
+  })
+}
+
+test "throwing a report out leaves the due date as it was" with test_tabs {
+  play(() => {
+    Office { referee, ann, bo, .. } = started_office()
+    ann.send(reporting(ann, 10, 0))
+    expect refusal(ann, Server.results.dispute(seen_report(ann))).contains("withdraw it")
+    bo.send(Server.results.dispute(seen_report(bo)))
+    pass_days(8)
+    referee.open_tab("/").click("Throw the report out")
+    bo.send(claiming(bo))
+    expect champion_name(bo) == "Bo"
+  })
+}
+
+test "a player who reports their own defeat by mistake can stop it being confirmed" {
+  play(() => {
+    Office { ann, bo, .. } = started_office()
+    ann.send(reporting(ann, 5, 10))
+    ann.send(Server.results.dispute(seen_report(ann)))
+    expect refusal(bo, Server.results.confirm(seen_report(bo))).contains("a referee has to decide")
+  })
+}
+
+test "a referee leaves an undisputed report to the players until the due date has passed" {
+  play(() => {
+    Office { referee, ann, cy, .. } = started_office()
+    ann.send(reporting(ann, 10, 5))
+    seen = seen_report(ann)
+    ruling = each(Server.results.decide(seen, defense), Server.results.throw_out(seen))
+    pass_days(7)
+    expect refusal(referee, ruling) == "The players still have time to settle this themselves."
+    pass_days(1)
+    expect refusal(cy, ruling) == "Only a referee can do that."
+    referee.send(ruling)
+    expect title_match(ann).report is none
+  })
+}
+
+test "a referee can't decide their own match" {
+  play(() => {
+    Office { referee, bo, .. } = new_office()
+    referee.send(Server.belt.name_first_champion(id_of(referee)))
+    bo.send(Server.line.join())
+    bo.send(reporting(bo, 5, 10))
+    referee.send(Server.results.dispute(seen_report(bo)))
+    expect refusal(referee, Server.results.decide(seen_report(bo), defense))
+      == "You're in the title match, so another referee has to do that."
+  })
+}

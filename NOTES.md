@@ -7,6 +7,7 @@ The brief is silent on these. Each says what the app does for now.
 - **What if the players disagree about a result, or one never answers?** A referee gives the true score or throws the report out, once its loser has disputed it or the due date has passed. That's the only way that a result counts without the other player's confirmation.
 - **Can the belt be claimed by forfeit while a result is waiting?** Not if it's disputed, or is a win for the champion, since a beaten challenger could then ignore it and take the belt. But a report that the champion makes after the due date holds nothing up.
 - **Whose holidays count?** Both players'. Otherwise a challenger could stay away and come back to claim a forfeit.
+- **What does "beforehand" mean?** Both things: an excused holiday can't start in the past, and it doesn't move a due date that has passed.
 - **Who may have an account?** Anyone who can reach the server and confirm an email address. share/joining.stet can make it invitation only.
 
 ## Rules that must always hold

@@ -110,3 +110,10 @@ fn ruling_refusal(db: State, user: User, today: Date, bout: Bout) -> Text? {
   if report.is_disputed or today > bout.due { return none }
   "The players still have time to settle this themselves."
 }
+
+// ## Holidays
+
+pub fn excusing_refusal(db: State, user: User, player_id: Str) -> Text? {
+  if refereeing_refusal(db, user) is some(reason) { return reason }
+  if player_id == user.id { "Another referee has to decide on your own holiday." } else { none }
+}

@@ -4,6 +4,7 @@ import server/scenarios { TestClient, day, move_clock }
 import ./account { joined, signed_in }
 import ./belt
 import ./bouts { ReportedScore, TitleMatch }
+import ./calendar { Span, march }
 import ./line
 import ./outcomes { Goals, Score }
 import ./players
@@ -59,6 +60,8 @@ pub fn play_match(
   challenger.send(reporting(challenger, champions_goals, challengers_goals))
   champion.send(Server.results.confirm(seen_report(champion)))
 }
+
+pub fn in_march(first: Int, last: Int) -> Span { Span { first: march(first), last: march(last) } }
 
 pub fn pass_days(days: Int) { move_clock(day * days) }
 

@@ -16,7 +16,16 @@ pub State is saved_state.Stored {
 
   fn rules(before: State, after: State, edit tx: Tx) {
     // A new field won't compile until it's listed here, as a reminder to give it a rule.
-    State { names, reigns: _, results: _, line: _, bout: _, bouts_set: _, house_rules: _ } = after
+    State {
+      names,
+      reigns: _,
+      results: _,
+      line: _,
+      bout: _,
+      bouts_set: _,
+      house_rules: _,
+      holidays: _,
+    } = after
 
     only_own_name = names.all_changes(before.names, (id, _, _) => id == tx.user_id)
     tx.guard_rule(
@@ -50,6 +59,12 @@ pub State is saved_state.Stored {
 
     agreement = tx.keeps_rule("every result is earned", results_are_earned(before, after, tx))
     proved require agreement
+
+    deadline = tx.keeps_rule("a due date only moves beforehand", due_date_holds(before, after, tx))
+    proved require deadline
+
+    excuses = tx.keeps_rule("holidays are excused beforehand", holidays_are_fair(before, after, tx))
+    proved require excuses
   }
 
   // These are true of an empty State, and each change keeps them true. A new release also tests

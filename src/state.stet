@@ -10,7 +10,7 @@ import time { Date }
 import server/members
 import server/saved_state { Tx }
 import server/store
-import ./calendar { DaysToDefend }
+import ./calendar { DaysToDefend, Span }
 import ./outcomes { Outcome, Score }
 import ./roles { Role }
 
@@ -31,6 +31,8 @@ pub data Report { score: Score, reporter_id: Text, made_on: Date, is_disputed: B
 
 pub data Result { challenger_id: Text, decided_on: Date, outcome: Outcome }
 
+pub data Holiday { days: Span, referee_id: Text }
+
 pub data HouseRules { days_to_defend: DaysToDefend = 7, time_zone: Text = "UTC" }
 
 pub type State {
@@ -44,6 +46,7 @@ pub type State {
   pub bout: Bout? = none,
   bouts_set: Int = 0,
   pub house_rules: HouseRules = HouseRules {},
+  pub holidays: store.Table<(Text, Date), Holiday> = store.Table(),  // by player and first day
 }
 
 pub State is store.Tables

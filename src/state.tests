@@ -1,7 +1,6 @@
 // These tests break each rule in rules.stet on purpose. The mutations never do, so nothing else
 // would notice if a rule were weakened or removed.
-
-fn march(day: Int) -> Date { Date.of(2027, 3, day) else panic("March has no such day") }
+import ./calendar { march }
 
 // Returns the first rule that the edit breaks on that day of March, or "" if it's allowed. The
 // user "ref" is a referee.
@@ -182,4 +181,38 @@ test "a disputed report stays disputed, and only a referee settles it" {
     .contains("earned")
   expect broken_rule(disputed, "bo", db => put_report(edit db, report_by("bo", upset)))
     .contains("reports are")
+}
+
+fn postpone(edit db: State) {
+  if edit db.bout is some(bout) { bout.due = march(20) }
+}
+
+test "only a referee moves a due date, and not once it has passed" {
+  expect broken_rule(sample(), "ref", day: 9, postpone) == ""
+  (user_id, day) = each(("ann", 9), ("ref", 10))
+  expect broken_rule(sample(), user_id, day, postpone).contains("due date")
+}
+
+fn put_holiday(edit db: State, player_id: Str, first: Int, last: Int = 20) {
+  days = Span { first: march(first), last: march(last) }
+  db.holidays.put((player_id, days.first), Holiday { days, referee_id: "ref" })
+}
+
+test "a holiday is excused by a referee who isn't taking it, and can't be backdated or stretched" {
+  expect broken_rule(sample(), "ref", db => put_holiday(edit db, "ann", 5)) == ""
+  (user_id, player_id, first) = each(("cy", "ann", 5), ("ref", "ref", 5), ("ref", "ann", 4))
+  expect broken_rule(sample(), user_id, db => put_holiday(edit db, player_id, first))
+    .contains("holidays")
+
+  var before = sample()
+  put_holiday(edit before, "ann", 2, last: 3)
+  expect broken_rule(before, "ref", db => put_holiday(edit db, "ann", 2)).contains("holidays")
+}
+
+test "a referee in the title match has none of a referee's powers" {
+  var before = sample()
+  if each(true, false) { put_reign(edit before, 1, "ref", 2) } else { before.line[0] = "ref" }
+  expect broken_rule(before, "ref", postpone).contains("due date")
+  expect broken_rule(before, "ref", db => put_holiday(edit db, "cy", 5)).contains("holidays")
+  expect broken_rule(before, "ref", db => db.line.truncate(2)).contains("pushed out")
 }

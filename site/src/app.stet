@@ -4,6 +4,7 @@ import site
 import ./layout { Doorway }
 import ./account_screen
 import ./belt_screen
+import ./holidays_screen
 import ./people_screen
 import ./reset_screens
 import ./sign_in { SignInForm }

@@ -9,3 +9,20 @@ fn is_by_contender(before: State, tx: Tx) -> Bool {
 fn is_by_neutral_referee(before: State, tx: Tx) -> Bool {
   tx.role >= Role.referee.rank() and not is_by_contender(before, tx)
 }
+
+fn due_date_holds(before: State, after: State, tx: Tx) -> Bool {
+  if not has_same_contenders(before, after) { return true }
+  bout = before.bout else return true
+  after.bout?.due == bout.due
+    or (is_by_neutral_referee(before, tx) and before.today(tx.now) <= bout.due)
+}
+
+// A holiday is someone else's to grant, and isn't backdated. After that it can only get shorter.
+fn holidays_are_fair(before: State, after: State, tx: Tx) -> Bool {
+  after.holidays.all_changes(before.holidays, (key, old_row, new_row) => {
+    if not is_by_neutral_referee(before, tx) or key.0 == tx.user_id { return false }
+    days = new_row?.days else return true
+    earlier = old_row?.days else return before.today(tx.now) <= days.first
+    days.first == earlier.first and days.last <= earlier.last
+  })
+}

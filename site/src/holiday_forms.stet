@@ -1,0 +1,31 @@
+// The forms on the holidays screen.
+import locale
+import time
+import ../../src/calendar { Span }
+import ../../src/holidays
+import ./layout { Field }
+import ./player_views { PlayerSelect }
+
+pub view ExcuseForm() {
+  <form
+    class="card"
+    on.submit={
+      await Server.holidays.excuse(form)
+      form.reset()
+    }
+  >
+    <h2>"Excuse a holiday"</h2>
+    <PlayerSelect label="Player"/>
+    <div class="pair">
+      <Field label="First day" name="first" type="date" required/>
+      <Field label="Last day" name="last" type="date" required/>
+    </div>
+    <button>"Excuse it"</button>
+  </form>
+}
+
+pub fn span_text(days: Span) -> Text {
+  if days.first == days.last { return "{locale.date(days.first)} · 1 day" }
+  count = time.days_between(days.first, days.last) + 1
+  "{locale.date(days.first, :month_and_day)} to {locale.date(days.last)} · {count} days"
+}

@@ -1,0 +1,72 @@
+// Who is away, and what that does to the next match.
+import avatar { Avatar }
+import calls
+import locale
+import time { Date }
+import widgets/dialog
+import ../../src/bouts { TitleMatch }
+import ../../src/holidays { ListedHoliday }
+import ./holiday_forms { ExcuseForm, span_text }
+import ./layout { Shell }
+import ./player_views { PlayerName }
+
+view HolidaysScreen() at "/holidays" in Shell {
+  live shown = await Server.holidays.upcoming()
+  live bout = await Server.bouts.current()
+
+  <title>"Holidays"</title>
+  <hgroup>
+    <h1>"Holidays"</h1>
+    <p>"The clock stops while either player of the title match is on an excused holiday."</p>
+  </hgroup>
+  if @bout is some(bout) { <p class="alert deadline">{deadline(bout)}</p> }
+  <div class="ringside">
+    <section class="card stack">
+      <h2>"Excused"</h2>
+      if @shown.excused.is_empty() {
+        <p class="empty">"Nobody has a holiday coming up."</p>
+      } else {
+        <ul class="list excused">
+          for listed in @shown.excused key "{listed.player.id} {listed.absence.days.first}" {
+            <HolidayRow listed={listed} today={@shown.today}/>
+          }
+        </ul>
+      }
+    </section>
+    if @shown.may_excuse { <ExcuseForm/> }
+  </div>
+}
+
+fn deadline(bout: TitleMatch) -> Text {
+  (players, due) = ("{bout.champion.name} vs {bout.challenger.name}", locale.date(bout.due))
+  if bout.days_left >= 0 { return "{players} is due by {due}." }
+  "{players} was due by {due}. It's too late for a holiday to change that."
+}
+
+view HolidayRow(listed: ListedHoliday, today: Date) {
+  live decision = calls.deciding_on(listed.absence)
+  live has_begun = listed.absence.days.first <= today
+  live verb = if @has_begun { "Cut short" } else { "Cancel" }
+  live label = "{@verb} {listed.player.name}'s holiday"
+
+  action end() {
+    skip if running
+
+    detail = "Its days after today will count again, so a match may be due sooner."
+    if await dialog.confirm("{@label}?", detail: detail, accept: "Yes", decline: "Keep it") {
+      await Server.holidays.end(@decision.seen)
+    }
+  }
+
+  <li>
+    <Avatar name={listed.player.name}/>
+    <div>
+      <p><PlayerName player={listed.player}/></p>
+      <small>"{span_text(listed.absence.days)} · excused by {listed.referee}"</small>
+    </div>
+    if @has_begun { <span class="badge warning">"Away now"</span> }
+    if listed.may_end {
+      <button class="ghost small" aria-label={@label} on.click={end()}>{@verb}</button>
+    }
+  </li>
+}

@@ -3,8 +3,9 @@
 import calls
 import time { Date }
 import server/backend { User }
+import server/private_rows
 import ./roles { Role }
-import ./state { Bout, Report, State }
+import ./state { Bout, HolidayRequest, Report, State }
 
 pub fn check(refusal: Text?) {
   if refusal is some(reason) { fail calls.forbidden(reason) }
@@ -116,4 +117,13 @@ fn ruling_refusal(db: State, user: User, today: Date, bout: Bout) -> Text? {
 pub fn excusing_refusal(db: State, user: User, player_id: Str) -> Text? {
   if refereeing_refusal(db, user) is some(reason) { return reason }
   if player_id == user.id { "Another referee has to decide on your own holiday." } else { none }
+}
+
+// A reason may be personal, so this is the only function that can look inside a request.
+pub fn request(db: State, user: User, player_id: Str) -> HolidayRequest? {
+  claim if result is not none { player_id == user.id or user.role >= Role.referee.rank() }
+
+  if player_id != user.id and user.role < Role.referee.rank() { return none }
+  stored = try db.requests.get(player_id)
+  copy stored.read(private_rows.read_as(player_id))
 }

@@ -9,6 +9,7 @@ import ./holidays
 import ./line
 import ./people
 import ./players
+import ./requests
 import ./reset
 import ./results
 import ./state { database }
@@ -29,6 +30,7 @@ pub fn add(edit router: backend.Router) {
   line.add_routes(edit router)
   people.add_routes(edit router)
   players.add_routes(edit router)
+  requests.add_routes(edit router)
   reset.add_routes(edit router)
   results.add_routes(edit router)
   backend.add_sign_out(edit router, database)

@@ -25,6 +25,7 @@ pub State is saved_state.Stored {
       bouts_set: _,
       house_rules: _,
       holidays: _,
+      requests: _,
     } = after
 
     only_own_name = names.all_changes(before.names, (id, _, _) => id == tx.user_id)
@@ -65,6 +66,9 @@ pub State is saved_state.Stored {
 
     excuses = tx.keeps_rule("holidays are excused beforehand", holidays_are_fair(before, after, tx))
     proved require excuses
+
+    asking = tx.keeps_rule("a request is its player's own", requests_are_own(before, after, tx))
+    proved require asking
   }
 
   // These are true of an empty State, and each change keeps them true. A new release also tests

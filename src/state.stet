@@ -8,6 +8,7 @@ part rules/referee_rules
 
 import time { Date }
 import server/members
+import server/private_rows { Private }
 import server/saved_state { Tx }
 import server/store
 import ./calendar { DaysToDefend, Span }
@@ -33,6 +34,9 @@ pub data Result { challenger_id: Text, decided_on: Date, outcome: Outcome }
 
 pub data Holiday { days: Span, referee_id: Text }
 
+pub type Reason = Text where it.char_count() <= 200, "Keep the note to 200 characters."
+pub data HolidayRequest { days: Span, reason: Reason, is_declined: Bool = false }
+
 pub data HouseRules { days_to_defend: DaysToDefend = 7, time_zone: Text = "UTC" }
 
 pub type State {
@@ -47,6 +51,7 @@ pub type State {
   bouts_set: Int = 0,
   pub house_rules: HouseRules = HouseRules {},
   pub holidays: store.Table<(Text, Date), Holiday> = store.Table(),  // by player and first day
+  pub requests: store.Table<Text, Private<HolidayRequest>> = store.Table(),  // by player
 }
 
 pub State is store.Tables

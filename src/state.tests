@@ -216,3 +216,19 @@ test "a referee in the title match has none of a referee's powers" {
   expect broken_rule(before, "ref", db => put_holiday(edit db, "cy", 5)).contains("holidays")
   expect broken_rule(before, "ref", db => db.line.truncate(2)).contains("pushed out")
 }
+
+fn put_request(edit db: State, player_id: Str, owner_id: Str) {
+  days = Span { first: march(8), last: march(9) }
+  db.requests.put(player_id, Private(owner_id, HolidayRequest { days, reason: "" }))
+}
+
+test "a request is made by its own player, and removed only by them or a referee" {
+  expect broken_rule(sample(), "cy", db => put_request(edit db, "cy", "cy")) == ""
+  expect broken_rule(sample(), "ref", db => put_request(edit db, "cy", "cy")).contains("request")
+  expect broken_rule(sample(), "cy", db => put_request(edit db, "cy", "bo")).contains("request")
+
+  var before = sample()
+  put_request(edit before, "cy", "cy")
+  expect broken_rule(before, "ref", db => db.requests.remove("cy")) == ""
+  expect broken_rule(before, "di", db => db.requests.remove("cy")).contains("request")
+}

@@ -3,8 +3,30 @@ import locale
 import time
 import ../../src/calendar { Span }
 import ../../src/holidays
+import ../../src/requests
 import ./layout { Field }
 import ./player_views { PlayerSelect }
+
+pub view AskForm() {
+  <form
+    class="card"
+    on.submit={
+      await Server.requests.ask(form)
+      form.reset()
+    }
+  >
+    <h2>"Going away?"</h2>
+    <div class="pair">
+      <Field label="Away from" name="first" type="date" required/>
+      <Field label="Away through" name="last" type="date" required/>
+    </div>
+    <Field label="Note for the referees" name="reason" placeholder="Optional" data-never-store=""/>
+    <p class="muted">
+      "A referee has to say yes by your first day. Other players see only the dates, and only then."
+    </p>
+    <button class="primary">"Ask the referees"</button>
+  </form>
+}
 
 pub view ExcuseForm() {
   <form

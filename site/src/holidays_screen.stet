@@ -6,12 +6,15 @@ import time { Date }
 import widgets/dialog
 import ../../src/bouts { TitleMatch }
 import ../../src/holidays { ListedHoliday }
-import ./holiday_forms { ExcuseForm, span_text }
+import ../../src/requests
+import ./holiday_forms { AskForm, ExcuseForm, span_text }
 import ./layout { Shell }
 import ./player_views { PlayerName }
+import ./request_views { RequestSection }
 
 view HolidaysScreen() at "/holidays" in Shell {
   live shown = await Server.holidays.upcoming()
+  live asked = await Server.requests.list()
   live bout = await Server.bouts.current()
 
   <title>"Holidays"</title>
@@ -21,19 +24,14 @@ view HolidaysScreen() at "/holidays" in Shell {
   </hgroup>
   if @bout is some(bout) { <p class="alert deadline">{deadline(bout)}</p> }
   <div class="ringside">
-    <section class="card stack">
-      <h2>"Excused"</h2>
-      if @shown.excused.is_empty() {
-        <p class="empty">"Nobody has a holiday coming up."</p>
-      } else {
-        <ul class="list excused">
-          for listed in @shown.excused key "{listed.player.id} {listed.absence.days.first}" {
-            <HolidayRow listed={listed} today={@shown.today}/>
-          }
-        </ul>
-      }
-    </section>
-    if @shown.may_excuse { <ExcuseForm/> }
+    <div class="stack">
+      if not @asked.is_empty() { <RequestSection asked={@asked}/> }
+      <ExcusedSection excused={@shown.excused} today={@shown.today}/>
+    </div>
+    <div class="stack">
+      if not @asked.any(it => it.player.is_me) { <AskForm/> }
+      if @shown.may_excuse { <ExcuseForm/> }
+    </div>
   </div>
 }
 
@@ -41,6 +39,21 @@ fn deadline(bout: TitleMatch) -> Text {
   (players, due) = ("{bout.champion.name} vs {bout.challenger.name}", locale.date(bout.due))
   if bout.days_left >= 0 { return "{players} is due by {due}." }
   "{players} was due by {due}. It's too late for a holiday to change that."
+}
+
+view ExcusedSection(excused: List<ListedHoliday>, today: Date) {
+  <section class="card stack">
+    <h2>"Excused"</h2>
+    if excused.is_empty() {
+      <p class="empty">"Nobody has a holiday coming up."</p>
+    } else {
+      <ul class="list excused">
+        for listed in excused key "{listed.player.id} {listed.absence.days.first}" {
+          <HolidayRow listed={listed} today={today}/>
+        }
+      </ul>
+    }
+  </section>
 }
 
 view HolidayRow(listed: ListedHoliday, today: Date) {

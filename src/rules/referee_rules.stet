@@ -26,3 +26,11 @@ fn holidays_are_fair(before: State, after: State, tx: Tx) -> Bool {
     days.first == earlier.first and days.last <= earlier.last
   })
 }
+
+// A referee may answer a request, but not make one up.
+fn requests_are_own(before: State, after: State, tx: Tx) -> Bool {
+  after.requests.all_changes(before.requests, (player_id, old_row, new_row) => {
+    if new_row is some(request) and request.owner != player_id { return false }
+    player_id == tx.user_id or (old_row is not none and is_by_neutral_referee(before, tx))
+  })
+}

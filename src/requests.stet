@@ -1,0 +1,74 @@
+// Asking the referees for a holiday. Each player has one request at a time.
+import calls { Seen }
+import server/backend { Tx, User }
+import server/private_rows { Private }
+import ./access
+import ./calendar { Span }
+import ./holidays { Absence }
+import ./players { Player }
+import ./state { HolidayRequest, State }
+
+pub type Reason = state.Reason
+
+pub data ListedRequest {
+  absence: Absence,
+  player: Player,
+  reason: Text,
+  is_declined: Bool,
+  may_answer: Bool,
+}
+
+// The user's own request, and for a referee, the others that are waiting.
+export query list(user: User, db: State) -> List<ListedRequest> {
+  db.requests.all().keys().filter_map(player_id => {
+    request = try access.request(db, user, player_id)
+    if request.is_declined and player_id != user.id { return none }
+    ListedRequest {
+      absence: Absence { player_id, days: request.days },
+      player: Player(db, user, player_id),
+      reason: request.reason,
+      is_declined: request.is_declined,
+      may_answer: access.excusing_refusal(db, user, player_id) is none,
+    }
+  })
+}
+
+export mutation ask(user: User, edit db: State, edit tx: Tx, days: Span, reason: Reason) {
+  if db.requests.has(user.id) { fail calls.invalid("Take back your other request first.") }
+  holidays.check_days(db, user.id, days, db.today(tx.now))
+  db.requests.insert(user.id, Private(user.id, HolidayRequest { days, reason }))
+}
+
+export mutation take_back(user: User, edit db: State, seen: Seen<Absence>) {
+  _ = seen_request(db, user, user.id, seen)
+  db.requests.remove(user.id)
+}
+
+// The days become public, and the reason goes with the request.
+export mutation approve(user: User, edit db: State, edit tx: Tx, seen: Seen<Absence>) {
+  request = request_to_answer(db, user, seen)
+  holidays.grant(edit db, edit tx, seen.value.player_id, request.days)
+  db.requests.remove(seen.value.player_id)
+}
+
+export mutation decline(user: User, edit db: State, seen: Seen<Absence>) {
+  declined = HolidayRequest { ..request_to_answer(db, user, seen), is_declined: true }
+  db.requests.put(seen.value.player_id, Private(seen.value.player_id, declined))
+}
+
+fn request_to_answer(db: State, user: User, seen: Seen<Absence>) -> HolidayRequest {
+  access.check(access.excusing_refusal(db, user, seen.value.player_id))
+  request = seen_request(db, user, seen.value.player_id, seen)
+  if request.is_declined {
+    fail calls.invalid("That request has already been declined.")
+  }
+
+  request
+}
+
+fn seen_request(db: State, user: User, player_id: Str, seen: Seen<Absence>) -> HolidayRequest {
+  request = access.request(db, user, player_id)
+    else fail calls.not_found("That request has been approved or taken back.")
+  seen.check_unchanged(Absence { player_id, days: request.days })
+  request
+}

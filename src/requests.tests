@@ -1,0 +1,78 @@
+import test_tabs { css }
+import server/scenarios { anonymous, becomes_true }
+import server/two_worlds
+import ./main { play }
+import ./office { Office, id_of, in_march, pass_days, refusal, started_office, title_match }
+
+with scenarios
+
+test "a request stops the clock only once a referee approves it" with test_tabs {
+  play(() => {
+    Office { referee, ann, bo, .. } = started_office()
+    (anns, bos) = (ann.open_tab("/holidays"), bo.open_tab("/holidays"))
+    anns.type("Away from", "2027-03-04")
+    anns.type("Away through", "2027-03-06")
+    anns.type("Note for the referees", "Knee operation")
+    anns.click("Ask the referees")
+    expect anns.is_visible("Not excused yet") and title_match(ann).due.day == 8
+
+    desk = referee.open_tab("/holidays")
+    expect desk.texts(css(".requests .name, .requests small"))
+      == ["Ann", "Mar 4 to Mar 6, 2027 · 3 days", "“Knee operation”"]
+    desk.click("Approve Ann's request")
+    expect becomes_true(15s, () => bos.is_visible("Ann vs Bo is due by Mar 11, 2027."))
+    expect not desk.is_visible("Requests") and not bos.received_text().contains("Knee")
+  })
+}
+
+test "a player is told that their request was declined, and can then ask again" with test_tabs {
+  play(() => {
+    Office { referee, ann, .. } = started_office()
+    ann.send(Server.requests.ask(in_march(4, 30), ""))
+    seen = Seen.of(Absence { player_id: id_of(ann), days: in_march(4, 30) })
+    referee.open_tab("/holidays").click("Decline Ann's request")
+    expect referee.send(Server.requests.list()).is_empty() and title_match(ann).due.day == 8
+    expect refusal(referee, Server.requests.approve(seen)).contains("already been declined")
+
+    asking = Server.requests.ask(in_march(4, 5), "")
+    expect refusal(ann, asking) == "Take back your other request first."
+    tab = ann.open_tab("/holidays")
+    expect tab.is_visible("Declined")
+    tab.click("Dismiss")
+    ann.send(asking)
+    expect referee.send(Server.requests.approve(seen)) fails e and e.code == "changed_elsewhere"
+  })
+}
+
+test "a request is answered only by a referee, and approved only before it starts" {
+  play(() => {
+    Office { referee, ann, bo, .. } = started_office()
+    ann.send(Server.requests.ask(in_march(2, 9), ""))
+    seen = Seen.of(Absence { player_id: id_of(ann), days: in_march(2, 9) })
+    expect refusal(ann, Server.requests.approve(seen)) == "Only a referee can do that."
+    expect refusal(bo, Server.requests.decline(seen)) == "Only a referee can do that."
+    expect bo.send(Server.requests.take_back(seen)) fails e and e.kind is :not_found
+    pass_days(2)
+    expect refusal(referee, Server.requests.approve(seen)).contains("can't start before today")
+  })
+}
+
+test "nothing that another player reads or does tells them that Ann has asked for a holiday" {
+  set_time_limit(5m)
+  two_worlds.run(play, worlds => {
+    Office { ann, bo, .. } = started_office()
+    seen = Seen.of(Absence { player_id: id_of(ann), days: in_march(4, 6) })
+    _ = worlds.secretly(owner: ann, outsiders: [bo, anonymous()], () => {
+      ann.post_call(Server.requests.ask(in_march(4, 6), "Knee operation"))
+    })
+
+    for call in [
+      Server.requests.take_back(seen),
+      Server.requests.approve(seen),
+      Server.requests.decline(seen),
+      Server.holidays.end(seen),
+    ] {
+      _ = bo.post_call(call)
+    }
+  })
+}

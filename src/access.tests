@@ -14,6 +14,7 @@ test "each route keeps users apart" with scenarios {
     :shared("/_calls/reset/*"),
     :shared("/_calls/belt/*"),
     :shared("/_calls/bouts/*"),
+    :shared("/_calls/history/*"),
     :shared("/_calls/holidays/*"),
     :shared("/_calls/line/*"),
     :shared("/_calls/results/*"),

@@ -1,24 +1,18 @@
 // Who holds the belt.
-import time { Date }
 import server/backend { Now, Tx, User }
 import ./access
+import ./history { ReignStory }
 import ./line
-import ./players { Player }
+import ./players
 import ./state { Reign, State }
 
-pub data Champion { player: Player, reign_number: Int, since: Date, days_held: Int, defenses: Int }
-pub data Belt { champion: Champion?, may_name_champion: Bool }
+pub data Belt { reign: ReignStory?, may_name_champion: Bool }
 
 export query show(user: User, db: State, now: Now) -> Belt {
-  champion = db.current_reign().map(reign => Champion {
-    player: Player(db, user, reign.champion_id),
-    reign_number: db.reigns.size(),
-    since: reign.began,
-    days_held: max(0, time.days_between(reign.began, db.today(now))),
-    defenses: db.results.count_under(db.reigns.size()),  // Any other result would have ended it.
-  })
-
-  Belt { champion, may_name_champion: access.naming_refusal(db, user) is none }
+  Belt {
+    reign: history.story(db, user, db.reigns.size(), db.today(now)),
+    may_name_champion: access.naming_refusal(db, user) is none,
+  }
 }
 
 export mutation name_first_champion(user: User, edit db: State, edit tx: Tx, player_id: Text) {

@@ -26,6 +26,32 @@ pub fn started_office() -> Office {
   office
 }
 
+// Three weeks later, on March 22, the belt has been through everyone's hands and back to Ann's.
+pub fn office_with_history() -> Office {
+  office = started_office()
+  Office { ann, bo, cy, .. } = office
+  pass_days(2)
+  play_match(ann, bo, 10, 4)
+  bo.send(Server.line.join())
+
+  pass_days(3)
+  play_match(ann, cy, 10, 8)
+  cy.send(Server.line.join())
+
+  pass_days(4)
+  play_match(ann, bo, 6, 10)
+  ann.send(Server.line.join())
+  play_match(bo, cy, 9, 10)
+  bo.send(Server.line.join())
+
+  pass_days(9)
+  ann.send(claiming(ann))
+  pass_days(2)
+  play_match(ann, bo, 10, 2)
+  pass_days(1)
+  office
+}
+
 pub fn names_in_line(client: TestClient) -> List<Text> {
   client.send(Server.line.show()).places.map(place => place.player.name)
 }
@@ -35,7 +61,7 @@ pub fn title_match(client: TestClient) -> TitleMatch {
 }
 
 pub fn champion_name(client: TestClient) -> Text? {
-  client.send(Server.belt.show()).champion?.player.name
+  client.send(Server.belt.show()).reign?.champion.name
 }
 
 // The call that reports this score for the match that the client now sees.

@@ -139,7 +139,7 @@ test "a defense counts once, whatever the network does" with test_tabs {
     tab.set_network(each(:lost_request(1), :lost_reply(1), :repeat(5s)))
     tab.click("Confirm the result")
     wait(45s)
-    expect ann.send(Server.belt.show()).champion?.defenses == 1 and names_in_line(bo) == ["Cy"]
+    expect ann.send(Server.belt.show()).reign?.defenses.size == 1 and names_in_line(bo) == ["Cy"]
   })
 }
 

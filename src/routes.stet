@@ -5,6 +5,7 @@ import ./account
 import ./account_mail
 import ./belt
 import ./bouts
+import ./history
 import ./holidays
 import ./line
 import ./people
@@ -26,6 +27,7 @@ pub fn add(edit router: backend.Router) {
   account.add_routes(edit router)
   belt.add_routes(edit router)
   bouts.add_routes(edit router)
+  history.add_routes(edit router)
   holidays.add_routes(edit router)
   line.add_routes(edit router)
   people.add_routes(edit router)

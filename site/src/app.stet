@@ -6,6 +6,7 @@ import ./account_screen
 import ./belt_screen
 import ./holidays_screen
 import ./people_screen
+import ./reigns_screen
 import ./reset_screens
 import ./sign_in { SignInForm }
 

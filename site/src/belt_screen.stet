@@ -2,8 +2,9 @@
 import locale
 import time { Date }
 import widgets/dialog
-import ../../src/belt { Champion }
+import ../../src/belt
 import ../../src/bouts
+import ../../src/history { ReignStory }
 import ../../src/line
 import ./belt_picture { BeltPicture }
 import ./layout { Shell }
@@ -17,10 +18,10 @@ view BeltScreen() at "/" in Shell {
   live waiting = await Server.line.show()
 
   <div class="arena wide-arena">
-    <BeltPicture engraving={@shown.champion?.player.name else "Unclaimed"}/>
+    <BeltPicture engraving={@shown.reign?.champion.name else "Unclaimed"}/>
     <div class="stack">
-      if @shown.champion is some(champion) {
-        <Reigning champion={champion} due={@bout?.due}/>
+      if @shown.reign is some(reign) {
+        <Reigning reign={reign} due={@bout?.due}/>
       } else {
         <h1>"No champion yet"</h1>
         <p>"A referee names the first one. After that, the belt has to be won."</p>
@@ -33,14 +34,14 @@ view BeltScreen() at "/" in Shell {
   </div>
 }
 
-view Reigning(champion: Champion, due: Date?) {
+view Reigning(reign: ReignStory, due: Date?) {
   <hgroup>
-    <h1>{champion.player.name}</h1>
-    <p>"Champion since {locale.date(champion.since)} · Reign {champion.reign_number}"</p>
+    <h1>{reign.champion.name}</h1>
+    <p>"Champion since {locale.date(reign.began)} · Reign {reign.number}"</p>
   </hgroup>
   <dl class="figures">
-    <div><dt>"Days held"</dt><dd>{champion.days_held}</dd></div>
-    <div><dt>"Defenses"</dt><dd>{champion.defenses}</dd></div>
+    <div><dt>"Days held"</dt><dd>{reign.days_held}</dd></div>
+    <div><dt>"Defenses"</dt><dd>{reign.defenses.size}</dd></div>
     <div>
       <dt>"Next defense"</dt>
       <dd>

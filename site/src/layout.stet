@@ -53,6 +53,9 @@ pub view Shell(children: view()) in Layout {
       <a class="brand" href="/"><Icon name={icons.trophy}/>"Title Belt"</a>
       <nav>
         <a href="/" aria-current={current("")}><Icon name={icons.crown}/>"Belt"</a>
+        <a href="/reigns" aria-current={current("reigns")}>
+          <Icon name={icons.scroll_text}/>"Reigns"
+        </a>
         <a href="/holidays" aria-current={current("holidays")}>
           <Icon name={icons.tree_palm}/>"Holidays"
         </a>

@@ -18,6 +18,7 @@ test "each route keeps users apart" with scenarios {
     :shared("/_calls/holidays/*"),
     :shared("/_calls/line/*"),
     :shared("/_calls/results/*"),
+    :shared("/_calls/standings/*"),
     :shared("/_calls/players/active"),
   ])
 }

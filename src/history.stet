@@ -5,7 +5,7 @@ import ./outcomes { Outcome }
 import ./players { Player }
 import ./state { State }
 
-pub data PastMatch { key number: Int, challenger: Text, decided_on: Date, outcome: Outcome }
+pub data PastMatch { key number: Int, challenger: Player, decided_on: Date, outcome: Outcome }
 
 pub data ReignStory {
   key number: Int,
@@ -22,7 +22,7 @@ pub fn story(db: State, user: User, number: Int, today: Date) -> ReignStory? {
     saved = row.value()
     PastMatch {
       number: row.key().1,
-      challenger: db.name_of(saved.challenger_id),
+      challenger: Player(db, user, saved.challenger_id),
       decided_on: saved.decided_on,
       outcome: saved.outcome,
     }

@@ -56,6 +56,9 @@ pub view Shell(children: view()) in Layout {
         <a href="/reigns" aria-current={current("reigns")}>
           <Icon name={icons.scroll_text}/>"Reigns"
         </a>
+        <a href="/standings" aria-current={current("standings")}>
+          <Icon name={icons.medal}/>"Standings"
+        </a>
         <a href="/holidays" aria-current={current("holidays")}>
           <Icon name={icons.tree_palm}/>"Holidays"
         </a>

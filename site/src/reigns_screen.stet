@@ -88,9 +88,10 @@ fn dates(reign: ReignStory) -> Text {
 }
 
 fn outcome_text(past: PastMatch, is_defense: Bool) -> Text {
+  name = past.challenger.name
   match past.outcome {
-    :played(score) if is_defense => "Beat {past.challenger}, {score.champion}–{score.challenger}"
-    :played(score) => "Lost the belt to {past.challenger}, {score.champion}–{score.challenger}"
-    :forfeit => "Forfeited the belt to {past.challenger}"
+    :played(score) if is_defense => "Beat {name}, {score.champion}–{score.challenger}"
+    :played(score) => "Lost the belt to {name}, {score.champion}–{score.challenger}"
+    :forfeit => "Forfeited the belt to {name}"
   }
 }

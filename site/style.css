@@ -35,7 +35,8 @@ h1, h2 { overflow-wrap: anywhere }
 .figures dd { margin: 0; color: var(--gold); font: 700 clamp(1.5rem, 3vw, 2rem) / 1.3 var(--font-heading) }
 
 @media (width >= 56rem) {
-  .ringside { grid-template-columns: minmax(0, 5fr) minmax(0, 3fr) }
+  .ringside { grid-template-columns: minmax(0, 5fr) minmax(0, 3fr); grid-template-rows: auto 1fr }
+  .sideline { grid-row: span 2 }
   .wide-arena { grid-template-columns: 6fr 5fr; justify-items: start; text-align: start }
   .wide-arena .figures { justify-content: start }
 }

@@ -17,6 +17,7 @@ test "each route keeps users apart" with scenarios {
     :shared("/_calls/history/*"),
     :shared("/_calls/holidays/*"),
     :shared("/_calls/line/*"),
+    :shared("/_calls/news/*"),
     :shared("/_calls/results/*"),
     :shared("/_calls/standings/*"),
     :shared("/_calls/players/active"),

@@ -3,6 +3,7 @@ import server/backend { Now, Tx, User }
 import ./access
 import ./history { ReignStory }
 import ./line
+import ./news
 import ./players
 import ./state { Reign, State }
 
@@ -20,4 +21,5 @@ export mutation name_first_champion(user: User, edit db: State, edit tx: Tx, pla
   players.check_active(tx, player_id)
   db.reigns.insert(1, Reign { champion_id: player_id, began: db.today(tx.now) })
   line.take_out(edit db, player_id)
+  news.announce(edit db, tx, :named(player_id))
 }

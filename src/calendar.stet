@@ -10,6 +10,8 @@ pub data Span { first: Date, last: Date }
 
 fn Span.has_day(self, day: Int) -> Bool { @first.day_number() <= day <= @last.day_number() }
 
+pub fn Span.size(self) -> Int { time.days_between(@first, @last) + 1 }
+
 pub fn Span.overlaps(self, other: Span) -> Bool { @first <= other.last and other.first <= @last }
 
 pub fn date_in(zone_name: Str, now: Moment) -> Date {

@@ -4,6 +4,7 @@ import time { Date }
 import server/backend { Now, Tx, User }
 import ./access
 import ./calendar { Span }
+import ./news
 import ./players { Player }
 import ./state { Holiday, State }
 
@@ -41,6 +42,7 @@ pub fn grant(edit db: State, edit tx: Tx, player_id: Str, days: Span) {
   check_days(db, player_id, days, today)
   db.holidays.insert((player_id, days.first), Holiday { days, referee_id: tx.user_id })
   db.reschedule(today)
+  news.announce(edit db, tx, :excused(player_id, days))
 }
 
 pub fn check_days(db: State, player_id: Str, days: Span, today: Date) {
@@ -77,4 +79,5 @@ export mutation end(user: User, edit db: State, edit tx: Tx, seen: Seen<Absence>
   }
 
   db.reschedule(today)
+  news.announce(edit db, tx, :ended_holiday(player_id))
 }

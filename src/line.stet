@@ -1,6 +1,7 @@
 // The line of challengers.
-import server/backend { User }
+import server/backend { Tx, User }
 import ./access
+import ./news
 import ./players { Player }
 import ./state { State }
 
@@ -16,15 +17,17 @@ export query show(user: User, db: State) -> Line {
   Line { places, may_join: access.joining_refusal(db, user) is none }
 }
 
-export mutation join(user: User, edit db: State) {
+export mutation join(user: User, edit db: State, edit tx: Tx) {
   access.check(access.joining_refusal(db, user))
   db.line.push(user.id)
+  news.announce(edit db, tx, :joined)
 }
 
 // A player leaves, or a referee takes them out.
-export mutation remove(user: User, edit db: State, player_id: Text) {
+export mutation remove(user: User, edit db: State, edit tx: Tx, player_id: Text) {
   access.check(access.removal_refusal(db, user, player_id))
   take_out(edit db, player_id)
+  news.announce(edit db, tx, :removed(player_id))
 }
 
 pub fn take_out(edit db: State, player_id: Str) { db.line.retain(id => id != player_id) }

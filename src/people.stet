@@ -11,6 +11,7 @@ import ./access
 import ./account { UserName }
 import ./account_mail
 import ./line
+import ./news
 import ./roles { Role }
 import ./state { database, State }
 
@@ -91,6 +92,7 @@ export mutation set_disabled(
   if is_disabled {
     access.check(access.disabling_refusal(db, tx.user_id, id))
     members.disable(edit tx, id, members.as_staff(staff), database)
+    if db.line.has(id) { news.announce(edit db, tx, :removed(id)) }
     line.take_out(edit db, id)
   } else {
     members.enable(edit tx, id, members.as_staff(staff), database)

@@ -1,33 +1,38 @@
 // Reporting a title match's result, and settling it.
 import calls { Seen }
-import time { Date }
 import server/backend { Tx, User }
 import ./access { BoutAction }
 import ./bouts { MatchId, ReportedScore }
 import ./line
+import ./news
 import ./outcomes { Outcome, Score }
 import ./state { Bout, Reign, Report, Result, State }
 
 export mutation report(user: User, edit db: State, edit tx: Tx, id: MatchId, score: Score) {
-  today = db.today(tx.now)
-  bout = bout_to_act_on(db, user, today, id, :report)
-  db.bout = Bout { ..bout, report: Report { score, reporter_id: user.id, made_on: today } }
+  bout = bout_to_act_on(db, user, tx, id, :report)
+  db.bout = Bout {
+    ..bout,
+    report: Report { score, reporter_id: user.id, made_on: db.today(tx.now) },
+  }
+
+  news.announce(edit db, tx, :reported)
 }
 
 export mutation confirm(user: User, edit db: State, edit tx: Tx, seen: Seen<ReportedScore>) {
-  today = db.today(tx.now)
-  (bout, waiting) = report_to_answer(db, user, today, seen, :confirm)
-  settle(edit db, bout, :played(waiting.score), today)
+  (bout, waiting) = report_to_answer(db, user, tx, seen, :confirm)
+  settle(edit db, tx, bout, :played(waiting.score))
 }
 
 export mutation withdraw(user: User, edit db: State, edit tx: Tx, seen: Seen<ReportedScore>) {
-  (bout, _) = report_to_answer(db, user, db.today(tx.now), seen, :withdraw)
+  (bout, _) = report_to_answer(db, user, tx, seen, :withdraw)
   db.bout = Bout { ..bout, report: none }
+  news.announce(edit db, tx, :withdrew)
 }
 
 export mutation dispute(user: User, edit db: State, edit tx: Tx, seen: Seen<ReportedScore>) {
-  (bout, waiting) = report_to_answer(db, user, db.today(tx.now), seen, :dispute)
+  (bout, waiting) = report_to_answer(db, user, tx, seen, :dispute)
   db.bout = Bout { ..bout, report: Report { ..waiting, is_disputed: true } }
+  news.announce(edit db, tx, :disputed)
 }
 
 // A referee gives the true score, which needn't be the one that was reported.
@@ -38,32 +43,31 @@ export mutation decide(
   seen: Seen<ReportedScore>,
   score: Score,
 ) {
-  today = db.today(tx.now)
-  (bout, _) = report_to_answer(db, user, today, seen, :referee)
-  settle(edit db, bout, :played(score), today)
+  (bout, _) = report_to_answer(db, user, tx, seen, :referee)
+  settle(edit db, tx, bout, :played(score))
 }
 
 // A referee finds that no match was played. The due date stands, so a false report buys no time.
 export mutation throw_out(user: User, edit db: State, edit tx: Tx, seen: Seen<ReportedScore>) {
-  (bout, _) = report_to_answer(db, user, db.today(tx.now), seen, :referee)
+  (bout, _) = report_to_answer(db, user, tx, seen, :referee)
   db.bout = Bout { ..bout, report: none }
+  news.announce(edit db, tx, :threw_out)
 }
 
 export mutation claim_forfeit(user: User, edit db: State, edit tx: Tx, id: MatchId) {
-  today = db.today(tx.now)
-  bout = bout_to_act_on(db, user, today, id, :claim_forfeit)
-  settle(edit db, bout, :forfeit, today)
+  bout = bout_to_act_on(db, user, tx, id, :claim_forfeit)
+  settle(edit db, tx, bout, :forfeit)
 }
 
 // Returns the match that the user was looking at, if it's still on and they may do this to it.
-fn bout_to_act_on(db: State, user: User, today: Date, id: MatchId, action: BoutAction) -> Bout {
+fn bout_to_act_on(db: State, user: User, tx: Tx, id: MatchId, action: BoutAction) -> Bout {
   if id.reign < db.reigns.size() and db.reigns.get(id.reign) is some(ended) {
     name = db.name_of(ended.champion_id)
     fail calls.invalid("{name} has already lost the belt, so that match is over.")
   }
 
   if db.bout is some(bout) and id == MatchId(db, bout) {
-    access.check(access.bout_refusal(db, user, today, bout, action))
+    access.check(access.bout_refusal(db, user, db.today(tx.now), bout, action))
     return bout
   }
 
@@ -73,26 +77,29 @@ fn bout_to_act_on(db: State, user: User, today: Date, id: MatchId, action: BoutA
 fn report_to_answer(
   db: State,
   user: User,
-  today: Date,
+  tx: Tx,
   seen: Seen<ReportedScore>,
   action: BoutAction,
 ) -> (Bout, Report) {
-  bout = bout_to_act_on(db, user, today, seen.value.id, action)
+  bout = bout_to_act_on(db, user, tx, seen.value.id, action)
   waiting = copy (bout.report else panic("an answer is refused unless there's a report"))
   seen.check_unchanged(ReportedScore { id: MatchId(db, bout), score: waiting.score })
   (bout, waiting)
 }
 
 // Win or lose, the challenger's turn is over.
-fn settle(edit db: State, bout: Bout, outcome: Outcome, today: Date) {
+fn settle(edit db: State, tx: Tx, bout: Bout, outcome: Outcome) {
   reign = db.current_reign() else panic("a match has a champion")
   challenger_id = db.challenger_id() else panic("a match has a challenger")
 
   // The date can go back, if the clock is put right or the time zone is changed.
+  today = db.today(tx.now)
   decided_on = if today < reign.began { reign.began } else { today }
   db.results.insert((db.reigns.size(), bout.number), Result { challenger_id, decided_on, outcome })
   line.take_out(edit db, challenger_id)
   if not outcome.is_defense() {
     db.reigns.insert(db.reigns.size() + 1, Reign { champion_id: challenger_id, began: decided_on })
   }
+
+  news.announce(edit db, tx, :settled(reign.champion_id, challenger_id, outcome))
 }

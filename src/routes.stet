@@ -8,6 +8,7 @@ import ./bouts
 import ./history
 import ./holidays
 import ./line
+import ./news
 import ./people
 import ./players
 import ./requests
@@ -31,6 +32,7 @@ pub fn add(edit router: backend.Router) {
   history.add_routes(edit router)
   holidays.add_routes(edit router)
   line.add_routes(edit router)
+  news.add_routes(edit router)
   people.add_routes(edit router)
   players.add_routes(edit router)
   requests.add_routes(edit router)

@@ -26,6 +26,7 @@ pub State is saved_state.Stored {
       house_rules: _,
       holidays: _,
       requests: _,
+      news: _,
     } = after
 
     only_own_name = names.all_changes(before.names, (id, _, _) => id == tx.user_id)

@@ -39,6 +39,20 @@ pub data HolidayRequest { days: Span, reason: Reason, is_declined: Bool = false 
 
 pub data HouseRules { days_to_defend: DaysToDefend = 7, time_zone: Text = "UTC" }
 
+pub type Event =
+  | named(player_id: Text)
+  | joined
+  | removed(player_id: Text)
+  | reported
+  | withdrew
+  | disputed
+  | threw_out
+  | settled(champion_id: Text, challenger_id: Text, outcome: Outcome)
+  | excused(player_id: Text, days: Span)
+  | ended_holiday(player_id: Text)
+
+pub data NewsItem { at: Moment, actor_id: Text, event: Event }
+
 pub type State {
   // By user id. Show these to others, and not email addresses.
   pub names: store.Table<Text, UserName> = store.Table(),
@@ -52,6 +66,7 @@ pub type State {
   pub house_rules: HouseRules = HouseRules {},
   pub holidays: store.Table<(Text, Date), Holiday> = store.Table(),  // by player and first day
   pub requests: store.Table<Text, Private<HolidayRequest>> = store.Table(),  // by player
+  pub news: store.Table<Int, NewsItem> = store.Table(),  // numbered from 1
 }
 
 pub State is store.Tables

@@ -232,3 +232,9 @@ test "a request is made by its own player, and removed only by them or a referee
   expect broken_rule(before, "ref", db => db.requests.remove("cy")) == ""
   expect broken_rule(before, "di", db => db.requests.remove("cy")).contains("request")
 }
+
+test "an item of news is never removed" {
+  var before = sample()
+  before.news.insert(1, NewsItem { at: Moment.epoch(), actor_id: "ref", event: :removed("ed") })
+  expect broken_rule(before, "ref", db => db.news.remove(1)).contains("history")
+}

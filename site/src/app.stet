@@ -5,6 +5,7 @@ import ./layout { Doorway }
 import ./account_screen
 import ./belt_screen
 import ./holidays_screen
+import ./news_screen
 import ./people_screen
 import ./reigns_screen
 import ./reset_screens

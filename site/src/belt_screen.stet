@@ -6,16 +6,19 @@ import ../../src/belt
 import ../../src/bouts
 import ../../src/history { ReignStory }
 import ../../src/line
+import ../../src/news
 import ./belt_picture { BeltPicture }
 import ./layout { Shell }
 import ./line_view { LineSection }
 import ./match_view { MatchSection }
+import ./news_screen { LatestNews }
 import ./player_views { PlayerSelect }
 
 view BeltScreen() at "/" in Shell {
   live shown = await Server.belt.show()
   live bout = await Server.bouts.current()
   live waiting = await Server.line.show()
+  live latest = await Server.news.list(none)
 
   <div class="arena wide-arena">
     <BeltPicture engraving={@shown.reign?.champion.name else "Unclaimed"}/>
@@ -30,7 +33,8 @@ view BeltScreen() at "/" in Shell {
   </div>
   <div class="ringside">
     if @shown.may_name_champion { <FirstChampionForm/> } else { <MatchSection bout={@bout}/> }
-    <LineSection shown={@waiting}/>
+    <div class="sideline"><LineSection shown={@waiting}/></div>
+    <LatestNews headlines={@latest.headlines}/>
   </div>
 }
 

@@ -4,6 +4,7 @@ part of state
 fn history_is_fixed(before: State, after: State) -> Bool {
   after.reigns.all_old_rows(before.reigns, _ => false)
     and after.results.all_old_rows(before.results, _ => false)
+    and after.news.all_old_rows(before.news, _ => false)
 }
 
 fn reigns_follow_on(before: State, after: State) -> Bool {

@@ -1,0 +1,88 @@
+import calls { Seen }
+import test_tabs { css }
+import server/scenarios
+import ./holidays { Absence }
+import ./line
+import ./main { play }
+import ./office {
+  Office, claiming, id_of, in_march, new_office, pass_days, play_match, reporting, seen_report,
+  started_office,
+}
+import ./outcomes { Score }
+import ./people
+import ./results
+
+with scenarios
+
+test "the news says what the players did, newest first" with test_tabs {
+  play(() => {
+    Office { ann, bo, cy, .. } = started_office()
+    bo.send(reporting(bo, 1, 10))
+    bo.send(Server.results.withdraw(seen_report(bo)))
+    play_match(ann, bo, 10, 1)
+    pass_days(8)
+    cy.send(claiming(cy))
+    ann.send(Server.line.join())
+    ann.send(Server.line.remove(id_of(ann)))
+
+    tab = cy.open_tab("/")
+    expect tab.texts(css(".news p")) == [
+      "Ann left the line.",
+      "Ann joined the line.",
+      "Cy took the belt from Ann by forfeit.",
+      "Ann defended the belt against Bo, 10–1.",
+      "Bo reported a result.",
+    ]
+    tab.click("All the news")
+    expect tab.texts(css(".news p"))[5..] == [
+      "Bo withdrew the report.",
+      "Bo reported a result.",
+      "Cy joined the line.",
+      "Bo joined the line.",
+      "Admin named Ann the first champion.",
+    ]
+  })
+}
+
+test "the news says what the referee did" {
+  play(() => {
+    Office { referee, ann, bo, cy } = started_office()
+    absence = Absence { player_id: id_of(ann), days: in_march(3, 5) }
+    referee.send(Server.holidays.excuse(absence.player_id, absence.days))
+    referee.send(Server.holidays.end(Seen.of(absence)))
+    ann.send(reporting(ann, 10, 0))
+    bo.send(Server.results.dispute(seen_report(bo)))
+    referee.send(Server.results.throw_out(seen_report(bo)))
+    bo.send(reporting(bo, 7, 10))
+    pass_days(8)
+    referee.send(Server.results.decide(seen_report(bo), Score { champion: 7, challenger: 10 }))
+    referee.send(Server.people.set_disabled(id_of(cy), true))
+    referee.send(Server.people.set_disabled(id_of(ann), true))
+
+    expect bo.send(Server.news.list(none)).headlines[..8].map(it => it.text) == [
+      "Admin took Cy out of the line.",
+      "Admin ruled that Bo took the belt from Ann, 10–7.",
+      "Bo reported a result.",
+      "Admin threw the report out.",
+      "Bo disputed the report.",
+      "Ann reported a result.",
+      "Admin canceled what was left of Ann's holiday.",
+      "Admin excused Ann for 3 days.",
+    ]
+  })
+}
+
+test "the older news begins where the first page ends" with test_tabs {
+  play(() => {
+    ann = new_office().ann
+    for _ in 0..16 {
+      ann.send(Server.line.join())
+      ann.send(Server.line.remove(id_of(ann)))
+    }
+
+    tab = ann.open_tab("/news")
+    expect tab.count(css(".news li")) == 30
+    tab.click("Older news")
+    expect tab.texts(css(".news p")) == ["Ann left the line.", "Ann joined the line."]
+  })
+}

@@ -16,6 +16,7 @@ test "each route keeps users apart" with scenarios {
     :shared("/_calls/bouts/*"),
     :shared("/_calls/history/*"),
     :shared("/_calls/holidays/*"),
+    :shared("/_calls/house_rules/*"),
     :shared("/_calls/line/*"),
     :shared("/_calls/news/*"),
     :shared("/_calls/results/*"),

@@ -45,6 +45,10 @@ fn describe(db: State, item: NewsItem) -> Text {
     :excused(id, days) =>
       "{actor} excused {db.name_of(id)} for {days.size().with_noun("day", "days")}."
     :ended_holiday(id) => "{actor} canceled what was left of {db.name_of(id)}'s holiday."
+    :changed_rules(rules) => {
+      days = rules.days_to_defend.with_noun("day", "days")
+      "{actor} set the house rules: {days} to defend, on {rules.time_zone} time."
+    }
   }
 }
 

@@ -7,6 +7,7 @@ import ./belt
 import ./bouts
 import ./history
 import ./holidays
+import ./house_rules
 import ./line
 import ./news
 import ./people
@@ -31,6 +32,7 @@ pub fn add(edit router: backend.Router) {
   bouts.add_routes(edit router)
   history.add_routes(edit router)
   holidays.add_routes(edit router)
+  house_rules.add_routes(edit router)
   line.add_routes(edit router)
   news.add_routes(edit router)
   people.add_routes(edit router)

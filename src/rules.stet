@@ -70,6 +70,9 @@ pub State is saved_state.Stored {
 
     asking = tx.keeps_rule("a request is its player's own", requests_are_own(before, after, tx))
     proved require asking
+
+    house = tx.keeps_rule("a referee sets the house rules", house_is_fair(before, after, tx))
+    proved require house
   }
 
   // These are true of an empty State, and each change keeps them true. A new release also tests

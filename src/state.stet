@@ -50,6 +50,7 @@ pub type Event =
   | settled(champion_id: Text, challenger_id: Text, outcome: Outcome)
   | excused(player_id: Text, days: Span)
   | ended_holiday(player_id: Text)
+  | changed_rules(HouseRules)
 
 pub data NewsItem { at: Moment, actor_id: Text, event: Event }
 

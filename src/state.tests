@@ -238,3 +238,10 @@ test "an item of news is never removed" {
   before.news.insert(1, NewsItem { at: Moment.epoch(), actor_id: "ref", event: :removed("ed") })
   expect broken_rule(before, "ref", db => db.news.remove(1)).contains("history")
 }
+
+test "only a referee sets the house rules, and not so that a passed date comes back" {
+  expect broken_rule(sample(), "ref", db => db.house_rules.time_zone = "America/Lima") == ""
+  (user_id, day) = each(("cy", 5), ("ref", 10))
+  expect broken_rule(sample(), user_id, day, db => db.house_rules.time_zone = "America/Lima")
+    .contains("house rules")
+}

@@ -9,6 +9,7 @@ import ./news_screen
 import ./people_screen
 import ./reigns_screen
 import ./reset_screens
+import ./rules_screen
 import ./sign_in { SignInForm }
 import ./standings_screen
 

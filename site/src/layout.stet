@@ -52,16 +52,11 @@ pub view Shell(children: view()) in Layout {
     <header>
       <a class="brand" href="/"><Icon name={icons.trophy}/>"Title Belt"</a>
       <nav>
-        <a href="/" aria-current={current("")}><Icon name={icons.crown}/>"Belt"</a>
-        <a href="/reigns" aria-current={current("reigns")}>
-          <Icon name={icons.scroll_text}/>"Reigns"
-        </a>
-        <a href="/standings" aria-current={current("standings")}>
-          <Icon name={icons.medal}/>"Standings"
-        </a>
-        <a href="/holidays" aria-current={current("holidays")}>
-          <Icon name={icons.tree_palm}/>"Holidays"
-        </a>
+        <NavLink href="/"><Icon name={icons.crown}/>"Belt"</NavLink>
+        <NavLink href="/reigns"><Icon name={icons.scroll_text}/>"Reigns"</NavLink>
+        <NavLink href="/standings"><Icon name={icons.medal}/>"Standings"</NavLink>
+        <NavLink href="/holidays"><Icon name={icons.tree_palm}/>"Holidays"</NavLink>
+        <NavLink href="/rules"><Icon name={icons.scale}/>"Rules"</NavLink>
       </nav>
       <AccountMenu me={@me}/>
     </header>
@@ -69,8 +64,12 @@ pub view Shell(children: view()) in Layout {
   </div>
 }
 
-fn current(section: Str) -> Literal? {
-  if (router.segments().first() else "") == section { "page" } else { none }
+view NavLink(href: Href, children: view()) {
+  live is_current = "/{router.segments().first() else ""}" == "{href}"
+
+  <a href={href} aria-current={if @is_current { "page" }}>
+    children()
+  </a>
 }
 
 view AccountMenu(me: Me) {

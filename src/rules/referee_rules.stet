@@ -34,3 +34,10 @@ fn requests_are_own(before: State, after: State, tx: Tx) -> Bool {
     player_id == tx.user_id or (old_row is not none and is_by_neutral_referee(before, tx))
   })
 }
+
+fn house_is_fair(before: State, after: State, tx: Tx) -> Bool {
+  if after.house_rules == before.house_rules { return true }
+  if not is_by_neutral_referee(before, tx) { return false }
+  due = before.bout?.due else return true
+  (before.today(tx.now) > due) == (after.today(tx.now) > due)
+}

@@ -1,0 +1,49 @@
+// The settings that a referee chooses for the office.
+import calls { Edit }
+import text_search
+import tzdata
+import server/backend { Tx, User }
+import ./access
+import ./calendar
+import ./news
+import ./state { HouseRules, State }
+
+pub type DaysToDefend = calendar.DaysToDefend
+
+// The time zone is none while its field is empty.
+pub data Choices { days_to_defend: DaysToDefend, time_zone: Text? }
+pub data RuleBook { choices: Choices, may_change: Bool }
+
+fn Choices.new(saved: HouseRules) -> Choices {
+  Choices { days_to_defend: saved.days_to_defend, time_zone: saved.time_zone }
+}
+
+export query show(user: User, db: State) -> RuleBook {
+  RuleBook {
+    choices: Choices(db.house_rules),
+    may_change: access.refereeing_refusal(db, user) is none,
+  }
+}
+
+export query find_time_zones(_user: User, words: Text) -> List<Text> {
+  tzdata.names().filter(name => text_search.contains(name, words.replace(" ", "_")))
+}
+
+export mutation change(user: User, edit db: State, edit tx: Tx, choices: Edit<Choices>) -> Choices {
+  access.check(access.refereeing_refusal(db, user))
+  chosen = choices.over(Choices(db.house_rules))
+  rules = HouseRules { days_to_defend: chosen.days_to_defend, time_zone: chosen.time_zone else "" }
+  check_time_zone(db, rules.time_zone, tx.now)
+  if rules != db.house_rules { news.announce(edit db, tx, :changed_rules(rules)) }
+  db.house_rules = rules
+  chosen
+}
+
+// A new zone can change today's date, which mustn't hand anyone a forfeit or take one away.
+fn check_time_zone(db: State, name: Str, now: Moment) {
+  if tzdata.load(name) is none { fail calls.invalid("Choose a time zone from the list.") }
+  bout = db.bout else return
+  if (db.today(now) > bout.due) != (calendar.date_in(name, now) > bout.due) {
+    fail calls.invalid("That time zone would change whether the match is overdue. Try tomorrow.")
+  }
+}

@@ -7,10 +7,16 @@
   --gold: #eab84a;
 }
 
+:is(.stack, form, .arena) > p { margin-block: 0 }
+[role=combobox] { width: 100% }
+
+/* The look would cut these lines short, but they hold dates that people decide by. */
+.list small { white-space: normal }
+.list:not(.line) > li > div { flex-basis: 12rem }
 h1, h2 { overflow-wrap: anywhere }
 .name { font-weight: 600; overflow-wrap: anywhere }
 .ringside { display: grid; grid-template-columns: minmax(0, 1fr); gap: 1.5rem; align-items: start }
-.pair { display: grid; grid-template-columns: repeat(2, minmax(0, 1fr)); gap: 1rem }
+.pair { display: grid; grid-template-columns: repeat(2, minmax(0, 1fr)); gap: 1rem; align-items: end }
 .notice { --gap: 0.6rem; padding: 1.1rem; border-radius: var(--radius); background: var(--muted); text-align: center }
 .notice strong { font: 700 1.25rem var(--font-heading) }
 .notice .row { justify-content: center }

@@ -9,4 +9,4 @@
   font: 700 1.05rem var(--font-heading);
 }
 .place.first { background: var(--gold); color: #3d0d18 }
-.line li { flex-wrap: nowrap }
+.line li { flex-wrap: nowrap; align-items: center }

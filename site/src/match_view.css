@@ -13,9 +13,10 @@
     repeating-linear-gradient(90deg, #1c5e3c 0 12.5%, #195537 0 25%);
   color: white;
 }
-.corner { display: grid; gap: 0.2rem; justify-items: center; font-size: 1.05rem; text-align: center }
+.corner { display: grid; gap: 0.3rem; align-self: start; justify-items: center; font-size: 1.05rem; text-align: center }
+.corner p { margin: 0 }
 .corner small { color: #cfe8d8; font-size: 0.72rem; letter-spacing: 0.08em; text-transform: uppercase }
-.portrait { width: 3.5rem; height: 3.5rem; font-size: 1.25rem }
+.portrait { width: 3.5rem; height: 3.5rem; outline: 2px solid #fff9; font-size: 1.25rem }
 .versus {
   display: grid;
   place-items: center;

@@ -26,7 +26,7 @@ view StandingsScreen() at "/standings" in Shell {
   live everyone = await Server.standings.list()
   live rows = @everyone.map(standing => Row(standing))
   live columns = [
-    data_table.column("name", "Player"),
+    data_table.column("name", "Player", cell_class: "wrap"),
     data_table.column("days_held", "Days held"),
     data_table.column("reigns", "Reigns"),
     data_table.column("defenses", "Defenses"),
@@ -40,10 +40,18 @@ view StandingsScreen() at "/standings" in Shell {
     <h1>"All-time standings"</h1>
     <p>"Title matches only. A forfeit passes the belt, but isn't counted as won or lost."</p>
   </hgroup>
-  <data_table.Table table={@table} label="Standings" empty="Nobody has held the belt yet.">
+  <data_table.Table
+    table={@table}
+    label="Standings"
+    class="pin-first"
+    cards={false}
+    empty="Nobody has held the belt yet."
+  >
     view cell(row, field) {
       if field == "name" {
-        <span class="row"><Avatar name={row.name}/><span class="name">{row.name}</span></span>
+        <span class="row">
+          <Avatar class="wide-only" name={row.name}/><span class="name">{row.name}</span>
+        </span>
       } else {
         <span class="figure">{@table.cell_text(row, field)}</span>
       }

@@ -7,7 +7,10 @@
   --gold: #eab84a;
 }
 
-:is(.stack, form, .arena) > p { margin-block: 0 }
+:is(.stack, form, .arena) > p { max-width: none; margin-block: 0 }
+.ringside form, .ringside form > *, .alert { max-width: none }
+.list > li { column-gap: 0.75rem }
+.doorway { max-width: 34rem; margin-inline: auto }
 [role=combobox] { width: 100% }
 
 /* The look would cut these lines short, but they hold dates that people decide by. */
@@ -19,6 +22,7 @@ h1, h2 { overflow-wrap: anywhere }
 .pair { display: grid; grid-template-columns: repeat(2, minmax(0, 1fr)); gap: 1rem; align-items: end }
 .notice { --gap: 0.6rem; padding: 1.1rem; border-radius: var(--radius); background: var(--muted); text-align: center }
 .notice strong { font: 700 1.25rem var(--font-heading) }
+.notice button:not(.primary) { background: var(--card); box-shadow: 0 0 0 1px var(--input) }
 .notice .row { justify-content: center }
 .notice .row:empty { display: none }
 .short-form { max-width: 30rem }
@@ -47,7 +51,6 @@ h1, h2 { overflow-wrap: anywhere }
   .wide-arena .figures { justify-content: start }
 }
 
-.sign-in { width: 100%; max-width: 24rem; margin-inline: auto }
 .signed-out { visibility: hidden }
 .sign-in-again { width: 26rem; border: 0; background: none; box-shadow: none }
 .sign-in-again[open] { display: grid; gap: 1rem }

@@ -74,12 +74,14 @@ view HolidayRow(listed: ListedHoliday, today: Date) {
   <li>
     <Avatar name={listed.player.name}/>
     <div>
-      <p><PlayerName player={listed.player}/></p>
+      <p>
+        <PlayerName player={listed.player}/>
+        if @has_begun { " " <span class="badge warning">"Away now"</span> }
+      </p>
       <small>"{span_text(listed.absence.days)} · excused by {listed.referee}"</small>
     </div>
-    if @has_begun { <span class="badge warning">"Away now"</span> }
     if listed.may_end {
-      <button class="ghost small" aria-label={@label} on.click={end()}>{@verb}</button>
+      <button class="small" aria-label={@label} on.click={end()}>{@verb}</button>
     }
   </li>
 }

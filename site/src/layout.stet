@@ -27,7 +27,7 @@ pub view Layout(children: view()) {
 pub view VisitorLayout(children: view()) in Layout { <Doorway>children()</Doorway> }
 
 pub view Doorway(children: view()) {
-  <main class="flow narrow">
+  <main class="flow doorway">
     <div class="arena">
       <BeltPicture engraving="Your name here"/>
       <p>"One belt, one champion, and a line of challengers they can't dodge."</p>

@@ -21,7 +21,7 @@
 .current .medal { background: var(--gold); color: #3d0d18 }
 .current article { border-color: var(--gold) }
 article { display: grid; gap: 0.35rem }
-article p { margin-block: 0 }
+article p, article .row { margin-block: 0 }
 .tally { font-weight: 600 }
 .track { margin-block: 0.35rem; border-radius: 1rem; background: var(--muted) }
 .bar { min-width: 0.5rem; height: 0.5rem; border-radius: 1rem; background: var(--primary) }

@@ -7,7 +7,7 @@ import ./layout { Field }
 pub view SignInForm() {
   var is_joining = false
 
-  <div class="card stack sign-in">
+  <div class="card stack">
     <h1>"The Office Title Belt"</h1>
     if @is_joining {
       <JoinForm/>

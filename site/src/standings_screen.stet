@@ -33,7 +33,7 @@ view StandingsScreen() at "/standings" in Shell {
     data_table.column("wins", "Won"),
     data_table.column("losses", "Lost"),
   ]
-  live table = data_table.table(@rows, row => row.id, @columns, default_sort: "-days_held,-wins")
+  live table = data_table.table(@rows, row => row.id, @columns, default_sort: "-days_held")
 
   <title>"Standings"</title>
   <hgroup>

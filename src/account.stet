@@ -1,5 +1,7 @@
 // Joining, signing in, and a user's own account.
-import calls
+import calls { Edit }
+import error
+import unicode
 import server/backend { Password, Session, User }
 import ../share/joining { anyone_may_join }
 import ./account_mail
@@ -8,10 +10,32 @@ import ./state { database, State }
 
 pub type UserName = state.UserName
 
-pub data Me { name: Text, role: Role }
+pub data Me { name: UserName, role: Role }
 
 export query me(user: User, db: State) -> Me {
-  Me { name: db.name_of(user.id), role: roles.with_rank(user.role) }
+  Me { name: own_name(db, user), role: roles.with_rank(user.role) }
+}
+
+export mutation rename(user: User, edit db: State, name: Edit<UserName>) -> UserName {
+  chosen = name.over(own_name(db, user))
+  set_name(edit db, user.id, chosen)
+  chosen
+}
+
+fn own_name(db: State, user: User) -> UserName {
+  db.names.get(user.id) else panic("every account has a name")
+}
+
+const name_is_taken = "Another player has that name. Add an initial or a nickname."
+
+// Players know each other only by name, so two of them can't share one.
+pub fn set_name(edit db: State, user_id: Str, name: UserName) {
+  wanted = unicode.name_key(name)
+  is_taken = db.names.all()
+    .to_list()
+    .any(((id, other)) => id != user_id and unicode.name_key(other) == wanted)
+  if is_taken { fail calls.invalid(name_is_taken) }
+  db.names.put(user_id, name)
 }
 
 // The page calls this twice: the first call mails a code, and the second brings it. Without that, a
@@ -30,7 +54,7 @@ export mutation join(
   if not anyone_may_join { fail calls.forbidden("You need an invitation to join.") }
   account_mail.check_can_send()
   backend.sign_up_with_code(edit session, email, password, code, database, (draft, user) => {
-    draft.state.names.insert(user.id, name)
+    set_name(edit draft.state, user.id, name) catch _ { fail error.new(400, name_is_taken) }
   })
 }
 

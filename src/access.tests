@@ -3,7 +3,9 @@ import server/scenarios { anonymous }
 import server/two_worlds
 import ./account { joined, signed_in }
 import ./main { play }
+import ./office { in_march }
 import ./people { invited }
+import ./requests
 
 // This fails if a user can see or change what's another's, or use what's only for referees. It
 // finds each export by itself. The championship is the whole office's, so its routes are shared.
@@ -51,13 +53,17 @@ const only_for_admins = """
 fn set_up_users(name: Str) -> Customer {
   (user, signed_out, admin) = (joined(name), joined("old-{name}"), signed_in("admin"))
   expect signed_out.post("/_calls/sign_out", "").status() == 204
-  ((clerk, _), (leaver, leaver_id)) =
-    (invited("clerk-{name}", :referee), invited("left-{name}", :referee))
+
+  // The test knows a user's data by their name. Referees are rightly mailed about every user, so
+  // they aren't named after one.
+  (referee, _) = invited("referee-{name.first_bytes(1)}", :referee)
+  (leaver, leaver_id) = invited("left-{name.first_bytes(1)}", :referee)
+  user.send(Server.requests.ask(in_march(20, 21), "{name}'s secret"))
   Customer {
     people: [user],
-    staff: [copy admin, copy clerk],  // They may see every user's data.
-    staff_only: ["/_calls/people/*"],
-    refused: [(signed_out, "/_calls/account/me"), (clerk, only_for_admins)],
+    staff: [copy admin, copy referee],  // They may see every user's data.
+    staff_only: ["/_calls/people/*", "/_calls/requests/approve", "/_calls/requests/decline"],
+    refused: [(signed_out, "/_calls/account/me"), (referee, only_for_admins)],
     leavers: [(leaver, admin.new_call(Server.people.set_disabled(leaver_id, true)))],
   }
 }

@@ -5,6 +5,7 @@ import server/private_rows { Private }
 import ./access
 import ./calendar { Span }
 import ./holidays { Absence }
+import ./notices
 import ./players { Player }
 import ./state { HolidayRequest, State }
 
@@ -37,6 +38,9 @@ export mutation ask(user: User, edit db: State, edit tx: Tx, days: Span, reason:
   if db.requests.has(user.id) { fail calls.invalid("Take back your other request first.") }
   holidays.check_days(db, user.id, days, db.today(tx.now))
   db.requests.insert(user.id, Private(user.id, HolidayRequest { days, reason }))
+
+  text = "{db.name_of(user.id)} would like to be excused from {notices.spelled_out(days.first)}."
+  notices.send_to_referees(edit tx, "A holiday to approve", text)
 }
 
 export mutation take_back(user: User, edit db: State, seen: Seen<Absence>) {
@@ -49,11 +53,18 @@ export mutation approve(user: User, edit db: State, edit tx: Tx, seen: Seen<Abse
   request = request_to_answer(db, user, seen)
   holidays.grant(edit db, edit tx, seen.value.player_id, request.days)
   db.requests.remove(seen.value.player_id)
+  send_answer(db, edit tx, seen.value.player_id, "approved")
 }
 
-export mutation decline(user: User, edit db: State, seen: Seen<Absence>) {
+export mutation decline(user: User, edit db: State, edit tx: Tx, seen: Seen<Absence>) {
   declined = HolidayRequest { ..request_to_answer(db, user, seen), is_declined: true }
   db.requests.put(seen.value.player_id, Private(seen.value.player_id, declined))
+  send_answer(db, edit tx, seen.value.player_id, "declined")
+}
+
+fn send_answer(db: State, edit tx: Tx, player_id: Str, verb: Str) {
+  text = "{db.name_of(tx.user_id)} has {verb} your holiday."
+  notices.send(edit tx, player_id, "Your holiday was {verb}", text)
 }
 
 fn request_to_answer(db: State, user: User, seen: Seen<Absence>) -> HolidayRequest {

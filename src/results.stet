@@ -5,6 +5,7 @@ import ./access { BoutAction }
 import ./bouts { MatchId, ReportedScore }
 import ./line
 import ./news
+import ./notices
 import ./outcomes { Outcome, Score }
 import ./state { Bout, Reign, Report, Result, State }
 
@@ -16,6 +17,10 @@ export mutation report(user: User, edit db: State, edit tx: Tx, id: MatchId, sco
   }
 
   news.announce(edit db, tx, :reported)
+
+  opponent_id = if db.champion_id() == user.id { db.challenger_id() } else { db.champion_id() }
+  text = "{db.name_of(user.id)} has reported your title match. Please check the score."
+  if opponent_id is some(other) { notices.send(edit tx, other, "A result to confirm", text) }
 }
 
 export mutation confirm(user: User, edit db: State, edit tx: Tx, seen: Seen<ReportedScore>) {
@@ -33,6 +38,9 @@ export mutation dispute(user: User, edit db: State, edit tx: Tx, seen: Seen<Repo
   (bout, waiting) = report_to_answer(db, user, tx, seen, :dispute)
   db.bout = Bout { ..bout, report: Report { ..waiting, is_disputed: true } }
   news.announce(edit db, tx, :disputed)
+
+  text = "{db.name_of(user.id)} disputes the result of the title match."
+  notices.send_to_referees(edit tx, "A referee is needed", text)
 }
 
 // A referee gives the true score, which needn't be the one that was reported.
@@ -52,6 +60,9 @@ export mutation throw_out(user: User, edit db: State, edit tx: Tx, seen: Seen<Re
   (bout, _) = report_to_answer(db, user, tx, seen, :referee)
   db.bout = Bout { ..bout, report: none }
   news.announce(edit db, tx, :threw_out)
+
+  text = "{db.name_of(user.id)} threw out the report. Your match is still due by the same date."
+  notices.send_to_both(db, edit tx, "A report was thrown out", text)
 }
 
 export mutation claim_forfeit(user: User, edit db: State, edit tx: Tx, id: MatchId) {

@@ -10,6 +10,7 @@ import ./holidays
 import ./house_rules
 import ./line
 import ./news
+import ./notices
 import ./people
 import ./players
 import ./requests
@@ -44,6 +45,7 @@ pub fn add(edit router: backend.Router) {
   backend.add_sign_out(edit router, database)
   router.background(() => account_mail.send_codes(database))
   router.background(() => account_mail.send_links(database))
+  router.background(() => notices.deliver_all())
 }
 
 // Says who sent each request.

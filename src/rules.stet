@@ -12,6 +12,7 @@ pub State is saved_state.Stored {
 
   fn add_to_change(before: State, edit after: State, edit tx: Tx) {
     after.set_next_bout(before, tx.now)
+    notices.send_for_bout(before.bout, after, edit tx)
   }
 
   fn rules(before: State, after: State, edit tx: Tx) {

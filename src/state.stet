@@ -12,6 +12,7 @@ import server/private_rows { Private }
 import server/saved_state { Tx }
 import server/store
 import ./calendar { DaysToDefend, Span }
+import ./notices
 import ./outcomes { Outcome, Score }
 import ./roles { Role }
 

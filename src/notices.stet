@@ -1,0 +1,76 @@
+// Mail for whoever has to act next, so that nobody loses the belt for not watching the page.
+import error
+import json { Json }
+import smtp
+import time { Date }
+import zone
+import server/jobs
+import server/mail
+import server/saved_state { Tx }
+import ./account_mail
+import ./mail_settings { Mailer }
+import ./roles { Role }
+import ./state { Bout, database, State }
+
+data Notice { user_id: Text, subject: Text, text: Text }
+Notice is Json { is_saved = true }
+
+data Notices {}
+
+Notices is jobs.Queue {
+  name = "notices"
+  Value = Notice
+}
+
+// The mail is saved with the change, so it outlasts a restart, and a refused change sends none.
+pub fn send(edit tx: Tx, user_id: Str, subject: Str, text: Str) {
+  Notices {}.add(edit tx, "office", Notice { user_id, subject, text })
+}
+
+pub fn send_to_both(db: State, edit tx: Tx, subject: Str, text: Str) {
+  if db.champion_id() is some(id) { send(edit tx, id, subject, text) }
+  if db.challenger_id() is some(id) { send(edit tx, id, subject, text) }
+}
+
+pub fn send_to_referees(edit tx: Tx, subject: Str, text: Str) {
+  referees = tx.members.list().items.filter(member => member.role >= Role.referee.rank())
+  for referee in referees { send(edit tx, referee.id, subject, text) }
+}
+
+// This ends every change, and tells the players if their match is new or its date has moved.
+pub fn send_for_bout(earlier: Bout?, db: State, edit tx: Tx) {
+  bout = db.bout else return
+  champion_id = db.champion_id() else return
+  challenger_id = db.challenger_id() else return
+  is_new = earlier?.number != bout.number
+  if not is_new and earlier?.due == bout.due { return }
+
+  subject = if is_new { "You have a title match" } else { "Your title match has a new due date" }
+  players = "{db.name_of(champion_id)} defends the belt against {db.name_of(challenger_id)}"
+  send_to_both(db, edit tx, subject, "{players} by the end of {spelled_out(bout.due)}.")
+}
+
+pub fn spelled_out(day: Date) -> Text { zone.format("%A, %B %-d", day.start_of_day()) }
+
+// Sends the notices until the server stops. account_mail logs what's wrong with the settings.
+pub fn deliver_all() {
+  (mailer, site_url) = account_mail.read_settings() catch _ { return }
+  Notices {}.run_calls(database, :one_peer, job => deliver(mailer, site_url, job))
+}
+
+fn deliver(mailer: Mailer, site_url: Href, job: jobs.Job<Notice>) {
+  Notice { user_id, subject, text } = job.value
+  member = database.members().get(user_id) else return
+  if member.disabled or member.invited { return }
+  address = smtp.Address.parse_international(member.name)
+    else fail jobs.give_up(error.other("a member's address can't be mailed"))
+
+  message = smtp.Mail {
+    sender: smtp.Mailbox { name: "The Office Title Belt", address: mailer.sender },
+    to: [smtp.Mailbox { name: "", address }],
+    subject,
+    text: "{text}\n\n{site_url}\n",
+  }
+
+  jobs.require_sent(mail.try_send_smtp(mailer.relay, job.idempotency_key, message))
+}

@@ -1,0 +1,81 @@
+import calls { Seen }
+import server/scenarios { Checkpoint, checkpoint, kill, last_as_reply, set_peer, start, wait }
+import ./holidays { Absence }
+import ./main { play }
+import ./office { Office, id_of, in_march, play_match, reporting, seen_report, started_office }
+import ./requests
+import ./results
+
+with scenarios
+
+// Returns the first line of the last mail that each person has had since then.
+fn mail_since(since: Checkpoint) -> List<Text> {
+  ["admin", "ann", "bo", "cy"].filter_map(name => {
+    sent = since.outgoing_calls("MAIL {name}@example.com")
+    if sent.is_empty() { return none }
+    "{name}: {last_as_reply(sent).body.lines()[0]}"
+  })
+}
+
+fn mail_from<E>(step: fn() fails E) -> List<Text> {
+  wait(10s)
+  since = checkpoint()
+  step()
+  wait(10s)
+  mail_since(since)
+}
+
+test "a report is mailed to the other player, and a dispute to the referees" {
+  play(() => {
+    Office { referee, ann, bo, .. } = started_office()
+    expect mail_from(() => bo.send(reporting(bo, 4, 10)))
+      == ["ann: Bo has reported your title match. Please check the score."]
+    expect mail_from(() => ann.send(Server.results.dispute(seen_report(ann))))
+      == ["admin: Ann disputes the result of the title match."]
+
+    text = "Admin threw out the report. Your match is still due by the same date."
+    expect mail_from(() => referee.send(Server.results.throw_out(seen_report(ann))))
+      == ["ann: {text}", "bo: {text}"]
+  })
+}
+
+test "a request is mailed to the referees without its note, and its answer to whoever asked" {
+  play(() => {
+    Office { referee, cy, .. } = started_office()
+    since = checkpoint()
+    expect mail_from(() => cy.send(Server.requests.ask(in_march(3, 4), "Knee operation")))
+      == ["admin: Cy would like to be excused from Wednesday, March 3."]
+
+    seen = Seen.of(Absence { player_id: id_of(cy), days: in_march(3, 4) })
+    (answer, verb) =
+      each((Server.requests.approve(seen), "approved"), (Server.requests.decline(seen), "declined"))
+    expect mail_from(() => referee.send(answer)) == ["cy: Admin has {verb} your holiday."]
+    expect since.places_reached("Knee operation").is_empty()
+  })
+}
+
+test "both players hear when their due date moves" {
+  play(() => {
+    Office { referee, ann, .. } = started_office()
+    text = "Ann defends the belt against Bo by the end of Wednesday, March 10."
+    expect mail_from(() => referee.send(Server.holidays.excuse(id_of(ann), in_march(3, 4))))
+      == ["ann: {text}", "bo: {text}"]
+  })
+}
+
+test "both players hear of a new match, even after a mail outage and a restart" {
+  play(() => {
+    Office { ann, bo, .. } = started_office()
+    bo.send(reporting(bo, 4, 10))
+    wait(10s)
+    set_peer("smtp", :down)
+    ann.send(Server.results.confirm(seen_report(ann)))
+    kill()
+    set_peer("smtp", :ok)
+    since = checkpoint()
+    start([])
+    wait(2m)
+    text = "Bo defends the belt against Cy by the end of Monday, March 8."
+    expect mail_since(since) == ["bo: {text}", "cy: {text}"]
+  })
+}

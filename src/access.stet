@@ -63,6 +63,18 @@ pub type BoutAction = report | confirm | withdraw | dispute | claim_forfeit | re
 const report_is_gone = "That report no longer stands."
 
 pub fn bout_refusal(db: State, user: User, today: Date, bout: Bout, action: BoutAction) -> Text? {
+  // The rules would all hold if everything were refused, so these say what's always allowed.
+  spec is_challenger = db.champion_id() is not none and db.line.first() == user.id
+  spec is_playing = is_challenger or db.champion_id() == user.id
+  claim if action is :report and is_playing and bout.report is none { result is none }
+  claim if action is :confirm and is_playing and bout.report is some(waiting) {
+    (result is none) == (waiting.reporter_id != user.id and not waiting.is_disputed)
+  }
+
+  claim if action is :claim_forfeit and is_challenger and bout.report is none {
+    (result is none) == (today > bout.due)
+  }
+
   if action is :referee { return ruling_refusal(db, user, today, bout) }
   if not is_in_title_match(db, user.id) {
     return "Only the champion and whoever is first in line can do that."

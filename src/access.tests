@@ -1,9 +1,14 @@
 import server/access_test { Customer }
+import server/request_search
 import server/scenarios { anonymous }
 import server/two_worlds
 import ./account { joined, signed_in }
+import ./belt
+import ./bouts
+import ./holidays
+import ./line
 import ./main { play }
-import ./office { in_march }
+import ./office { id_of, in_march, play_match, reporting }
 import ./people { invited }
 import ./requests
 
@@ -66,4 +71,26 @@ fn set_up_users(name: Str) -> Customer {
     refused: [(signed_out, "/_calls/account/me"), (referee, only_for_admins)],
     leavers: [(leaver, admin.new_call(Server.people.set_disabled(leaver_id, true)))],
   }
+}
+
+// The rules are proved for calls that return, so this looks for one that panics or gets a 500.
+test "no request breaks the server" (seed: request_search.Seed) with scenarios {
+  set_time_limit(10m)
+  request_search.run(play, seed, set_up_rivals)
+}
+
+// Leaves a report waiting. Only the first call can name the champion, so the second just queues.
+fn set_up_rivals(name: Str) -> Customer {
+  (first, second, admin) = (joined(name), joined("rival-{name}"), signed_in("admin"))
+  admin.send(Server.holidays.excuse(id_of(first), in_march(3, 4)))
+  second.send(Server.requests.ask(in_march(5, 6), ""))
+  second.send(Server.line.join())
+  if admin.send(Server.bouts.current()) is none {
+    admin.send(Server.belt.name_first_champion(id_of(first)))
+    play_match(first, second, 3, 10)
+    first.send(Server.line.join())
+    first.send(reporting(first, 10, 5))
+  }
+
+  Customer { people: [first, second], staff: [admin] }
 }

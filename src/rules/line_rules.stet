@@ -14,7 +14,7 @@ fn line_keeps_order(before: State, after: State, tx: Tx) -> Bool {
 }
 
 fn places_are_kept(before: State, after: State, tx: Tx) -> Bool {
-  has_played = new_result(before, after)?.challenger_id
+  played_id = new_result(before, after)?.challenger_id
   is_by_neutral_referee(before, tx)
-    or before.line.all(id => after.line.has(id) or id == tx.user_id or has_played == id)
+    or before.line.all(id => after.line.has(id) or id == tx.user_id or played_id == id)
 }

@@ -8,12 +8,13 @@ The brief is silent on these. Each says what the app does for now.
 - **Can the belt be claimed by forfeit while a result is waiting?** Not if it's disputed, or is a win for the champion, since a beaten challenger could then ignore it and take the belt. But a report that the champion makes after the due date holds nothing up.
 - **Whose holidays count?** Both players'. Otherwise a challenger could stay away and come back to claim a forfeit.
 - **What does "beforehand" mean?** Both things: an excused holiday can't start in the past, and it doesn't move a due date that has passed.
+- **Can a confirmed result be corrected?** No, not even by a referee, since later matches rest on it.
 - **Who may have an account?** Anyone who can reach the server and confirm an email address. share/joining.stet can make it invitation only.
 
 ## Rules that must always hold
 
 ### Who may see and do what
-- **A visitor** sees only the sign-in form.
+- **A visitor** sees only the forms to sign in, join and reset a password.
 - **A player** sees the belt, the line, the history, the news and the excused holidays. They join and leave the line, report and answer their own results, claim a forfeit, and ask for a holiday.
 - **A referee** is a player who also names the first champion, decides disputes, excuses holidays, takes people out of the line, sets the house rules, and invites or disables players.
 - **An admin** is a referee who also gives out roles.
@@ -30,7 +31,7 @@ The brief is silent on these. Each says what the app does for now.
 7. Nobody jumps the line. People join only at the back, and only by their own choice.
 8. A beaten player is out of the line, and so rejoins only at the back.
 9. Nobody loses their place, unless they leave, play their match or are taken out by a referee.
-10. Whenever someone is waiting, the champion owes a match to whoever is first.
+10. Whenever someone is waiting, the champion owes a match to whoever is first, with the full number of days to play it.
 
 ### Results and forfeits
 11. Only the two players report a result, and nobody confirms their own report.
@@ -40,5 +41,22 @@ The brief is silent on these. Each says what the app does for now.
 ### Referees and holidays
 14. A due date moves only by a referee's decision, and never once it has passed.
 15. A holiday is excused only beforehand, by a referee, and never by the person who takes it.
-16. The champion and the challenger can't act as referees, whatever their role.
+16. The champion and the challenger make no referee's decisions about the championship, whatever their role. They can still manage accounts, but can't disable the champion or anyone in the line.
 17. A request for a holiday, and its reason, are seen only by whoever asked and by referees.
+
+## Other rules that people will notice
+- Dates are the office's, which is UTC until a referee sets a time zone. Weekends count.
+- A result is dated, and a reign begins, on the day that it's settled. A reign that begins and ends on one day is held for 0 days.
+- Each side scores from 0 to 99 goals, and there are no draws.
+- A beaten player isn't put back in the line. They choose whether to rejoin.
+- People can line up before there's a champion. A referee may name anyone who can sign in, including themselves.
+- A match can still be played and reported after its due date, until the challenger claims the forfeit.
+- Only a report's winner can withdraw it, and only its loser can dispute it. Once it's disputed, only a referee can settle it. Throwing it out doesn't move the due date.
+- The challenger can't leave the line while a report is waiting. If a referee takes them out, the report is dropped.
+- A holiday lasts from 1 to 60 days, and can't overlap another of the same player's. A referee can cancel its days after today.
+- Each player has one request for a holiday at a time, and it stops no clock until it's approved.
+- A new number of days applies from the next match. A new time zone is refused while it would change whether the match is overdue.
+- A disabled player loses their place in the line. A disabled champion keeps the belt until it's claimed by forfeit.
+- No two players may choose the same name, whatever its capitals. A new name shows throughout the history.
+- A forfeit isn't a win or a loss in the standings. A record that's only equaled stays with whoever set it.
+- Mail goes to both players when a match is set, its date moves or a report is thrown out; to the other player when a result is reported; to the referees for a dispute or a request; and to whoever asked, when a request is answered.

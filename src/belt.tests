@@ -1,7 +1,9 @@
+import calls
 import test_tabs { css }
 import server/scenarios { wait }
+import ./account
 import ./main { play }
-import ./office { Office, id_of, new_office, pass_days, refusal }
+import ./office { Office, id_of, new_office, pass_days, refusal, started_office }
 import ./people
 
 test "a referee names the first champion, whose days are then counted" with scenarios, test_tabs {
@@ -39,5 +41,26 @@ test "only a referee names the first champion, only once, and only someone who c
     referee.send(Server.belt.name_first_champion(ann_id))
     expect refusal(referee, Server.belt.name_first_champion(id_of(bo)))
       == "The first champion has been named. Now the belt has to be won."
+  })
+}
+
+test "the belt has its holder's name on it, shortened if that doesn't fit"
+    with scenarios, test_tabs {
+  play(() => {
+    ann = started_office().ann
+    expect ann.open_tab("/").texts(css(".engraving")) == ["Ann"]
+    _ = ann.send(Server.account.rename(calls.Edit.of("Ann", "Annelíse von Hohenberg-Lindqvist")))
+    expect ann.open_tab("/").texts(css(".engraving")) == ["Annelíse von Hohenberg-…"]
+  })
+}
+
+test "someone who hasn't accepted their invitation can't be the first champion" with scenarios {
+  play(() => {
+    referee = new_office().referee
+    referee.send(Server.people.invite("Di", "di@example.com", :player))
+    expect referee.send(Server.players.active()).map(it => it.name) == ["Admin", "Ann", "Bo", "Cy"]
+    invitee = referee.send(Server.people.list()).filter(it => it.is_invited)[0]
+    expect refusal(referee, Server.belt.name_first_champion(invitee.id))
+      == "Choose a player who can sign in."
   })
 }

@@ -107,3 +107,15 @@ test "a holiday that's cut short still excuses the days that were taken" with te
     expect desk.is_visible("Ann vs Bo is due by Mar 13, 2027.") and desk.is_visible("Away now")
   })
 }
+
+test "a holiday has begun on its first day, and can't be cut short on its last" with test_tabs {
+  play(() => {
+    Office { referee, ann, .. } = started_office()
+    referee.send(excusing(ann, 1, 1))
+    desk = referee.open_tab("/holidays")
+    expect desk.is_visible("Away now") and not desk.is_visible("Cut short Ann's holiday")
+    expect desk.is_visible("Mar 1, 2027 · 1 day · excused by Admin")
+    ending = Server.holidays.end(Seen.of(Absence { player_id: id_of(ann), days: in_march(1, 1) }))
+    expect refusal(referee, ending) == "That holiday has no days left to cancel."
+  })
+}

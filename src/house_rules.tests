@@ -2,8 +2,11 @@ import calls { ExportCall }
 import test_tabs
 import server/scenarios { move_clock }
 import ./history
+import ./holidays
 import ./main { play }
-import ./office { Office, claiming, pass_days, play_match, refusal, started_office, title_match }
+import ./office {
+  Office, claiming, id_of, in_march, pass_days, play_match, refusal, started_office, title_match,
+}
 
 with scenarios
 
@@ -29,6 +32,8 @@ test "new house rules apply from the next match, and are announced" with test_ta
     expect bo.send(Server.news.list(none)).headlines[0].text
       == "Admin set the house rules: 3 days to defend, on America/New_York time."
     expect title_match(bo).due.day == 8
+    referee.send(Server.holidays.excuse(id_of(bo), in_march(2, 2)))
+    expect title_match(bo).due.day == 9
     play_match(ann, bo, 10, 0)
     expect title_match(bo).due.day == 4
   })

@@ -36,6 +36,8 @@ test "a report is mailed to the other player, and a dispute to the referees" {
     text = "Admin threw out the report. Your match is still due by the same date."
     expect mail_from(() => referee.send(Server.results.throw_out(seen_report(ann))))
       == ["ann: {text}", "bo: {text}"]
+    expect mail_from(() => ann.send(reporting(ann, 10, 4)))
+      == ["bo: Ann has reported your title match. Please check the score."]
   })
 }
 

@@ -53,6 +53,7 @@ test "a request is answered only by a referee, and approved only before it start
     expect refusal(bo, Server.requests.decline(seen)) == "Only a referee can do that."
     expect bo.send(Server.requests.take_back(seen)) fails e and e.kind is :not_found
     pass_days(2)
+    expect refusal(bo, Server.requests.ask(in_march(2, 9), "")).contains("can't start before today")
     expect refusal(referee, Server.requests.approve(seen)).contains("can't start before today")
   })
 }

@@ -18,7 +18,7 @@ The server also starts with no settings, but then there's nobody to name a champ
 
 - Once a referee has named the first champion there's always exactly one, and no reign begins before the last one did. Saved reigns, results and news never change.
 - A result is always between the current champion and whoever is first in line. The belt passes if the challenger wins, and in no other way.
-- A score counts only if the other player confirms it, or a referee rules on a report that's disputed or overdue. A report's loser can't remove it.
+- A score counts only if the other player confirms it, or a referee rules on a report that's disputed or overdue. A report's loser can't withdraw it, or escape it by leaving the line.
 - Only the challenger gets a forfeit, only after the due date, and never over a report that was made in time and is disputed or says that they lost.
 - People join the line only at the back and by their own choice. Nobody has two places, the champion has none, and a beaten challenger loses theirs. Only a referee takes anyone else out.
 - While there's a champion and someone is waiting, a match is due, and it starts with at least the house's number of days.
@@ -34,7 +34,8 @@ These are proved of single functions. That they're given the right facts, and th
 `stet test` plays scenes with the real page and server: several people at once, stale screens, lost replies, crashes and restarts. Only those cover:
 
 - Everything that the page shows, and all the mail.
-- Which day it is in the office, and finding the two players' holidays.
+- Which day it is in the office, the date that a result is given, and finding the two players' holidays.
+- What a report that's made after the due date does to a forfeit.
 - That a call from a stale screen is refused, and not applied to a later match.
 - That other players can't tell that a holiday request exists.
 - Accounts, roles and names, and that a referee can't disable a rival.

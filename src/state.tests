@@ -183,6 +183,56 @@ test "a disputed report stays disputed, and only a referee settles it" {
     .contains("reports are")
 }
 
+fn mark_disputed(edit db: State) {
+  if edit db.bout is some(bout) and edit bout.report is some(report) { report.is_disputed = true }
+}
+
+test "only its loser disputes a report, whoever made it" {
+  (score, winner_id, loser_id) = each((upset, "bo", "ann"), (defense, "ann", "bo"))
+  before = sample_with(report_by(each("ann", "bo"), score))
+  expect broken_rule(before, loser_id, mark_disputed) == ""
+  expect broken_rule(before, each(winner_id, "cy", "ref"), mark_disputed).contains("reports are")
+}
+
+test "a report can't be disputed from the start" {
+  report = Report { ..report_by("ann", defense), is_disputed: true }
+  expect broken_rule(sample(), "ann", db => put_report(edit db, report)).contains("reports are")
+}
+
+test "only a referee removes a disputed report" {
+  disputed = sample_with(Report { ..report_by("bo", each(upset, defense)), is_disputed: true })
+  expect broken_rule(disputed, "ref", db => put_report(edit db, none)) == ""
+  expect broken_rule(disputed, each("ann", "bo", "cy"), db => put_report(edit db, none))
+    .contains("reports are")
+}
+
+test "a referee throws out an undisputed report only after the due date" {
+  waiting = sample_with(report_by("bo", upset))
+  expect broken_rule(waiting, "ref", day: 10, db => put_report(edit db, none)) == ""
+  expect broken_rule(waiting, "ref", day: 9, db => put_report(edit db, none))
+    .contains("reports are")
+}
+
+test "while a report is waiting, only a referee takes its challenger out of the line" {
+  waiting = sample_with(Report { ..report_by("bo", upset), is_disputed: each(false, true) })
+  expect broken_rule(waiting, "ref", db => db.line = ["cy", "di"]) == ""
+  expect broken_rule(waiting, "bo", db => db.line = ["cy", "di"]).contains("reports are")
+}
+
+test "a late report of the challenger's defeat stops a forfeit only if it's their own" {
+  alleged = sample_with(report_by("ann", defense, day: 10))
+  expect broken_rule(alleged, "bo", day: 10, db => force_result(edit db, :forfeit)) == ""
+  admitted = sample_with(report_by("bo", defense, day: 10))
+  expect broken_rule(admitted, "bo", day: 10, db => force_result(edit db, :forfeit))
+    .contains("earned")
+}
+
+test "a challenger whose late win is disputed can't take a forfeit instead" {
+  disputed = sample_with(Report { ..report_by("bo", upset, day: 10), is_disputed: true })
+  expect broken_rule(disputed, "bo", day: 10, db => force_result(edit db, :forfeit))
+    .contains("earned")
+}
+
 fn postpone(edit db: State) {
   if edit db.bout is some(bout) { bout.due = march(20) }
 }

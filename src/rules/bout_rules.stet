@@ -19,7 +19,8 @@ fn bouts_start_afresh(before: State, after: State, tx: Tx) -> Bool {
     and time.days_between(bout.set_on, bout.due) >= after.house_rules.days_to_defend
 }
 
-// A report is made by one of the two players, in their own name, and its loser can't get rid of it.
+// A report is made by one of the two players, in their own name. Only its loser disputes it, and
+// they can't get rid of it.
 fn reports_are_honest(before: State, after: State, tx: Tx) -> Bool {
   if not before.owes_a_bout_when_challenged() { return true }  // An invariant rules this out.
   match (before.bout?.report, after.bout?.report) {
@@ -27,12 +28,25 @@ fn reports_are_honest(before: State, after: State, tx: Tx) -> Bool {
     (none, some(made)) => is_by_contender(before, tx)
       and made.reporter_id == tx.user_id
       and made.made_on == before.today(tx.now)
+      and not made.is_disputed
     (some(earlier), some(later)) => later == earlier
-      or later == Report { ..earlier, is_disputed: true }
-    (some(gone), none) => is_by_winner(before, tx, gone)
-      or is_by_neutral_referee(before, tx)
-      or new_result(before, after) is not none
+      or (later == Report { ..earlier, is_disputed: true } and is_by_loser(before, tx, earlier))
+    (some(gone), none) =>
+      new_result(before, after) is not none or is_fairly_dropped(before, after, tx, gone)
   }
+}
+
+// With no result, a report goes only if its winner withdraws it before it's disputed, or a referee
+// throws it out or takes its challenger out of the line.
+fn is_fairly_dropped(before: State, after: State, tx: Tx, report: Report) -> Bool {
+  if not has_same_contenders(before, after) { return is_by_neutral_referee(before, tx) }
+  if is_by_winner(before, tx, report) { return not report.is_disputed }
+  is_overdue = before.bout is some(bout) and before.today(tx.now) > bout.due
+  is_by_neutral_referee(before, tx) and (report.is_disputed or is_overdue)
+}
+
+fn is_by_loser(before: State, tx: Tx, report: Report) -> Bool {
+  is_by_contender(before, tx) and not is_by_winner(before, tx, report)
 }
 
 fn is_by_winner(before: State, tx: Tx, report: Report) -> Bool {
@@ -68,9 +82,11 @@ fn is_earned(before: State, tx: Tx, bout: Bout, outcome: Outcome) -> Bool {
     and not report.is_disputed
 }
 
+// A report that's disputed, or says that the challenger lost, stands in the way, unless the
+// champion made it after the due date.
 fn is_forfeit_earned(before: State, tx: Tx, bout: Bout) -> Bool {
   if bout.report is some(report)
-      and report.made_on <= bout.due
+      and (report.made_on <= bout.due or before.line.first() == report.reporter_id)
       and (report.score.is_defense() or report.is_disputed) {
     return false
   }

@@ -74,6 +74,12 @@ pub State is saved_state.Stored {
 
     house = tx.keeps_rule("a referee sets the house rules", house_is_fair(before, after, tx))
     proved require house
+
+    dates = tx.keeps_rule("the history is dated truly", history_is_dated_today(before, after, tx))
+    proved require dates
+
+    signed = tx.keeps_rule("the news says who acted, and when", news_is_signed(before, after, tx))
+    proved require signed
   }
 
   // These are true of an empty State, and each change keeps them true. A new release also tests

@@ -94,10 +94,10 @@ fn sample_with(report: Report) -> State {
 }
 
 // Saves a result with none of the mutations' checks.
-fn force_result(edit db: State, outcome: Outcome, challenger_id: Str = "bo") {
-  db.results.put((1, 1), Result { challenger_id, decided_on: march(5), outcome })
+fn force_result(edit db: State, outcome: Outcome, challenger_id: Str = "bo", day: Int = 5) {
+  db.results.put((1, 1), Result { challenger_id, decided_on: march(day), outcome })
   db.line.retain(id => id != challenger_id)
-  if not outcome.is_defense() { put_reign(edit db, 2, challenger_id, 5) }
+  if not outcome.is_defense() { put_reign(edit db, 2, challenger_id, day) }
 }
 
 test "a report is made by one of the two players, in their own name and on its own date" {
@@ -159,6 +159,29 @@ test "a beaten player can't stay at the front, or go there" {
   }).contains(rule)
 }
 
+test "a result and its reign are dated on the day that it's confirmed" {
+  (decided_on, began) = (each(7, 8, 30), each(7, 8, 30))
+  rule = broken_rule(sample_with(report_by("bo", upset)), "ann", day: 8, db => {
+    force_result(edit db, :played(upset), day: decided_on)
+    put_reign(edit db, 2, "bo", began)
+  })
+
+  expect rule == if decided_on == 8 and began == 8 { "" } else { "the history is dated truly" }
+}
+
+test "the first reign begins on the day that its champion is named" {
+  expect broken_rule(State {}, "ref", db => put_reign(edit db, 1, "ann", each(4, 6)))
+    .contains("dated")
+}
+
+test "if the date has gone back, a result is dated on its reign's first day" {
+  lost = sample_with(report_by("ann", defense, day: 1))
+  expect broken_rule(lost, "bo", day: 1, db => force_result(edit db, :played(defense), day: 2))
+    == ""
+  expect broken_rule(lost, "bo", day: 1, db => force_result(edit db, :played(defense), day: 1))
+    .contains("dated")
+}
+
 test "a result is never removed" {
   var before = sample()
   force_result(edit before, :played(defense))
@@ -166,10 +189,11 @@ test "a result is never removed" {
 }
 
 test "a forfeit is the challenger's, after the due date, unless they were beaten in time" {
-  expect broken_rule(sample(), "bo", day: 10, db => force_result(edit db, :forfeit)) == ""
+  expect broken_rule(sample(), "bo", day: 10, db => force_result(edit db, :forfeit, day: 10)) == ""
   beaten = sample_with(report_by("ann", defense, day: 9))
   (before, user_id, day) = each((sample(), "bo", 9), (sample(), "ref", 10), (beaten, "bo", 10))
-  expect broken_rule(before, user_id, day, db => force_result(edit db, :forfeit)).contains("earned")
+  expect broken_rule(before, user_id, day, db => force_result(edit db, :forfeit, day: day))
+    .contains("earned")
 }
 
 test "a disputed report stays disputed, and only a referee settles it" {
@@ -177,7 +201,7 @@ test "a disputed report stays disputed, and only a referee settles it" {
   expect broken_rule(disputed, "ref", db => force_result(edit db, :played(defense))) == ""
   expect broken_rule(disputed, "ann", db => force_result(edit db, :played(upset)))
     .contains("earned")
-  expect broken_rule(disputed, "bo", day: 10, db => force_result(edit db, :forfeit))
+  expect broken_rule(disputed, "bo", day: 10, db => force_result(edit db, :forfeit, day: 10))
     .contains("earned")
   expect broken_rule(disputed, "bo", db => put_report(edit db, report_by("bo", upset)))
     .contains("reports are")
@@ -221,15 +245,15 @@ test "while a report is waiting, only a referee takes its challenger out of the 
 
 test "a late report of the challenger's defeat stops a forfeit only if it's their own" {
   alleged = sample_with(report_by("ann", defense, day: 10))
-  expect broken_rule(alleged, "bo", day: 10, db => force_result(edit db, :forfeit)) == ""
+  expect broken_rule(alleged, "bo", day: 10, db => force_result(edit db, :forfeit, day: 10)) == ""
   admitted = sample_with(report_by("bo", defense, day: 10))
-  expect broken_rule(admitted, "bo", day: 10, db => force_result(edit db, :forfeit))
+  expect broken_rule(admitted, "bo", day: 10, db => force_result(edit db, :forfeit, day: 10))
     .contains("earned")
 }
 
 test "a challenger whose late win is disputed can't take a forfeit instead" {
   disputed = sample_with(Report { ..report_by("bo", upset, day: 10), is_disputed: true })
-  expect broken_rule(disputed, "bo", day: 10, db => force_result(edit db, :forfeit))
+  expect broken_rule(disputed, "bo", day: 10, db => force_result(edit db, :forfeit, day: 10))
     .contains("earned")
 }
 
@@ -287,6 +311,14 @@ test "an item of news is never removed" {
   var before = sample()
   before.news.insert(1, NewsItem { at: Moment.epoch(), actor_id: "ref", event: :removed("ed") })
   expect broken_rule(before, "ref", db => db.news.remove(1)).contains("history")
+}
+
+test "an item of news has the name of whoever acted, and the time that they did" {
+  (actor_id, day) = (each("ref", "cy"), each(4, 5))
+  item = NewsItem { at: march(day).start_of_day(), actor_id, event: :removed("ed") }
+  rule = broken_rule(sample(), "ref", db => db.news.insert(1, item))
+  expect rule
+    == if actor_id == "ref" and day == 5 { "" } else { "the news says who acted, and when" }
 }
 
 test "only a referee sets the house rules, and not so that a passed date comes back" {

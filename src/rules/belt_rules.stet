@@ -17,6 +17,31 @@ fn reigns_follow_on(before: State, after: State) -> Bool {
   follows_the_last and (before.champion_id() is none or after.champion_id() is not none)
 }
 
+// A result is dated, and a reign begins, on the day that it's saved.
+fn history_is_dated_today(before: State, after: State, tx: Tx) -> Bool {
+  reigns_begin_today = after.reigns.all_changes(before.reigns, (_, _, new_reign) => {
+    new_reign is some(reign) and is_day_of_change(before, tx, reign.began)
+  })
+
+  reigns_begin_today and after.results.all_changes(before.results, (_, _, new_row) => {
+    new_row is some(decided) and is_day_of_change(before, tx, decided.decided_on)
+  })
+}
+
+// If the date has been put back to before the current reign began, that day stands in for today.
+fn is_day_of_change(before: State, tx: Tx, day: Date) -> Bool {
+  today = before.today(tx.now)
+  if before.current_reign() is some(reign) and today < reign.began { return day == reign.began }
+  day == today
+}
+
+// The news is what keeps referees honest, so nobody writes it under another name or time.
+fn news_is_signed(before: State, after: State, tx: Tx) -> Bool {
+  after.news.all_changes(before.news, (_, _, new_item) => {
+    new_item is some(item) and item.actor_id == tx.user_id and item.at == tx.now
+  })
+}
+
 fn is_fairly_named(before: State, after: State, tx: Tx) -> Bool {
   before.reigns.size() > 0 or after.reigns.size() == 0 or tx.role >= Role.referee.rank()
 }

@@ -283,6 +283,29 @@ test "a holiday is excused by a referee who isn't taking it, and can't be backda
   expect broken_rule(before, "ref", db => put_holiday(edit db, "ann", 2)).contains("holidays")
 }
 
+test "a holiday's days stay excused once they've begun" {
+  var before = sample()
+  put_holiday(edit before, "cy", 4, last: 7)
+  key = ("cy", march(4))
+  expect broken_rule(before, "ref", day: 3, db => db.holidays.remove(key)) == ""
+  expect broken_rule(before, "ref", day: each(4, 7, 8), db => db.holidays.remove(key))
+    .contains("holidays")
+
+  expect broken_rule(before, "ref", day: 5, db => put_holiday(edit db, "cy", 4, last: 5)) == ""
+  expect broken_rule(before, "ref", day: each(6, 8), db => put_holiday(edit db, "cy", 4, last: 5))
+    .contains("holidays")
+}
+
+test "a holiday is saved under its first day, and in the name of the referee who excused it" {
+  days = Span { first: march(6), last: march(7) }
+  var excused = sample()
+  put_holiday(edit excused, "cy", 6, last: 7)
+  (before, first, referee_id) = each((sample(), 7, "ref"), (sample(), 6, "di"), (excused, 6, "di"))
+  holiday = Holiday { days, referee_id }
+  expect broken_rule(before, "ref", db => db.holidays.put(("cy", march(first)), holiday))
+    .contains("holidays")
+}
+
 test "a referee in the title match has none of a referee's powers" {
   var before = sample()
   if each(true, false) { put_reign(edit before, 1, "ref", 2) } else { before.line[0] = "ref" }

@@ -17,13 +17,22 @@ fn due_date_holds(before: State, after: State, tx: Tx) -> Bool {
     or (is_by_neutral_referee(before, tx) and before.today(tx.now) <= bout.due)
 }
 
-// A holiday is someone else's to grant, and isn't backdated. After that it can only get shorter.
+// A holiday is someone else's to grant, and isn't backdated. After that it can only lose the days
+// that are still to come.
 fn holidays_are_fair(before: State, after: State, tx: Tx) -> Bool {
   after.holidays.all_changes(before.holidays, (key, old_row, new_row) => {
     if not is_by_neutral_referee(before, tx) or key.0 == tx.user_id { return false }
-    days = new_row?.days else return true
-    earlier = old_row?.days else return before.today(tx.now) <= days.first
-    days.first == earlier.first and days.last <= earlier.last
+    today = before.today(tx.now)
+    match (old_row, new_row) {
+      (none, none) => true
+      (none, some(granted)) => today <= granted.days.first
+        and key.1 == granted.days.first
+        and granted.referee_id == tx.user_id
+      (some(earlier), some(later)) => later.days.first == earlier.days.first
+        and today <= later.days.last <= earlier.days.last
+        and later.referee_id == earlier.referee_id
+      (some(canceled), none) => today < canceled.days.first
+    }
   })
 }
 

@@ -9,7 +9,19 @@ import ./notices
 import ./outcomes { Outcome, Score }
 import ./state { Bout, Reign, Report, Result, State }
 
+// The rules can't see which match a call names, so each mutation here claims that it was this one.
+// Reigns only go up, so a call against someone who has since lost the belt never is.
+spec fn is_on(db: State, id: MatchId) -> Bool {
+  id.reign == db.reigns.size() and db.bout is some(bout) and id.number == bout.number
+}
+
+spec fn is_waiting(db: State, reported: ReportedScore) -> Bool {
+  is_on(db, reported.id) and db.bout?.report is some(waiting) and waiting.score == reported.score
+}
+
 export mutation report(user: User, edit db: State, edit tx: Tx, id: MatchId, score: Score) {
+  claim if succeeds { is_on(old db, id) and db.bout?.report?.score == score }
+
   bout = bout_to_act_on(db, user, tx, id, :report)
   db.bout = Bout {
     ..bout,
@@ -24,17 +36,23 @@ export mutation report(user: User, edit db: State, edit tx: Tx, id: MatchId, sco
 }
 
 export mutation confirm(user: User, edit db: State, edit tx: Tx, seen: Seen<ReportedScore>) {
+  claim if succeeds { is_waiting(old db, seen.value) }
+
   (bout, waiting) = report_to_answer(db, user, tx, seen, :confirm)
   settle(edit db, tx, bout, :played(waiting.score))
 }
 
 export mutation withdraw(user: User, edit db: State, edit tx: Tx, seen: Seen<ReportedScore>) {
+  claim if succeeds { is_waiting(old db, seen.value) }
+
   (bout, _) = report_to_answer(db, user, tx, seen, :withdraw)
   db.bout = Bout { ..bout, report: none }
   news.announce(edit db, tx, :withdrew)
 }
 
 export mutation dispute(user: User, edit db: State, edit tx: Tx, seen: Seen<ReportedScore>) {
+  claim if succeeds { is_waiting(old db, seen.value) }
+
   (bout, waiting) = report_to_answer(db, user, tx, seen, :dispute)
   db.bout = Bout { ..bout, report: Report { ..waiting, is_disputed: true } }
   news.announce(edit db, tx, :disputed)
@@ -51,12 +69,16 @@ export mutation decide(
   seen: Seen<ReportedScore>,
   score: Score,
 ) {
+  claim if succeeds { is_waiting(old db, seen.value) }
+
   (bout, _) = report_to_answer(db, user, tx, seen, :referee)
   settle(edit db, tx, bout, :played(score))
 }
 
 // A referee finds that no match was played. The due date stands, so a false report buys no time.
 export mutation throw_out(user: User, edit db: State, edit tx: Tx, seen: Seen<ReportedScore>) {
+  claim if succeeds { is_waiting(old db, seen.value) }
+
   (bout, _) = report_to_answer(db, user, tx, seen, :referee)
   db.bout = Bout { ..bout, report: none }
   news.announce(edit db, tx, :threw_out)
@@ -66,12 +88,19 @@ export mutation throw_out(user: User, edit db: State, edit tx: Tx, seen: Seen<Re
 }
 
 export mutation claim_forfeit(user: User, edit db: State, edit tx: Tx, id: MatchId) {
+  claim if succeeds { is_on(old db, id) }
+
   bout = bout_to_act_on(db, user, tx, id, :claim_forfeit)
   settle(edit db, tx, bout, :forfeit)
 }
 
 // Returns the match that the user was looking at, if it's still on and they may do this to it.
 fn bout_to_act_on(db: State, user: User, tx: Tx, id: MatchId, action: BoutAction) -> Bout {
+  // A call for the match that's on is refused only if its user may not make it.
+  claim if is_on(db, id) and db.bout is some(current) {
+    succeeds == (access.bout_refusal(db, user, db.today(tx.now), current, action) is none)
+  }
+
   if id.reign < db.reigns.size() and db.reigns.get(id.reign) is some(ended) {
     name = db.name_of(ended.champion_id)
     fail calls.invalid("{name} has already lost the belt, so that match is over.")

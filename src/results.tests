@@ -104,6 +104,29 @@ test "a result against someone who has lost the belt is refused, even if they've
   })
 }
 
+test "no call for an earlier match touches a rematch that has the same score" {
+  play(() => {
+    Office { referee, ann, bo, cy } = started_office()
+    cy.send(Server.line.remove(id_of(cy)))
+    bo.send(reporting(bo, 3, 10))
+    seen = seen_report(ann)
+    referee.send(Server.line.remove(id_of(bo)))
+    bo.send(Server.line.join())
+    over = "That match has already been decided or called off."
+    expect refusal(bo, Server.results.report(seen.value.id, seen.value.score)) == over
+
+    // Each of these would be allowed for the rematch.
+    bo.send(reporting(bo, 3, 10))
+    pass_days(8)
+    expect refusal(ann, Server.results.confirm(seen)) == over
+    expect refusal(ann, Server.results.dispute(seen)) == over
+    expect refusal(bo, Server.results.withdraw(seen)) == over
+    expect refusal(bo, Server.results.claim_forfeit(seen.value.id)) == over
+    expect refusal(referee, Server.results.decide(seen, seen.value.score)) == over
+    expect refusal(referee, Server.results.throw_out(seen)) == over
+  })
+}
+
 test "a report that arrives after the belt has moved tells its sender so" with test_tabs {
   play(() => {
     Office { ann, bo, .. } = started_office()

@@ -76,6 +76,18 @@ test "a new challenger can't inherit the last one's match, or go without one" {
   expect not after.owes_a_bout_when_challenged()
 }
 
+test "the count of matches can't go back, or fall behind, so no number is used twice" {
+  expect broken_rule(sample(), "ref", db => db.bouts_set = 0).contains("afresh")
+
+  tx = saved_state.fake_tx("bo", march(5).start_of_day())
+  var after = sample()
+  after.line = ["cy", "di"]
+  after.set_next_bout(sample(), tx.now)
+  expect bouts_start_afresh(sample(), after, tx)
+  after.bouts_set = 1
+  expect not bouts_start_afresh(sample(), after, tx)
+}
+
 const defense = Score { champion: 10, challenger: 6 }
 const upset = Score { champion: 6, challenger: 10 }
 

@@ -48,7 +48,11 @@ fn is_fairly_dropped(before: State, after: State, tx: Tx, report: Report) -> Boo
 }
 
 fn is_by_loser(before: State, tx: Tx, report: Report) -> Bool {
-  is_by_contender(before, tx) and not is_by_winner(before, tx, report)
+  if report.score.is_defense() {
+    before.line.first() == tx.user_id
+  } else {
+    before.champion_id() == tx.user_id
+  }
 }
 
 fn is_by_winner(before: State, tx: Tx, report: Report) -> Bool {

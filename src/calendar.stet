@@ -22,6 +22,8 @@ pub fn date_in(zone_name: Str, now: Moment) -> Date {
 // The last day on which a match may be played. The day on which it's set isn't counted, and nor is
 // any day of a holiday.
 pub fn due_date(set_on: Date, days: DaysToDefend, holidays: [Span]) -> Date {
+  claim is_full_wait(set_on.day_number(), time.days_between(set_on, result), days, holidays)
+
   wait = days_until_due(set_on.day_number(), days, holidays)
   set_on.plus_days(wait) else panic("the calendar ends in the year 9999")
 }
@@ -48,7 +50,13 @@ fn days_until_due(start: time.DayNumber, days: DaysToDefend, holidays: [Span]) -
   passed
 }
 
-spec fn is_free(day: Int, holidays: [Span]) -> Bool {
+pub spec fn is_full_wait(start: Int, wait: Int, days: Int, holidays: [Span]) -> Bool {
+  range_list(1, wait + 1).count(n => is_free(start + n, holidays)) == days
+    and is_free(start + wait, holidays)
+    and wait >= days
+}
+
+pub spec fn is_free(day: Int, holidays: [Span]) -> Bool {
   every span in holidays {
     day < span.first.day_number() or day > span.last.day_number()
   }

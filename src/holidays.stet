@@ -37,11 +37,14 @@ export mutation excuse(user: User, edit db: State, edit tx: Tx, player_id: Text,
 }
 
 pub fn grant(edit db: State, edit tx: Tx, player_id: Str, days: Span) {
+  claim if succeeds { state.keeps_due_date_fair(old db, db, db.today(tx.now)) }
+
   today = db.today(tx.now)
   players.check_active(tx, player_id)
   check_days(db, player_id, days, today)
   db.holidays.insert((player_id, days.first), Holiday { days, referee_id: tx.user_id })
   db.reschedule(today)
+  proof state.rescheduling_is_fair(old db, db, today)
   news.announce(edit db, tx, :excused(player_id, days))
 }
 
@@ -58,6 +61,8 @@ pub fn check_days(db: State, player_id: Str, days: Span, today: Date) {
 // Cancels the rest of a holiday. The days up to and including today stay excused, so this can't
 // make a match overdue.
 export mutation end(user: User, edit db: State, edit tx: Tx, seen: Seen<Absence>) {
+  claim if succeeds { state.keeps_due_date_fair(old db, db, db.today(tx.now)) }
+
   Absence { player_id, days } = seen.value
   access.check(access.excusing_refusal(db, user, player_id))
   key = (player_id, days.first)
@@ -79,5 +84,6 @@ export mutation end(user: User, edit db: State, edit tx: Tx, seen: Seen<Absence>
   }
 
   db.reschedule(today)
+  proof state.rescheduling_is_fair(old db, db, today)
   news.announce(edit db, tx, :ended_holiday(player_id))
 }

@@ -29,12 +29,37 @@ pub fn State.reschedule(edit self, today: Date) {
 }
 
 fn State.due_date(self, set_on: Date, days: DaysToDefend) -> Date {
+  claim gives_full_time(@absences(), set_on.day_number(), time.days_between(set_on, result), days)
+
   var away = List<Span>()
   if @champion_id() is some(id) { away += @holidays_of(id) }
   if @challenger_id() is some(id) { away += @holidays_of(id) }
-  calendar.due_date(set_on, days, away)
+  prove every day: Int { calendar.is_free(day, away) == can_play(@absences(), day) }
+  due = calendar.due_date(set_on, days, away)
+  spec start = set_on.day_number()
+  proof count_same(
+    range_list(1, time.days_between(set_on, due) + 1),
+    n => calendar.is_free(start + n, away),
+    n => can_play(@absences(), start + n),
+  )
+  due
 }
 
 pub fn State.holidays_of(self, player_id: Str) -> List<Span> {
-  @holidays.all().under(player_id).map(row => row.value().days)
+  claim every day: Int {
+    calendar.is_free(day, result) != is_away(@holidays, player_id, day)
+  }
+
+  rows = @holidays.all().under(player_id).to_list()
+  spans = rows.map(row => row.1.days)
+  prove every row in rows { row.0.0 == player_id and @holidays.row(row.0) == row.1 }
+  prove every key: (Text, Date) {
+    if key.0 == player_id and @holidays.row(key) is some(holiday) { spans.has(holiday.days) }
+  }
+
+  prove every day: Int {
+    calendar.is_free(day, spans) or is_away(@holidays, player_id, day)
+  }
+
+  spans
 }

@@ -80,6 +80,13 @@ pub State is saved_state.Stored {
 
     signed = tx.keeps_rule("the news says who acted, and when", news_is_signed(before, after, tx))
     proved require signed
+
+    // This proof rests on the last of the invariants.
+    no_surprise = overdue_is_unchanged(before, after, before.today(tx.now))
+    tx.guard_rule("only time makes a match overdue", no_surprise)
+    if not tx.skips_proof {
+      proved require if before.is_due_truly() { no_surprise }
+    }
   }
 
   // These are true of an empty State, and each change keeps them true. A new release also tests
@@ -92,5 +99,9 @@ pub State is saved_state.Stored {
     stays_owed = after.owes_a_bout_when_challenged() or not before.owes_a_bout_when_challenged()
     no_dodging = checks.keeps_rule("the champion owes a match to whoever is first", stays_owed)
     proved require no_dodging
+
+    stays_true = after.has_true_due_date() or not before.has_true_due_date()
+    counted = checks.keeps_rule("a match is due when its days have been counted", stays_true)
+    proved require counted
   }
 }

@@ -3,6 +3,8 @@ part matchmaking
 part rules
 part rules/belt_rules
 part rules/bout_rules
+part rules/due_date_lemmas
+part rules/due_date_rules
 part rules/line_rules
 part rules/referee_rules
 

@@ -269,12 +269,50 @@ test "a challenger whose late win is disputed can't take a forfeit instead" {
     .contains("earned")
 }
 
-fn postpone(edit db: State) {
-  if edit db.bout is some(bout) { bout.due = march(20) }
+fn set_due(edit db: State, day: Int) {
+  if edit db.bout is some(bout) { bout.due = march(day) }
+}
+
+fn postpone(edit db: State) { set_due(edit db, 20) }
+
+test "a referee can't hand the challenger a forfeit by moving the due date back" {
+  expect broken_rule(sample(), "ref", db => set_due(edit db, each(3, 4))).contains("overdue")
+}
+
+test "a match keeps the days that it was given, and the day that it was set" {
+  expect broken_rule(sample(), each("ann", "ref"), db => {
+    if edit db.bout is some(bout) {
+      if each(true, false) { bout.days = 90 } else { bout.set_on = march(5) }
+    }
+  }).contains("afresh")
+}
+
+test "a new match gets just the house's number of days" {
+  var after = sample()
+  after.line = ["cy", "di"]
+  after.bouts_set = 2
+  after.bout = Bout { number: 2, set_on: march(5), days: 8, due: march(13) }
+  expect not bouts_start_afresh(sample(), after, saved_state.fake_tx("bo", march(5).start_of_day()))
+}
+
+test "only one due date fits the two players' holidays" {
+  (player_id, right_day) = each(("ann", 11), ("bo", 11), ("cy", 9))
+  day = each(8..=12)
+  rule = broken_rule(sample(), "ref", db => {
+    put_holiday(edit db, player_id, 6, last: 7)
+    set_due(edit db, day)
+  })
+
+  expect rule
+    == if day == right_day { "" } else { "a match is due when its days have been counted" }
 }
 
 test "only a referee moves a due date, and not once it has passed" {
-  expect broken_rule(sample(), "ref", day: 9, postpone) == ""
+  expect broken_rule(sample(), "ref", day: 9, db => {
+    put_holiday(edit db, "ann", 9, last: 19)
+    postpone(edit db)
+  }) == ""
+
   (user_id, day) = each(("ann", 9), ("ref", 10))
   expect broken_rule(sample(), user_id, day, postpone).contains("due date")
 }
@@ -285,7 +323,11 @@ fn put_holiday(edit db: State, player_id: Str, first: Int, last: Int = 20) {
 }
 
 test "a holiday is excused by a referee who isn't taking it, and can't be backdated or stretched" {
-  expect broken_rule(sample(), "ref", db => put_holiday(edit db, "ann", 5)) == ""
+  expect broken_rule(sample(), "ref", db => {
+    put_holiday(edit db, "ann", 5)
+    set_due(edit db, 25)
+  }) == ""
+
   (user_id, player_id, first) = each(("cy", "ann", 5), ("ref", "ref", 5), ("ref", "ann", 4))
   expect broken_rule(sample(), user_id, db => put_holiday(edit db, player_id, first))
     .contains("holidays")

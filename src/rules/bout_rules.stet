@@ -9,15 +9,20 @@ fn has_same_contenders(before: State, after: State) -> Bool {
   before.champion_id() == after.champion_id() and before.line.first() == after.line.first()
 }
 
+fn has_same_terms(a: Bout?, b: Bout?) -> Bool {
+  a?.number == b?.number and a?.set_on == b?.set_on and a?.days == b?.days
+}
+
 // A match lasts until one of its players is replaced, and the next one inherits nothing from it.
 // No number is used twice, or a call for an earlier match could decide a later one.
 fn bouts_start_afresh(before: State, after: State, tx: Tx) -> Bool {
   if after.bouts_set < before.bouts_set { return false }
-  if has_same_contenders(before, after) { return after.bout?.number == before.bout?.number }
+  if has_same_contenders(before, after) { return has_same_terms(before.bout, after.bout) }
   bout = after.bout else return true
   before.bouts_set < bout.number <= after.bouts_set
     and bout.report is none
     and bout.set_on == after.today(tx.now)
+    and bout.days == after.house_rules.days_to_defend
     and time.days_between(bout.set_on, bout.due) >= after.house_rules.days_to_defend
 }
 

@@ -30,4 +30,9 @@ export mutation remove(user: User, edit db: State, edit tx: Tx, player_id: Text)
   news.announce(edit db, tx, :removed(player_id))
 }
 
-pub fn take_out(edit db: State, player_id: Str) { db.line.retain(id => id != player_id) }
+pub fn take_out(edit db: State, player_id: Str) {
+  claim if state.has_no_repeats(old db.line) { state.has_no_repeats(db.line) }
+  claim every id in db.line { id != player_id and (old db.line).has(id) }
+
+  db.line.retain(id => id != player_id)
+}

@@ -4,8 +4,10 @@ part of state
 // Nobody is in the line twice, or in it while they hold the belt.
 fn State.has_sound_line(self) -> Bool {
   if @champion_id() is some(id) and @line.has(id) { return false }
-  @line.all(id => @line.count(other => other == id) <= 1)
+  has_no_repeats(@line)
 }
+
+pub fn has_no_repeats(ids: [Text]) -> Bool { ids.all(id => ids.count(other => other == id) <= 1) }
 
 // Either the user has joined at the back, or those who are left are in the order that they were.
 fn line_keeps_order(before: State, after: State, tx: Tx) -> Bool {

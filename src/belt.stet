@@ -10,6 +10,11 @@ import ./state { Reign, State }
 pub data Belt { reign: ReignStory?, may_name_champion: Bool }
 
 export query show(user: User, db: State, now: Now) -> Belt {
+  claim succeeds and result.reign?.champion.id == db.champion_id()
+  claim if succeeds and result.reign is some(told) {
+    told.number == db.reigns.size() and history.is_true_story(db, db.today(now), told)
+  }
+
   Belt {
     reign: history.story(db, user, db.reigns.size(), db.today(now)),
     may_name_champion: access.naming_refusal(db, user) is none,

@@ -31,6 +31,8 @@ export mutation remove(user: User, edit db: State, edit tx: Tx, player_id: Text)
 }
 
 pub fn take_out(edit db: State, player_id: Str) {
+  // The proofs of the line's rules need these at every route that calls this.
+  claim db.line == (old db.line).filter(id => db.line.has(id))
   claim if state.has_no_repeats(old db.line) { state.has_no_repeats(db.line) }
   claim every id in db.line { id != player_id and (old db.line).has(id) }
 

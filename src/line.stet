@@ -18,6 +18,9 @@ export query show(user: User, db: State) -> Line {
 }
 
 export mutation join(user: User, edit db: State, edit tx: Tx) {
+  claim succeeds == (old db.champion_id() != user.id and not (old db.line).has(user.id))
+  claim if succeeds { db.line == old db.line + [user.id] }
+
   access.check(access.joining_refusal(db, user))
   db.line.push(user.id)
   news.announce(edit db, tx, :joined)

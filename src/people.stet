@@ -89,6 +89,12 @@ export mutation set_disabled(
   id: Text,
   is_disabled: Bool,
 ) {
+  // The rules can't see accounts, so this is all that proves that nobody locks out a rival.
+  spec is_in_match = old db.champion_id() is some(holder)
+    and (holder == old tx.user_id or old db.line.first() == old tx.user_id)
+  spec is_rival = old db.champion_id() == id or (old db.line).has(id)
+  claim if is_disabled and is_in_match and is_rival { fails }
+
   if is_disabled {
     access.check(access.disabling_refusal(db, tx.user_id, id))
     members.disable(edit tx, id, members.as_staff(staff), database)

@@ -7,6 +7,7 @@ import ./calendar { Span }
 import ./holidays { Absence }
 import ./notices
 import ./players { Player }
+import ./roles { Role }
 import ./state { HolidayRequest, State }
 
 pub type Reason = state.Reason
@@ -21,6 +22,16 @@ pub data ListedRequest {
 
 // The user's own request, and for a referee, the others that are waiting.
 export query list(user: User, db: State) -> List<ListedRequest> {
+  // A refusal could give a request away too, so there's none.
+  claim succeeds and every listed in result {
+    user.role >= Role.referee.rank()
+      or (listed.player.id == user.id and listed.absence.player_id == user.id)
+  }
+
+  claim if succeeds and access.request(db, user, user.id) is not none {
+    any listed in result { listed.player.id == user.id }
+  }
+
   db.requests.all().keys().filter_map(player_id => {
     request = try access.request(db, user, player_id)
     if request.is_declined and player_id != user.id { return none }

@@ -70,6 +70,9 @@ export mutation decide(
   score: Score,
 ) {
   claim if succeeds { is_waiting(old db, seen.value) }
+  claim if succeeds {
+    db.results.row((seen.value.id.reign, seen.value.id.number))?.outcome == Outcome.played(score)
+  }
 
   (bout, _) = report_to_answer(db, user, tx, seen, :referee)
   settle(edit db, tx, bout, :played(score))
@@ -89,6 +92,12 @@ export mutation throw_out(user: User, edit db: State, edit tx: Tx, seen: Seen<Re
 
 export mutation claim_forfeit(user: User, edit db: State, edit tx: Tx, id: MatchId) {
   claim if succeeds { is_on(old db, id) }
+  claim if is_on(old db, id)
+      and old db.bout is some(owed)
+      and owed.report is none
+      and old db.champion_id() is not none {
+    succeeds == (old db.line.first() == user.id and old db.today(tx.now) > owed.due)
+  }
 
   bout = bout_to_act_on(db, user, tx, id, :claim_forfeit)
   settle(edit db, tx, bout, :forfeit)

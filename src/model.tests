@@ -1,0 +1,253 @@
+// Plays generated seasons on the real server and on a plain model of NOTES.md, and compares what
+// everyone sees after each step. The model shares no logic with the server.
+import calls { ExportCall, Seen }
+import time { Date }
+import server/scenarios { TestClient, kill, start }
+import ./access { BoutAction }
+import ./account { signed_in }
+import ./bouts
+import ./calendar { Span, march }
+import ./holidays { Absence }
+import ./line
+import ./main { play }
+import ./office { Office, claiming, id_of, pass_days, seen_report, started_office, title_match }
+import ./outcomes { Score }
+import ./results
+import ./standings
+
+type Who = ann | bo | cy | referee
+type Few = Int where 0 <= it <= 8
+
+data Word { reporter: Who, winner: Who, day: Int, is_disputed: Bool = false }
+data Leave { who: Who, first: Int, last: Int }
+data Tally { days: Int = 0, reigns: Int = 0, defenses: Int = 0, wins: Int = 0, losses: Int = 0 }
+
+// It begins as started_office does. Day 0 is March 1.
+data Model {
+  today: Int = 0,
+  champion: Who = :ann,
+  line: List<Who> = [:bo, :cy],
+  set_on: Int = 0,
+  report: Word? = none,
+  leaves: List<Leave> = [],
+  tallies: List<Tally> = [Tally { reigns: 1 }, Tally {}, Tally {}, Tally {}],
+}
+
+fn Model.is_playing(self, who: Who) -> Bool { who == @champion or @line.first() == who }
+
+fn Model.due(self) -> Int {
+  var day = @set_on
+  for _ in 0..7 {
+    day += 1
+    while @leaves.any(it => @is_playing(it.who) and it.first <= day <= it.last) { day += 1 }
+  }
+
+  day
+}
+
+fn Model.may(self, who: Who, action: BoutAction) -> Bool {
+  challenger = @line.first() else return false
+  is_overdue = @today > @due()
+  may_claim = who == challenger and is_overdue
+  word = @report
+    else return (action is :report and @is_playing(who)) or (action is :claim_forfeit and may_claim)
+
+  may_answer = @is_playing(who) and not word.is_disputed
+  is_too_late = word.reporter == @champion and word.day > @due()
+  match action {
+    :report => false
+    :confirm => may_answer and who != word.reporter
+    :withdraw => may_answer and who == word.winner
+    :dispute => may_answer and who != word.winner
+    :claim_forfeit => may_claim and (is_too_late or (word.winner == who and not word.is_disputed))
+    :referee => who is :referee and not @is_playing(who) and (word.is_disputed or is_overdue)
+  }
+}
+
+fn Model.take_out(edit self, who: Who) {
+  if @line.first() == who {
+    @set_on = @today
+    @report = none
+  }
+
+  @line.retain(other => other != who)
+}
+
+fn Model.settle(edit self, winner: Who, was_played: Bool = true) {
+  challenger = @line[0]
+  loser = if winner == challenger { @champion } else { challenger }
+  if was_played {
+    @tallies[Int(winner)].wins += 1
+    @tallies[Int(loser)].losses += 1
+  }
+
+  edit tally = @tallies[Int(winner)]
+  if winner == challenger { tally.reigns += 1 } else { tally.defenses += 1 }
+  @champion = winner
+  @take_out(challenger)
+}
+
+// ## Taking a step in both
+
+type Step =
+  | join(Who)
+  | remove(Who, is_by_referee: Bool)
+  | act(choices: List<(Few, Bool)>)
+  | excuse(Who, notice: Few, length: Few)
+  | cancel(choice: Few)
+  | pass(days: Few)
+  | restart
+
+data Season { model: Model, clients: List<TestClient>, ids: List<Text> }
+
+fn date_of(day: Int) -> Date {
+  march(1).plus_days(day) else panic("a season isn't that long")
+}
+
+fn Leave.span(self) -> Span { Span { first: date_of(@first), last: date_of(@last) } }
+
+// Makes the call, which has to work just if the model allows it.
+fn Season.attempt(self, who: Who, call: ExportCall<()>, is_allowed: Bool) -> Bool {
+  if is_allowed {
+    @clients[Int(who)].send(call)
+  } else {
+    expect @clients[Int(who)].send(call) fails e and e.kind is :forbidden | :invalid
+  }
+
+  is_allowed
+}
+
+fn Season.take_step(edit self, step: Step) {
+  (today, is_neutral) = (@model.today, not @model.is_playing(:referee))
+  match step {
+    :join(who) => {
+      is_allowed = who != @model.champion and not @model.line.has(who)
+      if @attempt(who, Server.line.join(), is_allowed) {
+        if @model.line.is_empty() { @model.set_on = today }
+        @model.line.push(who)
+      }
+    }
+    :remove(who, is_by_referee) => {
+      actor = if is_by_referee { Who.referee } else { who }
+      is_free_to_go = not @model.is_playing(who) or @model.report is none
+      is_allowed = @model.line.has(who) and if actor == who { is_free_to_go } else { is_neutral }
+      if @attempt(actor, Server.line.remove(@ids[Int(who)]), is_allowed) { @model.take_out(who) }
+    }
+    :act(choices) => {
+      for (choice, is_defense) in choices[..min(4, choices.size)] { @act(choice, is_defense) }
+    }
+    :excuse(who, notice, length) => {
+      leave = Leave { who, first: today + notice - 1, last: today + notice - 1 + length }
+      overlaps =
+        @model.leaves.any(it => it.who == who and it.first <= leave.last and leave.first <= it.last)
+      is_allowed = is_neutral and who != :referee and leave.first >= today and not overlaps
+      call = Server.holidays.excuse(@ids[Int(who)], leave.span())
+      if @attempt(:referee, call, is_allowed) { @model.leaves.push(leave) }
+    }
+    :cancel(choice) => if not @model.leaves.is_empty() {
+      at = choice % @model.leaves.size
+      leave = copy @model.leaves[at]
+      seen = Seen.of(Absence { player_id: @ids[Int(leave.who)], days: leave.span() })
+      if @attempt(:referee, Server.holidays.end(seen), is_neutral and leave.last > today) {
+        @model.leaves[at].last = today
+        @model.leaves.retain(it => it.first <= it.last)
+      }
+    }
+    :pass(days) => {
+      pass_days(days)
+
+      // Sessions last 30 days.
+      @clients = ["Ann", "Bo", "Cy", "admin"].map(name => signed_in(name))
+      @model.today += days
+      @model.tallies[Int(@model.champion)].days += days
+    }
+    :restart => {
+      kill()
+      start([])
+    }
+  }
+}
+
+// Does one of the things that the model lets somebody do to the match.
+fn Season.act(edit self, choice: Int, is_defense: Bool) {
+  allowed =
+    Who.all.flat_map(who => BoutAction.all.filter(it => @model.may(who, it)).map(it => (who, it)))
+  if allowed.is_empty() { return }
+  (who, action) = allowed[choice % allowed.size]
+  client = copy @clients[Int(who)]
+  winner = if is_defense { @model.champion } else { @model.line[0] }
+  score = Score { champion: 5, challenger: if is_defense { 0 } else { 10 } }
+  match action {
+    :report => {
+      client.send(Server.results.report(title_match(client).id, score))
+      @model.report = Word { reporter: who, winner, day: @model.today }
+    }
+    :confirm => {
+      client.send(Server.results.confirm(seen_report(client)))
+      @model.settle(@model.report?.winner else panic("only a report can be confirmed"))
+    }
+    :withdraw => {
+      client.send(Server.results.withdraw(seen_report(client)))
+      @model.report = none
+    }
+    :dispute => {
+      client.send(Server.results.dispute(seen_report(client)))
+      if edit @model.report is some(word) { word.is_disputed = true }
+    }
+    :claim_forfeit => {
+      client.send(claiming(client))
+      @model.settle(who, was_played: false)
+    }
+    :referee if choice % 2 == 0 => {
+      client.send(Server.results.decide(seen_report(client), score))
+      @model.settle(winner)
+    }
+    :referee => {
+      client.send(Server.results.throw_out(seen_report(client)))
+      @model.report = none
+    }
+  }
+}
+
+fn Season.compare(self) {
+  for who in Who.all {
+    shown = @clients[Int(who)].send(Server.bouts.current())
+    expect (shown is none) == @model.line.is_empty()
+    bout = shown else continue
+    expect bout.champion.id == @ids[Int(@model.champion)] and bout.due == date_of(@model.due())
+    expect bout.offered == BoutAction.all.filter(it => @model.may(who, it))
+  }
+
+  places = @clients[0].send(Server.line.show()).places
+  expect places.map(it => it.player.id) == @model.line.map(who => @ids[Int(who)])
+
+  listed = @clients[0].send(Server.standings.list())
+  for i, id in @ids {
+    tally = listed.first_where(it => it.player.id == id).map(it => {
+      Tally {
+        days: it.days_held,
+        reigns: it.reigns,
+        defenses: it.defenses,
+        wins: it.wins,
+        losses: it.losses,
+      }
+    })
+
+    expect (tally else Tally {}) == @model.tallies[i]
+  }
+}
+
+type Steps = List<Step> where it.size <= 40
+
+test "the server agrees with a plain model of the championship" (steps: Steps) with scenarios {
+  set_time_limit(5m)
+  play(() => {
+    Office { ann, bo, cy, referee } = started_office()
+    clients: List<TestClient> = [ann, bo, cy, referee]
+    var season = Season { model: Model {}, ids: clients.map(id_of), clients }
+    for step in steps {
+      season.take_step(step)
+      season.compare()
+    }
+  })
+}

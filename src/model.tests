@@ -237,10 +237,7 @@ fn Season.compare(self) {
   }
 }
 
-type Steps = List<Step> where it.size <= 40
-
-test "the server agrees with a plain model of the championship" (steps: Steps) with scenarios {
-  set_time_limit(5m)
+fn play_season(steps: [Step]) {
   play(() => {
     Office { ann, bo, cy, referee } = started_office()
     clients: List<TestClient> = [ann, bo, cy, referee]
@@ -250,4 +247,24 @@ test "the server agrees with a plain model of the championship" (steps: Steps) w
       season.compare()
     }
   })
+}
+
+type Steps = List<Step> where it.size <= 40
+
+test "the server agrees with a plain model of the championship" (steps: Steps) with scenarios {
+  set_time_limit(5m)
+  play_season(steps)
+}
+
+// A generated season seldom has a report and then another move right at the due date.
+test "the server agrees with the model on every report that's made around the due date"
+    with scenarios {
+  set_time_limit(5m)
+  next_move: Step = if each(true, false) { :act([(each(0..5), true)]) } else { :excuse(:ann, 1, 0) }
+  play_season([
+    :pass(each(7, 8)),
+    :act([(each(0, 1), each(true, false))]),
+    :pass(each(0, 1)),
+    next_move,
+  ])
 }

@@ -404,3 +404,15 @@ test "only a referee sets the house rules, and not so that a passed date comes b
   expect broken_rule(sample(), user_id, day, db => db.house_rules.time_zone = "America/Lima")
     .contains("house rules")
 }
+
+test "one change can't move both the office's date and the due date" {
+  var before = sample()
+  before.house_rules.time_zone = "America/Lima"  // It's still March 8 there.
+  put_holiday(edit before, "ann", 9, last: 12)
+  set_due(edit before, 13)
+  expect broken_rule(before, "ref", day: 9, db => {
+    db.holidays.remove(("ann", march(9)))
+    set_due(edit db, 9)
+    db.house_rules.time_zone = "UTC"
+  }).contains("house rules")
+}

@@ -48,5 +48,5 @@ fn house_is_fair(before: State, after: State, tx: Tx) -> Bool {
   if after.house_rules == before.house_rules { return true }
   if not is_by_neutral_referee(before, tx) { return false }
   due = before.bout?.due else return true
-  (before.today(tx.now) > due) == (after.today(tx.now) > due)
+  after.bout?.due == due and (before.today(tx.now) > due) == (after.today(tx.now) > due)
 }

@@ -5,7 +5,7 @@ The brief is silent on these. Each says what the app does for now.
 
 - **How long does a champion have to defend?** Seven calendar days, which a referee can change. The days count from when a challenger reaches the front, so nothing is due while the line is empty, and each new challenger starts the count again.
 - **What if the players disagree about a result, or one never answers?** A referee gives the true score or throws the report out, once its loser has disputed it or the due date has passed. That's the only way that a result counts without the other player's confirmation.
-- **Can the belt be claimed by forfeit while a result is waiting?** Not if it's disputed, or is a win for the champion, since a beaten challenger could then ignore it and take the belt. But a report that the champion makes after the due date holds nothing up.
+- **Can the belt be claimed by forfeit while a result is waiting?** Not if it's disputed, or is a win for the champion, since a beaten challenger could then ignore it and take the belt. But a report that the champion makes after the due date holds nothing up, even if it's disputed.
 - **Whose holidays count?** Both players'. Otherwise a challenger could stay away and come back to claim a forfeit.
 - **What does "beforehand" mean?** Both things: an excused holiday can't start in the past, and it doesn't move a due date that has passed.
 - **Can a confirmed result be corrected?** No, not even by a referee, since later matches rest on it.
@@ -39,19 +39,19 @@ The brief is silent on these. Each says what the app does for now.
 13. Only the challenger claims a forfeit, and only after the due date has passed.
 
 ### Referees and holidays
-14. A due date moves only by a referee's decision, and never once it has passed.
-15. A holiday is excused only beforehand, by a referee, and never by the person who takes it.
+14. A due date always gives the match's number of days, leaving out both players' holidays. It moves only by a referee's decision, never into the past, and never once it has passed.
+15. A holiday is excused only beforehand, by a referee, and never by the person who takes it. Its days stay excused once they've begun.
 16. The champion and the challenger make no referee's decisions about the championship, whatever their role. They can still manage accounts, but can't disable the champion or anyone in the line.
 17. A request for a holiday, and its reason, are seen only by whoever asked and by referees.
 
 ## Other rules that people will notice
 - Dates are the office's, which is UTC until a referee sets a time zone. Weekends count.
-- A result is dated, and a reign begins, on the day that it's settled. A reign that begins and ends on one day is held for 0 days.
+- A result is dated, and a reign begins, on the day that it's settled, but never before the current reign began. A reign that begins and ends on one day is held for 0 days.
 - Each side scores from 0 to 99 goals, and there are no draws.
 - A beaten player isn't put back in the line. They choose whether to rejoin.
 - People can line up before there's a champion. A referee may name anyone who can sign in, including themselves.
 - A match can still be played and reported after its due date, until the challenger claims the forfeit.
-- Only a report's winner can withdraw it, and only its loser can dispute it. Once it's disputed, only a referee can settle it. Throwing it out doesn't move the due date.
+- Only a report's winner can withdraw it, and only its loser can dispute it. Once it's disputed, only a referee can settle it, though a forfeit still overrides a champion's late report. Throwing it out doesn't move the due date.
 - The challenger can't leave the line while a report is waiting. If a referee takes them out, the report is dropped.
 - A holiday lasts from 1 to 60 days, and can't overlap another of the same player's. A referee can cancel its days after today.
 - Each player has one request for a holiday at a time, and it stops no clock until it's approved.

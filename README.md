@@ -17,28 +17,42 @@ The server also starts with no settings, but then there's nobody to name a champ
 `stet prove` shows that no mutation can save a change that breaks these. They're also checked on every save.
 
 - Once a referee has named the first champion there's always exactly one, and no reign begins before the last one did. Saved reigns, results and news never change.
+- A result is dated, and a reign begins, on the day that it's saved, or on the current reign's first day if the date has been put back before that. An item of news has the name of whoever saved it, and the time.
 - A result is always between the current champion and whoever is first in line. The belt passes if the challenger wins, and in no other way.
-- A score counts only if the other player confirms it, or a referee rules on a report that's disputed or overdue. A report's loser can't withdraw it, or escape it by leaving the line.
-- Only the challenger gets a forfeit, only after the due date, and never over a report that was made in time and is disputed or says that they lost.
+- A score counts only if the other player confirms it, or a referee rules on a report that's disputed or overdue.
+- Only a report's loser disputes it, and only its winner withdraws it, before it's disputed. Otherwise it goes only with a result, or when a referee throws out one that's disputed or overdue, or takes the challenger out of the line.
+- Only the challenger gets a forfeit, and only after the due date. They never get one over a report that's disputed or says that they lost, unless the champion made it after the due date.
 - People join the line only at the back and by their own choice. Nobody has two places, the champion has none, and a beaten challenger loses theirs. Only a referee takes anyone else out.
-- While there's a champion and someone is waiting, a match is due, and it starts with at least the house's number of days.
-- Only a referee who isn't in the match moves its due date, and never after it has passed. Nobody excuses their own holiday, or one that starts in the past.
+- While there's a champion and someone is waiting, a match is due. It gets a new number and the house's number of days, and keeps both.
+- The due date gives the players exactly that many days on which neither has an excused holiday.
+- Only a referee who isn't in the match moves its due date, never into the past, and never after it has passed.
+- Nobody excuses their own holiday, or one that starts in the past. A holiday never loses a day that has begun.
 
-These are proved of single functions. That they're given the right facts, and that their answers are used, is only tested.
+These are proved of the queries and mutations that there are today. A new one needs claims of its own.
 
-- The count of days to a due date skips exactly the days of the holidays.
-- When no report is waiting, either player is allowed to report, and the challenger is allowed the forfeit of an overdue match. The other player is always allowed to confirm an undisputed report.
-- The only function that can open a holiday request does so just for its player or a referee.
+- A report, an answer, a ruling or a forfeit is refused unless it names the current reign and the match that's on. An answer or a ruling also has to name the score that's waiting. A report or a referee's decision saves the score that was sent.
+- Each reign that the server sends has its saved champion, the days from its start to the next reign's or to today (never below 0), and each of its successful defenses exactly once. The belt's screen is sent the current reign.
+- The longest reign and the most defenses are the greatest of any reign, and go to the first that reached them. Everyone who has held the belt is in the standings, with their reigns, days and defenses added up.
+- Anyone who isn't the champion or in the line can join it. When no report is waiting, the challenger's claim to an overdue match succeeds.
+- When no report is waiting, either player is allowed to report, and the other player is always allowed to confirm an undisputed report. That those calls then succeed is only tested.
+- Neither the champion nor the challenger can disable the champion or anyone in the line.
+- The only function that can open a holiday request does so just for its player or a referee. A player's list of requests has nobody else's.
+
+The proofs take the office's date and the caller's identity as given, and trust Stet's store. They say nothing of a call that panics. Rows that another release saved are checked at a start, but only for the line's places, that a match is owed, and its due date.
+
+## What's only checked on each save
+- Only a referee sets someone else's name.
 
 ## What's only tested
-`stet test` plays scenes with the real page and server: several people at once, stale screens, lost replies, crashes and restarts. Only those cover:
+`stet test` plays scenes with the real page and server: several people at once, stale screens, lost replies, crashes and restarts. It also compares the server with a plain model over generated seasons, and breaks each rule on purpose to see it refused. Only tests cover:
 
 - Everything that the page shows, and all the mail.
-- Which day it is in the office, the date that a result is given, and finding the two players' holidays.
-- What a report that's made after the due date does to a forfeit.
-- That a call from a stale screen is refused, and not applied to a later match.
+- Which day it is in the office.
+- Wins and losses in the standings, which reigns are on each page of the history, and the other queries' answers, such as the due date that's shown.
+- That each action gets its item of news.
+- That the other valid calls succeed, such as a dispute, a ruling or a holiday, and that overlapping holidays are refused.
 - That other players can't tell that a holiday request exists.
-- Accounts, roles and names, and that a referee can't disable a rival.
+- Accounts, roles and names.
 
 ## The code
 - src/state.stet has what's saved, src/rules.stet what must hold of it, and src/access.stet who may do what. Start there.

@@ -8,8 +8,41 @@ ADMIN = {"email": "admin@example.com", "password": "a-password"}
 LONG = "é" * 990_000  # A request may have 2 MB.
 MAX_SECONDS = 2  # Each takes a few hundredths.
 
+DAYS = {"first": "9000-03-01", "last": "9000-03-02"}
+ABSENCE = {"player_id": LONG, "days": DAYS}
+RULES = {"days_to_defend": 7, "time_zone": "UTC"}
+NEWCOMER = {"name": "Ann", "email": "ann@example.com"}
+
+# Every export that takes text, with the status that it should get.
 CALLS = [
+    ("account/change_password", {"old_password": LONG, "new_password": "a-password"}, 400),
+    ("account/change_password", {"old_password": "a-password", "new_password": LONG}, 400),
+    ("account/join", {**ADMIN, **NEWCOMER, "name": LONG}, 400),
+    ("account/join", {**ADMIN, **NEWCOMER, "email": LONG}, 400),
+    ("account/join", {**ADMIN, **NEWCOMER, "password": LONG}, 200),
+    ("account/join", {**ADMIN, **NEWCOMER, "code": LONG}, 400),
+    ("account/rename", {"name": {"was": "Admin", "now": LONG}}, 400),
+    ("account/sign_in", {**ADMIN, "email": LONG}, 400),
+    ("account/sign_in", {**ADMIN, "password": LONG}, 400),
+    ("belt/name_first_champion", {"player_id": LONG}, 400),
+    ("holidays/end", {"seen": ABSENCE}, 404),
+    ("holidays/excuse", ABSENCE, 400),
+    ("house_rules/change", {"choices": {"was": RULES, "now": {**RULES, "time_zone": LONG}}}, 400),
     ("house_rules/find_time_zones", {"words": LONG}, 200),
+    ("line/remove", {"player_id": LONG}, 403),
+    ("news/list", {"before": LONG}, 200),
+    ("people/invite", {**NEWCOMER, "role": "player", "name": LONG}, 400),
+    ("people/invite", {**NEWCOMER, "role": "player", "email": LONG}, 400),
+    ("people/set_disabled", {"id": LONG, "is_disabled": True}, 404),
+    ("people/set_role", {"id": LONG, "role": "player"}, 404),
+    ("people/withdraw", {"id": LONG}, 404),
+    ("requests/approve", {"seen": ABSENCE}, 404),
+    ("requests/ask", {"days": DAYS, "reason": LONG}, 400),
+    ("requests/decline", {"seen": ABSENCE}, 404),
+    ("requests/take_back", {"seen": ABSENCE}, 404),
+    ("reset/send_link", {"email": LONG}, 200),
+    ("reset/set_password", {"code": LONG, "password": "a-password"}, 400),
+    ("reset/set_password", {"code": "a-code", "password": LONG}, 400),
 ]
 
 browser = urllib.request.build_opener(
@@ -23,6 +56,7 @@ def status_of(export, arguments):
     try:
         return browser.open(urllib.request.Request(f"{URL}/_calls/{export}", body, headers), timeout=60).status
     except urllib.error.HTTPError as refusal:
+        assert b"unknown_name" not in refusal.read(), f"{export} has other parameters now"
         return refusal.code
 
 

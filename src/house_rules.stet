@@ -26,7 +26,9 @@ export query show(user: User, db: State) -> RuleBook {
 }
 
 export query find_time_zones(_user: User, words: Text) -> List<Text> {
-  tzdata.names().filter(name => text_search.contains(name, words.replace(" ", "_")))
+  // The words may be long, so they're folded once, and not for each zone.
+  wanted = text_search.fold(words.replace(" ", "_"))
+  tzdata.names().filter(name => text_search.fold(name).contains(wanted))
 }
 
 export mutation change(user: User, edit db: State, edit tx: Tx, choices: Edit<Choices>) -> Choices {

@@ -81,3 +81,21 @@ test "both players hear of a new match, even after a mail outage and a restart" 
     expect mail_since(since) == ["bo: {text}", "cy: {text}"]
   })
 }
+
+test "after a mail outage, a due date that has been replaced isn't the players' last word" {
+  play(() => {
+    Office { referee, ann, .. } = started_office()
+    absence = Absence { player_id: id_of(ann), days: in_march(2, 20) }
+    wait(10s)
+    set_peer("smtp", :down)
+    referee.send(Server.holidays.excuse(absence.player_id, absence.days))
+    wait(each(1m, 20m))
+    referee.send(Server.holidays.end(Seen.of(absence)))
+    wait(each(1s, 5m))
+    since = checkpoint()
+    set_peer("smtp", :ok)
+    wait(30m)
+    text = "Ann defends the belt against Bo by the end of Monday, March 8."
+    expect mail_since(since) == ["ann: {text}", "bo: {text}"]
+  })
+}

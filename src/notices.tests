@@ -1,8 +1,12 @@
 import calls { Seen }
 import server/scenarios { Checkpoint, checkpoint, kill, last_as_reply, set_peer, start, wait }
+import ./calendar
 import ./holidays { Absence }
+import ./line
 import ./main { play }
-import ./office { Office, id_of, in_march, play_match, reporting, seen_report, started_office }
+import ./office {
+  Office, id_of, in_march, play_match, reporting, seen_report, started_office, title_match,
+}
 import ./requests
 import ./results
 
@@ -97,5 +101,69 @@ test "after a mail outage, a due date that has been replaced isn't the players' 
     wait(30m)
     text = "Ann defends the belt against Bo by the end of Monday, March 8."
     expect mail_since(since) == ["ann: {text}", "bo: {text}"]
+  })
+}
+
+// Returns the first line of the last mail to that person that has those words.
+fn last_word(since: Checkpoint, name: Str, words: Str) -> Text? {
+  sent = since.outgoing_calls("MAIL {name.lower_ascii()}@example.com")
+  copy (try sent.last_where(it => it.body.contains(words))).body.lines()[0]
+}
+
+type Deed = move_the_date | play_the_match | approve | decline
+type Relay = working | down | hanging_up | slow
+data Turn { relay: Relay, deed: Deed, is_followed_by_lull: Bool }
+type Turns = List<Turn> where it.size <= 8
+
+test "whatever the relay does, everyone's last mail agrees with the page" (turns: Turns) {
+  set_time_limit(5m)
+  play(() => {
+    since = checkpoint()
+    Office { referee, ann, bo, cy } = started_office()
+    away = Absence { player_id: id_of(ann), days: in_march(2, 20) }
+    var answer: Text? = none
+    for i, turn in turns {
+      set_peer("smtp", match turn.relay {
+        :working => :ok
+        :down => :down
+        :hanging_up => :drop
+        :slow => :slow(20s)
+      })
+
+      match turn.deed {
+        :move_the_date if title_match(ann).due.day == 8 =>
+          referee.send(Server.holidays.excuse(away.player_id, away.days))
+        :move_the_date => referee.send(Server.holidays.end(Seen.of(away)))
+        :play_the_match => {
+          challenger = if title_match(bo).challenger.is_me { bo } else { cy }
+          play_match(ann, challenger, 10, 0)
+          challenger.send(Server.line.join())
+        }
+        :approve | :decline => {
+          day = calendar.march(31).plus_days(i) else panic("that's in April")
+          asked = Absence { player_id: id_of(cy), days: calendar.Span { first: day, last: day } }
+          cy.send(Server.requests.ask(asked.days, ""))
+          if turn.deed is :approve {
+            referee.send(Server.requests.approve(Seen.of(asked)))
+          } else {
+            referee.send(Server.requests.decline(Seen.of(asked)))
+            cy.send(Server.requests.take_back(Seen.of(asked)))
+          }
+
+          answer = "Admin has {turn.deed.name}d your holiday."
+        }
+      }
+
+      wait(if turn.is_followed_by_lull { 1m } else { 1s })
+    }
+
+    set_peer("smtp", :ok)
+    wait(30m)
+    bout = title_match(ann)
+    text =
+      "Ann defends the belt against {bout.challenger.name} by the end of {spelled_out(bout.due)}."
+    expect last_word(since, "Ann", "by the end of") == text
+    expect last_word(since, bout.challenger.name, "by the end of") == text
+    expect last_word(since, "Cy", "your holiday") == answer
   })
 }

@@ -22,19 +22,35 @@ Notices is jobs.Queue {
   Value = Notice
 }
 
+// What a notice is about. Only the latest word on each is still true.
+pub type Topic = due_date | report | dispute | request(player_id: Text) | answer
+
+fn Topic.key_for(self, user_id: Str) -> Text {
+  match self {
+    :due_date => "{user_id} due date"
+    :report => "{user_id} report"
+    :dispute => "{user_id} dispute"
+    :request(player_id) => "{user_id} request {player_id}"
+    :answer => "{user_id} answer"
+  }
+}
+
 // The mail is saved with the change, so it outlasts a restart, and a refused change sends none.
-pub fn send(edit tx: Tx, user_id: Str, subject: Str, text: Str) {
-  Notices {}.add(edit tx, "office", Notice { user_id, subject, text })
+// Jobs are retried in any order, so it replaces any on the same topic that's still waiting.
+pub fn send(edit tx: Tx, user_id: Str, topic: Topic, subject: Str, text: Str) {
+  owner = topic.key_for(user_id)
+  Notices {}.remove_for(edit tx, owner)
+  Notices {}.add(edit tx, owner, Notice { user_id, subject, text })
 }
 
-pub fn send_to_both(db: State, edit tx: Tx, subject: Str, text: Str) {
-  if db.champion_id() is some(id) { send(edit tx, id, subject, text) }
-  if db.challenger_id() is some(id) { send(edit tx, id, subject, text) }
+pub fn send_to_both(db: State, edit tx: Tx, topic: Topic, subject: Str, text: Str) {
+  if db.champion_id() is some(id) { send(edit tx, id, topic, subject, text) }
+  if db.challenger_id() is some(id) { send(edit tx, id, topic, subject, text) }
 }
 
-pub fn send_to_referees(edit tx: Tx, subject: Str, text: Str) {
+pub fn send_to_referees(edit tx: Tx, topic: Topic, subject: Str, text: Str) {
   referees = tx.members.list().items.filter(member => member.role >= Role.referee.rank())
-  for referee in referees { send(edit tx, referee.id, subject, text) }
+  for referee in referees { send(edit tx, referee.id, topic, subject, text) }
 }
 
 // This ends every change, and tells the players if their match is new or its date has moved.
@@ -47,7 +63,7 @@ pub fn send_for_bout(earlier: Bout?, db: State, edit tx: Tx) {
 
   subject = if is_new { "You have a title match" } else { "Your title match has a new due date" }
   players = "{db.name_of(champion_id)} defends the belt against {db.name_of(challenger_id)}"
-  send_to_both(db, edit tx, subject, "{players} by the end of {spelled_out(bout.due)}.")
+  send_to_both(db, edit tx, :due_date, subject, "{players} by the end of {spelled_out(bout.due)}.")
 }
 
 pub fn spelled_out(day: Date) -> Text { zone.format("%A, %B %-d", day.start_of_day()) }
@@ -55,7 +71,13 @@ pub fn spelled_out(day: Date) -> Text { zone.format("%A, %B %-d", day.start_of_d
 // Sends the notices until the server stops. account_mail logs what's wrong with the settings.
 pub fn deliver_all() {
   (mailer, site_url) = account_mail.read_settings() catch _ { return }
-  Notices {}.run_calls(database, :one_peer, job => deliver(mailer, site_url, job))
+  in_order = jobs.Options { max_concurrent_per_owner: 1 }
+  Notices {}.run_calls(
+    database,
+    :one_peer,
+    job => deliver(mailer, site_url, job),
+    options: in_order,
+  )
 }
 
 fn deliver(mailer: Mailer, site_url: Href, job: jobs.Job<Notice>) {

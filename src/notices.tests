@@ -104,6 +104,23 @@ test "after a mail outage, a due date that has been replaced isn't the players' 
   })
 }
 
+test "a new due date doesn't overtake an old one that a slow relay is still taking" {
+  play(() => {
+    Office { referee, ann, .. } = started_office()
+    absence = Absence { player_id: id_of(ann), days: in_march(2, 20) }
+    wait(10s)
+    set_peer("smtp", :slow(20s))
+    since = checkpoint()
+    referee.send(Server.holidays.excuse(absence.player_id, absence.days))
+    wait(5s)
+    referee.send(Server.holidays.end(Seen.of(absence)))
+    wait(5s)
+    expect since.outgoing_calls("MAIL ann@example.com").size == 1
+    wait(1m)
+    expect since.outgoing_calls("MAIL ann@example.com").size == 2
+  })
+}
+
 // Returns the first line of the last mail to that person that has those words.
 fn last_word(since: Checkpoint, name: Str, words: Str) -> Text? {
   sent = since.outgoing_calls("MAIL {name.lower_ascii()}@example.com")

@@ -51,7 +51,7 @@ export mutation ask(user: User, edit db: State, edit tx: Tx, days: Span, reason:
   db.requests.insert(user.id, Private(user.id, HolidayRequest { days, reason }))
 
   text = "{db.name_of(user.id)} would like to be excused from {notices.spelled_out(days.first)}."
-  notices.send_to_referees(edit tx, "A holiday to approve", text)
+  notices.send_to_referees(edit tx, :request(user.id), "A holiday to approve", text)
 }
 
 export mutation take_back(user: User, edit db: State, seen: Seen<Absence>) {
@@ -75,7 +75,7 @@ export mutation decline(user: User, edit db: State, edit tx: Tx, seen: Seen<Abse
 
 fn send_answer(db: State, edit tx: Tx, player_id: Str, verb: Str) {
   text = "{db.name_of(tx.user_id)} has {verb} your holiday."
-  notices.send(edit tx, player_id, "Your holiday was {verb}", text)
+  notices.send(edit tx, player_id, :answer, "Your holiday was {verb}", text)
 }
 
 fn request_to_answer(db: State, user: User, seen: Seen<Absence>) -> HolidayRequest {

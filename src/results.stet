@@ -32,7 +32,7 @@ export mutation report(user: User, edit db: State, edit tx: Tx, id: MatchId, sco
 
   opponent_id = if db.champion_id() == user.id { db.challenger_id() } else { db.champion_id() }
   text = "{db.name_of(user.id)} has reported your title match. Please check the score."
-  if opponent_id is some(other) { notices.send(edit tx, other, "A result to confirm", text) }
+  if opponent_id is some(other) { notices.send(edit tx, other, :report, "A result to confirm", text) }
 }
 
 export mutation confirm(user: User, edit db: State, edit tx: Tx, seen: Seen<ReportedScore>) {
@@ -58,7 +58,7 @@ export mutation dispute(user: User, edit db: State, edit tx: Tx, seen: Seen<Repo
   news.announce(edit db, tx, :disputed)
 
   text = "{db.name_of(user.id)} disputes the result of the title match."
-  notices.send_to_referees(edit tx, "A referee is needed", text)
+  notices.send_to_referees(edit tx, :dispute, "A referee is needed", text)
 }
 
 // A referee gives the true score, which needn't be the one that was reported.
@@ -87,7 +87,7 @@ export mutation throw_out(user: User, edit db: State, edit tx: Tx, seen: Seen<Re
   news.announce(edit db, tx, :threw_out)
 
   text = "{db.name_of(user.id)} threw out the report. Your match is still due by the same date."
-  notices.send_to_both(db, edit tx, "A report was thrown out", text)
+  notices.send_to_both(db, edit tx, :report, "A report was thrown out", text)
 }
 
 export mutation claim_forfeit(user: User, edit db: State, edit tx: Tx, id: MatchId) {

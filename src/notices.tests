@@ -184,3 +184,18 @@ test "whatever the relay does, everyone's last mail agrees with the page" (turns
     expect last_word(since, "Cy", "your holiday") == answer
   })
 }
+
+test "a player who keeps leaving and joining the line can't flood the champion's inbox" {
+  play(() => {
+    Office { bo, cy, .. } = started_office()
+    cy.send(Server.line.remove(id_of(cy)))
+    (leaving, since) = (Server.line.remove(id_of(bo)), checkpoint())
+    for _ in 0..60 {
+      bo.send(leaving)
+      bo.send(Server.line.join())
+      wait(1s)
+    }
+
+    expect since.outgoing_calls("MAIL ann@example.com").size <= 20
+  })
+}

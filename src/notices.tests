@@ -1,5 +1,6 @@
 import calls { Seen }
 import server/scenarios { Checkpoint, checkpoint, kill, last_as_reply, set_peer, start, wait }
+import ./bouts { ReportedScore }
 import ./calendar
 import ./holidays { Absence }
 import ./line
@@ -7,6 +8,7 @@ import ./main { play }
 import ./office {
   Office, id_of, in_march, play_match, reporting, seen_report, started_office, title_match,
 }
+import ./outcomes { Score }
 import ./requests
 import ./results
 
@@ -185,17 +187,46 @@ test "whatever the relay does, everyone's last mail agrees with the page" (turns
   })
 }
 
-test "a player who keeps leaving and joining the line can't flood the champion's inbox" {
+test "nothing that a player can repeat floods an inbox, or holds up other mail" {
   play(() => {
     Office { bo, cy, .. } = started_office()
     cy.send(Server.line.remove(id_of(cy)))
-    (leaving, since) = (Server.line.remove(id_of(bo)), checkpoint())
+    (id, score) = (title_match(bo).id, Score { champion: 0, challenger: 10 })
+    reported = Seen.of(ReportedScore { id, score })
+    away = Absence { player_id: id_of(bo), days: in_march(3, 4) }
+    (first, second, victim) = each(
+      (Server.line.remove(away.player_id), Server.line.join(), "ann"),
+      (Server.results.report(id, score), Server.results.withdraw(reported), "ann"),
+      (Server.requests.ask(away.days, ""), Server.requests.take_back(Seen.of(away)), "admin"),
+    )
+
+    wait(1h)
+    since = checkpoint()
     for _ in 0..60 {
-      bo.send(leaving)
-      bo.send(Server.line.join())
+      bo.send(first)
+      bo.send(second)
       wait(1s)
     }
 
-    expect since.outgoing_calls("MAIL ann@example.com").size <= 20
+    expect since.outgoing_calls("MAIL {victim}@example.com").size == 20
+    expect mail_from(() => cy.send(Server.requests.ask(away.days, "")))
+      == ["admin: Cy would like to be excused from Wednesday, March 3."]
+
+    // The last of Bo's notices is late, but not lost.
+    later = checkpoint()
+    wait(6m)
+    expect later.outgoing_calls("MAIL {victim}@example.com").size == 1
+  })
+}
+
+test "a champion who plays every five minutes hears of each match at once" {
+  play(() => {
+    Office { ann, bo, cy, .. } = started_office()
+    cy.send(Server.line.remove(id_of(cy)))
+    for _ in 0..48 {
+      play_match(ann, bo, 10, 0)
+      expect mail_from(() => bo.send(Server.line.join())).size == 2
+      wait(280s)
+    }
   })
 }

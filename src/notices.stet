@@ -6,13 +6,14 @@ import time { Date }
 import zone
 import server/jobs
 import server/mail
+import server/rate
 import server/saved_state { Tx }
 import ./account_mail
 import ./mail_settings { Mailer }
 import ./roles { Role }
 import ./state { Bout, database, State }
 
-data Notice { user_id: Text, subject: Text, text: Text }
+data Notice { user_id: Text, subject: Text, text: Text, topic_key: Text = "" }
 Notice is Json { is_saved = true }
 
 data Notices {}
@@ -38,9 +39,9 @@ fn Topic.key_for(self, user_id: Str) -> Text {
 // The mail is saved with the change, so it outlasts a restart, and a refused change sends none.
 // Jobs are retried in any order, so it replaces any on the same topic that's still waiting.
 pub fn send(edit tx: Tx, user_id: Str, topic: Topic, subject: Str, text: Str) {
-  owner = topic.key_for(user_id)
-  Notices {}.remove_for(edit tx, owner)
-  Notices {}.add(edit tx, owner, Notice { user_id, subject, text })
+  topic_key = topic.key_for(user_id)
+  Notices {}.remove_for(edit tx, topic_key)
+  Notices {}.add(edit tx, topic_key, Notice { user_id, subject, text, topic_key })
 }
 
 pub fn send_to_both(db: State, edit tx: Tx, topic: Topic, subject: Str, text: Str) {
@@ -80,10 +81,16 @@ pub fn deliver_all() {
   )
 }
 
+// A player can cause a notice as often as they like. This allows for a match every five minutes.
+const mail_per_topic = rate.Rate { name: "notices", n: 12, per: 1h, burst: 20 }
+
 fn deliver(mailer: Mailer, site_url: Href, job: jobs.Job<Notice>) {
-  Notice { user_id, subject, text } = job.value
+  Notice { user_id, subject, text, topic_key } = job.value
   member = database.members().get(user_id) else return
   if member.disabled or member.invited { return }
+  is_retry = job.earlier_tries > 0
+  if not is_retry and not rate.spend(mail_per_topic, topic_key, 1) { fail jobs.again_in(1m) }
+
   address = smtp.Address.parse_international(member.name)
     else fail jobs.give_up(error.other("a member's address can't be mailed"))
 

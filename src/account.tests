@@ -103,3 +103,14 @@ test "a player can change their name, but nobody can take another's" with scenar
     expect post_join("bo", mailed_code("bo", since)).contains(taken)
   })
 }
+
+test "nobody passes for another player by typing what doesn't show" with scenarios {
+  play(() => {
+    (ann, bo) = (joined("Ann"), joined("Bo"))
+    _ = ann.send(Server.account.rename(Edit.of("Ann", "Ann Lee")))
+    disguises: List<UserName> = ["Ann  Lee", "A\u{200b}nn Lee", "\u{202e}eeL nnA"]
+    for name in disguises {
+      expect bo.send(Server.account.rename(Edit.of("Bo", name))) fails e and e.kind is :invalid
+    }
+  })
+}

@@ -114,3 +114,47 @@ test "nobody passes for another player by typing what doesn't show" with scenari
     }
   })
 }
+
+fn is_free_beside_ann_lee(name: UserName) -> Bool {
+  var db = state.empty_state()
+  db.names.put("ann", "Ann Lee")
+  set_name(edit db, "bo", name) catch _ { return false }
+  true
+}
+
+const unseen: List<Text> = [
+  "\u{1}",
+  "\u{ad}",
+  "\u{34f}",
+  "\u{200b}",
+  "\u{200d}",
+  "\u{200e}",
+  "\u{2060}",
+  "\u{fe0f}",
+  "\u{feff}",
+  "\u{e0041}",
+]
+
+const gaps: List<Text> = [" ", "\t", "\n", "\u{a0}", "\u{2003}", "\u{2800}", "\u{3000}", "\u{3164}"]
+
+type Picks = List<u8> where it.size <= 5
+
+fn picked(pieces: [Text], picks: [u8]) -> Text {
+  picks.map(it => pieces[Int(it) % pieces.size]).join("")
+}
+
+test "no spacing or unseen characters make a name free, or make one by themselves" (
+  hidden: Picks,
+  spacing: Picks,
+  gap: u8,
+) {
+  (nothing, space) = (picked(unseen, hidden), picked(gaps, spacing + [gap]))
+  expect not is_free_beside_ann_lee("A{nothing}nn{space}{nothing}Lee{space}")
+  if UserName.of("{nothing}{space}") is some(blank) { expect not is_free_beside_ann_lee(blank) }
+}
+
+test "real names are free, in any script" {
+  expect is_free_beside_ann_lee(
+    each("Ann Lée", "Ann Lee 2", "李安", "علی\u{200c}رضا", "👩\u{200d}🚀")
+  )
+}

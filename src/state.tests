@@ -14,6 +14,8 @@ fn broken_rule(before: State, user_id: Str, day: Int = 5, make_edit: fn(edit Sta
   if tx.broken_rule is some(rule) { "{rule.text()}" } else { "" }
 }
 
+pub fn empty_state() -> State { State {} }
+
 fn put_reign(edit db: State, number: Int, champion_id: Str, day: Int) {
   db.reigns.put(number, Reign { champion_id, began: march(day) })
 }

@@ -1,11 +1,11 @@
 // Joining, signing in, and a user's own account.
 import calls { Edit }
 import error
-import unicode
 import server/backend { Password, Session, User }
 import ../share/joining { anyone_may_join }
 import ./account_mail
 import ./roles { Role }
+import ./spelling
 import ./state { database, State }
 
 pub type UserName = state.UserName
@@ -26,14 +26,22 @@ fn own_name(db: State, user: User) -> UserName {
   db.names.get(user.id) else panic("every account has a name")
 }
 
+// This isn't in UserName's `where`, which would also judge the names that are already saved.
+fn check_readable(name: Str) {
+  if not spelling.is_readable(name) {
+    fail calls.invalid("Enter the name with no hidden characters.")
+  }
+}
+
 const name_is_taken = "Another player has that name. Add an initial or a nickname."
 
 // Players know each other only by name, so two of them can't share one.
 pub fn set_name(edit db: State, user_id: Str, name: UserName) {
-  wanted = unicode.name_key(name)
+  check_readable(name)
+  wanted = spelling.look_of(name)
   is_taken = db.names.all()
     .to_list()
-    .any(((id, other)) => id != user_id and unicode.name_key(other) == wanted)
+    .any(((id, other)) => id != user_id and spelling.look_of(other) == wanted)
   if is_taken { fail calls.invalid(name_is_taken) }
   db.names.put(user_id, name)
 }
@@ -53,6 +61,7 @@ export mutation join(
 
   if not anyone_may_join { fail calls.forbidden("You need an invitation to join.") }
   account_mail.check_can_send()
+  check_readable(name)
   backend.sign_up_with_code(edit session, email, password, code, database, (draft, user) => {
     set_name(edit draft.state, user.id, name) catch _ { fail error.new(400, name_is_taken) }
   })

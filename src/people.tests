@@ -1,5 +1,5 @@
 import test_tabs { open_tab }
-import server/scenarios { TestClient, anonymous, checkpoint }
+import server/scenarios { TestClient, anonymous, checkpoint, kill, start }
 import ./account { mailed_code, signed_in }
 import ./main { play }
 import ./people
@@ -61,5 +61,15 @@ test "an admin can disable another, even the first, but not themselves" with sce
     ann.send(Server.people.set_disabled(id_of(ann, "admin"), true))
     expect first.send(Server.people.list()) fails e and e.kind is :signed_out
     expect ann.send(Server.people.set_disabled(ann_id, true)) fails e and e.kind is :forbidden
+  })
+}
+
+test "an admin who is added later gets a name of their own" with scenarios {
+  play(() => {
+    _ = invited("admin2")
+    kill()
+    start(["ADMIN_EMAIL=rescuer@example.com"])
+    expect signed_in("rescuer").send(Server.people.list()).map(it => it.name).sorted()
+      == ["Admin", "Admin 3", "admin2"]
   })
 }

@@ -38,11 +38,7 @@ const name_is_taken = "Another player has that name. Add an initial or a nicknam
 // Players know each other only by name, so two of them can't share one.
 pub fn set_name(edit db: State, user_id: Str, name: UserName) {
   check_readable(name)
-  wanted = spelling.look_of(name)
-  is_taken = db.names.all()
-    .to_list()
-    .any(((id, other)) => id != user_id and spelling.look_of(other) == wanted)
-  if is_taken { fail calls.invalid(name_is_taken) }
+  if db.is_name_taken(user_id, name) { fail calls.invalid(name_is_taken) }
   db.names.put(user_id, name)
 }
 

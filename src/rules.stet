@@ -36,6 +36,13 @@ pub State is saved_state.Stored {
       only_own_name or tx.role >= Role.referee.rank(),
     )
 
+    is_new_look = names.all_changes(before.names, (id, _, new_name) => {
+      name = new_name else return true
+      not after.is_name_taken(id, name)
+    })
+
+    tx.guard_rule("nobody is given another player's name", is_new_look)
+
     history = tx.keeps_rule("the history is never changed", history_is_fixed(before, after))
     proved require history
 

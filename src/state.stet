@@ -17,6 +17,7 @@ import ./calendar { DaysToDefend, Span }
 import ./notices
 import ./outcomes { Outcome, Score }
 import ./roles { Role }
+import ./spelling
 
 // A form shows the message that follows each `where`.
 pub type UserName = Text
@@ -87,6 +88,11 @@ pub const store_options: saved_state.Options = saved_state.Options {
 }
 
 pub fn State.name_of(self, user_id: Str) -> Text { @names.get(user_id) else "" }
+
+pub fn State.is_name_taken(self, asker_id: Str, name: Str) -> Bool {
+  wanted = spelling.look_of(name)
+  @names.all().to_list().any(((id, other)) => id != asker_id and spelling.look_of(other) == wanted)
+}
 
 pub fn State.current_reign(self) -> Reign? { @reigns.get(@reigns.size()) }
 

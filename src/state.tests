@@ -34,6 +34,18 @@ test "only a referee can set someone else's name" {
   expect broken_rule(State {}, "bo", db => db.names.put("ann", "Ann")).contains("else's name")
 }
 
+test "nobody is given a name that looks like another's" {
+  var before = State {}
+  before.names.put("ann", "Ann")
+  expect broken_rule(before, "ann", db => db.names.put("ann", "ANN")) == ""
+  expect broken_rule(before, each("bo", "ref"), db => db.names.put("bo", "ANN"))
+    .contains("another player's name")
+
+  // Two that an earlier release saved hold nothing up.
+  before.names.put("bo", "Ann")
+  expect broken_rule(before, "bo", db => db.line.push("bo")) == ""
+}
+
 test "only a referee names the first champion" {
   expect broken_rule(State {}, "ref", db => put_reign(edit db, 1, "ann", 5)) == ""
   expect broken_rule(State {}, "ann", db => put_reign(edit db, 1, "ann", 5)).contains("names the")

@@ -23,8 +23,17 @@ pub fn add_first_admin() {
     "ADMIN_PASSWORD",
     database,
     Role.admin.rank(),
-    (draft, admin) => { draft.state.names.insert(admin.id, "Admin") },
+    (draft, admin) => {
+      draft.state.names.insert(admin.id, free_admin_name(draft.state, admin.id))
+    },
   )
+}
+
+fn free_admin_name(db: State, admin_id: Str) -> UserName {
+  if not db.is_name_taken(admin_id, "Admin") { return "Admin" }
+  var number = 2
+  while db.is_name_taken(admin_id, "Admin {number}") { number += 1 }
+  "Admin {number}"
 }
 
 pub data Person {

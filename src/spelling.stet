@@ -7,7 +7,10 @@ const braille_blank = '\u{2800}'
 pub fn look_of(name: Str) -> Text {
   var shown = ""
   for letter in unicode.nfkc(name).chars {
-    if letter.is_space() or letter == braille_blank or unicode.is_default_ignorable(letter) { continue }
+    if letter.is_space() or letter == braille_blank or unicode.is_default_ignorable(letter) {
+      continue
+    }
+
     shown.push_char(letter)
   }
 

@@ -19,6 +19,10 @@ spec fn is_waiting(db: State, reported: ReportedScore) -> Bool {
   is_on(db, reported.id) and db.bout?.report is some(waiting) and waiting.score == reported.score
 }
 
+spec fn outcome_of(db: State, id: MatchId) -> Outcome? {
+  db.results.row((id.reign, id.number))?.outcome
+}
+
 export mutation report(user: User, edit db: State, edit tx: Tx, id: MatchId, score: Score) {
   claim if succeeds { is_on(old db, id) and db.bout?.report?.score == score }
 
@@ -32,11 +36,16 @@ export mutation report(user: User, edit db: State, edit tx: Tx, id: MatchId, sco
 
   opponent_id = if db.champion_id() == user.id { db.challenger_id() } else { db.champion_id() }
   text = "{db.name_of(user.id)} has reported your title match. Please check the score."
-  if opponent_id is some(other) { notices.send(edit tx, other, :report, "A result to confirm", text) }
+  if opponent_id is some(other) {
+    notices.send(edit tx, other, :report, "A result to confirm", text)
+  }
 }
 
 export mutation confirm(user: User, edit db: State, edit tx: Tx, seen: Seen<ReportedScore>) {
   claim if succeeds { is_waiting(old db, seen.value) }
+  claim if succeeds {
+    outcome_of(db, seen.value.id) == Outcome.played(seen.value.score)
+  }
 
   (bout, waiting) = report_to_answer(db, user, tx, seen, :confirm)
   settle(edit db, tx, bout, :played(waiting.score))
@@ -44,6 +53,7 @@ export mutation confirm(user: User, edit db: State, edit tx: Tx, seen: Seen<Repo
 
 export mutation withdraw(user: User, edit db: State, edit tx: Tx, seen: Seen<ReportedScore>) {
   claim if succeeds { is_waiting(old db, seen.value) }
+  claim if succeeds { db.bout?.report is none }
 
   (bout, _) = report_to_answer(db, user, tx, seen, :withdraw)
   db.bout = Bout { ..bout, report: none }
@@ -52,6 +62,7 @@ export mutation withdraw(user: User, edit db: State, edit tx: Tx, seen: Seen<Rep
 
 export mutation dispute(user: User, edit db: State, edit tx: Tx, seen: Seen<ReportedScore>) {
   claim if succeeds { is_waiting(old db, seen.value) }
+  claim if succeeds { db.bout?.report?.is_disputed == true }
 
   (bout, waiting) = report_to_answer(db, user, tx, seen, :dispute)
   db.bout = Bout { ..bout, report: Report { ..waiting, is_disputed: true } }
@@ -70,9 +81,7 @@ export mutation decide(
   score: Score,
 ) {
   claim if succeeds { is_waiting(old db, seen.value) }
-  claim if succeeds {
-    db.results.row((seen.value.id.reign, seen.value.id.number))?.outcome == Outcome.played(score)
-  }
+  claim if succeeds { outcome_of(db, seen.value.id) == Outcome.played(score) }
 
   (bout, _) = report_to_answer(db, user, tx, seen, :referee)
   settle(edit db, tx, bout, :played(score))
@@ -81,6 +90,7 @@ export mutation decide(
 // A referee finds that no match was played. The due date stands, so a false report buys no time.
 export mutation throw_out(user: User, edit db: State, edit tx: Tx, seen: Seen<ReportedScore>) {
   claim if succeeds { is_waiting(old db, seen.value) }
+  claim if succeeds { db.bout?.report is none }
 
   (bout, _) = report_to_answer(db, user, tx, seen, :referee)
   db.bout = Bout { ..bout, report: none }
@@ -91,7 +101,7 @@ export mutation throw_out(user: User, edit db: State, edit tx: Tx, seen: Seen<Re
 }
 
 export mutation claim_forfeit(user: User, edit db: State, edit tx: Tx, id: MatchId) {
-  claim if succeeds { is_on(old db, id) }
+  claim if succeeds { is_on(old db, id) and outcome_of(db, id) == Outcome.forfeit }
   claim if is_on(old db, id)
       and old db.bout is some(owed)
       and owed.report is none

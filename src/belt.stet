@@ -22,6 +22,9 @@ export query show(user: User, db: State, now: Now) -> Belt {
 }
 
 export mutation name_first_champion(user: User, edit db: State, edit tx: Tx, player_id: Text) {
+  claim if succeeds { db.reigns.row(1)?.champion_id == player_id }
+  claim if succeeds { line.loses_only(old db.line, db.line, player_id) }
+
   access.check(access.naming_refusal(db, user))
   players.check_active(tx, player_id)
   db.reigns.insert(1, Reign { champion_id: player_id, began: db.today(tx.now) })

@@ -32,6 +32,8 @@ export query upcoming(user: User, db: State, now: Now) -> Holidays {
 }
 
 export mutation excuse(user: User, edit db: State, edit tx: Tx, player_id: Text, days: Span) {
+  claim if succeeds { db.holidays.row((player_id, days.first))?.days == days }
+
   access.check(access.excusing_refusal(db, user, player_id))
   grant(edit db, edit tx, player_id, days)
 }

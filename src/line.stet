@@ -26,8 +26,15 @@ export mutation join(user: User, edit db: State, edit tx: Tx) {
   news.announce(edit db, tx, :joined)
 }
 
+// The rules let a referee take anyone out, so each call claims that it took just the one it names.
+pub spec fn loses_only(before: [Text], after: [Text], player_id: Str) -> Bool {
+  every id in before { after.has(id) == (id != player_id) }
+}
+
 // A player leaves, or a referee takes them out.
 export mutation remove(user: User, edit db: State, edit tx: Tx, player_id: Text) {
+  claim if succeeds { loses_only(old db.line, db.line, player_id) }
+
   access.check(access.removal_refusal(db, user, player_id))
   take_out(edit db, player_id)
   news.announce(edit db, tx, :removed(player_id))

@@ -103,6 +103,8 @@ export mutation set_disabled(
     and (holder == old tx.user_id or old db.line.first() == old tx.user_id)
   spec is_rival = old db.champion_id() == id or (old db.line).has(id)
   claim if is_disabled and is_in_match and is_rival { fails }
+  claim if succeeds and is_disabled { line.loses_only(old db.line, db.line, id) }
+  claim if not is_disabled { db.line == old db.line }
 
   if is_disabled {
     access.check(access.disabling_refusal(db, tx.user_id, id))

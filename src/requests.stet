@@ -61,6 +61,11 @@ export mutation take_back(user: User, edit db: State, seen: Seen<Absence>) {
 
 // The days become public, and the reason goes with the request.
 export mutation approve(user: User, edit db: State, edit tx: Tx, seen: Seen<Absence>) {
+  spec asked = seen.value
+  claim if succeeds {
+    db.holidays.row((asked.player_id, asked.days.first))?.days == asked.days
+  }
+
   request = request_to_answer(db, user, seen)
   holidays.grant(edit db, edit tx, seen.value.player_id, request.days)
   db.requests.remove(seen.value.player_id)

@@ -82,6 +82,9 @@ export mutation decide(
 ) {
   claim if succeeds { is_waiting(old db, seen.value) }
   claim if succeeds { outcome_of(db, seen.value.id) == Outcome.played(score) }
+  claim if succeeds and old db.line.first() is some(challenger_id) {
+    line.loses_only(old db.line, db.line, challenger_id)
+  }
 
   (bout, _) = report_to_answer(db, user, tx, seen, :referee)
   settle(edit db, tx, bout, :played(score))

@@ -8,7 +8,9 @@ import ./bouts
 import ./holidays
 import ./line
 import ./main { play }
-import ./office { id_of, in_march, play_match, reporting }
+import ./office {
+  Office, id_of, in_march, play_match, reporting, started_office, try_each_match_call,
+}
 import ./people { invited }
 import ./requests
 
@@ -37,13 +39,15 @@ test "each route keeps users apart" with scenarios {
 test "only referees can tell what a player's email address is" with scenarios {
   set_time_limit(5m)
   two_worlds.run(play, worlds => {
-    (admin, (bo, _)) = (signed_in("admin"), invited("bo"))
+    Office { referee: admin, bo, .. } = started_office()
     _ = worlds.secretly_either(
       owner: admin,
       outsiders: [bo, anonymous()],
-      () => admin.post_call(Server.people.invite("Ann", "ann@example.com", :player)),
-      () => admin.post_call(Server.people.invite("Ann", "amy@example.com", :player)),
+      () => admin.post_call(Server.people.invite("Di", "di@example.com", :referee)),
+      () => admin.post_call(Server.people.invite("Di", "dy@example.com", :referee)),
     )
+
+    try_each_match_call(bo)
   })
 }
 

@@ -1,6 +1,6 @@
 // The people and the steps that the scenes share.
 import calls { ExportCall, Seen }
-import server/scenarios { TestClient, day, move_clock }
+import server/scenarios { TestClient, anonymous, day, move_clock }
 import ./account { joined, signed_in }
 import ./belt
 import ./bouts { ReportedScore, TitleMatch }
@@ -85,6 +85,25 @@ pub fn play_match(
 ) {
   challenger.send(reporting(challenger, champions_goals, challengers_goals))
   champion.send(Server.results.confirm(seen_report(champion)))
+}
+
+// A test for leaks can't make up a match's id, so this has the challenger and a visitor try those
+// calls.
+pub fn try_each_match_call(challenger: TestClient) {
+  (id, score) = (title_match(challenger).id, Score { champion: 3, challenger: 10 })
+  reported = Seen.of(ReportedScore { id, score })
+  for call in [
+    Server.results.report(id, score),
+    Server.results.confirm(reported),
+    Server.results.dispute(reported),
+    Server.results.decide(reported, score),
+    Server.results.throw_out(reported),
+    Server.results.withdraw(reported),
+    Server.results.claim_forfeit(id),
+  ] {
+    _ = challenger.post_call(call)
+    _ = anonymous().post_call(call)
+  }
 }
 
 pub fn in_march(first: Int, last: Int) -> Span { Span { first: march(first), last: march(last) } }

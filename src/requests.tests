@@ -1,11 +1,10 @@
 import test_tabs { css }
 import server/scenarios { anonymous, becomes_true }
 import server/two_worlds
-import ./bouts { ReportedScore }
 import ./main { play }
-import ./office { Office, id_of, in_march, pass_days, refusal, started_office, title_match }
-import ./outcomes { Score }
-import ./results
+import ./office {
+  Office, id_of, in_march, pass_days, refusal, started_office, title_match, try_each_match_call,
+}
 
 with scenarios
 
@@ -70,24 +69,16 @@ test "nothing that another player reads or does tells them that Ann has asked fo
       ann.post_call(Server.requests.ask(in_march(4, 6), "Knee operation"))
     })
 
-    // The test can't make up a match's id, so Bo and a visitor try those calls here.
-    (id, score) = (title_match(bo).id, Score { champion: 3, challenger: 10 })
-    reported = Seen.of(ReportedScore { id, score })
     for call in [
       Server.requests.take_back(seen),
       Server.requests.approve(seen),
       Server.requests.decline(seen),
       Server.holidays.end(seen),
-      Server.results.report(id, score),
-      Server.results.confirm(reported),
-      Server.results.dispute(reported),
-      Server.results.decide(reported, score),
-      Server.results.throw_out(reported),
-      Server.results.withdraw(reported),
-      Server.results.claim_forfeit(id),
     ] {
       _ = bo.post_call(call)
       _ = anonymous().post_call(call)
     }
+
+    try_each_match_call(bo)
   })
 }

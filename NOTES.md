@@ -3,13 +3,25 @@
 ## Open questions
 The brief is silent on these. Each says what the app does for now.
 
+### To decide before a release
+Each of these can cost someone the belt or their turn, and every proof allows it.
+
+- **May an admin who is in the title match change the referees?** They may, and the news doesn't show it. So a beaten admin can dispute the result, demote every referee, and keep the belt for as long as they like. The same happens if the champion is the only referee. A new ADMIN_EMAIL is then the way out. Or roles could be frozen for the two players, at the price of their not removing a referee who has left.
+- **May a referee who is further back in the line referee?** They may. So one can cancel the champion's holiday, allow one day to defend, take out everyone ahead, and claim the belt two days later. The news shows each step. Barring those in line wouldn't help, since they could join afterward. Or referees could be barred from playing, or need a second referee's consent.
+- **May a referee take out a challenger whose report is waiting?** They may, by disabling them too. That drops even an undisputed win, and one that arrived while the referee was being asked to confirm. Or the report could have to be settled first.
+- **Can the belt be claimed by forfeit while a result is waiting?** Not if it's disputed, or is a win for the champion. But a report that the champion makes after the due date holds nothing up, even if it's disputed. So a challenger can play late, lose, and still claim the belt. Or such a report could go to a referee, which would let an overdue champion stall.
+- **Does the clock stop for a dispute?** No, and nobody can report another score meanwhile. So if a challenger's false report is thrown out after the due date, they can claim the belt at once. Or the champion could be given those days back.
+
+### The rest
 - **How long does a champion have to defend?** Seven calendar days, which a referee can change. The days count from when a challenger reaches the front, so nothing is due while the line is empty, and each new challenger starts the count again.
 - **What if the players disagree about a result, or one never answers?** A referee gives the true score or throws the report out, once its loser has disputed it or the due date has passed. That's the only way that a result counts without the other player's confirmation.
-- **Can the belt be claimed by forfeit while a result is waiting?** Not if it's disputed, or is a win for the champion, since a beaten challenger could then ignore it and take the belt. But a report that the champion makes after the due date holds nothing up, even if it's disputed.
+- **What if the challenger won't play, answer or claim?** They keep their right to a forfeit, and the line waits until a referee steps in. Nobody is mailed about an overdue match, or about losing the belt.
+- **What if a request for a holiday isn't answered by its first day?** It can no longer be approved, though it's still listed. A referee can excuse the remaining days by hand.
 - **Whose holidays count?** Both players'. Otherwise a challenger could stay away and come back to claim a forfeit.
 - **What does "beforehand" mean?** Both things: an excused holiday can't start in the past, and it doesn't move a due date that has passed.
 - **Can a confirmed result be corrected?** No, not even by a referee, since later matches rest on it.
 - **Who may have an account?** Anyone who can reach the server and confirm an email address. share/joining.stet can make it invitation only.
+- **How much may one account do?** There's no limit, and the news is kept for good. So a script that joins and leaves the line adds hundreds of items a second, until its account is disabled.
 
 ## Rules that must always hold
 
@@ -57,6 +69,8 @@ The brief is silent on these. Each says what the app does for now.
 - Each player has one request for a holiday at a time, and it stops no clock until it's approved.
 - A new number of days applies from the next match. A new time zone is refused while it would change whether the match is overdue.
 - A disabled player loses their place in the line. A disabled champion keeps the belt until it's claimed by forfeit.
-- No two players may choose the same name, whatever its capitals. A new name shows throughout the history.
+- No two players may choose the same name, whatever its capitals, spaces or invisible characters. Letters from another alphabet count as different, even if they look alike. A name has to show, and can't have control characters or ones that reverse text.
+- A new name shows throughout the history. An admin who is added at a start is called Admin, with a number if that's taken.
 - A forfeit isn't a win or a loss in the standings. A record that's only equaled stays with whoever set it.
 - Mail goes to both players when a match is set, its date moves or a report is thrown out; to the other player when a result is reported; to the referees for a dispute or a request; and to whoever asked, when a request is answered.
+- A mail that's still waiting to go is replaced by a newer one on the same topic, such as the due date. After 20 in quick succession on one topic, a person gets one every five minutes.

@@ -18,7 +18,7 @@ The server also starts with no settings, but then there's nobody to name a champ
 
 - Once a referee has named the first champion there's always exactly one, and no reign begins before the last one did. Saved reigns, results and news never change.
 - A result is dated, and a reign begins, on the day that it's saved, or on the current reign's first day if the date has been put back before that. An item of news has the name of whoever saved it, and the time.
-- A result is always between the current champion and whoever is first in line. The belt passes if the challenger wins, and in no other way.
+- A result is always between the current champion and whoever is first in line. The belt passes if the challenger wins or takes a forfeit, and in no other way.
 - A score counts only if the other player confirms it, or a referee rules on a report that's disputed or overdue.
 - Only a report's loser disputes it, and only its winner withdraws it, before it's disputed. Otherwise it goes only with a result, or when a referee throws out one that's disputed or overdue, or takes the challenger out of the line.
 - Only the challenger gets a forfeit, and only after the due date. They never get one over a report that's disputed or says that they lost, unless the champion made it after the due date.
@@ -30,7 +30,9 @@ The server also starts with no settings, but then there's nobody to name a champ
 
 These are proved of the queries and mutations that there are today. A new one needs claims of its own.
 
-- A report, an answer, a ruling or a forfeit is refused unless it names the current reign and the match that's on. An answer or a ruling also has to name the score that's waiting. A report or a referee's decision saves the score that was sent.
+- A report, an answer, a ruling or a forfeit is refused unless it names the current reign and the match that's on. An answer or a ruling also has to name the score that's waiting. A report, a confirmation or a referee's decision saves the score that was sent, and a forfeit saves a forfeit. A dispute marks the report, and withdrawing it or throwing it out removes it.
+- Taking someone out of the line, disabling them, naming them the first champion or ruling on their challenge costs them their place, and costs nobody else theirs.
+- Excusing or approving a holiday saves the days that were sent, for the player who was named.
 - Each reign that the server sends has its saved champion, the days from its start to the next reign's or to today (never below 0), and each of its successful defenses exactly once. The belt's screen is sent the current reign.
 - The longest reign and the most defenses are the greatest of any reign, and go to the first that reached them. Everyone who has held the belt is in the standings, with their reigns, days and defenses added up.
 - Anyone who isn't the champion or in the line can join it. When no report is waiting, the challenger's claim to an overdue match succeeds.
@@ -38,10 +40,11 @@ These are proved of the queries and mutations that there are today. A new one ne
 - Neither the champion nor the challenger can disable the champion or anyone in the line.
 - The only function that can open a holiday request does so just for its player or a referee. A player's list of requests has nobody else's.
 
-The proofs take the office's date and the caller's identity as given, and trust Stet's store. They say nothing of a call that panics. Rows that another release saved are checked at a start, but only for the line's places, that a match is owed, and its due date.
+Referees are trusted: the proofs don't stop one from using their powers unfairly, and NOTES.md begins with the ways that they could. The proofs take the office's date and the caller's identity and role as given, and trust Stet's store. They say nothing of a call that panics. Rows that another release saved are checked at a start, but only for the line's places, that a match is owed, and its due date.
 
 ## What's only checked on each save
 - Only a referee sets someone else's name.
+- Nobody is given another player's name. Which names count as the same is only tested.
 
 ## What's only tested
 `stet test` plays scenes with the real page and server: several people at once, stale screens, lost replies, crashes and restarts. It also compares the server with a plain model over generated seasons, and breaks each rule on purpose to see it refused. Only tests cover:
@@ -53,6 +56,7 @@ The proofs take the office's date and the caller's identity as given, and trust 
 - That the other valid calls succeed, such as a dispute, a ruling or a holiday, and that overlapping holidays are refused.
 - That other players can't tell that a holiday request exists.
 - Accounts, roles and names.
+- That the longest requests are answered promptly. test/largest_calls.py tries that on the built server, and needs Python 3.
 
 ## The code
 - src/state.stet has what's saved, src/rules.stet what must hold of it, and src/access.stet who may do what. Start there.

@@ -1,6 +1,6 @@
 # The Office Title Belt
 
-A web app for an office's foosball championship. There's one belt, and a line of challengers whom its holder can't dodge. It shows the next title match and its due date, the chain of reigns, the standings and the news, and it mails whoever has to act next. SPEC.md is the brief, and NOTES.md has the rules and the open questions.
+A web app for an office's foosball championship. There's one belt, and a line of challengers whom its holder can't dodge. It shows the next title match and its due date, the chain of reigns, the standings and the news, and it mails whoever has to act next. SPEC.md is the brief, and NOTES.md has the rules.
 
 ## Starting it
 It's written in Stet. Its tests and `stet run --watch` need Node 22.15 or later.
@@ -12,6 +12,12 @@ It's written in Stet. Its tests and `stet run --watch` need Node 22.15 or later.
 3. Under People, in your menu, make some more referees, since nobody referees their own match. Admins can demote or disable each other.
 
 The server also starts with no settings, but then there's nobody to name a champion.
+
+## Two limits
+- **A forfeit stands over a report that the champion makes after the due date,** since the app can't know whether they played. So a challenger can play late, lose, and still claim the belt, until that result is settled.
+- **Referees are trusted, including those further back in the line.** One could cancel the champion's holiday, shorten the days to defend, and take out everyone ahead. The news shows each step.
+
+If no neutral referee is left and no admin will appoint one, the way out is to start the server with a new ADMIN_EMAIL. That adds an admin who isn't in the match.
 
 ## What's proved
 `stet prove` shows that no mutation can save a change that breaks these. They're also checked on every save.
@@ -40,7 +46,7 @@ These are proved of the queries and mutations that there are today. A new one ne
 - Neither the champion nor the challenger can disable the champion or anyone in the line.
 - The only function that can open a holiday request does so just for its player or a referee. A player's list of requests has nobody else's.
 
-Referees are trusted: the proofs don't stop one from using their powers unfairly, and NOTES.md begins with the ways that they could. The proofs take the office's date and the caller's identity and role as given, and trust Stet's store. They say nothing of a call that panics. Rows that another release saved are checked at a start, but only for the line's places, that a match is owed, and its due date.
+The proofs don't stop a referee from using their powers unfairly. The proofs take the office's date and the caller's identity and role as given, and trust Stet's store. They say nothing of a call that panics. Rows that another release saved are checked at a start, but only for the line's places, that a match is owed, and its due date.
 
 ## What's only checked on each save
 - Only a referee sets someone else's name.

@@ -1,9 +1,15 @@
 import test_tabs { open_tab }
 import server/scenarios { TestClient, anonymous, checkpoint, kill, start }
 import ./account { mailed_code, signed_in }
+import ./belt
+import ./line
 import ./main { play }
+import ./news
+import ./office { Office, champion_name, new_office, refusal, reporting, seen_report }
+import ./outcomes { Score }
 import ./people
 import ./reset
+import ./results
 import ./roles { Role }
 
 // Returns someone whom the admin has invited, and their account's id.
@@ -71,5 +77,32 @@ test "an admin who is added later gets a name of their own" with scenarios {
     start(["ADMIN_EMAIL=rescuer@example.com"])
     expect signed_in("rescuer").send(Server.people.list()).map(it => it.name).sorted()
       == ["Admin", "Admin 3", "admin2"]
+  })
+}
+
+const for_another_admin = "You're in the title match, so another admin has to do that."
+
+fn latest_news(client: TestClient) -> Text { client.send(Server.news.list(none)).headlines[0].text }
+
+test "a beaten admin can't get rid of the referee, and everyone sees who is given a role"
+    with scenarios {
+  play(() => {
+    (Office { referee: admin, bo, cy, .. }, (ref, ref_id)) =
+      (new_office(), invited("Ref", :referee))
+    admin.send(Server.belt.name_first_champion(id_of(admin, "admin")))
+    for player in [bo, cy] { player.send(Server.line.join()) }
+    bo.send(reporting(bo, 3, 10))
+    admin.send(Server.results.dispute(seen_report(admin)))
+
+    demoting = Server.people.set_role(ref_id, :player)
+    expect refusal(admin, demoting) == for_another_admin
+    expect refusal(admin, Server.people.set_disabled(ref_id, true)) == for_another_admin
+    admin.send(Server.people.set_role(id_of(admin, "Cy"), :referee))
+    expect latest_news(bo) == "Admin made Cy a referee."
+
+    ref.send(Server.results.decide(seen_report(ref), Score { champion: 3, challenger: 10 }))
+    expect champion_name(bo) == "Bo"
+    admin.send(demoting)
+    expect latest_news(bo) == "Admin made Ref a player."
   })
 }

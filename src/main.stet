@@ -10,6 +10,7 @@ import server/compression
 import server/config
 import server/earlier_pages
 import server/http
+import server/members
 import server/private_rows
 import server/saved_state
 import ./access
@@ -19,6 +20,13 @@ import ./state { database }
 
 // Only access.request can look inside a request for a holiday.
 claim never uses private_rows.read_as except [access.request]
+
+// The rules can't see accounts. So each way to take away someone's powers is in one function, whose
+// claims say that neither player in the title match can use it on a referee.
+claim never uses members.set_role except [people.set_role]
+claim never uses members.disable except [people.set_disabled]
+claim never uses members.withdraw_invitation except [people.withdraw]
+claim never uses members.remove_account except [people.withdraw]
 
 fn main() {
   system.private_file_modes()  // so that this machine's other users can't read what it saves

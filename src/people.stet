@@ -78,13 +78,25 @@ Invitation is backend.Change {
   }
 }
 
+spec fn is_in_match(db: State, user_id: Str) -> Bool {
+  db.champion_id() is some(holder) and (holder == user_id or db.line.first() == user_id)
+}
+
+spec fn ranks_above(tx: Tx, id: Str, role: Role) -> Bool {
+  tx.members.get(id) is some(member) and member.role > role.rank()
+}
+
 // Removes someone who hasn't accepted, which ends their link and frees their address.
 export mutation withdraw(staff: Staff, edit db: State, edit tx: Tx, id: Text) {
+  claim if is_in_match(old db, old tx.user_id) and ranks_above(old tx, id, :player) { fails }
+
   members.withdraw_invitation(edit tx, id, members.as_staff(staff), database)
   db.names.remove(id)
 }
 
-export mutation set_role(staff: Staff, edit _db: State, edit tx: Tx, id: Text, role: Role) {
+export mutation set_role(staff: Staff, edit db: State, edit tx: Tx, id: Text, role: Role) {
+  claim if is_in_match(old db, old tx.user_id) and ranks_above(old tx, id, role) { fails }
+
   roles.check_at_least(staff.role, :admin)
   members.set_role(edit tx, id, role.rank(), members.as_staff(staff), database)
 }
@@ -98,11 +110,12 @@ export mutation set_disabled(
   id: Text,
   is_disabled: Bool,
 ) {
-  // The rules can't see accounts, so this is all that proves that nobody locks out a rival.
-  spec is_in_match = old db.champion_id() is some(holder)
-    and (holder == old tx.user_id or old db.line.first() == old tx.user_id)
   spec is_rival = old db.champion_id() == id or (old db.line).has(id)
-  claim if is_disabled and is_in_match and is_rival { fails }
+  spec is_referee = ranks_above(old tx, id, :player)
+  claim if is_disabled and is_in_match(old db, old tx.user_id) and (is_rival or is_referee) {
+    fails
+  }
+
   claim if succeeds and is_disabled { line.loses_only(old db.line, db.line, id) }
   claim if not is_disabled { db.line == old db.line }
 

@@ -106,3 +106,63 @@ test "a beaten admin can't get rid of the referee, and everyone sees who is give
     expect latest_news(bo) == "Admin made Ref a player."
   })
 }
+
+type Seat = champion | unchallenged_champion | challenger | second_in_line | first_with_no_champion
+type Deed = set_role(Role) | invite_again(Role) | disable | withdraw
+
+fn seat_the_admin(office: Office, seat: Seat) {
+  Office { referee: admin, bo, .. } = office
+  holder = if seat is :champion | :unchallenged_champion { "admin" } else { "Ann" }
+  if seat is not :first_with_no_champion {
+    admin.send(Server.belt.name_first_champion(id_of(admin, holder)))
+  }
+
+  if seat is :champion | :second_in_line { bo.send(Server.line.join()) }
+  if holder != "admin" { admin.send(Server.line.join()) }
+}
+
+// The role that someone has, or will have once they accept. It's a player's if they're shut out.
+fn powers_of(staff: TestClient, id: Str) -> Role {
+  person = staff.send(Server.people.list()).first_where(it => it.id == id) else return :player
+  if person.is_disabled { :player } else { person.role }
+}
+
+test "an admin can take powers away just when they aren't in the title match" (
+  seat: Seat,
+  had: Role,
+  has_accepted: Bool,
+  deed: Deed,
+) with scenarios {
+  set_time_limit(5m)
+  play(() => {
+    office = new_office()
+    Office { referee: admin, cy, .. } = office
+    needs_invitation = deed is :invite_again(_) | :withdraw
+    if has_accepted and not needs_invitation {
+      _ = invited("Di", had)
+    } else {
+      admin.send(Server.people.invite("Di", "di@example.com", had))
+    }
+
+    seat_the_admin(office, seat)
+    (id, earlier_news) = (id_of(admin, "Di"), cy.send(Server.news.list(none)).headlines.size)
+    (call, left) = match deed {
+      :set_role(role) => (Server.people.set_role(id, role), role)
+      :invite_again(role) => (Server.people.invite("Di", "di@example.com", role), role)
+      :disable => (Server.people.set_disabled(id, true), Role.player)
+      :withdraw => (Server.people.withdraw(id), Role.player)
+    }
+
+    is_playing = seat is :champion | :unchallenged_champion | :challenger
+    is_refused = is_playing and left.rank() < had.rank()
+    expect refusal(admin, call) == if is_refused { for_another_admin } else { "" }
+    expect powers_of(admin, id) == if is_refused { had } else { left }
+
+    is_news = deed is :set_role(_) | :invite_again(_) and not is_refused and left != had
+    told = cy.send(Server.news.list(none)).headlines
+    expect told.size == earlier_news + if is_news { 1 } else { 0 }
+    if is_news {
+      expect ["Admin", "Di", left.name].all(word => told[0].text.contains(word))
+    }
+  })
+}

@@ -3,7 +3,6 @@
 ## Open questions
 TICKET.md answers these, and each goes when its fault is mended.
 
-- **May an admin who is in the title match change the referees?** They may, and the news doesn't show it. So a beaten admin can dispute the result, demote every referee, and keep the belt for as long as they like. The same happens if the champion is the only referee. A new ADMIN_EMAIL is then the way out. Or roles could be frozen for the two players, at the price of their not removing a referee who has left.
 - **May a referee take out a challenger whose report is waiting?** They may, by disabling them too. That drops even an undisputed win, and one that arrived while the referee was being asked to confirm. Or the report could have to be settled first.
 - **Does the clock stop for a dispute?** No, and nobody can report another score meanwhile. So if a challenger's false report is thrown out after the due date, they can claim the belt at once. Or the champion could be given those days back.
 - **What if a request for a holiday isn't answered by its first day?** It can no longer be approved, though it's still listed. A referee can excuse the remaining days by hand.
@@ -38,8 +37,10 @@ TICKET.md answers these, and each goes when its fault is mended.
 ### Referees and holidays
 14. A due date always gives the match's number of days, leaving out both players' holidays. It moves only by a referee's decision, never into the past, and never once it has passed.
 15. A holiday is excused only beforehand, by a referee, and never by the person who takes it. So it can't start in the past, and doesn't move a due date that has passed. Its days stay excused once they've begun.
-16. The champion and the challenger make no referee's decisions about the championship, whatever their role. They can still manage accounts, but can't disable the champion or anyone in the line.
-17. A request for a holiday, and its reason, are seen only by whoever asked and by referees.
+16. The champion and the challenger make no referee's decisions about the championship, whatever their role. They can't disable the champion or anyone in the line.
+17. Neither of them can take away a referee's power to rule on their match, and the champion can't even while the line is empty. So they can't lower anyone's role, even by inviting them again, or disable a referee or an admin, or withdraw the invitation of one. They can still raise a role, and invite.
+18. Every change of role is in the news, including an invitation as a referee or an admin: who did it, to whom, and the role, with no email address.
+19. A request for a holiday, and its reason, are seen only by whoever asked and by referees.
 
 ## Other rules that people will notice
 - Anyone who can reach the server and confirm an email address may have an account, unless share/joining.stet makes it invitation only.
@@ -60,7 +61,8 @@ TICKET.md answers these, and each goes when its fault is mended.
 - A new number of days applies from the next match. A new time zone is refused while it would change whether the match is overdue.
 - A disabled player loses their place in the line. A disabled champion keeps the belt until it's claimed by forfeit.
 - No two players may choose the same name, whatever its capitals, spaces or invisible characters. Letters from another alphabet count as different, even if they look alike. A name has to show, and can't have control characters or ones that reverse text.
-- A new name shows throughout the history. An admin who is added at a start is called Admin, with a number if that's taken.
+- A new name shows throughout the history. The news of a withdrawn invitation keeps the name that it was made under.
+- An admin who is added at a start is called Admin, with a number if that's taken. That isn't in the news, since nobody's role changes.
 - A forfeit isn't a win or a loss in the standings. A record that's only equaled stays with whoever set it.
 - Mail goes to both players when a match is set, its date moves or a report is thrown out; to the other player when a result is reported; to the referees for a dispute or a request; and to whoever asked, when a request is answered. Nobody is mailed about an overdue match, or about losing the belt.
 - A mail that's still waiting to go is replaced by a newer one on the same topic, such as the due date. After 20 in quick succession on one topic, a person gets one every five minutes.

@@ -9,7 +9,7 @@ It's written in Stet. Its tests and `stet run --watch` need Node 22.15 or later.
 
 1. Open http://127.0.0.1:8081 and sign in. With no mail settings, each mail is printed, including the code that a newcomer needs to join.
 2. Set the office's time zone under Rules, and name the first champion.
-3. Under People, in your menu, make some more referees, since nobody referees their own match. Admins can demote or disable each other.
+3. Under People, in your menu, make some more referees, since nobody referees their own match. Admins can demote or disable each other, except while they're in the title match themselves.
 
 The server also starts with no settings, but then there's nobody to name a champion.
 
@@ -43,7 +43,7 @@ These are proved of the queries and mutations that there are today. A new one ne
 - The longest reign and the most defenses are the greatest of any reign, and go to the first that reached them. Everyone who has held the belt is in the standings, with their reigns, days and defenses added up.
 - Anyone who isn't the champion or in the line can join it. When no report is waiting, the challenger's claim to an overdue match succeeds.
 - When no report is waiting, either player is allowed to report, and the other player is always allowed to confirm an undisputed report. That those calls then succeed is only tested.
-- Neither the champion nor the challenger can disable the champion or anyone in the line.
+- Neither the champion nor the challenger can lower anyone's role, disable a referee, an admin, the champion or anyone in the line, or withdraw the invitation of a referee or an admin. No other function can set a role, or disable or remove an account.
 - The only function that can open a holiday request does so just for its player or a referee. A player's list of requests has nobody else's.
 
 The proofs don't stop a referee from using their powers unfairly. The proofs take the office's date and the caller's identity and role as given, and trust Stet's store. They say nothing of a call that panics. Rows that another release saved are checked at a start, but only for the line's places, that a match is owed, and its due date.
@@ -61,7 +61,7 @@ The proofs don't stop a referee from using their powers unfairly. The proofs tak
 - That each action gets its item of news.
 - That the other valid calls succeed, such as a dispute, a ruling or a holiday, and that overlapping holidays are refused.
 - That other players can't tell that a holiday request exists.
-- Accounts, roles and names.
+- The rest of accounts, roles and names.
 - That the longest requests are answered promptly. test/largest_calls.py tries that on the built server, and needs Python 3.
 
 ## The code

@@ -3,6 +3,7 @@
 import calls
 import time { Date }
 import server/backend { User }
+import server/members { Member }
 import server/private_rows
 import ./roles { Role }
 import ./state { Bout, HolidayRequest, Report, State }
@@ -50,10 +51,25 @@ pub fn removal_refusal(db: State, user: User, player_id: Str) -> Text? {
   none
 }
 
-// Locking a rival out of the app would be a way to dodge them, or to win by forfeit.
-pub fn disabling_refusal(db: State, referee_id: Str, player_id: Str) -> Text? {
-  is_competing = db.line.has(player_id) or db.champion_id() == player_id
-  if is_competing and is_in_title_match(db, referee_id) { not_neutral } else { none }
+// ## Accounts
+
+// Otherwise a beaten admin could dispute the result, and leave nobody to rule on it.
+pub fn role_refusal(db: State, staff_id: Str, member: Member, role: Role) -> Text? {
+  if role.rank() < member.role and is_in_title_match(db, staff_id) {
+    return "You're in the title match, so another admin has to do that."
+  }
+
+  none
+}
+
+// This is for disabling an account, and for withdrawing an invitation.
+pub fn lockout_refusal(db: State, staff_id: Str, member: Member) -> Text? {
+  // Someone who is locked out has none of their role's powers.
+  if role_refusal(db, staff_id, member, :player) is some(reason) { return reason }
+
+  // Locking a rival out would be a way to dodge them, or to win by forfeit.
+  is_competing = db.line.has(member.id) or db.champion_id() == member.id
+  if is_competing and is_in_title_match(db, staff_id) { not_neutral } else { none }
 }
 
 // ## The title match

@@ -4,7 +4,7 @@ import server/scenarios { becomes_true }
 import ./belt
 import ./main { play }
 import ./office { Office, id_of, names_in_line, new_office, refusal, started_office }
-import ./people { invited }
+import ./people { for_another_admin, invited }
 
 test "players join at the back, and one who leaves can't get their place back"
     with scenarios, test_tabs {
@@ -79,11 +79,9 @@ test "referees who are in the title match can't get rid of each other, or of any
     bo.send(Server.line.join())
 
     partial = "You're in the title match, so another referee has to do that."
-    for id in [di_id, id_of(bo)] {
-      expect refusal(referee, Server.line.remove(id)) == partial
-      expect refusal(referee, Server.people.set_disabled(id, true)) == partial
-    }
-
-    expect refusal(di, Server.people.set_disabled(id_of(referee), true)) == partial
+    for id in [di_id, id_of(bo)] { expect refusal(referee, Server.line.remove(id)) == partial }
+    expect refusal(referee, Server.people.set_disabled(id_of(bo), true)) == partial
+    expect refusal(referee, Server.people.set_disabled(di_id, true)) == for_another_admin
+    expect refusal(di, Server.people.set_disabled(id_of(referee), true)) == for_another_admin
   })
 }

@@ -1,6 +1,7 @@
 // A record of who did what, which everyone can read. It's what keeps the referees honest.
 import server/backend { Tx, User }
 import ./outcomes { Outcome }
+import ./roles { Role }
 import ./state { Event, NewsItem, State }
 
 pub fn announce(edit db: State, tx: Tx, take event: Event) {
@@ -49,7 +50,16 @@ fn describe(db: State, item: NewsItem) -> Text {
       days = rules.days_to_defend.with_noun("day", "days")
       "{actor} set the house rules: {days} to defend, on {rules.time_zone} time."
     }
+    :gave_role(id, role) => "{actor} made {db.name_of(id)} {with_article(role)}."
+    :invited(id, name, role) =>
+      "{actor} invited {db.names.get(id) else name} as {with_article(role)}."
   }
+}
+
+table with_article(role: Role) -> Str {
+  :player  => "a player"
+  :referee => "a referee"
+  :admin   => "an admin"
 }
 
 fn describe_result(champion: Str, challenger: Str, outcome: Outcome) -> Text {

@@ -4,8 +4,9 @@
 //
 // Nothing here sets a password or an address, since whoever can do that can sign in as anyone, and
 // read what's private to them. People choose their own passwords, by a link that's mailed to them.
+import calls
 import server/backend { After, Staff, Tx }
-import server/members
+import server/members { Member }
 import server/password_reset
 import ./access
 import ./account { UserName }
@@ -43,20 +44,38 @@ pub data Person {
   role: Role,
   is_invited: Bool,
   is_disabled: Bool,
-  may_change: Bool,
+  roles_offered: List<Role>,
+  may_disable: Bool,
+  may_enable: Bool,
+  may_withdraw: Bool,
 }
 
 export query list(staff: Staff) -> List<Person> {
-  database.members().list().items.map(member => Person {
+  database.members().list().items.map(member => Person(database.state(), staff, member))
+}
+
+fn Person.new(db: State, staff: Staff, member: Member) -> Person {
+  (role, is_admin) = (roles.with_rank(member.role), staff.role >= Role.admin.rank())
+  may_change =
+    member.role < staff.role or (member.role == staff.role and is_admin and member.id != staff.id)
+  may_lock_out = may_change and access.lockout_refusal(db, staff.id, member) is none
+  Person {
     id: member.id,
-    name: database.state().name_of(member.id),
+    name: db.name_of(member.id),
     email: member.name,
-    role: roles.with_rank(member.role),
+    role,
     is_invited: member.invited,
     is_disabled: member.disabled,
-    may_change: member.role < staff.role
-      or (member.role == staff.role and staff.role >= Role.admin.rank() and member.id != staff.id),
-  })
+    roles_offered: Role.all.filter(it => {
+      may_change
+        and is_admin
+        and it != role
+        and access.role_refusal(db, staff.id, member, it) is none
+    }),
+    may_disable: may_lock_out and not member.disabled,
+    may_enable: may_change and member.disabled,
+    may_withdraw: may_lock_out and member.invited,
+  }
 }
 
 // Adds a member, and mails them a link. Until they've used it, inviting them again sends a new one.
@@ -73,8 +92,8 @@ Invitation is backend.Change {
   fn save(self, staff: Staff, edit db: State, edit tx: Tx) {
     if @role is not :player { roles.check_at_least(staff.role, :admin) }
     member = password_reset.invite(edit tx, @email, members.as_staff(staff), database)
-    members.set_role(edit tx, member.id, @role.rank(), members.as_staff(staff), database)
     account.set_name(edit db, member.id, @name)
+    if member.role != @role.rank() { set_role(staff, edit db, edit tx, member.id, @role) }
   }
 }
 
@@ -90,6 +109,7 @@ spec fn ranks_above(tx: Tx, id: Str, role: Role) -> Bool {
 export mutation withdraw(staff: Staff, edit db: State, edit tx: Tx, id: Text) {
   claim if is_in_match(old db, old tx.user_id) and ranks_above(old tx, id, :player) { fails }
 
+  access.check(access.lockout_refusal(db, tx.user_id, member_of(tx, id)))
   members.withdraw_invitation(edit tx, id, members.as_staff(staff), database)
   db.names.remove(id)
 }
@@ -98,7 +118,15 @@ export mutation set_role(staff: Staff, edit db: State, edit tx: Tx, id: Text, ro
   claim if is_in_match(old db, old tx.user_id) and ranks_above(old tx, id, role) { fails }
 
   roles.check_at_least(staff.role, :admin)
+  member = member_of(tx, id)
+  access.check(access.role_refusal(db, tx.user_id, member, role))
   members.set_role(edit tx, id, role.rank(), members.as_staff(staff), database)
+  if member.role == role.rank() { return }
+  news.announce(
+    edit db,
+    tx,
+    if member.invited { :invited(id, db.name_of(id), role) } else { :gave_role(id, role) },
+  )
 }
 
 // For someone who has left. They're signed out and can't sign in, and they lose their place in
@@ -120,11 +148,15 @@ export mutation set_disabled(
   claim if not is_disabled { db.line == old db.line }
 
   if is_disabled {
-    access.check(access.disabling_refusal(db, tx.user_id, id))
+    access.check(access.lockout_refusal(db, tx.user_id, member_of(tx, id)))
     members.disable(edit tx, id, members.as_staff(staff), database)
     if db.line.has(id) { news.announce(edit db, tx, :removed(id)) }
     line.take_out(edit db, id)
   } else {
     members.enable(edit tx, id, members.as_staff(staff), database)
   }
+}
+
+fn member_of(tx: Tx, id: Str) -> Member {
+  tx.members.get(id) else fail calls.not_found("There's no such account.")
 }

@@ -1,4 +1,4 @@
-import test_tabs { open_tab }
+import test_tabs { css, open_tab }
 import server/scenarios { TestClient, anonymous, checkpoint, kill, start }
 import ./account { mailed_code, signed_in }
 import ./belt
@@ -80,7 +80,7 @@ test "an admin who is added later gets a name of their own" with scenarios {
   })
 }
 
-const for_another_admin = "You're in the title match, so another admin has to do that."
+pub const for_another_admin = "You're in the title match, so another admin has to do that."
 
 fn latest_news(client: TestClient) -> Text { client.send(Server.news.list(none)).headlines[0].text }
 
@@ -104,6 +104,58 @@ test "a beaten admin can't get rid of the referee, and everyone sees who is give
     expect champion_name(bo) == "Bo"
     admin.send(demoting)
     expect latest_news(bo) == "Admin made Ref a player."
+  })
+}
+
+test "the page offers an admin in the title match only what they may do" with scenarios, test_tabs {
+  play(() => {
+    (admin, _) = (new_office().referee, invited("Ref", :referee))
+    admin.send(Server.people.invite("Di", "di@example.com", :referee))
+    admin.send(Server.people.invite("Ed", "ed@example.com", :player))
+    _ = invited("Flo", :admin)
+    admin.send(Server.belt.name_first_champion(id_of(admin, "admin")))
+
+    tab = admin.open_tab("/people")
+    expect not tab.is_visible("Change flo@example.com")
+    for (name, offered) in [
+      ("ref", "Make admin"),
+      ("di", "Make admin"),
+      ("cy", "Make referee, Make admin, Disable"),
+      ("ed", "Make referee, Make admin, Disable, Withdraw the invitation"),
+    ] {
+      tab.click("Change {name}@example.com")
+      expect tab.texts(css("[role=menuitem]")).join(", ") == offered
+      tab.press("escape")
+    }
+  })
+}
+
+test "an invitation's news follows a new name, and keeps one after it's withdrawn" with scenarios {
+  play(() => {
+    Office { referee: admin, bo, .. } = new_office()
+    admin.send(Server.people.invite("Ed", "ed@example.com", :player))
+    expect bo.send(Server.news.list(none)).headlines.is_empty()
+    admin.send(Server.people.invite("Di", "di@example.com", :admin))
+    admin.send(Server.people.invite("Diana", "di@example.com", :admin))
+    expect latest_news(bo) == "Admin invited Diana as an admin."
+    admin.send(Server.people.withdraw(id_of(admin, "Di")))
+    expect latest_news(bo) == "Admin invited Di as an admin."
+  })
+}
+
+test "a new ADMIN_EMAIL settles a dispute that no referee is left to rule on" with scenarios {
+  play(() => {
+    office = new_office()
+    Office { referee: admin, bo, .. } = office
+    seat_the_admin(office, :champion)
+    bo.send(reporting(bo, 3, 10))
+    admin.send(Server.results.dispute(seen_report(admin)))
+    start(["ADMIN_EMAIL=rescuer@example.com"])
+    expect refusal(admin, Server.people.set_disabled(id_of(admin, "rescuer"), true))
+      == for_another_admin
+    ruling = Server.results.decide(seen_report(bo), Score { champion: 3, challenger: 10 })
+    signed_in("rescuer").send(ruling)
+    expect champion_name(bo) == "Bo"
   })
 }
 

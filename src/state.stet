@@ -55,6 +55,8 @@ pub type Event =
   | excused(player_id: Text, days: Span)
   | ended_holiday(player_id: Text)
   | changed_rules(HouseRules)
+  | gave_role(player_id: Text, role: Role)
+  | invited(player_id: Text, name: Text, role: Role)  // The name outlasts a withdrawn invitation.
 
 pub data NewsItem { at: Moment, actor_id: Text, event: Event }
 

@@ -21,7 +21,7 @@ view PeopleScreen() at "/people" in Shell {
   </hgroup>
   <div class="ringside">
     <ul class="list">
-      for person in @everyone { <PersonRow person={person} is_admin={@is_admin}/> }
+      for person in @everyone { <PersonRow person={person}/> }
     </ul>
     <InviteForm is_admin={@is_admin}/>
   </div>
@@ -53,7 +53,9 @@ view InviteForm(is_admin: Bool) {
   </form>
 }
 
-view PersonRow(person: Person, is_admin: Bool) {
+view PersonRow(person: Person) {
+  live has_menu = person.may_disable or person.may_enable or not person.roles_offered.is_empty()
+
   <li tabindex="-1">
     <Avatar name={person.name}/>
     <div>
@@ -64,11 +66,11 @@ view PersonRow(person: Person, is_admin: Bool) {
         if person.is_disabled { " · disabled" }
       </small>
     </div>
-    if person.may_change { <PersonMenu person={person} is_admin={is_admin}/> }
+    if @has_menu { <PersonMenu person={person}/> }
   </li>
 }
 
-view PersonMenu(person: Person, is_admin: Bool) {
+view PersonMenu(person: Person) {
   action disable() {
     skip if running
 
@@ -80,19 +82,19 @@ view PersonMenu(person: Person, is_admin: Bool) {
 
   <menus.Menu class="ghost icon" aria-label="Change {person.email}">
     view label() { <Icon name={icons.ellipsis}/> }
-    for role in Role.all.filter(it => is_admin and it != person.role) key role {
+    for role in person.roles_offered key role {
       <menus.MenuItem on.click={await Server.people.set_role(person.id, role)}>
         "Make {role.name}"
       </menus.MenuItem>
     }
-    if person.is_disabled {
+    if person.may_enable {
       <menus.MenuItem on.click={await Server.people.set_disabled(person.id, false)}>
         "Enable"
       </menus.MenuItem>
-    } else {
+    } else if person.may_disable {
       <menus.MenuItem on.click={disable()}>"Disable"</menus.MenuItem>
     }
-    if person.is_invited {
+    if person.may_withdraw {
       <menus.MenuItem on.click={await Server.people.withdraw(person.id)}>
         "Withdraw the invitation"
       </menus.MenuItem>

@@ -41,7 +41,7 @@ view RuleList(days: Int, zone: Str) {
     </Rule>
     <Rule title="Nobody referees their own match">
       view icon() { <Icon name={icons.scale}/> }
-      "A referee who holds the belt, or is first in line, leaves the decisions to another."
+      "A referee who holds the belt, or is first in line, leaves the decisions to another. Nor can they lower anyone's role, or disable a referee."
     </Rule>
   </ul>
 }

@@ -179,42 +179,51 @@ fn powers_of(staff: TestClient, id: Str) -> Role {
   if person.is_disabled { :player } else { person.role }
 }
 
-test "an admin can take powers away just when they aren't in the title match" (
-  seat: Seat,
+// The admin invites someone new with the role `had`, and then tries the deed on them.
+fn try_deed(
+  office: Office,
+  is_playing: Bool,
+  name: Str,
   had: Role,
   has_accepted: Bool,
   deed: Deed,
-) with scenarios {
+) {
+  Office { referee: admin, cy, .. } = office
+  email: Text = "{name.lower_ascii()}@example.com"
+  if has_accepted {
+    _ = invited(name, had)
+  } else {
+    admin.send(Server.people.invite(name, email, had))
+  }
+
+  (id, earlier) = (id_of(admin, name), latest_news(cy))
+  (call, left) = match deed {
+    :set_role(role) => (Server.people.set_role(id, role), role)
+    :invite_again(role) => (Server.people.invite(name, email, role), role)
+    :disable => (Server.people.set_disabled(id, true), Role.player)
+    :withdraw => (Server.people.withdraw(id), Role.player)
+  }
+
+  is_refused = is_playing and left.rank() < had.rank()
+  expect refusal(admin, call) == if is_refused { for_another_admin } else { "" }
+  expect powers_of(admin, id) == if is_refused { had } else { left }
+  if deed is :set_role(_) | :invite_again(_) and not is_refused and left != had {
+    expect ["Admin", name, left.name].all(word => latest_news(cy).contains(word))
+  } else {
+    expect latest_news(cy) == earlier
+  }
+}
+
+test "an admin can take powers away just when they aren't in the title match" with scenarios {
   set_time_limit(5m)
+  (seat, had) = (each(Seat.all), each(Role.all))
   play(() => {
     office = new_office()
-    Office { referee: admin, cy, .. } = office
-    needs_invitation = deed is :invite_again(_) | :withdraw
-    if has_accepted and not needs_invitation {
-      _ = invited("Di", had)
-    } else {
-      admin.send(Server.people.invite("Di", "di@example.com", had))
-    }
-
     seat_the_admin(office, seat)
-    (id, earlier_news) = (id_of(admin, "Di"), cy.send(Server.news.list(none)).headlines.size)
-    (call, left) = match deed {
-      :set_role(role) => (Server.people.set_role(id, role), role)
-      :invite_again(role) => (Server.people.invite("Di", "di@example.com", role), role)
-      :disable => (Server.people.set_disabled(id, true), Role.player)
-      :withdraw => (Server.people.withdraw(id), Role.player)
-    }
-
     is_playing = seat is :champion | :unchallenged_champion | :challenger
-    is_refused = is_playing and left.rank() < had.rank()
-    expect refusal(admin, call) == if is_refused { for_another_admin } else { "" }
-    expect powers_of(admin, id) == if is_refused { had } else { left }
-
-    is_news = deed is :set_role(_) | :invite_again(_) and not is_refused and left != had
-    told = cy.send(Server.news.list(none)).headlines
-    expect told.size == earlier_news + if is_news { 1 } else { 0 }
-    if is_news {
-      expect ["Admin", "Di", left.name].all(word => told[0].text.contains(word))
-    }
+    on_anyone = Role.all.map(role => Deed.set_role(role)) + [Deed.disable]
+    for i, deed in on_anyone { try_deed(office, is_playing, "Di{i}", had, true, deed) }
+    on_invitees = on_anyone + Role.all.map(role => Deed.invite_again(role)) + [Deed.withdraw]
+    for i, deed in on_invitees { try_deed(office, is_playing, "Ed{i}", had, false, deed) }
   })
 }

@@ -1,10 +1,14 @@
 import tasks
 import test_tabs { css }
-import server/scenarios { becomes_true }
+import server/scenarios { becomes_true, wait }
 import ./belt
 import ./main { play }
-import ./office { Office, id_of, names_in_line, new_office, refusal, started_office }
+import ./office {
+  Office, champion_name, id_of, names_in_line, new_office, refusal, reporting, seen_report,
+  started_office,
+}
 import ./people { for_another_admin, invited }
+import ./results
 
 test "players join at the back, and one who leaves can't get their place back"
     with scenarios, test_tabs {
@@ -83,5 +87,30 @@ test "referees who are in the title match can't get rid of each other, or of any
     expect refusal(referee, Server.people.set_disabled(id_of(bo), true)) == partial
     expect refusal(referee, Server.people.set_disabled(di_id, true)) == for_another_admin
     expect refusal(di, Server.people.set_disabled(id_of(referee), true)) == for_another_admin
+  })
+}
+
+test "a reported win isn't erased by a referee who was about to take its challenger out"
+    with scenarios, test_tabs {
+  play(() => {
+    (Office { ann, bo, cy, .. }, (ref, _)) = (started_office(), invited("Ref", :referee))
+    (address, opening, answer) = each(
+      ("/", "Take Bo out of the line", "Take them out"),
+      ("/people", "Change bo@example.com", "Disable them"),
+    )
+
+    desk = ref.open_tab(address)
+    desk.click(opening)
+    if address == "/people" { desk.click("Disable") }
+    bo.send(reporting(bo, 3, 10))
+    wait(each(0s, 15s))  // The screen behind the question may have heard of the report.
+    desk.click(answer)
+    expect desk.is_visible("The challenger has a report waiting. Settle the result first.")
+    expect becomes_true(15s, () => not desk.is_visible(opening))
+
+    ref.send(Server.line.remove(id_of(cy)))
+    expect names_in_line(bo) == ["Bo"]
+    ann.send(Server.results.confirm(seen_report(ann)))
+    expect champion_name(bo) == "Bo"
   })
 }

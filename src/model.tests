@@ -130,7 +130,7 @@ fn Season.take_step(edit self, step: Step) {
     :remove(who, is_by_referee) => {
       actor = if is_by_referee { Who.referee } else { who }
       is_free_to_go = not @model.is_playing(who) or @model.report is none
-      is_allowed = @model.line.has(who) and if actor == who { is_free_to_go } else { is_neutral }
+      is_allowed = @model.line.has(who) and is_free_to_go and (actor == who or is_neutral)
       if @attempt(actor, Server.line.remove(@ids[Int(who)]), is_allowed) { @model.take_out(who) }
     }
     :act(choices) => {

@@ -263,10 +263,12 @@ test "a referee throws out an undisputed report only after the due date" {
     .contains("reports are")
 }
 
-test "while a report is waiting, only a referee takes its challenger out of the line" {
-  waiting = sample_with(Report { ..report_by("bo", upset), is_disputed: each(false, true) })
-  expect broken_rule(waiting, "ref", db => db.line = ["cy", "di"]) == ""
-  expect broken_rule(waiting, "bo", db => db.line = ["cy", "di"]).contains("reports are")
+test "while a report is waiting, nobody takes its challenger out of the line" {
+  report = report_by(each("ann", "bo"), each(upset, defense))
+  waiting = sample_with(Report { ..report, is_disputed: each(false, true) })
+  expect broken_rule(waiting, "ref", db => db.line = ["bo", "di"]) == ""
+  expect broken_rule(waiting, each("bo", "ref"), day: each(5, 10), db => db.line = ["cy", "di"])
+    .contains("reports are")
 }
 
 test "a late report of the challenger's defeat stops a forfeit only if it's their own" {

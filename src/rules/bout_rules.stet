@@ -44,9 +44,9 @@ fn reports_are_honest(before: State, after: State, tx: Tx) -> Bool {
 }
 
 // With no result, a report goes only if its winner withdraws it before it's disputed, or a referee
-// throws it out or takes its challenger out of the line.
+// throws it out. Either way, the match goes on.
 fn is_fairly_dropped(before: State, after: State, tx: Tx, report: Report) -> Bool {
-  if not has_same_contenders(before, after) { return is_by_neutral_referee(before, tx) }
+  if not has_same_contenders(before, after) { return false }
   if is_by_winner(before, tx, report) { return not report.is_disputed }
   is_overdue = before.bout is some(bout) and before.today(tx.now) > bout.due
   is_by_neutral_referee(before, tx) and (report.is_disputed or is_overdue)

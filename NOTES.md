@@ -3,7 +3,6 @@
 ## Open questions
 TICKET.md answers these, and each goes when its fault is mended.
 
-- **May a referee take out a challenger whose report is waiting?** They may, by disabling them too. That drops even an undisputed win, and one that arrived while the referee was being asked to confirm. Or the report could have to be settled first.
 - **Does the clock stop for a dispute?** No, and nobody can report another score meanwhile. So if a challenger's false report is thrown out after the due date, they can claim the belt at once. Or the champion could be given those days back.
 - **What if a request for a holiday isn't answered by its first day?** It can no longer be approved, though it's still listed. A referee can excuse the remaining days by hand.
 
@@ -31,7 +30,7 @@ TICKET.md answers these, and each goes when its fault is mended.
 
 ### Results and forfeits
 11. Only the two players report a result, and nobody confirms their own report. It counts unconfirmed only if a referee rules on it, once its loser has disputed it or the due date has passed.
-12. A player can't withdraw a report of their own defeat, or escape it by leaving the line.
+12. A report goes only with a result, its winner's withdrawal, or a referee throwing it out. So while one is waiting, the challenger can't leave the line, and nobody can take them out or disable them.
 13. Only the challenger claims a forfeit, and only after the due date has passed. A report that's disputed, or is a win for the champion, has to be settled first, unless the champion made it after the due date.
 
 ### Referees and holidays
@@ -55,7 +54,6 @@ TICKET.md answers these, and each goes when its fault is mended.
 - People can line up before there's a champion. A referee may name anyone who can sign in, including themselves.
 - A match can still be played and reported after its due date, until the challenger claims the forfeit.
 - Only a report's winner can withdraw it, and only its loser can dispute it. Once it's disputed, only a referee can settle it, though a forfeit still overrides a champion's late report. Throwing it out doesn't move the due date.
-- The challenger can't leave the line while a report is waiting. If a referee takes them out, the report is dropped.
 - A holiday lasts from 1 to 60 days, and can't overlap another of the same player's. A referee can cancel its days after today.
 - Each player has one request for a holiday at a time, and it stops no clock until it's approved.
 - A new number of days applies from the next match. A new time zone is refused while it would change whether the match is overdue.

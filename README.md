@@ -26,7 +26,7 @@ If no neutral referee is left and no admin will appoint one, the way out is to s
 - A result is dated, and a reign begins, on the day that it's saved, or on the current reign's first day if the date has been put back before that. An item of news has the name of whoever saved it, and the time.
 - A result is always between the current champion and whoever is first in line. The belt passes if the challenger wins or takes a forfeit, and in no other way.
 - A score counts only if the other player confirms it, or a referee rules on a report that's disputed or overdue.
-- Only a report's loser disputes it, and only its winner withdraws it, before it's disputed. Otherwise it goes only with a result, or when a referee throws out one that's disputed or overdue, or takes the challenger out of the line.
+- Only a report's loser disputes it, and only its winner withdraws it, before it's disputed. Otherwise it goes only with a result, or when a referee throws out one that's disputed or overdue. While it's waiting, the challenger keeps their place.
 - Only the challenger gets a forfeit, and only after the due date. They never get one over a report that's disputed or says that they lost, unless the champion made it after the due date.
 - People join the line only at the back and by their own choice. Nobody has two places, the champion has none, and a beaten challenger loses theirs. Only a referee takes anyone else out.
 - While there's a champion and someone is waiting, a match is due. It gets a new number and the house's number of days, and keeps both.

@@ -43,12 +43,19 @@ pub fn joining_refusal(db: State, user: User) -> Text? {
 
 pub fn removal_refusal(db: State, user: User, player_id: Str) -> Text? {
   if not db.line.has(player_id) { return "That player is no longer in the line." }
-  if player_id != user.id { return refereeing_refusal(db, user) }
-  if db.challenger_id() == user.id and db.bout?.report is not none {
+  if has_report_waiting(db, player_id) {
+    if player_id != user.id { return settle_first }
     return "Your match's result has to be settled before you leave."
   }
 
-  none
+  if player_id == user.id { none } else { refereeing_refusal(db, user) }
+}
+
+const settle_first = "A report of their match is waiting. Settle the result first."
+
+// The report would go with the player's place in the line.
+fn has_report_waiting(db: State, player_id: Str) -> Bool {
+  db.challenger_id() == player_id and db.bout?.report is not none
 }
 
 // ## Accounts
@@ -64,6 +71,8 @@ pub fn role_refusal(db: State, staff_id: Str, member: Member, role: Role) -> Tex
 
 // This is for disabling an account, and for withdrawing an invitation.
 pub fn lockout_refusal(db: State, staff_id: Str, member: Member) -> Text? {
+  if has_report_waiting(db, member.id) { return settle_first }
+
   // Someone who is locked out has none of their role's powers.
   if role_refusal(db, staff_id, member, :player) is some(reason) { return reason }
 

@@ -105,7 +105,7 @@ test "a reported win isn't erased by a referee who was about to take its challen
     bo.send(reporting(bo, 3, 10))
     wait(each(0s, 15s))  // The screen behind the question may have heard of the report.
     desk.click(answer)
-    expect desk.is_visible("The challenger has a report waiting. Settle the result first.")
+    expect desk.is_visible("A report of their match is waiting. Settle the result first.")
     expect becomes_true(15s, () => not desk.is_visible(opening))
 
     ref.send(Server.line.remove(id_of(cy)))

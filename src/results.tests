@@ -110,6 +110,7 @@ test "no call for an earlier match touches a rematch that has the same score" {
     cy.send(Server.line.remove(id_of(cy)))
     bo.send(reporting(bo, 3, 10))
     seen = seen_report(ann)
+    bo.send(Server.results.withdraw(seen))
     referee.send(Server.line.remove(id_of(bo)))
     bo.send(Server.line.join())
     over = "That match has already been decided or called off."

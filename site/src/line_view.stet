@@ -43,9 +43,11 @@ view PlaceRow(number: Int, place: Place) {
       <button class="ghost small" on.click={remove("Leave the line?", "Give up my place")}>
         "Leave"
       </button>
-    } else if place.may_remove {
+    } else {
+      // If this weren't drawn, its open question would go too, and the referee wouldn't learn why.
       <button
         class="ghost small icon"
+        hidden={not place.may_remove}
         aria-label="Take {@player.name} out of the line"
         on.click={remove("Take {@player.name} out of the line?", "Take them out")}
       >

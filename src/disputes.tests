@@ -1,11 +1,14 @@
+import calls { Edit }
 import test_tabs { css }
 import server/scenarios
 import ./belt
+import ./holidays
+import ./house_rules { Choices }
 import ./line
 import ./main { play }
 import ./office {
-  Office, champion_name, claiming, id_of, names_in_line, new_office, pass_days, refusal, reporting,
-  seen_report, started_office, title_match,
+  Office, champion_name, claiming, id_of, in_march, names_in_line, new_office, pass_days, refusal,
+  reporting, seen_report, started_office, title_match,
 }
 import ./outcomes { Score }
 import ./results
@@ -34,6 +37,36 @@ test "a false report is disputed, holds up the forfeit, and is put right by the 
     desk.click("Make this the result")
     expect desk.texts(css(".arena h1, .figures dd")) == ["Ann", "8", "1", "Mar 16"]
     expect names_in_line(bo) == ["Cy"]
+  })
+}
+
+test "a false report that's thrown out after the due date doesn't win the belt" {
+  play(() => {
+    Office { referee, ann, bo, .. } = started_office()
+    pass_days(1)
+    bo.send(reporting(bo, 3, 10))
+    ann.send(Server.results.dispute(seen_report(ann)))
+    rules = referee.send(Server.house_rules.show()).choices
+    _ = referee.send(Server.house_rules.change(Edit.of(rules, Choices {
+      ..rules,
+      days_to_defend: 3,
+    })))
+
+    pass_days(7)
+    is_excused = each(false, true)
+    if is_excused {
+      referee.send(Server.holidays.excuse(id_of(ann), in_march(11, 12)))
+    }
+
+    referee.send(Server.results.throw_out(seen_report(referee)))
+
+    expect refusal(bo, claiming(bo)) == "The champion still has time to play you."
+    due = if is_excused { 18 } else { 16 }
+    expect title_match(bo).due.day == due
+    pass_days(due - 9)
+    expect refusal(bo, claiming(bo)) == "The champion still has time to play you."
+    pass_days(1)
+    bo.send(claiming(bo))
   })
 }
 

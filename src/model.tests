@@ -204,6 +204,12 @@ fn Season.act(edit self, choice: Int, is_defense: Bool) {
     }
     :referee => {
       client.send(Server.results.throw_out(seen_report(client)))
+      if @model.report is some(word)
+          and word.reporter == @model.line[0]
+          and word.day <= @model.due() {
+        @model.set_on = @model.today
+      }
+
       @model.report = none
     }
   }

@@ -67,6 +67,10 @@ pub State is saved_state.Stored {
     reports = tx.keeps_rule("reports are the players' own", reports_are_honest(before, after, tx))
     proved require reports
 
+    restart =
+      tx.keeps_rule("a false report costs no time", restart_gives_full_time(before, after, tx))
+    proved require restart
+
     agreement = tx.keeps_rule("every result is earned", results_are_earned(before, after, tx))
     proved require agreement
 
@@ -89,7 +93,8 @@ pub State is saved_state.Stored {
     proved require signed
 
     // This proof rests on the last of the invariants.
-    no_surprise = overdue_is_unchanged(before, after, before.today(tx.now))
+    no_surprise =
+      is_restart(before, after, tx) or overdue_is_unchanged(before, after, before.today(tx.now))
     tx.guard_rule("only time makes a match overdue", no_surprise)
     if not tx.skips_proof {
       proved require if before.is_due_truly() { no_surprise }

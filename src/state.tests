@@ -251,16 +251,48 @@ test "a report can't be disputed from the start" {
 
 test "only a referee removes a disputed report" {
   disputed = sample_with(Report { ..report_by("bo", each(upset, defense)), is_disputed: true })
-  expect broken_rule(disputed, "ref", db => put_report(edit db, none)) == ""
+  expect broken_rule(disputed, "ref", db => throw_out_and_restart(edit db, 5)) == ""
   expect broken_rule(disputed, each("ann", "bo", "cy"), db => put_report(edit db, none))
     .contains("reports are")
 }
 
 test "a referee throws out an undisputed report only after the due date" {
   waiting = sample_with(report_by("bo", upset))
-  expect broken_rule(waiting, "ref", day: 10, db => put_report(edit db, none)) == ""
-  expect broken_rule(waiting, "ref", day: 9, db => put_report(edit db, none))
+  expect broken_rule(waiting, "ref", day: 10, db => throw_out_and_restart(edit db, 10)) == ""
+  expect broken_rule(waiting, "ref", day: 9, db => throw_out_and_restart(edit db, 9))
     .contains("reports are")
+}
+
+fn throw_out_and_restart(edit db: State, day: Int, days: DaysToDefend = 7) {
+  if edit db.bout is some(bout) {
+    bout = Bout { ..bout, set_on: march(day), days, due: march(day + days), report: none }
+  }
+}
+
+test "the clock restarts just when a referee throws out a challenger's timely report" {
+  (reporter_id, made_on) = (each("ann", "bo"), each(9, 10))
+  waiting = sample_with(report_by(reporter_id, each(upset, defense), day: made_on))
+  restarted = broken_rule(waiting, "ref", day: 11, db => throw_out_and_restart(edit db, 11))
+  unmoved = broken_rule(waiting, "ref", day: 11, db => put_report(edit db, none))
+  if reporter_id == "bo" and made_on == 9 {
+    expect restarted == "" and unmoved == "a false report costs no time"
+  } else {
+    expect restarted.contains("afresh") and unmoved == ""
+  }
+}
+
+test "a restart counts from today, keeps the match's days, and doesn't follow a withdrawal" {
+  waiting = sample_with(report_by("bo", upset))
+  expect broken_rule(waiting, "ref", day: 11, db => throw_out_and_restart(edit db, each(10, 12)))
+    .contains("costs no time")
+  expect broken_rule(
+    waiting,
+    "ref",
+    day: 11,
+    db => throw_out_and_restart(edit db, 11, days: each(6, 8)),
+  ).contains("afresh")
+  expect broken_rule(waiting, "bo", day: 11, db => throw_out_and_restart(edit db, 11))
+    .contains("afresh")
 }
 
 test "while a report is waiting, nobody takes its challenger out of the line" {

@@ -17,6 +17,10 @@ fn has_same_terms(a: Bout?, b: Bout?) -> Bool {
 // No number is used twice, or a call for an earlier match could decide a later one.
 fn bouts_start_afresh(before: State, after: State, tx: Tx) -> Bool {
   if after.bouts_set < before.bouts_set { return false }
+  if is_restart(before, after, tx) {
+    return before.bout?.number == after.bout?.number and before.bout?.days == after.bout?.days
+  }
+
   if has_same_contenders(before, after) { return has_same_terms(before.bout, after.bout) }
   bout = after.bout else return true
   before.bouts_set < bout.number <= after.bouts_set
@@ -24,6 +28,26 @@ fn bouts_start_afresh(before: State, after: State, tx: Tx) -> Bool {
     and bout.set_on == after.today(tx.now)
     and bout.days == after.house_rules.days_to_defend
     and time.days_between(bout.set_on, bout.due) >= after.house_rules.days_to_defend
+}
+
+// In this change, a referee throws out a report that the challenger made in time.
+fn is_restart(before: State, after: State, tx: Tx) -> Bool {
+  bout = before.bout else return false
+  report = bout.report else return false
+  before.line.first() == report.reporter_id
+    and report.made_on <= bout.due
+    and is_by_neutral_referee(before, tx)
+    and has_same_contenders(before, after)
+    and after.bout?.report is none
+}
+
+// A waiting report keeps the champion from reporting a real match, so a false one mustn't use up
+// their time.
+fn restart_gives_full_time(before: State, after: State, tx: Tx) -> Bool {
+  if not is_restart(before, after, tx) { return true }
+  bout = after.bout else return false
+  today = before.today(tx.now)
+  bout.set_on == today and time.days_between(today, bout.due) >= bout.days
 }
 
 // A report is made by one of the two players, in their own name. Only its loser disputes it, and

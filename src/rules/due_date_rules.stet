@@ -53,7 +53,7 @@ fn State.has_true_due_date(self) -> Bool {
   bout.due == counted
 }
 
-// Only time makes a match overdue, and nothing takes that back.
+// Only time makes a match overdue, and nothing but a restart of its clock takes that back.
 fn overdue_is_unchanged(before: State, after: State, today: Date) -> Bool {
   if not has_same_contenders(before, after) { return true }
   (some(earlier), some(later)) = (before.bout?.due, after.bout?.due) else return true

@@ -11,7 +11,7 @@ fn is_by_neutral_referee(before: State, tx: Tx) -> Bool {
 }
 
 fn due_date_holds(before: State, after: State, tx: Tx) -> Bool {
-  if not has_same_contenders(before, after) { return true }
+  if not has_same_contenders(before, after) or is_restart(before, after, tx) { return true }
   bout = before.bout else return true
   after.bout?.due == bout.due
     or (is_by_neutral_referee(before, tx) and before.today(tx.now) <= bout.due)

@@ -3,7 +3,6 @@
 ## Open questions
 TICKET.md answers these, and each goes when its fault is mended.
 
-- **Does the clock stop for a dispute?** No, and nobody can report another score meanwhile. So if a challenger's false report is thrown out after the due date, they can claim the belt at once. Or the champion could be given those days back.
 - **What if a request for a holiday isn't answered by its first day?** It can no longer be approved, though it's still listed. A referee can excuse the remaining days by hand.
 
 ## Rules that must always hold
@@ -34,7 +33,7 @@ TICKET.md answers these, and each goes when its fault is mended.
 13. Only the challenger claims a forfeit, and only after the due date has passed. A report that's disputed, or is a win for the champion, has to be settled first, unless the champion made it after the due date.
 
 ### Referees and holidays
-14. A due date always gives the match's number of days, leaving out both players' holidays. It moves only by a referee's decision, never into the past, and never once it has passed.
+14. A due date always gives the match's number of days, leaving out both players' holidays. It moves only by a referee's decision, and never into the past. When a referee throws out a report that the challenger made on or before the due date, the clock starts again from that day, so the champion has the match's full days before any forfeit. That's the only way that a date that has passed can move.
 15. A holiday is excused only beforehand, by a referee, and never by the person who takes it. So it can't start in the past, and doesn't move a due date that has passed. Its days stay excused once they've begun.
 16. The champion and the challenger make no referee's decisions about the championship, whatever their role. They can't disable the champion or anyone in the line.
 17. Neither of them can take away a referee's power to rule on their match, and the champion can't even while the line is empty. So they can't lower anyone's role, even by inviting them again, or disable a referee or an admin, or withdraw the invitation of one. They can still raise a role, and invite.
@@ -53,7 +52,9 @@ TICKET.md answers these, and each goes when its fault is mended.
 - A beaten player isn't put back in the line. They choose whether to rejoin.
 - People can line up before there's a champion. A referee may name anyone who can sign in, including themselves.
 - A match can still be played and reported after its due date, until the challenger claims the forfeit.
-- Only a report's winner can withdraw it, and only its loser can dispute it. Once it's disputed, only a referee can settle it, though a forfeit still overrides a champion's late report. Throwing it out doesn't move the due date.
+- Only a report's winner can withdraw it, and only its loser can dispute it. Once it's disputed, only a referee can settle it, though a forfeit still overrides a champion's late report.
+- The clock doesn't stop for a dispute. Throwing out the champion's report, or one made after the due date, moves nothing, and nor does withdrawing one. The referee's form says beforehand whether the clock will restart.
+- A restarted match keeps its own number of days, whatever the house's is by then. Its new date is mailed to both players. If the count comes to the same date, they're told that instead.
 - A holiday lasts from 1 to 60 days, and can't overlap another of the same player's. A referee can cancel its days after today.
 - Each player has one request for a holiday at a time, and it stops no clock until it's approved.
 - A new number of days applies from the next match. A new time zone is refused while it would change whether the match is overdue.

@@ -31,7 +31,7 @@ If no neutral referee is left and no admin will appoint one, the way out is to s
 - People join the line only at the back and by their own choice. Nobody has two places, the champion has none, and a beaten challenger loses theirs. Only a referee takes anyone else out.
 - While there's a champion and someone is waiting, a match is due. It gets a new number and the house's number of days, and keeps both.
 - The due date gives the players exactly that many days on which neither has an excused holiday.
-- Only a referee who isn't in the match moves its due date, never into the past, and never after it has passed.
+- Only a referee who isn't in the match moves its due date, and never into the past. When one throws out a report that the challenger made in time, the match's full days are counted again from that day. Nothing else restarts the count, or moves a date that has passed.
 - Nobody excuses their own holiday, or one that starts in the past. A holiday never loses a day that has begun.
 
 These are proved of the queries and mutations that there are today. A new one needs claims of its own.

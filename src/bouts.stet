@@ -16,7 +16,7 @@ pub fn MatchId.new(db: State, bout: Bout) -> MatchId {
 // What someone was looking at when they answered a report.
 pub data ReportedScore { id: MatchId, score: Score }
 
-pub data WaitingReport { reported: ReportedScore, reporter: Player, is_disputed: Bool }
+pub data WaitingReport { reported: ReportedScore, reporter: Player, is_disputed: Bool, throw_out_restarts_clock: Bool }
 
 pub data TitleMatch {
   id: MatchId,
@@ -40,6 +40,7 @@ export query current(user: User, db: State, now: Now) -> TitleMatch? {
       reported: ReportedScore { id: MatchId(db, bout), score: report.score },
       reporter: Player(db, user, report.reporter_id),
       is_disputed: report.is_disputed,
+      throw_out_restarts_clock: db.throw_out_restarts_clock(),
     }),
     offered: BoutAction.all.filter(it => access.bout_refusal(db, user, today, bout, it) is none),
   }

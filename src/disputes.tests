@@ -70,16 +70,49 @@ test "a false report that's thrown out after the due date doesn't win the belt" 
   })
 }
 
-test "throwing a report out leaves the due date as it was" with test_tabs {
+const restart_warning = "If you throw it out, the clock will restart from today."
+
+test "a report that the challenger makes on the due date still restarts the clock" with test_tabs {
   play(() => {
     Office { referee, ann, bo, .. } = started_office()
-    ann.send(reporting(ann, 10, 0))
-    expect refusal(ann, Server.results.dispute(seen_report(ann))).contains("withdraw it")
-    bo.send(Server.results.dispute(seen_report(bo)))
-    pass_days(8)
-    referee.open_tab("/").click("Throw the report out")
+    pass_days(7)
+    bo.send(reporting(bo, 3, 10))
+    ann.send(Server.results.dispute(seen_report(ann)))
+    desk = referee.open_tab("/")
+    expect desk.is_visible(restart_warning)
+    desk.click("Throw the report out")
+    expect desk.is_visible("Due by the end of Monday, March 15, 2027")
+  })
+}
+
+test "throwing out the champion's report, or a late one, leaves the due date as it was"
+    with test_tabs {
+  play(() => {
+    Office { referee, ann, bo, .. } = started_office()
+    (winner, loser, goals, day) = each((ann, bo, (10, 3), 2), (bo, ann, (3, 10), 9))
+    pass_days(day - 1)
+    winner.send(reporting(winner, goals.0, goals.1))
+    expect refusal(winner, Server.results.dispute(seen_report(winner))).contains("withdraw it")
+    loser.send(Server.results.dispute(seen_report(loser)))
+    pass_days(9 - day)
+    desk = referee.open_tab("/")
+    expect desk.is_visible("If you throw it out, the due date stays as it is.")
+    expect not desk.is_visible(restart_warning)
+    desk.click("Throw the report out")
+    expect title_match(bo).due.day == 8
     bo.send(claiming(bo))
     expect champion_name(bo) == "Bo"
+  })
+}
+
+test "withdrawing the challenger's timely report leaves the due date as it was" {
+  play(() => {
+    Office { ann, bo, .. } = started_office()
+    (winner, goals) = each((ann, (10, 3)), (bo, (3, 10)))
+    bo.send(reporting(bo, goals.0, goals.1))
+    pass_days(each(3, 8))
+    winner.send(Server.results.withdraw(seen_report(winner)))
+    expect title_match(bo).due.day == 8
   })
 }
 

@@ -28,6 +28,19 @@ pub fn State.reschedule(edit self, today: Date) {
   }
 }
 
+// The champion can't report a match while another report is waiting. So if the challenger made that
+// one in time, throwing it out gives the champion their days again.
+pub fn State.throw_out_restarts_clock(self) -> Bool {
+  bout = @bout else return false
+  report = bout.report else return false
+  @challenger_id() == report.reporter_id and report.made_on <= bout.due
+}
+
+pub fn State.restart_clock(edit self, today: Date) {
+  bout = copy (@bout else return)
+  @bout = Bout { ..bout, set_on: today, due: @due_date(today, bout.days) }
+}
+
 fn State.due_date(self, set_on: Date, days: DaysToDefend) -> Date {
   claim gives_full_time(@absences(), set_on.day_number(), time.days_between(set_on, result), days)
 

@@ -6,7 +6,8 @@ import ./holidays { Absence }
 import ./line
 import ./main { play }
 import ./office {
-  Office, id_of, in_march, play_match, reporting, seen_report, started_office, title_match,
+  Office, id_of, in_march, pass_days, play_match, reporting, seen_report, started_office,
+  title_match,
 }
 import ./outcomes { Score }
 import ./requests
@@ -127,6 +128,25 @@ test "a new due date doesn't overtake an old one that a slow relay is still taki
 fn last_word(since: Checkpoint, name: Str, words: Str) -> Text? {
   sent = since.outgoing_calls("MAIL {name.lower_ascii()}@example.com")
   copy (try sent.last_where(it => it.body.contains(words))).body.lines()[0]
+}
+
+test "both players hear that the clock has restarted, and of their new date" {
+  play(() => {
+    Office { referee, ann, bo, .. } = started_office()
+    pass_days(1)
+    bo.send(reporting(bo, 3, 10))
+    ann.send(Server.results.dispute(seen_report(ann)))
+    pass_days(7)
+    since = checkpoint()
+    referee.send(Server.results.throw_out(seen_report(ann)))
+    wait(10s)
+    for name in ["Ann", "Bo"] {
+      expect last_word(since, name, "threw out")
+        == "Admin threw out the report. The clock has started again."
+      expect last_word(since, name, "by the end of")
+        == "Ann defends the belt against Bo by the end of Tuesday, March 16."
+    }
+  })
 }
 
 type Deed = move_the_date | play_the_match | approve | decline

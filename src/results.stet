@@ -90,16 +90,20 @@ export mutation decide(
   settle(edit db, tx, bout, :played(score))
 }
 
-// A referee finds that no match was played. The due date stands, so a false report buys no time.
+// A referee finds that no match was played. A false report buys the champion no time, and doesn't
+// let the challenger use theirs up.
 export mutation throw_out(user: User, edit db: State, edit tx: Tx, seen: Seen<ReportedScore>) {
   claim if succeeds { is_waiting(old db, seen.value) }
   claim if succeeds { db.bout?.report is none }
 
   (bout, _) = report_to_answer(db, user, tx, seen, :referee)
-  db.bout = Bout { ..bout, report: none }
+  if db.throw_out_restarts_clock() { db.restart_clock(db.today(tx.now)) }
+  if edit db.bout is some(owed) { owed.report = none }
   news.announce(edit db, tx, :threw_out)
 
-  text = "{db.name_of(user.id)} threw out the report. Your match is still due by the same date."
+  // A new date has its own notice, which a later date replaces.
+  effect = if db.bout?.due == bout.due { "Your match is still due by the same date." } else { "The clock has started again." }
+  text = "{db.name_of(user.id)} threw out the report. {effect}"
   notices.send_to_both(db, edit tx, :report, "A report was thrown out", text)
 }
 

@@ -59,6 +59,13 @@ view RulingForm(bout: TitleMatch, report: WaitingReport) {
       "It's your call, referee. Enter the true score, or throw the report out if they never played."
     </p>
     <ScoreFields bout={bout}/>
+    <p class="muted">
+      if report.throw_out_restarts_clock {
+        "If you throw it out, the clock will restart from today."
+      } else {
+        "If you throw it out, the due date stays as it is."
+      }
+    </p>
     <footer>
       <button class="primary">"Make this the result"</button>
       <button type="button" on.click={await Server.results.throw_out(@decision.seen)}>

@@ -33,7 +33,7 @@ view RuleList(days: Int, zone: Str) {
     </Rule>
     <Rule title="Defend it within {days.with_noun("day", "days")}, or lose it">
       view icon() { <Icon name={icons.alarm_clock}/> }
-      "The count starts the day after a challenger reaches the front. When the due date ends, at midnight {zone} time, they may claim the belt by forfeit, unless a report that was made in time stands in their way."
+      "The count starts the day after a challenger reaches the front. When the due date ends, at midnight {zone} time, they may claim the belt by forfeit, unless a report that was made in time stands in their way. If the challenger made it in time and a referee throws it out, the count starts again."
     </Rule>
     <Rule title="Holidays stop the clock">
       view icon() { <Icon name={icons.tree_palm}/> }

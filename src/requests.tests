@@ -46,6 +46,19 @@ test "a player is told that their request was declined, and can then ask again" 
   })
 }
 
+test "approving a request that has begun excuses its days from today on" with test_tabs {
+  play(() => {
+    Office { referee, ann, .. } = started_office()
+    ann.send(Server.requests.ask(in_march(3, 14), ""))
+    (today, due) = each((4, 19), (10, 8))
+    pass_days(today - 1)
+    referee.open_tab("/holidays").click("Approve Ann's request")
+    expect ann.send(Server.holidays.upcoming()).excused.map(it => it.absence.days)
+      == [in_march(today, 14)]
+    expect title_match(ann).due.day == due
+  })
+}
+
 test "a request is answered only by a referee, and approved only before it starts" {
   play(() => {
     Office { referee, ann, bo, .. } = started_office()

@@ -1,6 +1,6 @@
 // Asking the referees for a holiday. Each player has one request at a time.
 import calls { Seen }
-import server/backend { Tx, User }
+import server/backend { Now, Tx, User }
 import server/private_rows { Private }
 import ./access
 import ./calendar { Span }
@@ -21,7 +21,7 @@ pub data ListedRequest {
 }
 
 // The user's own request, and for a referee, the others that are waiting.
-export query list(user: User, db: State) -> List<ListedRequest> {
+export query list(user: User, db: State, now: Now) -> List<ListedRequest> {
   // A refusal could give a request away too, so there's none.
   claim succeeds and every listed in result {
     user.role >= Role.referee.rank()
@@ -30,6 +30,14 @@ export query list(user: User, db: State) -> List<ListedRequest> {
 
   claim if succeeds and access.request(db, user, user.id) is not none {
     any listed in result { listed.player.id == user.id }
+  }
+
+  // After its last day, a request is only its player's to see, and nobody's to answer.
+  claim if succeeds {
+    every listed in result {
+      db.today(now) <= listed.absence.days.last
+        or (listed.player.id == user.id and not listed.may_answer)
+    }
   }
 
   db.requests.all().keys().filter_map(player_id => {
@@ -62,8 +70,12 @@ export mutation take_back(user: User, edit db: State, seen: Seen<Absence>) {
 // The days become public, and the reason goes with the request.
 export mutation approve(user: User, edit db: State, edit tx: Tx, seen: Seen<Absence>) {
   spec asked = seen.value
+  spec today = old db.today(old tx.now)
+  spec first = if asked.days.first < today { today } else { asked.days.first }
   claim if succeeds {
-    db.holidays.row((asked.player_id, asked.days.first))?.days == asked.days
+    db.holidays.row((asked.player_id, first))?.days is some(days)
+      and days.first == first
+      and days.last == asked.days.last
   }
 
   request = request_to_answer(db, user, seen)
@@ -73,6 +85,8 @@ export mutation approve(user: User, edit db: State, edit tx: Tx, seen: Seen<Abse
 }
 
 export mutation decline(user: User, edit db: State, edit tx: Tx, seen: Seen<Absence>) {
+  claim if succeeds { db.today(tx.now) <= seen.value.days.last }
+
   declined = HolidayRequest { ..request_to_answer(db, user, seen), is_declined: true }
   db.requests.put(seen.value.player_id, Private(seen.value.player_id, declined))
   send_answer(db, edit tx, seen.value.player_id, "declined")

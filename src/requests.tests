@@ -59,6 +59,26 @@ test "approving a request that has begun excuses its days from today on" with te
   })
 }
 
+test "on any day, an answer works just if it's offered, and it's offered through the last day" {
+  (first, last) = each((1, 1), (2, 2), (2, 4))
+  (today, is_approval) = (each(1..=5), each(true, false))
+  play(() => {
+    Office { referee, ann, .. } = started_office()
+    ann.send(Server.requests.ask(in_march(first, last), ""))
+    seen = Seen.of(Absence { player_id: id_of(ann), days: in_march(first, last) })
+    pass_days(today - 1)
+
+    is_offered = referee.send(Server.requests.list()).any(it => it.may_answer)
+    answer = if is_approval { Server.requests.approve(seen) } else { Server.requests.decline(seen) }
+    expect (refusal(referee, answer) == "") == is_offered
+    expect is_offered == (today <= last)
+
+    excused = ann.send(Server.holidays.upcoming()).excused.map(it => it.absence.days)
+    expect excused
+      == if is_offered and is_approval { [in_march(max(first, today), last)] } else { [] }
+  })
+}
+
 test "a request is answered only by a referee, and approved only before it starts" {
   play(() => {
     Office { referee, ann, bo, .. } = started_office()

@@ -1,9 +1,7 @@
 # Notes
 
 ## Open questions
-TICKET.md answers these, and each goes when its fault is mended.
-
-- **What if a request for a holiday isn't answered by its first day?** It can no longer be approved, though it's still listed. A referee can excuse the remaining days by hand.
+None.
 
 ## Rules that must always hold
 
@@ -57,6 +55,8 @@ TICKET.md answers these, and each goes when its fault is mended.
 - A restarted match keeps its own number of days, whatever the house's is by then. Its new date is mailed to both players. If the count comes to the same date, they're told that instead.
 - A holiday lasts from 1 to 60 days, and can't overlap another of the same player's. A referee can cancel its days after today.
 - Each player has one request for a holiday at a time, and it stops no clock until it's approved.
+- Approving a request that has begun excuses its days from today on, and an approval's mail gives the excused days. It's refused, like any holiday, if one of those days is already excused or its player is disabled.
+- After its last day, an unanswered request can't be answered. Only whoever asked then sees it, marked Expired, and they dismiss it before they ask again. One that was declined stays marked Declined.
 - A new number of days applies from the next match. A new time zone is refused while it would change whether the match is overdue.
 - A disabled player loses their place in the line. A disabled champion keeps the belt until it's claimed by forfeit.
 - No two players may choose the same name, whatever its capitals, spaces or invisible characters. Letters from another alphabet count as different, even if they look alike. A name has to show, and can't have control characters or ones that reverse text.

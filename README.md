@@ -38,7 +38,8 @@ These are proved of the queries and mutations that there are today. A new one ne
 
 - A report, an answer, a ruling or a forfeit is refused unless it names the current reign and the match that's on. An answer or a ruling also has to name the score that's waiting. A report, a confirmation or a referee's decision saves the score that was sent, and a forfeit saves a forfeit. A dispute marks the report, and withdrawing it or throwing it out removes it.
 - Taking someone out of the line, disabling them, naming them the first champion or ruling on their challenge costs them their place, and costs nobody else theirs.
-- Excusing or approving a holiday saves the days that were sent, for the player who was named.
+- Excusing a holiday saves the days that were sent, for the player who was named, and approving one saves those of them from today on.
+- After its last day, a request can't be approved or declined, and is listed only for its player.
 - Each reign that the server sends has its saved champion, the days from its start to the next reign's or to today (never below 0), and each of its successful defenses exactly once. The belt's screen is sent the current reign.
 - The longest reign and the most defenses are the greatest of any reign, and go to the first that reached them. Everyone who has held the belt is in the standings, with their reigns, days and defenses added up.
 - Anyone who isn't the champion or in the line can join it. When no report is waiting, the challenger's claim to an overdue match succeeds.

@@ -16,7 +16,12 @@ pub fn MatchId.new(db: State, bout: Bout) -> MatchId {
 // What someone was looking at when they answered a report.
 pub data ReportedScore { id: MatchId, score: Score }
 
-pub data WaitingReport { reported: ReportedScore, reporter: Player, is_disputed: Bool, throw_out_restarts_clock: Bool }
+pub data WaitingReport {
+  reported: ReportedScore,
+  reporter: Player,
+  is_disputed: Bool,
+  throw_out_restarts_clock: Bool,
+}
 
 pub data TitleMatch {
   id: MatchId,

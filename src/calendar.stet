@@ -14,6 +14,12 @@ pub fn Span.size(self) -> Int { time.days_between(@first, @last) + 1 }
 
 pub fn Span.overlaps(self, other: Span) -> Bool { @first <= other.last and other.first <= @last }
 
+pub fn Span.part_from(self, day: Date) -> Span {
+  require day <= @last
+
+  Span { first: if @first < day { day } else { @first }, last: @last }
+}
+
 pub fn date_in(zone_name: Str, now: Moment) -> Date {
   zone = tzdata.load(zone_name) else panic("a time zone is looked up before it's saved")
   zone.to_local(now).date

@@ -9,6 +9,7 @@ import server/mail
 import server/rate
 import server/saved_state { Tx }
 import ./account_mail
+import ./calendar { Span }
 import ./mail_settings { Mailer }
 import ./roles { Role }
 import ./state { Bout, database, State }
@@ -68,6 +69,11 @@ pub fn send_for_bout(earlier: Bout?, db: State, edit tx: Tx) {
 }
 
 pub fn spelled_out(day: Date) -> Text { zone.format("%A, %B %-d", day.start_of_day()) }
+
+pub fn spelled_out_days(days: Span) -> Text {
+  if days.first == days.last { return spelled_out(days.first) }
+  "{spelled_out(days.first)} through {spelled_out(days.last)}"
+}
 
 // Sends the notices until the server stops. account_mail logs what's wrong with the settings.
 pub fn deliver_all() {

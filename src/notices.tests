@@ -56,9 +56,15 @@ test "a request is mailed to the referees without its note, and its answer to wh
       == ["admin: Cy would like to be excused from Wednesday, March 3."]
 
     seen = Seen.of(Absence { player_id: id_of(cy), days: in_march(3, 4) })
-    (answer, verb) =
-      each((Server.requests.approve(seen), "approved"), (Server.requests.decline(seen), "declined"))
-    expect mail_from(() => referee.send(answer)) == ["cy: Admin has {verb} your holiday."]
+    approving = Server.requests.approve(seen)
+    (answer, days_later, words) = each(
+      (approving, 0, "approved your holiday for Wednesday, March 3 through Thursday, March 4"),
+      (approving, 3, "approved your holiday for Thursday, March 4"),
+      (Server.requests.decline(seen), 0, "declined your holiday"),
+    )
+
+    pass_days(days_later)
+    expect mail_from(() => referee.send(answer)) == ["cy: Admin has {words}."]
     expect since.places_reached("Knee operation").is_empty()
   })
 }
@@ -184,12 +190,12 @@ test "whatever the relay does, everyone's last mail agrees with the page" (turns
           cy.send(Server.requests.ask(asked.days, ""))
           if turn.deed is :approve {
             referee.send(Server.requests.approve(Seen.of(asked)))
+            answer = "Admin has approved your holiday for {spelled_out(day)}."
           } else {
             referee.send(Server.requests.decline(Seen.of(asked)))
             cy.send(Server.requests.take_back(Seen.of(asked)))
+            answer = "Admin has declined your holiday."
           }
-
-          answer = "Admin has {turn.deed.name}d your holiday."
         }
       }
 

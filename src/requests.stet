@@ -1,5 +1,6 @@
 // Asking the referees for a holiday. Each player has one request at a time.
 import calls { Seen }
+import time { Date }
 import server/backend { Now, Tx, User }
 import server/private_rows { Private }
 import ./access
@@ -17,6 +18,7 @@ pub data ListedRequest {
   player: Player,
   reason: Text,
   is_declined: Bool,
+  is_expired: Bool,  // Its last day passed with no answer.
   may_answer: Bool,
 }
 
@@ -40,15 +42,19 @@ export query list(user: User, db: State, now: Now) -> List<ListedRequest> {
     }
   }
 
-  db.requests.all().keys().filter_map(player_id => {
+  (today, player_ids) = (db.today(now), db.requests.all().keys())
+  prove if access.request(db, user, user.id) is not none { player_ids.has(user.id) }
+  player_ids.filter_map(player_id => {
     request = try access.request(db, user, player_id)
-    if request.is_declined and player_id != user.id { return none }
+    is_waiting = closing_reason(request, today) is none
+    if not is_waiting and player_id != user.id { return none }
     ListedRequest {
       absence: Absence { player_id, days: request.days },
       player: Player(db, user, player_id),
       reason: request.reason,
       is_declined: request.is_declined,
-      may_answer: access.excusing_refusal(db, user, player_id) is none,
+      is_expired: not is_waiting and not request.is_declined,
+      may_answer: is_waiting and access.excusing_refusal(db, user, player_id) is none,
     }
   })
 }
@@ -67,43 +73,55 @@ export mutation take_back(user: User, edit db: State, seen: Seen<Absence>) {
   db.requests.remove(user.id)
 }
 
-// The days become public, and the reason goes with the request.
+// Its days from today on become public, and the reason goes with the request.
 export mutation approve(user: User, edit db: State, edit tx: Tx, seen: Seen<Absence>) {
   spec asked = seen.value
-  spec today = old db.today(old tx.now)
-  spec first = if asked.days.first < today { today } else { asked.days.first }
+  spec answered_on = old db.today(old tx.now)
+  spec first = if asked.days.first < answered_on { answered_on } else { asked.days.first }
   claim if succeeds {
     db.holidays.row((asked.player_id, first))?.days is some(days)
       and days.first == first
       and days.last == asked.days.last
   }
 
-  request = request_to_answer(db, user, seen)
-  holidays.grant(edit db, edit tx, seen.value.player_id, request.days)
+  today = db.today(tx.now)
+  days_left = request_to_answer(db, user, today, seen).days.part_from(today)
+  holidays.grant(edit db, edit tx, seen.value.player_id, days_left)
   db.requests.remove(seen.value.player_id)
-  send_answer(db, edit tx, seen.value.player_id, "approved")
+
+  text =
+    "{db.name_of(user.id)} has approved your holiday for {notices.spelled_out_days(days_left)}."
+  notices.send(edit tx, seen.value.player_id, :answer, "Your holiday was approved", text)
 }
 
 export mutation decline(user: User, edit db: State, edit tx: Tx, seen: Seen<Absence>) {
   claim if succeeds { db.today(tx.now) <= seen.value.days.last }
 
-  declined = HolidayRequest { ..request_to_answer(db, user, seen), is_declined: true }
-  db.requests.put(seen.value.player_id, Private(seen.value.player_id, declined))
-  send_answer(db, edit tx, seen.value.player_id, "declined")
-}
-
-fn send_answer(db: State, edit tx: Tx, player_id: Str, verb: Str) {
-  text = "{db.name_of(tx.user_id)} has {verb} your holiday."
-  notices.send(edit tx, player_id, :answer, "Your holiday was {verb}", text)
-}
-
-fn request_to_answer(db: State, user: User, seen: Seen<Absence>) -> HolidayRequest {
-  access.check(access.excusing_refusal(db, user, seen.value.player_id))
-  request = seen_request(db, user, seen.value.player_id, seen)
-  if request.is_declined {
-    fail calls.invalid("That request has already been declined.")
+  declined = HolidayRequest {
+    ..request_to_answer(db, user, db.today(tx.now), seen),
+    is_declined: true,
   }
 
+  db.requests.put(seen.value.player_id, Private(seen.value.player_id, declined))
+
+  text = "{db.name_of(user.id)} has declined your holiday."
+  notices.send(edit tx, seen.value.player_id, :answer, "Your holiday was declined", text)
+}
+
+// Why a request can no longer be answered, or none while it's waiting.
+fn closing_reason(request: HolidayRequest, today: Date) -> Text? {
+  if request.is_declined { return "That request has already been declined." }
+  if request.days.last < today {
+    return "That request has expired, since its last day has passed."
+  }
+
+  none
+}
+
+fn request_to_answer(db: State, user: User, today: Date, seen: Seen<Absence>) -> HolidayRequest {
+  access.check(access.excusing_refusal(db, user, seen.value.player_id))
+  request = seen_request(db, user, seen.value.player_id, seen)
+  if closing_reason(request, today) is some(reason) { fail calls.invalid(reason) }
   request
 }
 

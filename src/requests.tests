@@ -79,7 +79,7 @@ test "on any day, an answer works just if it's offered, and it's offered through
   })
 }
 
-test "a request is answered only by a referee, and approved only before it starts" {
+test "a request is answered only by a referee, and can't start in the past" {
   play(() => {
     Office { referee, ann, bo, .. } = started_office()
     ann.send(Server.requests.ask(in_march(2, 9), ""))
@@ -89,7 +89,42 @@ test "a request is answered only by a referee, and approved only before it start
     expect bo.send(Server.requests.take_back(seen)) fails e and e.kind is :not_found
     pass_days(2)
     expect refusal(bo, Server.requests.ask(in_march(2, 9), "")).contains("can't start before today")
-    expect refusal(referee, Server.requests.approve(seen)).contains("can't start before today")
+  })
+}
+
+test "only the days that are left of a request have to be free" {
+  play(() => {
+    Office { referee, ann, .. } = started_office()
+    absence = Absence { player_id: id_of(ann), days: in_march(3, 14) }
+    ann.send(Server.requests.ask(absence.days, ""))
+    referee.send(Server.holidays.excuse(absence.player_id, in_march(3, 4)))
+    approving = Server.requests.approve(Seen.of(absence))
+    pass_days(3)
+    expect refusal(referee, approving) == "Some of those days are already excused."
+    pass_days(1)
+    referee.send(approving)
+    expect title_match(ann).due.day == 20
+  })
+}
+
+test "a request that nobody answers expires, and only its player then sees it, to dismiss"
+    with test_tabs {
+  play(() => {
+    Office { referee, ann, bo, .. } = started_office()
+    for player in [ann, bo] { player.send(Server.requests.ask(in_march(3, 14), "")) }
+    seen = Seen.of(Absence { player_id: id_of(ann), days: in_march(3, 14) })
+    referee.send(Server.requests.decline(Seen.of(Absence { ..seen.value, player_id: id_of(bo) })))
+    pass_days(14)
+    expect referee.send(Server.requests.list()).is_empty()
+    expect refusal(referee, Server.requests.approve(seen))
+      == "That request has expired, since its last day has passed."
+    expect bo.open_tab("/holidays").texts(css(".requests .badge")) == ["You", "Declined"]
+
+    tab = ann.open_tab("/holidays")
+    expect tab.texts(css(".requests .badge")) == ["You", "Expired"]
+    tab.click("Dismiss")
+    expect tab.is_visible("Ask the referees")
+    ann.send(Server.requests.ask(in_march(20, 21), ""))
   })
 }
 

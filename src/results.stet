@@ -102,7 +102,12 @@ export mutation throw_out(user: User, edit db: State, edit tx: Tx, seen: Seen<Re
   news.announce(edit db, tx, :threw_out)
 
   // A new date has its own notice, which a later date replaces.
-  effect = if db.bout?.due == bout.due { "Your match is still due by the same date." } else { "The clock has started again." }
+  effect = if db.bout?.due == bout.due {
+    "Your match is still due by the same date."
+  } else {
+    "The clock has started again."
+  }
+
   text = "{db.name_of(user.id)} threw out the report. {effect}"
   notices.send_to_both(db, edit tx, :report, "A report was thrown out", text)
 }

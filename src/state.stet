@@ -28,7 +28,8 @@ pub type UserName = Text
 pub data Reign { champion_id: Text, began: Date }
 
 // The match that the champion owes to whoever is first in line. It keeps the number of days that
-// the house rules gave when it was set. They count from `set_on`, which moves if the clock restarts.
+// the house rules gave when it was set. They count from `set_on`, which moves if the clock
+// restarts.
 pub data Bout { number: Int, set_on: Date, days: DaysToDefend, due: Date, report: Report? = none }
 
 // A score that one player has given, and that doesn't count yet.

@@ -22,7 +22,7 @@ pub view AskForm() {
     </div>
     <Field label="Note for the referees" name="reason" placeholder="Optional" data-never-store=""/>
     <p class="muted">
-      "A referee has to approve it by your first day. Everyone then sees the dates, but never your note."
+      "Days that pass before a referee approves it aren't excused. Once it's approved, everyone sees the dates, but never your note."
     </p>
     <button class="primary">"Ask the referees"</button>
   </form>

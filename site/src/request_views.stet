@@ -26,6 +26,8 @@ view RequestRow(listed: ListedRequest) {
     </div>
     if listed.is_declined {
       <span class="badge danger">"Declined"</span>
+    } else if listed.is_expired {
+      <span class="badge">"Expired"</span>
     } else if listed.may_answer {
       <span class="row">
         <button
@@ -48,7 +50,7 @@ view RequestRow(listed: ListedRequest) {
     }
     if listed.player.is_me {
       <button class="ghost small" on.click={await Server.requests.take_back(@decision.seen)}>
-        if listed.is_declined { "Dismiss" } else { "Take back" }
+        if listed.is_declined or listed.is_expired { "Dismiss" } else { "Take back" }
       </button>
     }
   </li>

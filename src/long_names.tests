@@ -1,11 +1,16 @@
 // The simulated browser has no layout, so these scenes run in Chromium.
 import calls { Edit }
-import test_tabs { css }
+import test_tabs { BrowserTab, css }
 import server/scenarios
 import ./account
+import ./holidays
 import ./main { play }
-import ./office { Office, reporting, seen_report, started_office }
+import ./office {
+  Office, id_of, in_march, office_with_history, pass_days, reporting, seen_report, started_office,
+}
+import ./requests
 import ./results
+import ./line
 
 with scenarios, test_tabs
 
@@ -26,6 +31,36 @@ test "on a phone, each label of a score form stays over its own field" {
         bo.send(reporting(bo, 3, 10))
         ann.send(Server.results.dispute(seen_report(ann)))
       }
+    }
+  })
+}
+
+// Returns the kinds of element whose words spill out of them, on a phone.
+fn spills(tab: BrowserTab) -> List<Text> {
+  tab.resize(390, 800)
+  kinds: List<Text> = ["html", "h1", "h2", "p", "label", "li", "dd", "button", ".card", ".notice"]
+  kinds.filter(kind => tab.count(css(kind)) > 0 and tab.overflows_horizontally(css(kind)))
+}
+
+test "on a phone, the longest names stay in their place on every screen" {
+  set_time_limit(5m)
+  play(() => {
+    Office { referee, ann, bo, cy } = office_with_history()
+    for (client, name, letter) in [(ann, "Ann", "W"), (cy, "Cy", "M"), (referee, "Admin", "Q")] {
+      _ = client.send(Server.account.rename(Edit.of(name, letter.repeat(100))))
+    }
+
+    for player in [cy, bo] { player.send(Server.line.join()) }
+    pass_days(8)
+    referee.send(Server.holidays.excuse(id_of(cy), in_march(30, 31)))
+    ann.send(Server.requests.ask(in_march(30, 31), ""))
+    ann.send(reporting(ann, 10, 3))
+    for player in [ann, cy] { expect spills(player.open_tab("/")) == [] }
+
+    desk = referee.open_tab("/")
+    for address in ["/", "/reigns", "/standings", "/holidays", "/news", "/people", "/account"] {
+      desk.visit(address)
+      expect (address, spills(desk)) == (address, [])
     }
   })
 }

@@ -56,7 +56,7 @@ The proofs don't stop a referee from using their powers unfairly. The proofs tak
 ## What's only tested
 `stet test` plays scenes with the real page and server: several people at once, stale screens, lost replies, crashes and restarts. It also compares the server with a plain model over generated seasons, and breaks each rule on purpose to see it refused. Only tests cover:
 
-- Everything that the page shows, and all the mail.
+- Everything that the page shows, and all the mail. The tests of long names on a phone need Chromium.
 - Which day it is in the office.
 - Wins and losses in the standings, which reigns are on each page of the history, and the other queries' answers, such as the due date that's shown.
 - That each action gets its item of news.

@@ -16,7 +16,9 @@
 /* The look would cut these lines short, but they hold dates that people decide by. */
 .list small { white-space: normal }
 .list:not(.line) > li > div { flex-basis: 12rem }
-h1, h2 { overflow-wrap: anywhere }
+
+/* Any of these can hold a name, which may be one word of 100 letters. */
+h1, h2, p, label, dd { overflow-wrap: anywhere }
 .name { font-weight: 600; overflow-wrap: anywhere }
 .ringside { display: grid; grid-template-columns: minmax(0, 1fr); gap: 1.5rem; align-items: start }
 .pair { display: grid; grid-template-columns: repeat(2, minmax(0, 1fr)); gap: 1rem; align-items: end }

@@ -39,7 +39,7 @@ test "on a phone, each label of a score form stays over its own field" {
 fn spills(tab: BrowserTab) -> List<Text> {
   tab.resize(390, 800)
   kinds: List<Text> = ["html", "h1", "h2", "p", "label", "li", "dd", "button", ".card", ".notice"]
-  kinds.filter(kind => tab.count(css(kind)) > 0 and tab.overflows_horizontally(css(kind)))
+  kinds.filter(kind => tab.is_visible(css(kind)) and tab.overflows_horizontally(css(kind)))
 }
 
 test "on a phone, the longest names stay in their place on every screen" {

@@ -49,7 +49,7 @@ None.
 - Each side scores from 0 to 99 goals, and there are no draws.
 - A beaten player isn't put back in the line. They choose whether to rejoin.
 - People can line up before there's a champion. A referee may name anyone who can sign in, including themselves.
-- A match can still be played and reported after its due date, until the challenger claims the forfeit.
+- A match can still be played and reported after its due date, until the challenger claims the forfeit. Whenever they could claim it, the champion's screen says so, even after a late match, until its result is settled.
 - Only a report's winner can withdraw it, and only its loser can dispute it. Once it's disputed, only a referee can settle it, though a forfeit still overrides a champion's late report.
 - The clock doesn't stop for a dispute. Throwing out the champion's report, or one made after the due date, moves nothing, and nor does withdrawing one. The referee's form says beforehand whether the clock will restart.
 - A restarted match keeps its own number of days, whatever the house's is by then. Its new date is mailed to both players. If the count comes to the same date, they're told that instead.

@@ -14,7 +14,7 @@ It's written in Stet. Its tests and `stet run --watch` need Node 22.15 or later.
 The server also starts with no settings, but then there's nobody to name a champion.
 
 ## Two limits
-- **A forfeit stands over a report that the champion makes after the due date,** since the app can't know whether they played. So a challenger can play late, lose, and still claim the belt, until that result is settled.
+- **A forfeit stands over a report that the champion makes after the due date,** since the app can't know whether they played. So a challenger can play late, lose, and still claim the belt, until that result is settled. The champion's screen says so meanwhile.
 - **Referees are trusted, including those further back in the line.** One could cancel the champion's holiday, shorten the days to defend, and take out everyone ahead. The news shows each step.
 
 If no neutral referee is left and no admin will appoint one, the way out is to start the server with a new ADMIN_EMAIL. That adds an admin who isn't in the match.

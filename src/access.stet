@@ -106,7 +106,7 @@ pub fn bout_refusal(db: State, user: User, today: Date, bout: Bout, action: Bout
   }
 
   match (action, bout.report) {
-    (:claim_forfeit, _) => forfeit_refusal(db, user, today, bout)
+    (:claim_forfeit, _) => forfeit_refusal(db, user.id, today, bout)
     (:report, none) => none
     (:report, some(_)) => "A result has already been reported. Answer that one first."
     (_, none) => report_is_gone
@@ -128,13 +128,13 @@ fn answer_refusal(db: State, user: User, report: Report, action: BoutAction) -> 
   }
 }
 
-fn forfeit_refusal(db: State, user: User, today: Date, bout: Bout) -> Text? {
-  if db.challenger_id() != user.id { return "Only the challenger can claim a forfeit." }
+pub fn forfeit_refusal(db: State, user_id: Str, today: Date, bout: Bout) -> Text? {
+  if db.challenger_id() != user_id { return "Only the challenger can claim a forfeit." }
   if today <= bout.due { return "The champion still has time to play you." }
 
   // The champion's word only counts for something if it came in time.
   report = bout.report else return none
-  is_credible = report.made_on <= bout.due or report.reporter_id == user.id
+  is_credible = report.made_on <= bout.due or report.reporter_id == user_id
   if is_credible and (report.score.is_defense() or report.is_disputed) {
     return "The reported result has to be settled first."
   }

@@ -29,18 +29,20 @@ pub data TitleMatch {
   challenger: Player,
   due: Date,
   days_left: Int,  // This is 0 on the due date, and negative after it.
+  is_claimable: Bool,  // The challenger could take the belt by forfeit now.
   report: WaitingReport?,
   offered: List<BoutAction>,
 }
 
 export query current(user: User, db: State, now: Now) -> TitleMatch? {
-  (bout, today) = (try db.bout, db.today(now))
+  (bout, challenger_id, today) = (try db.bout, try db.challenger_id(), db.today(now))
   TitleMatch {
     id: MatchId(db, bout),
     champion: Player(db, user, try db.champion_id()),
-    challenger: Player(db, user, try db.challenger_id()),
+    challenger: Player(db, user, challenger_id),
     due: bout.due,
     days_left: time.days_between(today, bout.due),
+    is_claimable: access.forfeit_refusal(db, challenger_id, today, bout) is none,
     report: bout.report.map(report => WaitingReport {
       reported: ReportedScore { id: MatchId(db, bout), score: report.score },
       reporter: Player(db, user, report.reporter_id),

@@ -74,6 +74,50 @@ test "a champion can't stall by ignoring a defeat, or by making up a late win" {
   })
 }
 
+const warning = "The due date has passed, so Bo can claim the belt by forfeit. That holds even if you've played, until the result is settled."
+
+test "the champion is warned of a forfeit, even after a late match, until it's settled"
+    with test_tabs {
+  play(() => {
+    Office { ann, bo, .. } = started_office()
+    pass_days(7)
+    tab = ann.open_tab("/")
+    expect not tab.screen().contains("can claim")
+    pass_days(1)
+    tab.reload()
+    expect tab.is_visible(warning) and not bo.open_tab("/").is_visible(warning)
+    tab.type("Ann's goals", "10")
+    tab.type("Bo's goals", "3")
+    tab.click("Report the result")
+    expect tab.is_visible("Ann keeps the belt, 10–3") and tab.is_visible(warning)
+
+    (move, champion, defenses, headline) = each(
+      (
+        Server.results.confirm(seen_report(bo)),
+        "Ann",
+        "1",
+        "Ann defended the belt against Bo, 10–3.",
+      ),
+      (claiming(bo), "Bo", "0", "Bo took the belt from Ann by forfeit."),
+    )
+
+    bo.send(move)
+    tab.reload()
+    expect tab.texts(css(".arena h1")) == [champion]
+      and tab.texts(css(".figures dd"))[1] == defenses
+    expect tab.is_visible(headline) and not tab.screen().contains("can claim")
+  })
+}
+
+test "the champion isn't warned while a report stands in the challenger's way" with test_tabs {
+  play(() => {
+    ann = started_office().ann
+    ann.send(reporting(ann, 10, 3))
+    pass_days(8)
+    expect not ann.open_tab("/").screen().contains("can claim")
+  })
+}
+
 test "of a confirmation and a forfeit at once, just one passes the belt" {
   play(() => {
     Office { ann, bo, .. } = started_office()

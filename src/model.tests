@@ -221,6 +221,7 @@ fn Season.compare(self) {
     expect (shown is none) == @model.line.is_empty()
     bout = shown else continue
     expect bout.champion.id == @ids[Int(@model.champion)] and bout.due == date_of(@model.due())
+    expect bout.is_claimable == @model.may(@model.line[0], :claim_forfeit)
     expect bout.offered == BoutAction.all.filter(it => @model.may(who, it))
   }
 

@@ -4,7 +4,7 @@ import locale
 import ../../src/bouts { TitleMatch }
 import ../../src/players { Player }
 import ./player_views { PlayerName }
-import ./result_views { ForfeitPanel, ReportForm, ReportPanel }
+import ./result_views { ForfeitPanel, ForfeitWarning, ReportForm, ReportPanel }
 
 pub view MatchSection(bout: TitleMatch?) {
   <section class="card stack">
@@ -29,6 +29,7 @@ view MatchDetails(bout: TitleMatch) {
     <Corner title="Challenger" player={bout.challenger}/>
   </div>
   <p class="deadline muted">"Due by the end of {locale.date(bout.due, :full)}"</p>
+  if bout.is_claimable and bout.champion.is_me { <ForfeitWarning bout={bout}/> }
   if bout.report is some(report) { <ReportPanel bout={bout} report={report}/> }
   if bout.offered.has(:claim_forfeit) { <ForfeitPanel bout={bout}/> }
   if bout.offered.has(:report) { <ReportForm bout={bout}/> }

@@ -109,3 +109,9 @@ pub view ForfeitPanel(bout: TitleMatch) {
     <div class="row"><button on.click={claim_belt()}>"Claim the belt by forfeit"</button></div>
   </div>
 }
+
+pub view ForfeitWarning(bout: TitleMatch) {
+  <p class="alert danger" role="status">
+    "The due date has passed, so {bout.challenger.name} can claim the belt by forfeit. That holds even if you've played, until the result is settled."
+  </p>
+}

@@ -36,7 +36,7 @@ None.
 16. The champion and the challenger make no referee's decisions about the championship, whatever their role. They can't disable the champion or anyone in the line.
 17. Neither of them can take away a referee's power to rule on their match, and the champion can't even while the line is empty. So they can't lower anyone's role, even by inviting them again, or disable a referee or an admin, or withdraw the invitation of one. They can still raise a role, and invite.
 18. Every change of role is in the news, including an invitation as a referee or an admin: who did it, to whom, and the role, with no email address.
-19. A request for a holiday, and its reason, are seen only by whoever asked and by referees.
+19. A request for a holiday, and its reason, are seen only by whoever asked and by referees. Unless it's approved, all that anyone else can read, including the news and mail, is as if it had never been made.
 
 ## Other rules that people will notice
 - Anyone who can reach the server and confirm an email address may have an account, unless share/joining.stet makes it invitation only.

@@ -33,6 +33,7 @@ If no neutral referee is left and no admin will appoint one, the way out is to s
 - The due date gives the players exactly that many days on which neither has an excused holiday.
 - Only a referee who isn't in the match moves its due date, and never into the past. When one throws out a report that the challenger made in time, the match's full days are counted again from that day. Nothing else restarts the count, or moves a date that has passed.
 - Nobody excuses their own holiday, or one that starts in the past. A holiday never loses a day that has begun.
+- A change that makes, declines or removes a holiday request changes nothing else about the championship, the names or the news, unless it replaces that request with a holiday for its player.
 
 These are proved of the queries and mutations that there are today. A new one needs claims of its own.
 
@@ -45,7 +46,7 @@ These are proved of the queries and mutations that there are today. A new one ne
 - Anyone who isn't the champion or in the line can join it. When no report is waiting, the challenger's claim to an overdue match succeeds.
 - When no report is waiting, either player is allowed to report, and the other player is always allowed to confirm an undisputed report. That those calls then succeed is only tested.
 - Neither the champion nor the challenger can lower anyone's role, disable a referee, an admin, the champion or anyone in the line, or withdraw the invitation of a referee or an admin. No other function can set a role, or disable or remove an account.
-- The only function that can open a holiday request does so just for its player or a referee. A player's list of requests has nobody else's.
+- The only function that can open a holiday request does so just for its player or a referee. A player's list of requests has nobody else's. Declining one sends a notice only to its player, and taking one back or dismissing it sends none.
 
 The proofs don't stop a referee from using their powers unfairly. The proofs take the office's date and the caller's identity and role as given, and trust Stet's store. They say nothing of a call that panics. Rows that another release saved are checked at a start, but only for the line's places, that a match is owed, and its due date.
 
@@ -61,7 +62,7 @@ The proofs don't stop a referee from using their powers unfairly. The proofs tak
 - Wins and losses in the standings, which reigns are on each page of the history, and the other queries' answers, such as the due date that's shown.
 - That each action gets its item of news.
 - That the other valid calls succeed, such as a dispute, a ruling or a holiday, and that overlapping holidays are refused.
-- That other players can't tell that a holiday request exists.
+- That no reply or other mail tells other players of a holiday request, whether it's waiting, declined, taken back or expired.
 - The rest of accounts, roles and names.
 - That the longest requests are answered promptly. test/largest_calls.py tries that on the built server, and needs Python 3.
 

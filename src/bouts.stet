@@ -28,7 +28,7 @@ pub data TitleMatch {
   champion: Player,
   challenger: Player,
   due: Date,
-  days_left: Int,  // This is 0 on the due date, and negative after it.
+  days_left: Int,      // This is 0 on the due date, and negative after it.
   is_claimable: Bool,  // The challenger could take the belt by forfeit now.
   report: WaitingReport?,
   offered: List<BoutAction>,

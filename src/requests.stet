@@ -68,7 +68,10 @@ export mutation ask(user: User, edit db: State, edit tx: Tx, days: Span, reason:
   notices.send_to_referees(edit tx, :request(user.id), "A holiday to approve", text)
 }
 
+// This also dismisses a request that was declined or has expired.
 export mutation take_back(user: User, edit db: State, seen: Seen<Absence>) {
+  claim notices.send never called
+
   _ = seen_request(db, user, user.id, seen)
   db.requests.remove(user.id)
 }
@@ -96,6 +99,7 @@ export mutation approve(user: User, edit db: State, edit tx: Tx, seen: Seen<Abse
 
 export mutation decline(user: User, edit db: State, edit tx: Tx, seen: Seen<Absence>) {
   claim if succeeds { db.today(tx.now) <= seen.value.days.last }
+  claim before notices.send(_, recipient_id) { recipient_id == seen.value.player_id }
 
   declined = HolidayRequest {
     ..request_to_answer(db, user, db.today(tx.now), seen),

@@ -1,7 +1,9 @@
 import test_tabs { css }
-import server/scenarios { anonymous, becomes_true }
+import server/scenarios { TestClient, anonymous, becomes_true, checkpoint, wait }
 import server/two_worlds
+import ./bouts
 import ./main { play }
+import ./news
 import ./office {
   Office, id_of, in_march, pass_days, refusal, started_office, title_match, try_each_match_call,
 }
@@ -128,6 +130,24 @@ test "a request that nobody answers expires, and only its player then sees it, t
   })
 }
 
+// Has another player and a visitor look for the request, so that two_worlds compares their replies.
+fn pry(player: TestClient, seen: Seen<Absence>) {
+  for client in [copy player, anonymous()] {
+    _ = client.post_call(Server.news.list(none))
+    _ = client.post_call(Server.requests.list())
+    _ = client.post_call(Server.holidays.upcoming())
+    _ = client.post_call(Server.bouts.current())
+    for call in [
+      Server.requests.take_back(seen),
+      Server.requests.approve(seen),
+      Server.requests.decline(seen),
+      Server.holidays.end(seen),
+    ] {
+      _ = client.post_call(call)
+    }
+  }
+}
+
 test "nothing that another player reads or does tells them that Ann has asked for a holiday" {
   set_time_limit(5m)
   two_worlds.run(play, worlds => {
@@ -137,14 +157,50 @@ test "nothing that another player reads or does tells them that Ann has asked fo
       ann.post_call(Server.requests.ask(in_march(4, 6), "Knee operation"))
     })
 
-    for call in [
-      Server.requests.take_back(seen),
-      Server.requests.approve(seen),
-      Server.requests.decline(seen),
-      Server.holidays.end(seen),
-    ] {
-      _ = bo.post_call(call)
-      _ = anonymous().post_call(call)
+    pry(bo, seen)
+    try_each_match_call(bo)
+  })
+}
+
+type Step = ask | decline | take_back | expire
+
+test "at no step can another player tell that a request was declined, taken back or expired" {
+  set_time_limit(10m)
+
+  // two_worlds needs Ann to be able to tell the worlds apart at the end, so one request is left.
+  steps = each<List<Step>>(
+    [:ask, :decline, :take_back, :ask, :take_back, :ask, :decline],
+    [:ask, :expire, :take_back, :ask, :expire],
+  )
+
+  two_worlds.run(play, worlds => {
+    Office { referee, ann, bo, .. } = started_office()
+    wait(10s)
+    since = checkpoint()
+    var absence = Absence { player_id: id_of(ann), days: in_march(4, 6) }
+    for step in steps {
+      today = bo.send(Server.holidays.upcoming()).today.day
+      if step is :ask { absence.days = in_march(today + 3, today + 5) }
+      seen = Seen.of(absence)
+      if step is :expire {
+        pass_days(6)
+      } else {
+        reply = worlds.secretly(owner: ann, outsiders: [bo, anonymous()], () => match step {
+          :ask => ann.post_call(Server.requests.ask(absence.days, "Knee operation"))
+          :decline => referee.post_call(Server.requests.decline(seen))
+          else => ann.post_call(Server.requests.take_back(seen))
+        })
+
+        expect reply.status() == 200
+      }
+
+      wait(10s)
+      pry(bo, seen)
+
+      // two_worlds doesn't compare mail.
+      for name in ["bo", "cy"] {
+        expect since.outgoing_calls("MAIL {name}@example.com").is_empty()
+      }
     }
 
     try_each_match_call(bo)

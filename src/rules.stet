@@ -83,6 +83,9 @@ pub State is saved_state.Stored {
     asking = tx.keeps_rule("a request is its player's own", requests_are_own(before, after, tx))
     proved require asking
 
+    secrecy = tx.keeps_rule("a request leaves no trace", requests_leave_no_trace(before, after))
+    proved require secrecy
+
     house = tx.keeps_rule("a referee sets the house rules", house_is_fair(before, after, tx))
     proved require house
 

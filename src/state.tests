@@ -432,6 +432,37 @@ test "a request is made by its own player, and removed only by them or a referee
   expect broken_rule(before, "di", db => db.requests.remove("cy")).contains("request")
 }
 
+test "a change to a request touches nothing that others can read, unless it's approved" {
+  var asked = sample()
+  put_request(edit asked, "cy", "cy")
+  item = NewsItem { at: march(5).start_of_day(), actor_id: "ref", event: :ended_holiday("cy") }
+  expect broken_rule(asked, "ref", db => {
+    db.requests.remove("cy")
+    put_holiday(edit db, "cy", 8, last: 9)
+    db.news.insert(1, item)
+  }) == ""
+
+  expect broken_rule(asked, "ref", db => {
+    if each(true, false) {
+      db.requests.remove("cy")
+    } else {
+      db.requests.put("cy", Private("cy", HolidayRequest {
+        days: Span { first: march(8), last: march(9) },
+        reason: "",
+        is_declined: true,
+      }))
+    }
+
+    match each(0..5) {
+      0 => db.news.insert(1, item)
+      1 => db.names.put("cy", "Cy, who is staying")
+      2 => db.line.truncate(2)
+      3 => db.house_rules.days_to_defend = 8
+      else => put_holiday(edit db, "di", 8, last: 9)
+    }
+  }) == "a request leaves no trace"
+}
+
 test "an item of news is never removed" {
   var before = sample()
   before.news.insert(1, NewsItem { at: Moment.epoch(), actor_id: "ref", event: :removed("ed") })

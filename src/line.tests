@@ -5,7 +5,7 @@ import ./belt
 import ./main { play }
 import ./office {
   Office, champion_name, id_of, names_in_line, new_office, refusal, reporting, seen_report,
-  started_office,
+  started_office, title_match,
 }
 import ./people { for_another_admin, invited }
 import ./results
@@ -112,5 +112,19 @@ test "a reported win isn't erased by a referee who was about to take its challen
     expect names_in_line(bo) == ["Bo"]
     ann.send(Server.results.confirm(seen_report(ann)))
     expect champion_name(bo) == "Bo"
+  })
+}
+
+test "of a report and its challenger's removal at once, just one goes through" with scenarios {
+  play(() => {
+    Office { referee, bo, cy, .. } = started_office()
+    removing = each(Server.line.remove(id_of(bo)), Server.people.set_disabled(id_of(bo), true))
+    (callers, sent) = ([copy bo, copy referee], [reporting(bo, 3, 10), removing])
+    simulate(only: [], () => {
+      is_done = tasks.map_index(2, i => refusal(callers[i], sent[i]) == "")
+      expect is_done[0] != is_done[1]
+      expect (title_match(cy).report is not none) == is_done[0]
+      expect names_in_line(cy) == if is_done[0] { ["Bo", "Cy"] } else { ["Cy"] }
+    })
   })
 }

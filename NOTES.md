@@ -61,7 +61,7 @@ None.
 - A disabled player loses their place in the line. A disabled champion keeps the belt until it's claimed by forfeit.
 - No two players may choose the same name, whatever its capitals, spaces or invisible characters. Letters from another alphabet count as different, even if they look alike. A name has to show, and can't have control characters or ones that reverse text.
 - A new name shows throughout the history. The news of a withdrawn invitation keeps the name that it was made under.
-- An admin who is added at a start is called Admin, with a number if that's taken. That isn't in the news, since nobody's role changes.
+- An admin who is added at a start is called Admin, with a number if that's taken. That isn't in the news, since it's a new account that no player made.
 - A forfeit isn't a win or a loss in the standings. A record that's only equaled stays with whoever set it.
 - Mail goes to both players when a match is set, its date moves or a report is thrown out; to the other player when a result is reported; to the referees for a dispute or a request; and to whoever asked, when a request is answered. Nobody is mailed about an overdue match, or about losing the belt.
 - A mail that's still waiting to go is replaced by a newer one on the same topic, such as the due date. After 20 in quick succession on one topic, a person gets one every five minutes.

@@ -15,7 +15,7 @@ The server also starts with no settings, but then there's nobody to name a champ
 
 ## Two limits
 - **A forfeit stands over a report that the champion makes after the due date,** since the app can't know whether they played. So a challenger can play late, lose, and still claim the belt, until that result is settled. The champion's screen says so meanwhile.
-- **Referees are trusted, including those further back in the line.** One could cancel the champion's holiday, shorten the days to defend, and take out everyone ahead. The news shows each step.
+- **Referees are trusted, including those further back in the line.** One could cancel the champion's holiday, shorten the days to defend, and take out everyone ahead. An admin in the title match may still appoint a referee or an admin, who could be a friend. The news shows each step.
 
 If no neutral referee is left and no admin will appoint one, the way out is to start the server with a new ADMIN_EMAIL. That adds an admin who isn't in the match.
 
@@ -45,7 +45,7 @@ These are proved of the queries and mutations that there are today. A new one ne
 - The longest reign and the most defenses are the greatest of any reign, and go to the first that reached them. Everyone who has held the belt is in the standings, with their reigns, days and defenses added up.
 - Anyone who isn't the champion or in the line can join it. When no report is waiting, the challenger's claim to an overdue match succeeds.
 - When no report is waiting, either player is allowed to report, and the other player is always allowed to confirm an undisputed report. That those calls then succeed is only tested.
-- Neither the champion nor the challenger can lower anyone's role, disable a referee, an admin, the champion or anyone in the line, or withdraw the invitation of a referee or an admin. No other function can set a role, or disable or remove an account.
+- Neither the champion nor the challenger can lower anyone's role, disable a referee, an admin, the champion or anyone in the line, or withdraw the invitation of a referee or an admin. Only the mutations that this is proved of can change a role, or disable or remove an account.
 - The only function that can open a holiday request does so just for its player or a referee. A player's list of requests has nobody else's. Declining one sends a notice only to its player, and taking one back or dismissing it sends none.
 
 The proofs don't stop a referee from using their powers unfairly. The proofs take the office's date and the caller's identity and role as given, and trust Stet's store. They say nothing of a call that panics. Rows that another release saved are checked at a start, but only for the line's places, that a match is owed, and its due date.
@@ -59,8 +59,8 @@ The proofs don't stop a referee from using their powers unfairly. The proofs tak
 
 - Everything that the page shows, and all the mail. The tests of long names on a phone need Chromium.
 - Which day it is in the office.
-- Wins and losses in the standings, which reigns are on each page of the history, and the other queries' answers, such as the due date that's shown.
-- That each action gets its item of news.
+- Wins and losses in the standings, which reigns are on each page of the history, and the other queries' answers, such as the due date that's shown, and the champion's warning of a forfeit.
+- That each action gets its item of news, including a change of role.
 - That the other valid calls succeed, such as a dispute, a ruling or a holiday, and that overlapping holidays are refused.
 - That no reply or other mail tells other players of a holiday request, whether it's waiting, declined, taken back or expired.
 - The rest of accounts, roles and names.

@@ -40,6 +40,7 @@ export mutation excuse(user: User, edit db: State, edit tx: Tx, player_id: Text,
 
 pub fn grant(edit db: State, edit tx: Tx, player_id: Str, days: Span) {
   claim if succeeds { state.keeps_due_date_fair(old db, db, db.today(tx.now)) }
+  claim if succeeds { db.holidays.row((player_id, days.first))?.days == days }
 
   today = db.today(tx.now)
   players.check_active(tx, player_id)

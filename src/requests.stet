@@ -89,6 +89,7 @@ export mutation approve(user: User, edit db: State, edit tx: Tx, seen: Seen<Abse
 
   today = db.today(tx.now)
   days_left = request_to_answer(db, user, today, seen).days.part_from(today)
+  prove days_left.first == first and days_left.last == asked.days.last
   holidays.grant(edit db, edit tx, seen.value.player_id, days_left)
   db.requests.remove(seen.value.player_id)
 

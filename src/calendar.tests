@@ -1,9 +1,11 @@
 pub fn march(day: Int) -> Date { Date.of(2027, 3, day) else panic("March has no such day") }
 
+pub const monday_to_friday: Weekdays = [:monday, :tuesday, :wednesday, :thursday, :friday]
+
 // When a match that's set on March 1 is due, with holidays on these days of March.
 fn due(holidays: [(Int, Int)]) -> Int {
   spans = holidays.map(((first, last)) => Span { first: march(first), last: march(last) })
-  due_date(march(1), 7, spans).day
+  due_date(march(1), 7, all_week, spans).day
 }
 
 test "only the holiday's days that fall within the wait are added to it" {
@@ -18,5 +20,17 @@ test "holidays may overlap, come in any order, or be reached only because of ano
 
 test "a holiday may end on the calendar's last day" {
   end = Date.of(9999, 12, 31) else panic("that's a date")
-  expect due_date(march(1), 7, [Span { first: end, last: end }]) == march(8)
+  expect due_date(march(1), 7, all_week, [Span { first: end, last: end }]) == march(8)
+}
+
+test "closed weekdays don't count, and a day off on one adds nothing more" {
+  expect due_date(march(1), 5, monday_to_friday, []) == march(8)
+  expect due_date(march(each(5, 6, 7)), 2, monday_to_friday, []) == march(9)
+  expect due_date(march(1), 5, monday_to_friday, [Span { first: march(6), last: march(8) }])
+    == march(9)
+  expect "{due_date(march(1), 90, [:monday], [])}" == "2028-11-20"
+}
+
+test "each date has its own weekday" (day: Date) {
+  expect Int(weekday_on(day.day_number())) + 1 == day.weekday()
 }

@@ -4,18 +4,22 @@ import text_search
 import tzdata
 import server/backend { Tx, User }
 import ./access
-import ./calendar
+import ./calendar { Weekday, Weekdays }
 import ./news
 import ./state { HouseRules, State }
 
 pub type DaysToDefend = calendar.DaysToDefend
 
 // The time zone is none while its field is empty.
-pub data Choices { days_to_defend: DaysToDefend, time_zone: Text? }
+pub data Choices { days_to_defend: DaysToDefend, time_zone: Text?, weekdays: Weekdays }
 pub data RuleBook { choices: Choices, may_change: Bool }
 
 fn Choices.new(saved: HouseRules) -> Choices {
-  Choices { days_to_defend: saved.days_to_defend, time_zone: saved.time_zone }
+  Choices {
+    days_to_defend: saved.days_to_defend,
+    time_zone: saved.time_zone,
+    weekdays: saved.weekdays,
+  }
 }
 
 export query show(user: User, db: State) -> RuleBook {
@@ -34,11 +38,23 @@ export query find_time_zones(_user: User, words: Text) -> List<Text> {
 export mutation change(user: User, edit db: State, edit tx: Tx, choices: Edit<Choices>) -> Choices {
   access.check(access.refereeing_refusal(db, user))
   chosen = choices.over(Choices(db.house_rules))
-  rules = HouseRules { days_to_defend: chosen.days_to_defend, time_zone: chosen.time_zone else "" }
+  rules = HouseRules {
+    days_to_defend: chosen.days_to_defend,
+    time_zone: chosen.time_zone else "",
+    weekdays: Weekday.all.filter(it => chosen.weekdays.has(it)),  // in order, and each just once
+  }
+
   check_time_zone(db, rules.time_zone, tx.now)
-  if rules != db.house_rules { news.announce(edit db, tx, :changed_rules(rules)) }
-  db.house_rules = rules
-  chosen
+  earlier = replace(edit db.house_rules, rules)
+  if rules.days_to_defend != earlier.days_to_defend or rules.time_zone != earlier.time_zone {
+    news.announce(edit db, tx, :changed_rules(rules))
+  }
+
+  if rules.weekdays != earlier.weekdays {
+    news.announce(edit db, tx, :changed_weekdays(rules.weekdays))
+  }
+
+  Choices(rules)
 }
 
 // A new zone can change today's date, which mustn't hand anyone a forfeit or take one away.

@@ -1,11 +1,14 @@
 import calls { ExportCall }
+import json
 import test_tabs
 import server/scenarios { move_clock }
 import ./history
 import ./holidays
 import ./main { play }
+import ./results
 import ./office {
   Office, claiming, id_of, in_march, pass_days, play_match, refusal, started_office, title_match,
+  latest_news, opening_on, reporting, seen_report, weekday_office, house_choices,
 }
 
 with scenarios
@@ -28,7 +31,8 @@ test "new house rules apply from the next match, and are announced" with test_ta
     desk.click("Save")
 
     tab = bo.open_tab("/rules")
-    expect tab.is_visible("Defend it within 3 days, or lose it") and not tab.is_visible("Save")
+    expect tab.is_visible("Defend it within 3 playing days, or lose it")
+      and not tab.is_visible("Save")
     expect bo.send(Server.news.list(none)).headlines[0].text
       == "Admin set the house rules: 3 days to defend, on America/New_York time."
     expect title_match(bo).due.day == 8
@@ -72,5 +76,75 @@ test "reigns stay in order when a new time zone puts the date back" {
     play_match(ann, bo, 0, 10)
     reigns = bo.send(Server.history.lineage(none)).reigns
     expect reigns.map(it => "{it.began} {it.days_held}") == ["2027-03-01 0", "2027-03-01 0"]
+  })
+}
+
+test "a referee ticks the open weekdays, and has to leave at least one" with test_tabs {
+  play(() => {
+    Office { referee, bo, .. } = started_office()
+    desk = referee.open_tab("/rules")
+    expect desk.screen().contains("The office is open every day of the week.")
+    for weekday in Weekday.all {
+      expect desk.is_checked(weekday.title)
+      desk.click(weekday.title)
+    }
+
+    desk.click("Save")
+    expect desk.is_visible("Choose at least one open weekday.")
+    for title in ["Friday", "Tuesday"] { desk.click(title) }
+    desk.click("Save")
+    expect bo.open_tab("/rules").screen().contains("The office is open on Tuesdays and Fridays.")
+    expect bo.send(Server.news.list(none)).headlines[..2].map(it => it.text)
+      == ["Admin set the office's open weekdays: Tuesday, Friday.", "Cy joined the line."]
+  })
+}
+
+test "the server refuses no weekdays at all, and sees no change in the same ones again" {
+  play(() => {
+    Office { referee, .. } = weekday_office()
+    saved = json.fill_raw(`{"days_to_defend": 5, "time_zone": "UTC", "weekdays": ?}`, [
+      "monday", "tuesday", "wednesday", "thursday", "friday",
+    ])
+    shut = json.fill(
+      `{"choices": {"was": ?, "now": {"days_to_defend": 5, "time_zone": "UTC", "weekdays": []}}}`,
+      saved,
+    )
+    reply = referee.post("/_calls/house_rules/change", shut)
+    expect reply.status() == 400 and reply.contains("at least one open weekday")
+
+    _ = referee.send(opening_on(referee, [
+      :friday, :monday, :tuesday, :wednesday, :thursday, :friday,
+    ]))
+    expect latest_news(referee) == "Cy joined the line."
+  })
+}
+
+test "with two days to defend, a match that's set on Friday is due on Tuesday" {
+  play(() => {
+    Office { ann, bo, .. } = weekday_office(days_to_defend: 2)
+    pass_days(4)
+    play_match(ann, bo, 10, 3)
+    expect title_match(ann).due.day == 9
+  })
+}
+
+test "a match keeps its weekdays, even if its clock restarts, and the next gets the new ones" {
+  play(() => {
+    Office { referee, ann, bo, .. } = weekday_office()
+    pass_days(1)
+    _ = referee.send(opening_on(referee, [:tuesday, :wednesday, :thursday]))
+    expect title_match(ann).due.day == 8
+
+    pass_days(1)
+    bo.send(reporting(bo, 3, 10))
+    ann.send(Server.results.dispute(seen_report(ann)))
+    pass_days(1)
+    referee.send(Server.results.throw_out(seen_report(ann)))
+    expect title_match(ann).due.day == 11
+
+    pass_days(1)
+    ann.send(reporting(ann, 10, 3))
+    bo.send(Server.results.confirm(seen_report(bo)))
+    expect title_match(ann).challenger.name == "Cy" and title_match(ann).due.day == 17
   })
 }

@@ -14,9 +14,15 @@ fn State.set_next_bout(edit self, before: State, now: Moment) {
     return
   }
 
-  (set_on, days) = (@today(now), @house_rules.days_to_defend)
+  (set_on, days, weekdays) = (@today(now), @house_rules.days_to_defend, @house_rules.weekdays)
   @bouts_set += 1
-  @bout = Bout { number: @bouts_set, set_on, days, due: @due_date(set_on, days) }
+  @bout = Bout {
+    number: @bouts_set,
+    set_on,
+    days,
+    weekdays,
+    due: @due_date(set_on, days, weekdays),
+  }
 }
 
 // Call this when the holidays have changed. A date that has passed stays as it is, since the
@@ -24,7 +30,7 @@ fn State.set_next_bout(edit self, before: State, now: Moment) {
 pub fn State.reschedule(edit self, today: Date) {
   bout = copy (@bout else return)
   if today <= bout.due {
-    @bout = Bout { ..bout, due: @due_date(bout.set_on, bout.days) }
+    @bout = Bout { ..bout, due: @due_date(bout.set_on, bout.days, bout.weekdays) }
   }
 }
 
@@ -38,22 +44,30 @@ pub fn State.throw_out_restarts_clock(self) -> Bool {
 
 pub fn State.restart_clock(edit self, today: Date) {
   bout = copy (@bout else return)
-  @bout = Bout { ..bout, set_on: today, due: @due_date(today, bout.days) }
+  @bout = Bout { ..bout, set_on: today, due: @due_date(today, bout.days, bout.weekdays) }
 }
 
-fn State.due_date(self, set_on: Date, days: DaysToDefend) -> Date {
-  claim gives_full_time(@absences(), set_on.day_number(), time.days_between(set_on, result), days)
+fn State.due_date(self, set_on: Date, days: DaysToDefend, weekdays: Weekdays) -> Date {
+  claim gives_full_time(
+    @timetable(weekdays),
+    set_on.day_number(),
+    time.days_between(set_on, result),
+    days,
+  )
 
   var away = List<Span>()
   if @champion_id() is some(id) { away += @holidays_of(id) }
   if @challenger_id() is some(id) { away += @holidays_of(id) }
-  prove every day: Int { calendar.is_free(day, away) == can_play(@absences(), day) }
-  due = calendar.due_date(set_on, days, away)
+  prove every day: Int {
+    calendar.counts(day, weekdays, away) == can_play(@timetable(weekdays), day)
+  }
+
+  due = calendar.due_date(set_on, days, weekdays, away)
   spec start = set_on.day_number()
   proof count_same(
     range_list(1, time.days_between(set_on, due) + 1),
-    n => calendar.is_free(start + n, away),
-    n => can_play(@absences(), start + n),
+    n => calendar.counts(start + n, weekdays, away),
+    n => can_play(@timetable(weekdays), start + n),
   )
   due
 }

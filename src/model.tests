@@ -6,11 +6,13 @@ import server/scenarios { TestClient, kill, start }
 import ./access { BoutAction }
 import ./account { signed_in }
 import ./bouts
-import ./calendar { Span, march }
+import ./calendar { Span, Weekday, march }
 import ./holidays { Absence }
 import ./line
 import ./main { play }
-import ./office { Office, claiming, id_of, pass_days, seen_report, started_office, title_match }
+import ./office {
+  Office, claiming, id_of, opening_on, pass_days, seen_report, started_office, title_match,
+}
 import ./outcomes { Score }
 import ./results
 import ./standings
@@ -28,6 +30,8 @@ data Model {
   champion: Who = :ann,
   line: List<Who> = [:bo, :cy],
   set_on: Int = 0,
+  house_weekdays: List<Weekday> = Weekday.all,
+  match_weekdays: List<Weekday> = Weekday.all,
   report: Word? = none,
   leaves: List<Leave> = [],
   tallies: List<Tally> = [Tally { reigns: 1 }, Tally {}, Tally {}, Tally {}],
@@ -35,11 +39,16 @@ data Model {
 
 fn Model.is_playing(self, who: Who) -> Bool { who == @champion or @line.first() == who }
 
+fn Model.is_playing_day(self, day: Int) -> Bool {
+  @match_weekdays.has(Weekday.all[day % 7])
+    and not @leaves.any(it => @is_playing(it.who) and it.first <= day <= it.last)
+}
+
 fn Model.due(self) -> Int {
   var day = @set_on
   for _ in 0..7 {
     day += 1
-    while @leaves.any(it => @is_playing(it.who) and it.first <= day <= it.last) { day += 1 }
+    while not @is_playing_day(day) { day += 1 }
   }
 
   day
@@ -64,12 +73,14 @@ fn Model.may(self, who: Who, action: BoutAction) -> Bool {
   }
 }
 
-fn Model.take_out(edit self, who: Who) {
-  if @line.first() == who {
-    @set_on = @today
-    @report = none
-  }
+fn Model.set_match(edit self) {
+  @set_on = @today
+  @match_weekdays = @house_weekdays
+  @report = none
+}
 
+fn Model.take_out(edit self, who: Who) {
+  if @line.first() == who { @set_match() }
   @line.retain(other => other != who)
 }
 
@@ -95,6 +106,7 @@ type Step =
   | act(choices: List<(Few, Bool)>)
   | excuse(Who, notice: Few, length: Few)
   | cancel(choice: Few)
+  | toggle(Weekday)
   | pass(days: Few)
   | restart
 
@@ -107,9 +119,9 @@ fn date_of(day: Int) -> Date {
 fn Leave.span(self) -> Span { Span { first: date_of(@first), last: date_of(@last) } }
 
 // Makes the call, which has to work just if the model allows it.
-fn Season.attempt(self, who: Who, call: ExportCall<()>, is_allowed: Bool) -> Bool {
+fn Season.attempt<T: Owned>(self, who: Who, call: ExportCall<T>, is_allowed: Bool) -> Bool {
   if is_allowed {
-    @clients[Int(who)].send(call)
+    _ = @clients[Int(who)].send(call)
   } else {
     expect @clients[Int(who)].send(call) fails e and e.kind is :forbidden | :invalid
   }
@@ -123,7 +135,7 @@ fn Season.take_step(edit self, step: Step) {
     :join(who) => {
       is_allowed = who != @model.champion and not @model.line.has(who)
       if @attempt(who, Server.line.join(), is_allowed) {
-        if @model.line.is_empty() { @model.set_on = today }
+        if @model.line.is_empty() { @model.set_match() }
         @model.line.push(who)
       }
     }
@@ -152,6 +164,12 @@ fn Season.take_step(edit self, step: Step) {
         @model.leaves[at].last = today
         @model.leaves.retain(it => it.first <= it.last)
       }
+    }
+    :toggle(weekday) => {
+      open = Weekday.all.filter(it => @model.house_weekdays.has(it) != (it == weekday))
+      if open.is_empty() { return }
+      call = opening_on(@clients[0], open)
+      if @attempt(:referee, call, is_neutral) { @model.house_weekdays = open }
     }
     :pass(days) => {
       pass_days(days)

@@ -50,6 +50,8 @@ fn describe(db: State, item: NewsItem) -> Text {
       days = rules.days_to_defend.with_noun("day", "days")
       "{actor} set the house rules: {days} to defend, on {rules.time_zone} time."
     }
+    :changed_weekdays(weekdays) =>
+      "{actor} set the office's open weekdays: {weekdays.map(it => Text(it.title)).join(", ")}."
     :gave_role(id, role) => "{actor} made {db.name_of(id)} {with_article(role)}."
     :invited(id, name, role) =>
       "{actor} invited {db.names.get(id) else name} as {with_article(role)}."

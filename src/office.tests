@@ -1,11 +1,13 @@
 // The people and the steps that the scenes share.
-import calls { ExportCall, Seen }
+import calls { Edit, ExportCall, Seen }
 import server/scenarios { TestClient, anonymous, day, move_clock }
 import ./account { joined, signed_in }
 import ./belt
 import ./bouts { ReportedScore, TitleMatch }
-import ./calendar { Span, march }
+import ./calendar { DaysToDefend, Span, Weekdays, march, monday_to_friday }
+import ./house_rules { Choices }
 import ./line
+import ./news
 import ./outcomes { Goals, Score }
 import ./players
 import ./results
@@ -18,8 +20,20 @@ pub fn new_office() -> Office {
 }
 
 // Ann holds the belt from Monday, March 1, 2027. Bo is first in line, and Cy is second.
-pub fn started_office() -> Office {
+pub fn started_office() -> Office { with_first_match(new_office()) }
+
+// The same, but it's open from Monday to Friday. With five days to defend, Bo's match is due on
+// March 8.
+pub fn weekday_office(days_to_defend: DaysToDefend = 5, time_zone: Text = "UTC") -> Office {
   office = new_office()
+  choices = Choices { days_to_defend, time_zone, weekdays: monday_to_friday }
+  _ = office.referee.send(
+    Server.house_rules.change(Edit.of(house_choices(office.referee), choices))
+  )
+  with_first_match(office)
+}
+
+fn with_first_match(take office: Office) -> Office {
   office.referee.send(Server.belt.name_first_champion(id_of(office.ann)))
   office.bo.send(Server.line.join())
   office.cy.send(Server.line.join())
@@ -50,6 +64,19 @@ pub fn office_with_history() -> Office {
   play_match(ann, bo, 10, 2)
   pass_days(1)
   office
+}
+
+pub fn house_choices(client: TestClient) -> Choices {
+  client.send(Server.house_rules.show()).choices
+}
+
+pub fn opening_on(client: TestClient, weekdays: Weekdays) -> ExportCall<Choices> {
+  saved = house_choices(client)
+  Server.house_rules.change(Edit.of(saved, Choices { ..saved, weekdays }))
+}
+
+pub fn latest_news(client: TestClient) -> Text {
+  client.send(Server.news.list(none)).headlines[0].text
 }
 
 pub fn names_in_line(client: TestClient) -> List<Text> {

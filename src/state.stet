@@ -13,7 +13,7 @@ import server/members
 import server/private_rows { Private }
 import server/saved_state { Tx }
 import server/store
-import ./calendar { DaysToDefend, Span }
+import ./calendar { DaysToDefend, Span, Weekdays }
 import ./notices
 import ./outcomes { Outcome, Score }
 import ./roles { Role }
@@ -27,10 +27,17 @@ pub type UserName = Text
 // gap between two reigns, or a second champion.
 pub data Reign { champion_id: Text, began: Date }
 
-// The match that the champion owes to whoever is first in line. It keeps the number of days that
-// the house rules gave when it was set. They count from `set_on`, which moves if the clock
-// restarts.
-pub data Bout { number: Int, set_on: Date, days: DaysToDefend, due: Date, report: Report? = none }
+// The match that the champion owes to whoever is first in line. It keeps the number of days and the
+// weekdays that the house rules gave when it was set. They count from `set_on`, which moves if the
+// clock restarts.
+pub data Bout {
+  number: Int,
+  set_on: Date,
+  days: DaysToDefend,
+  due: Date,
+  report: Report? = none,
+  weekdays: Weekdays = calendar.all_week,
+}
 
 // A score that one player has given, and that doesn't count yet.
 pub data Report { score: Score, reporter_id: Text, made_on: Date, is_disputed: Bool = false }
@@ -42,7 +49,11 @@ pub data Holiday { days: Span, referee_id: Text }
 pub type Reason = Text where it.char_count() <= 200, "Keep the note to 200 characters."
 pub data HolidayRequest { days: Span, reason: Reason, is_declined: Bool = false }
 
-pub data HouseRules { days_to_defend: DaysToDefend = 7, time_zone: Text = "UTC" }
+pub data HouseRules {
+  days_to_defend: DaysToDefend = 7,
+  time_zone: Text = "UTC",
+  weekdays: Weekdays = calendar.all_week,
+}
 
 pub type Event =
   | named(player_id: Text)
@@ -58,6 +69,7 @@ pub type Event =
   | changed_rules(HouseRules)
   | gave_role(player_id: Text, role: Role)
   | invited(player_id: Text, name: Text, role: Role)  // The name outlasts a withdrawn invitation.
+  | changed_weekdays(Weekdays)
 
 pub data NewsItem { at: Moment, actor_id: Text, event: Event }
 

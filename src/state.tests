@@ -343,6 +343,34 @@ test "a new match gets just the house's number of days" {
   expect not bouts_start_afresh(sample(), after, saved_state.fake_tx("bo", march(5).start_of_day()))
 }
 
+test "a match keeps its weekdays, even when its clock restarts, and a new one gets the house's" {
+  expect broken_rule(sample_with(report_by("bo", upset)), "ref", day: 11, db => {
+    if each(true, false) { throw_out_and_restart(edit db, 11) }
+    if edit db.bout is some(bout) { bout.weekdays = [:monday] }
+  }).contains("afresh")
+
+  tx = saved_state.fake_tx("bo", march(5).start_of_day())
+  var after = sample()
+  after.line = ["cy", "di"]
+  after.set_next_bout(sample(), tx.now)
+  after.house_rules.weekdays = [:monday]
+  expect not bouts_start_afresh(sample(), after, tx)
+}
+
+test "a due date can't count a closed weekday, or fall on one" {
+  var db = sample()
+  day = each(9..=14)
+  db.bout = Bout {
+    number: 1,
+    set_on: march(2),
+    days: 8,
+    weekdays: calendar.monday_to_friday,
+    due: march(day),
+  }
+
+  expect db.has_true_due_date() == (day == 12)
+}
+
 test "only one due date fits the two players' holidays" {
   (player_id, right_day) = each(("ann", 11), ("bo", 11), ("cy", 9))
   day = each(8..=12)

@@ -10,7 +10,8 @@ MAX_SECONDS = 2  # Each takes a few hundredths.
 
 DAYS = {"first": "9000-03-01", "last": "9000-03-02"}
 ABSENCE = {"player_id": LONG, "days": DAYS}
-RULES = {"days_to_defend": 7, "time_zone": "UTC"}
+WEEK = ["monday", "tuesday", "wednesday", "thursday", "friday", "saturday", "sunday"]
+RULES = {"days_to_defend": 7, "time_zone": "UTC", "weekdays": WEEK}
 NEWCOMER = {"name": "Ann", "email": "ann@example.com"}
 
 # Every export that takes text, with the status that it should get.
@@ -28,6 +29,7 @@ CALLS = [
     ("holidays/end", {"seen": ABSENCE}, 404),
     ("holidays/excuse", ABSENCE, 400),
     ("house_rules/change", {"choices": {"was": RULES, "now": {**RULES, "time_zone": LONG}}}, 400),
+    ("house_rules/change", {"choices": {"was": RULES, "now": {**RULES, "weekdays": ["sunday"] * 190_000}}}, 200),
     ("house_rules/find_time_zones", {"words": LONG}, 200),
     ("line/remove", {"player_id": LONG}, 403),
     ("news/list", {"before": LONG}, 200),

@@ -1,8 +1,10 @@
 // How the championship works, and the referee's form for changing that.
 import editing { Draft }
 import icons { Icon }
+import locale
 import widgets/combobox { Option }
 import widgets/toasts
+import ../../src/calendar { Weekday }
 import ../../src/house_rules { Choices }
 import ./layout { Field, Shell }
 
@@ -12,12 +14,16 @@ view RulesScreen() at "/rules" in Shell {
   <title>"House rules"</title>
   <h1>"House rules"</h1>
   <div class="ringside">
-    <RuleList days={@book.choices.days_to_defend} zone={@book.choices.time_zone else ""}/>
+    <RuleList
+      days={@book.choices.days_to_defend}
+      zone={@book.choices.time_zone else ""}
+      weekdays={@book.choices.weekdays}
+    />
     if @book.may_change { <RulesForm choices={@book.choices}/> }
   </div>
 }
 
-view RuleList(days: Int, zone: Str) {
+view RuleList(days: Int, zone: Str, weekdays: List<Weekday>) {
   <ul class="list">
     <Rule title="Beat the champion, and the belt is yours">
       view icon() { <Icon name={icons.crown}/> }
@@ -31,9 +37,13 @@ view RuleList(days: Int, zone: Str) {
       view icon() { <Icon name={icons.list_end}/> }
       "A beaten player is out of the line, and can join it again whenever they like."
     </Rule>
-    <Rule title="Defend it within {days.with_noun("day", "days")}, or lose it">
+    <Rule title="Defend it within {days.with_noun("playing day", "playing days")}, or lose it">
       view icon() { <Icon name={icons.alarm_clock}/> }
       "The count starts the day after a challenger reaches the front. When the due date ends, at midnight {zone} time, they may claim the belt by forfeit, unless a report that was made in time stands in their way. If the challenger made it in time and a referee throws it out, the count starts again."
+    </Rule>
+    <Rule title="Only playing days count">
+      view icon() { <Icon name={icons.calendar_days}/> }
+      "A playing day is one on which the office is open and neither player is excused. The office is open {open_days(weekdays)}. A match keeps the weekdays that it was set with."
     </Rule>
     <Rule title="Holidays stop the clock">
       view icon() { <Icon name={icons.tree_palm}/> }
@@ -44,6 +54,11 @@ view RuleList(days: Int, zone: Str) {
       "A referee who holds the belt, or is first in line, leaves the decisions to another. Nor can they lower anyone's role, or disable a referee."
     </Rule>
   </ul>
+}
+
+fn open_days(weekdays: [Weekday]) -> Text {
+  if weekdays.size == Weekday.all.size { return "every day of the week" }
+  "on {locale.list(weekdays.map(it => "{it.title}s"))}"
 }
 
 view Rule(title: Str, icon: view(), children: view()) {
@@ -69,6 +84,15 @@ view RulesForm(choices: Choices) {
   >
     <h2>"Referee's settings"</h2>
     <Field label="Days to defend" inputmode="numeric" value={edit @draft.days_to_defend} required/>
+    <fieldset class="weekdays">
+      <legend>"The office is open on"</legend>
+      for weekday in Weekday.all {
+        <label>
+          <input type="checkbox" value={weekday.name} checked={edit @draft.weekdays}/>
+          {weekday.title}
+        </label>
+      }
+    </fieldset>
     <label>
       "The office's time zone"
       <combobox.SelectField
@@ -79,7 +103,7 @@ view RulesForm(choices: Choices) {
         required
       />
     </label>
-    <p class="muted">"A match that's already set keeps its due date."</p>
+    <p class="muted">"A match that's already set keeps its due date and its weekdays."</p>
     <button class="primary">"Save"</button>
   </form>
 }

@@ -9,24 +9,24 @@ fn has_same_contenders(before: State, after: State) -> Bool {
   before.champion_id() == after.champion_id() and before.line.first() == after.line.first()
 }
 
-fn has_same_terms(a: Bout?, b: Bout?) -> Bool {
-  a?.number == b?.number and a?.set_on == b?.set_on and a?.days == b?.days
+fn is_same_match(a: Bout?, b: Bout?) -> Bool {
+  a?.number == b?.number and a?.days == b?.days and a?.weekdays == b?.weekdays
 }
+
+fn has_same_terms(a: Bout?, b: Bout?) -> Bool { is_same_match(a, b) and a?.set_on == b?.set_on }
 
 // A match lasts until one of its players is replaced, and the next one inherits nothing from it.
 // No number is used twice, or a call for an earlier match could decide a later one.
 fn bouts_start_afresh(before: State, after: State, tx: Tx) -> Bool {
   if after.bouts_set < before.bouts_set { return false }
-  if is_restart(before, after, tx) {
-    return before.bout?.number == after.bout?.number and before.bout?.days == after.bout?.days
-  }
-
+  if is_restart(before, after, tx) { return is_same_match(before.bout, after.bout) }
   if has_same_contenders(before, after) { return has_same_terms(before.bout, after.bout) }
   bout = after.bout else return true
   before.bouts_set < bout.number <= after.bouts_set
     and bout.report is none
     and bout.set_on == after.today(tx.now)
     and bout.days == after.house_rules.days_to_defend
+    and bout.weekdays == after.house_rules.weekdays
     and time.days_between(bout.set_on, bout.due) >= after.house_rules.days_to_defend
 }
 

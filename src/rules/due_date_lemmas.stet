@@ -1,23 +1,23 @@
 // Why the due date's rules hold when holidays come and go. None of this runs.
 part of state
 
-spec fn has_same_past(a: Absences, b: Absences, today: Int) -> Bool {
+spec fn has_same_past(a: Timetable, b: Timetable, today: Int) -> Bool {
   every day: Int { day >= today or can_play(a, day) == can_play(b, day) }
 }
 
-proof fn only_one_wait(absences: Absences, start: Int, a: Int, b: Int, days: Int) {
-  claim if gives_full_time(absences, start, a, days)
-      and gives_full_time(absences, start, b, days)
+proof fn only_one_wait(timetable: Timetable, start: Int, a: Int, b: Int, days: Int) {
+  claim if gives_full_time(timetable, start, a, days)
+      and gives_full_time(timetable, start, b, days)
       and days > 0 {
     a == b
   }
 
-  playing_days_grow(absences, start, min(a, b), max(a, b))
+  playing_days_grow(timetable, start, min(a, b), max(a, b))
 }
 
-proof fn playing_days_grow(absences: Absences, start: Int, shorter: Int, longer: Int) {
-  claim if 0 <= shorter < longer and can_play(absences, start + longer) {
-    playing_days(absences, start, shorter) < playing_days(absences, start, longer)
+proof fn playing_days_grow(timetable: Timetable, start: Int, shorter: Int, longer: Int) {
+  claim if 0 <= shorter < longer and can_play(timetable, start + longer) {
+    playing_days(timetable, start, shorter) < playing_days(timetable, start, longer)
   }
 
   if 0 <= shorter < longer {
@@ -25,13 +25,20 @@ proof fn playing_days_grow(absences: Absences, start: Int, shorter: Int, longer:
     count_join(
       range_list(1, shorter + 1),
       range_list(shorter + 1, longer + 1),
-      n => can_play(absences, start + n),
+      n => can_play(timetable, start + n),
     )
   }
 }
 
 // A due date that has passed depends only on days that have passed.
-proof fn passed_date_stays(a: Absences, b: Absences, today: Int, start: Int, wait: Int, days: Int) {
+proof fn passed_date_stays(
+  a: Timetable,
+  b: Timetable,
+  today: Int,
+  start: Int,
+  wait: Int,
+  days: Int,
+) {
   require has_same_past(a, b, today)
   claim if start + wait < today {
     gives_full_time(a, start, wait, days) == gives_full_time(b, start, wait, days)
@@ -63,7 +70,8 @@ pub proof fn rescheduling_is_fair(before: State, after: State, today: Date) {
   claim keeps_due_date_fair(before, after, today)
 
   if before.bout is some(earlier) and after.bout is some(later) {
-    (a, b, start) = (before.absences(), after.absences(), earlier.set_on.day_number())
+    (a, b) = (before.timetable(earlier.weekdays), after.timetable(later.weekdays))
+    start = earlier.set_on.day_number()
     old_wait = time.days_between(earlier.set_on, earlier.due)
     new_wait = time.days_between(earlier.set_on, later.due)
     passed_date_stays(a, b, today.day_number(), start, old_wait, earlier.days)

@@ -4,10 +4,20 @@ part of state
 type HolidayTable = store.Table<(Text, Date), Holiday>
 
 // All that decides which days count toward a due date.
-spec data Absences { holidays: HolidayTable, champion_id: Text?, challenger_id: Text? }
+spec data Timetable {
+  weekdays: Weekdays,
+  holidays: HolidayTable,
+  champion_id: Text?,
+  challenger_id: Text?,
+}
 
-spec fn State.absences(self) -> Absences {
-  Absences { holidays: @holidays, champion_id: @champion_id(), challenger_id: @challenger_id() }
+spec fn State.timetable(self, weekdays: Weekdays) -> Timetable {
+  Timetable {
+    weekdays,
+    holidays: @holidays,
+    champion_id: @champion_id(),
+    challenger_id: @challenger_id(),
+  }
 }
 
 spec fn excuses(row: Holiday?, day: Int) -> Bool {
@@ -18,26 +28,29 @@ spec fn is_away(holidays: HolidayTable, player_id: Str, day: Int) -> Bool {
   any key: (Text, Date) { key.0 == player_id and excuses(holidays.row(key), day) }
 }
 
-spec fn can_play(absences: Absences, day: Int) -> Bool {
-  not (absences.champion_id is some(holder) and is_away(absences.holidays, holder, day))
-    and not (absences.challenger_id is some(rival) and is_away(absences.holidays, rival, day))
+spec fn can_play(timetable: Timetable, day: Int) -> Bool {
+  calendar.is_open(day, timetable.weekdays)
+    and not (timetable.champion_id is some(holder) and is_away(timetable.holidays, holder, day))
+    and not (timetable.challenger_id is some(rival) and is_away(timetable.holidays, rival, day))
 }
 
-spec fn playing_days(absences: Absences, start: Int, wait: Int) -> Int {
-  range_list(1, wait + 1).count(n => can_play(absences, start + n))
+spec fn playing_days(timetable: Timetable, start: Int, wait: Int) -> Int {
+  range_list(1, wait + 1).count(n => can_play(timetable, start + n))
 }
 
-// The wait has exactly that many days on which neither player is away, and it ends on one of them.
-spec fn gives_full_time(absences: Absences, start: Int, wait: Int, days: Int) -> Bool {
+// The wait has exactly that many playing days, and it ends on one of them.
+spec fn gives_full_time(timetable: Timetable, start: Int, wait: Int, days: Int) -> Bool {
   opaque
 
-  playing_days(absences, start, wait) == days and can_play(absences, start + wait) and wait >= days
+  playing_days(timetable, start, wait) == days
+    and can_play(timetable, start + wait)
+    and wait >= days
 }
 
 spec fn State.is_due_truly(self) -> Bool {
   bout = @bout else return true
   wait = time.days_between(bout.set_on, bout.due)
-  gives_full_time(@absences(), bout.set_on.day_number(), wait, bout.days)
+  gives_full_time(@timetable(bout.weekdays), bout.set_on.day_number(), wait, bout.days)
 }
 
 // This is `is_due_truly` in a form that can run.
@@ -45,11 +58,11 @@ fn State.has_true_due_date(self) -> Bool {
   claim result == @is_due_truly()
 
   bout = @bout else return true
-  counted = @due_date(bout.set_on, bout.days)
+  counted = @due_date(bout.set_on, bout.days, bout.weekdays)
   spec start = bout.set_on.day_number()
   spec saved_wait = time.days_between(bout.set_on, bout.due)
   spec counted_wait = time.days_between(bout.set_on, counted)
-  proof only_one_wait(@absences(), start, saved_wait, counted_wait, bout.days)
+  proof only_one_wait(@timetable(bout.weekdays), start, saved_wait, counted_wait, bout.days)
   bout.due == counted
 }
 

@@ -9,7 +9,7 @@ import ./holidays
 import ./line
 import ./main { play }
 import ./office {
-  Office, id_of, in_march, play_match, reporting, started_office, try_each_match_call,
+  Office, closing, id_of, in_march, play_match, reporting, started_office, try_each_match_call,
 }
 import ./people { invited }
 import ./requests
@@ -23,6 +23,7 @@ test "each route keeps users apart" with scenarios {
     :shared("/_calls/reset/*"),
     :shared("/_calls/belt/*"),
     :shared("/_calls/bouts/*"),
+    :shared("/_calls/closures/*"),
     :shared("/_calls/history/*"),
     :shared("/_calls/holidays/*"),
     :shared("/_calls/house_rules/*"),
@@ -91,6 +92,7 @@ fn set_up_rivals(name: Str) -> Customer {
   second.send(Server.line.join())
   if admin.send(Server.bouts.current()) is none {
     admin.send(Server.belt.name_first_champion(id_of(first)))
+    admin.send(closing(4, 5))
     play_match(first, second, 3, 10)
     first.send(Server.line.join())
     first.send(reporting(first, 10, 5))

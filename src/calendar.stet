@@ -24,7 +24,7 @@ pub const all_week: Weekdays = [
 // Days are numbered from January 1, 1970, which was a Thursday.
 fn weekday_on(day: Int) -> Weekday { Weekday.all[(day + 3).floor_mod(7)] }
 
-// The days of a holiday, including its first and its last.
+// The days of a holiday or a closure, including its first and its last.
 pub data Span { first: Date, last: Date }
   where 0 <= time.days_between(first, last) < 60, "A holiday lasts from 1 to 60 days."
 

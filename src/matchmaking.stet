@@ -25,8 +25,8 @@ fn State.set_next_bout(edit self, before: State, now: Moment) {
   }
 }
 
-// Call this when the holidays have changed. A date that has passed stays as it is, since the
-// challenger has earned their forfeit.
+// Call this when the holidays or the closures have changed. A date that has passed stays as it is,
+// since the challenger has earned their forfeit.
 pub fn State.reschedule(edit self, today: Date) {
   bout = copy (@bout else return)
   if today <= bout.due {
@@ -55,21 +55,33 @@ fn State.due_date(self, set_on: Date, days: DaysToDefend, weekdays: Weekdays) ->
     days,
   )
 
-  var away = List<Span>()
-  if @champion_id() is some(id) { away += @holidays_of(id) }
-  if @challenger_id() is some(id) { away += @holidays_of(id) }
+  days_off = @days_off()
   prove every day: Int {
-    calendar.counts(day, weekdays, away) == can_play(@timetable(weekdays), day)
+    calendar.counts(day, weekdays, days_off) == can_play(@timetable(weekdays), day)
   }
 
-  due = calendar.due_date(set_on, days, weekdays, away)
+  due = calendar.due_date(set_on, days, weekdays, days_off)
   spec start = set_on.day_number()
   proof count_same(
     range_list(1, time.days_between(set_on, due) + 1),
-    n => calendar.counts(start + n, weekdays, away),
+    n => calendar.counts(start + n, weekdays, days_off),
     n => can_play(@timetable(weekdays), start + n),
   )
   due
+}
+
+// The days that are closed, or that either player is excused for.
+fn State.days_off(self) -> List<Span> {
+  var spans = @closed_days()
+  if @champion_id() is some(id) { spans += @holidays_of(id) }
+  if @challenger_id() is some(id) { spans += @holidays_of(id) }
+  spans
+}
+
+pub fn State.closed_days(self) -> List<Span> {
+  claim every day: Int { calendar.is_free(day, result) != is_closed(@closures, day) }
+
+  @closures.all().to_list().map(row => row.1.days)
 }
 
 pub fn State.holidays_of(self, player_id: Str) -> List<Span> {

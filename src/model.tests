@@ -7,6 +7,7 @@ import ./access { BoutAction }
 import ./account { signed_in }
 import ./bouts
 import ./calendar { Span, Weekday, march }
+import ./closures { Shutdown }
 import ./holidays { Absence }
 import ./line
 import ./main { play }
@@ -22,6 +23,7 @@ type Few = Int where 0 <= it <= 8
 
 data Word { reporter: Who, winner: Who, day: Int, is_disputed: Bool = false }
 data Leave { who: Who, first: Int, last: Int }
+data Shut { first: Int, last: Int }
 data Tally { days: Int = 0, reigns: Int = 0, defenses: Int = 0, wins: Int = 0, losses: Int = 0 }
 
 // It begins as started_office does. Day 0 is March 1.
@@ -34,6 +36,7 @@ data Model {
   match_weekdays: List<Weekday> = Weekday.all,
   report: Word? = none,
   leaves: List<Leave> = [],
+  shuts: List<Shut> = [],
   tallies: List<Tally> = [Tally { reigns: 1 }, Tally {}, Tally {}, Tally {}],
 }
 
@@ -41,6 +44,7 @@ fn Model.is_playing(self, who: Who) -> Bool { who == @champion or @line.first() 
 
 fn Model.is_playing_day(self, day: Int) -> Bool {
   @match_weekdays.has(Weekday.all[day % 7])
+    and not @shuts.any(it => it.first <= day <= it.last)
     and not @leaves.any(it => @is_playing(it.who) and it.first <= day <= it.last)
 }
 
@@ -106,6 +110,8 @@ type Step =
   | act(choices: List<(Few, Bool)>)
   | excuse(Who, notice: Few, length: Few)
   | cancel(choice: Few)
+  | close(notice: Few, length: Few)
+  | reopen(choice: Few)
   | toggle(Weekday)
   | pass(days: Few)
   | restart
@@ -117,6 +123,10 @@ fn date_of(day: Int) -> Date {
 }
 
 fn Leave.span(self) -> Span { Span { first: date_of(@first), last: date_of(@last) } }
+
+fn Shut.shutdown(self) -> Shutdown {
+  Shutdown { name: "Shut", first: date_of(@first), last: date_of(@last) }
+}
 
 // Makes the call, which has to work just if the model allows it.
 fn Season.attempt<T: Owned>(self, who: Who, call: ExportCall<T>, is_allowed: Bool) -> Bool {
@@ -163,6 +173,23 @@ fn Season.take_step(edit self, step: Step) {
       if @attempt(:referee, Server.holidays.end(seen), is_neutral and leave.last > today) {
         @model.leaves[at].last = today
         @model.leaves.retain(it => it.first <= it.last)
+      }
+    }
+    :close(notice, length) => {
+      shut = Shut { first: today + notice - 1, last: today + notice - 1 + length }
+      overlaps = @model.shuts.any(it => it.first <= shut.last and shut.first <= it.last)
+      is_allowed = is_neutral and shut.first >= today and not overlaps
+      if @attempt(:referee, Server.closures.close(shut.shutdown()), is_allowed) {
+        @model.shuts.push(shut)
+      }
+    }
+    :reopen(choice) => if not @model.shuts.is_empty() {
+      at = choice % @model.shuts.size
+      shut = copy @model.shuts[at]
+      call = Server.closures.end(Seen.of(shut.shutdown()))
+      if @attempt(:referee, call, is_neutral and shut.last > today) {
+        @model.shuts[at].last = today
+        @model.shuts.retain(it => it.first <= it.last)
       }
     }
     :toggle(weekday) => {

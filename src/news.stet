@@ -1,5 +1,6 @@
 // A record of who did what, which everyone can read. It's what keeps the referees honest.
 import server/backend { Tx, User }
+import ./notices
 import ./outcomes { Outcome }
 import ./roles { Role }
 import ./state { Event, NewsItem, State }
@@ -52,6 +53,9 @@ fn describe(db: State, item: NewsItem) -> Text {
     }
     :changed_weekdays(weekdays) =>
       "{actor} set the office's open weekdays: {weekdays.map(it => Text(it.title)).join(", ")}."
+    :closed(closure) =>
+      "{actor} closed the office for “{closure.name}”: {notices.spelled_out_days(closure.days)}."
+    :ended_closure(name) => "{actor} canceled what was left of the closure for “{name}”."
     :gave_role(id, role) => "{actor} made {db.name_of(id)} {with_article(role)}."
     :invited(id, name, role) =>
       "{actor} invited {db.names.get(id) else name} as {with_article(role)}."

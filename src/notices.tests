@@ -6,8 +6,8 @@ import ./holidays { Absence }
 import ./line
 import ./main { play }
 import ./office {
-  Office, id_of, in_march, pass_days, play_match, reporting, seen_report, started_office,
-  title_match,
+  Office, closing, reopening, weekday_office, id_of, in_march, pass_days, play_match, reporting,
+  seen_report, started_office, title_match,
 }
 import ./outcomes { Score }
 import ./requests
@@ -75,6 +75,18 @@ test "both players hear when their due date moves" {
     text = "Ann defends the belt against Bo by the end of Wednesday, March 10."
     expect mail_from(() => referee.send(Server.holidays.excuse(id_of(ann), in_march(3, 4))))
       == ["ann: {text}", "bo: {text}"]
+  })
+}
+
+test "both players hear when a closure, or canceling it, moves their due date" {
+  play(() => {
+    referee = weekday_office().referee
+    for (call, day) in [(closing(4, 9), "Friday, March 12"), (reopening(4, 9), "Monday, March 8")] {
+      text = "Ann defends the belt against Bo by the end of {day}."
+      expect mail_from(() => referee.send(call)) == ["ann: {text}", "bo: {text}"]
+    }
+
+    expect mail_from(() => referee.send(closing(6, 7))) == []
   })
 }
 

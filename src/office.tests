@@ -5,6 +5,7 @@ import ./account { joined, signed_in }
 import ./belt
 import ./bouts { ReportedScore, TitleMatch }
 import ./calendar { DaysToDefend, Span, Weekdays, march, monday_to_friday }
+import ./closures { Shutdown }
 import ./house_rules { Choices }
 import ./line
 import ./news
@@ -134,6 +135,18 @@ pub fn try_each_match_call(challenger: TestClient) {
 }
 
 pub fn in_march(first: Int, last: Int) -> Span { Span { first: march(first), last: march(last) } }
+
+pub fn office_move(first: Int, last: Int) -> Shutdown {
+  Shutdown { name: "Office move", first: march(first), last: march(last) }
+}
+
+pub fn closing(first: Int, last: Int) -> ExportCall<()> {
+  Server.closures.close(office_move(first, last))
+}
+
+pub fn reopening(first: Int, last: Int) -> ExportCall<()> {
+  Server.closures.end(Seen.of(office_move(first, last)))
+}
 
 pub fn pass_days(days: Int) { move_clock(day * days) }
 

@@ -5,6 +5,7 @@ import ./account
 import ./account_mail
 import ./belt
 import ./bouts
+import ./closures
 import ./history
 import ./holidays
 import ./house_rules
@@ -31,6 +32,7 @@ pub fn add(edit router: backend.Router) {
   account.add_routes(edit router)
   belt.add_routes(edit router)
   bouts.add_routes(edit router)
+  closures.add_routes(edit router)
   history.add_routes(edit router)
   holidays.add_routes(edit router)
   house_rules.add_routes(edit router)

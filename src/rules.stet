@@ -26,6 +26,7 @@ pub State is saved_state.Stored {
       bouts_set: _,
       house_rules: _,
       holidays: _,
+      closures: _,
       requests: _,
       news: _,
     } = after
@@ -79,6 +80,9 @@ pub State is saved_state.Stored {
 
     excuses = tx.keeps_rule("holidays are excused beforehand", holidays_are_fair(before, after, tx))
     proved require excuses
+
+    closing = tx.keeps_rule("closures are set beforehand", closures_are_fair(before, after, tx))
+    proved require closing
 
     asking = tx.keeps_rule("a request is its player's own", requests_are_own(before, after, tx))
     proved require asking

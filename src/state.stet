@@ -46,6 +46,12 @@ pub data Result { challenger_id: Text, decided_on: Date, outcome: Outcome }
 
 pub data Holiday { days: Span, referee_id: Text }
 
+pub type ClosureName = Text
+  where not it.is_blank() and it.char_count() <= 60, "Enter a name of up to 60 characters."
+
+// Days on which the whole office is shut.
+pub data Closure { name: ClosureName, days: Span }
+
 pub type Reason = Text where it.char_count() <= 200, "Keep the note to 200 characters."
 pub data HolidayRequest { days: Span, reason: Reason, is_declined: Bool = false }
 
@@ -70,6 +76,8 @@ pub type Event =
   | gave_role(player_id: Text, role: Role)
   | invited(player_id: Text, name: Text, role: Role)  // The name outlasts a withdrawn invitation.
   | changed_weekdays(Weekdays)
+  | closed(Closure)
+  | ended_closure(name: Text)
 
 pub data NewsItem { at: Moment, actor_id: Text, event: Event }
 
@@ -85,6 +93,7 @@ pub type State {
   bouts_set: Int = 0,
   pub house_rules: HouseRules = HouseRules {},
   pub holidays: store.Table<(Text, Date), Holiday> = store.Table(),  // by player and first day
+  pub closures: store.Table<Date, Closure> = store.Table(),  // by first day
   pub requests: store.Table<Text, Private<HolidayRequest>> = store.Table(),  // by player
   pub news: store.Table<Int, NewsItem> = store.Table(),  // numbered from 1
 }

@@ -436,11 +436,54 @@ test "a holiday is saved under its first day, and in the name of the referee who
     .contains("holidays")
 }
 
+fn put_closure(edit db: State, first: Int, last: Int = 25, name: ClosureName = "Move") {
+  db.closures.put(march(first), Closure {
+    name,
+    days: Span { first: march(first), last: march(last) },
+  })
+}
+
+test "a closure is a referee's, and can't be backdated, misfiled or laid over another" {
+  var before = sample()
+  put_closure(edit before, 12, last: 14)
+  expect broken_rule(before, "ref", db => put_closure(edit db, 15)) == ""
+  (user_id, first, last) = each(("cy", 15, 16), ("ref", 4, 5), ("ref", 14, 15), ("ref", 11, 12))
+  expect broken_rule(before, user_id, db => put_closure(edit db, first, last)).contains("closures")
+
+  stray = Closure { name: "Move", days: Span { first: march(20), last: march(21) } }
+  expect broken_rule(before, "ref", db => db.closures.put(march(19), stray)).contains("closures")
+}
+
+test "a closure keeps its name and the days that have begun, and gains none" {
+  var before = sample()
+  put_closure(edit before, 12, last: 14)
+  expect broken_rule(before, "ref", day: 11, db => db.closures.remove(march(12))) == ""
+  expect broken_rule(before, "ref", day: each(12, 15), db => db.closures.remove(march(12)))
+    .contains("closures")
+
+  expect broken_rule(before, "ref", day: 13, db => put_closure(edit db, 12, last: 13)) == ""
+  (last, name) = each((12, "Move"), (15, "Move"), (14, "Party"))
+  expect broken_rule(before, "ref", day: 13, db => put_closure(edit db, 12, last, name))
+    .contains("closures")
+}
+
+test "a closure has to move the due date, by just its days" {
+  day = each(9..=12)
+  rule = broken_rule(sample(), "ref", db => {
+    put_closure(edit db, 6, last: 7)
+    set_due(edit db, day)
+  })
+
+  expect rule == if day == 11 { "" } else { "a match is due when its days have been counted" }
+}
+
 test "a referee in the title match has none of a referee's powers" {
   var before = sample()
   if each(true, false) { put_reign(edit before, 1, "ref", 2) } else { before.line[0] = "ref" }
   expect broken_rule(before, "ref", postpone).contains("due date")
   expect broken_rule(before, "ref", db => put_holiday(edit db, "cy", 5)).contains("holidays")
+  expect broken_rule(before, "ref", db => put_closure(edit db, 15)).contains("closures")
+  expect broken_rule(before, "ref", db => db.house_rules.weekdays = [:monday]).contains("house")
   expect broken_rule(before, "ref", db => db.line.truncate(2)).contains("pushed out")
 }
 
@@ -481,11 +524,12 @@ test "a change to a request touches nothing that others can read, unless it's ap
       }))
     }
 
-    match each(0..5) {
+    match each(0..6) {
       0 => db.news.insert(1, item)
       1 => db.names.put("cy", "Cy, who is staying")
       2 => db.line.truncate(2)
       3 => db.house_rules.days_to_defend = 8
+      4 => put_closure(edit db, 15)
       else => put_holiday(edit db, "di", 8, last: 9)
     }
   }) == "a request leaves no trace"

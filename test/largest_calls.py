@@ -26,6 +26,8 @@ CALLS = [
     ("account/sign_in", {**ADMIN, "email": LONG}, 400),
     ("account/sign_in", {**ADMIN, "password": LONG}, 400),
     ("belt/name_first_champion", {"player_id": LONG}, 400),
+    ("closures/close", {"shutdown": {**DAYS, "name": LONG}}, 400),
+    ("closures/end", {"seen": {**DAYS, "name": LONG}}, 400),
     ("holidays/end", {"seen": ABSENCE}, 404),
     ("holidays/excuse", ABSENCE, 400),
     ("house_rules/change", {"choices": {"was": RULES, "now": {**RULES, "time_zone": LONG}}}, 400),

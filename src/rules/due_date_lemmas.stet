@@ -1,4 +1,4 @@
-// Why the due date's rules hold when holidays come and go. None of this runs.
+// Why the due date's rules hold when holidays and closures come and go. None of this runs.
 part of state
 
 spec fn has_same_past(a: Timetable, b: Timetable, today: Int) -> Bool {
@@ -49,14 +49,22 @@ proof fn passed_date_stays(
   }
 }
 
-// If the holidays change only from today on, neither the old due date nor the new one can have
+// If the days off change only from today on, neither the old due date nor the new one can have
 // passed unless they're the same.
 pub proof fn rescheduling_is_fair(before: State, after: State, today: Date) {
   require has_same_contenders(before, after)
   require every key: (Text, Date) {
     every day: Int {
       day >= today.day_number()
-        or excuses(before.holidays.row(key), day) == excuses(after.holidays.row(key), day)
+        or covers(before.holidays.row(key)?.days, day) == covers(after.holidays.row(key)?.days, day)
+    }
+  }
+
+  require every first: Date {
+    every day: Int {
+      day >= today.day_number()
+        or covers(before.closures.row(first)?.days, day)
+          == covers(after.closures.row(first)?.days, day)
     }
   }
 

@@ -2,10 +2,12 @@
 part of state
 
 type HolidayTable = store.Table<(Text, Date), Holiday>
+type ClosureTable = store.Table<Date, Closure>
 
 // All that decides which days count toward a due date.
 spec data Timetable {
   weekdays: Weekdays,
+  closures: ClosureTable,
   holidays: HolidayTable,
   champion_id: Text?,
   challenger_id: Text?,
@@ -14,22 +16,28 @@ spec data Timetable {
 spec fn State.timetable(self, weekdays: Weekdays) -> Timetable {
   Timetable {
     weekdays,
+    closures: @closures,
     holidays: @holidays,
     champion_id: @champion_id(),
     challenger_id: @challenger_id(),
   }
 }
 
-spec fn excuses(row: Holiday?, day: Int) -> Bool {
-  row?.days is some(span) and span.first.day_number() <= day <= span.last.day_number()
+spec fn covers(days: Span?, day: Int) -> Bool {
+  days is some(span) and span.first.day_number() <= day <= span.last.day_number()
 }
 
 spec fn is_away(holidays: HolidayTable, player_id: Str, day: Int) -> Bool {
-  any key: (Text, Date) { key.0 == player_id and excuses(holidays.row(key), day) }
+  any key: (Text, Date) { key.0 == player_id and covers(holidays.row(key)?.days, day) }
+}
+
+spec fn is_closed(closures: ClosureTable, day: Int) -> Bool {
+  any first: Date { covers(closures.row(first)?.days, day) }
 }
 
 spec fn can_play(timetable: Timetable, day: Int) -> Bool {
   calendar.is_open(day, timetable.weekdays)
+    and not is_closed(timetable.closures, day)
     and not (timetable.champion_id is some(holder) and is_away(timetable.holidays, holder, day))
     and not (timetable.challenger_id is some(rival) and is_away(timetable.holidays, rival, day))
 }
@@ -73,7 +81,7 @@ fn overdue_is_unchanged(before: State, after: State, today: Date) -> Bool {
   (today > earlier) == (today > later)
 }
 
-// What any function that changes the holidays has to claim.
+// What any function that changes the holidays or the closures has to claim.
 pub spec fn keeps_due_date_fair(before: State, after: State, today: Date) -> Bool {
   if before.is_due_truly() {
     after.is_due_truly() and overdue_is_unchanged(before, after, today)

@@ -36,6 +36,26 @@ fn holidays_are_fair(before: State, after: State, tx: Tx) -> Bool {
   })
 }
 
+// The same goes for a closure, which also shares no day with another.
+fn closures_are_fair(before: State, after: State, tx: Tx) -> Bool {
+  after.closures.all_changes(before.closures, (first, old_row, new_row) => {
+    if not is_by_neutral_referee(before, tx) { return false }
+    today = before.today(tx.now)
+    match (old_row, new_row) {
+      (none, none) => true
+      (none, some(added)) => today <= added.days.first
+        and first == added.days.first
+        and after.closures.all()
+          .to_list()
+          .all(row => row.0 == first or not row.1.days.overlaps(added.days))
+      (some(earlier), some(later)) => later.days.first == earlier.days.first
+        and today <= later.days.last <= earlier.days.last
+        and later.name == earlier.name
+      (some(canceled), none) => today < canceled.days.first
+    }
+  })
+}
+
 // A referee may answer a request, but not make one up.
 fn requests_are_own(before: State, after: State, tx: Tx) -> Bool {
   after.requests.all_changes(before.requests, (player_id, old_row, new_row) => {
@@ -64,6 +84,7 @@ fn changes_only_requests(before: State, after: State) -> Bool {
     bouts_set,
     house_rules,
     holidays,
+    closures,
     requests: _,
     news,
   } = after
@@ -72,6 +93,7 @@ fn changes_only_requests(before: State, after: State) -> Bool {
     and reigns.all_changes(before.reigns, (_, _, _) => false)
     and results.all_changes(before.results, (_, _, _) => false)
     and holidays.all_changes(before.holidays, (_, _, _) => false)
+    and closures.all_changes(before.closures, (_, _, _) => false)
     and news.all_changes(before.news, (_, _, _) => false)
     and line == before.line
     and bout == before.bout

@@ -1,0 +1,138 @@
+import json
+import tasks
+import server/scenarios
+import ./belt
+import ./holidays
+import ./main { play }
+import ./office {
+  Office, claiming, closing, id_of, in_march, latest_news, office_move, opening_on, pass_days,
+  play_match, refusal, reopening, title_match, weekday_office,
+}
+import ./people
+import ./requests
+
+with scenarios
+
+const overlap = "Some of those days are already in a closure."
+
+test "a closure puts off the due date, and what has begun of it stays closed" {
+  play(() => {
+    Office { referee, bo, cy, .. } = weekday_office()
+    pass_days(1)
+    referee.send(closing(4, 9))
+    expect title_match(cy).due.day == 12
+    expect latest_news(cy)
+      == "Admin closed the office for “Office move”: Thursday, March 4 through Tuesday, March 9."
+
+    referee.send(Server.holidays.excuse(id_of(bo), in_march(9, 10)))
+    expect title_match(cy).due.day == 15
+    expect refusal(referee, closing(9, 11)) == overlap
+      and refusal(referee, closing(3, 4)) == overlap
+    expect refusal(referee, closing(1, 2)) == "A closure can't start before today."
+
+    pass_days(2)
+    referee.send(reopening(4, 9))
+    expect title_match(cy).due.day == 11
+    expect latest_news(cy) == "Admin canceled what was left of the closure for “Office move”."
+    expect cy.send(Server.closures.upcoming()).listed.map(it => it.shutdown) == [office_move(4, 4)]
+    expect refusal(referee, reopening(4, 4)) == "That closure has no days left to cancel."
+
+    pass_days(1)
+    expect cy.send(Server.closures.upcoming()).listed.is_empty()
+  })
+}
+
+test "canceling a closure that hasn't begun puts the due date back" {
+  play(() => {
+    Office { referee, cy, .. } = weekday_office()
+    referee.send(closing(2, 9))
+    expect refusal(referee, reopening(2, 3)) != ""  // That isn't the closure that's there.
+    referee.send(reopening(2, 9))
+    expect title_match(cy).due.day == 8
+    expect refusal(referee, reopening(2, 9)) == "That closure has been canceled."
+  })
+}
+
+test "a closure takes away no forfeit that's been earned, but delays the next match" {
+  play(() => {
+    Office { referee, bo, .. } = weekday_office()
+    pass_days(8)
+    referee.send(closing(9, 12))
+    expect title_match(bo).due.day == 8
+    bo.send(claiming(bo))
+    expect title_match(bo).challenger.name == "Cy" and title_match(bo).due.day == 19
+  })
+}
+
+test "a referee can close the office on the due date, unless they're in the match" {
+  play(() => {
+    Office { referee, ann, bo, cy } = weekday_office()
+    expect refusal(cy, closing(8, 9)) == "Only a referee can do that."
+    for player in [ann, bo, cy] {
+      referee.send(Server.people.set_role(id_of(player), :referee))
+    }
+
+    pass_days(7)
+    not_neutral = "You're in the title match, so another referee has to do that."
+    for player in [ann, bo] {
+      expect refusal(player, closing(8, 9)) == not_neutral
+      expect refusal(player, opening_on(player, [:monday])) == not_neutral
+    }
+
+    cy.send(closing(8, 9))
+    expect title_match(ann).due.day == 10
+    for player in [ann, bo] { expect refusal(player, reopening(8, 9)) == not_neutral }
+    cy.send(reopening(8, 9))
+    expect title_match(ann).due.day == 9
+  })
+}
+
+test "a closed day stops only the clock, and may be asked for or excused as well" {
+  play(() => {
+    Office { referee, ann, bo, cy } = weekday_office()
+    ann.send(Server.requests.ask(in_march(3, 4), ""))
+    referee.send(Server.holidays.excuse(id_of(cy), in_march(2, 3)))
+    referee.send(closing(2, 7))
+    referee.send(Server.requests.approve(Seen.of(holidays.Absence {
+      player_id: id_of(ann),
+      days: in_march(3, 4),
+    })))
+
+    pass_days(3)
+    play_match(ann, bo, 10, 3)
+    expect title_match(cy).challenger.is_me and title_match(cy).due.day == 12
+    expect cy.send(Server.belt.show()).reign?.days_held == 3
+  })
+}
+
+test "a closure has 1 to 60 days, and a name of 1 to 60 characters" {
+  play(() => {
+    referee = weekday_office().referee
+    for (name, last, status) in [
+      (Text(""), "2027-03-02", 400),
+      ("  ", "2027-03-02", 400),
+      ("é".repeat(61), "2027-03-02", 400),
+      ("A", "2027-03-01", 400),
+      ("A", "2027-05-01", 400),
+      ("é".repeat(60), "2027-04-30", 200),
+    ] {
+      body = json.fill(`{"shutdown": {"name": ?, "first": "2027-03-02", "last": ?}}`, name, last)
+      expect referee.post("/_calls/closures/close", body).status() == status
+    }
+
+    expect "{title_match(referee).due}" == "2027-05-07"
+  })
+}
+
+test "of two overlapping closures that arrive at once, just one is saved" {
+  play(() => {
+    Office { referee, cy, .. } = weekday_office()
+    referee.send(Server.people.set_role(id_of(cy), :referee))
+    simulate(only: [], () => {
+      (one, other) =
+        tasks.all(() => refusal(referee, closing(2, 3)), () => refusal(cy, closing(3, 5)))
+      due = title_match(cy).due.day
+      expect (one, other, due) == ("", overlap, 10) or (one, other, due) == (overlap, "", 11)
+    })
+  })
+}

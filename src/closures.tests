@@ -1,7 +1,9 @@
 import json
 import tasks
+import test_tabs { css }
 import server/scenarios
 import ./belt
+import ./calendar { march }
 import ./holidays
 import ./main { play }
 import ./office {
@@ -39,6 +41,38 @@ test "a closure puts off the due date, and what has begun of it stays closed" {
 
     pass_days(1)
     expect cy.send(Server.closures.upcoming()).listed.is_empty()
+  })
+}
+
+test "a referee closes the office on the Holidays screen, where everyone sees it" with test_tabs {
+  play(() => {
+    Office { referee, cy, .. } = weekday_office()
+    (desk, tab) = (referee.open_tab("/holidays"), cy.open_tab("/holidays"))
+    expect tab.is_visible("No closure is coming up.") and not tab.is_visible("Close it")
+    desk.type("Name of the closure", "Office move")
+    desk.type("Closed from", "2027-03-04")
+    desk.type("Closed through", "2027-03-03")
+    desk.click("Close it")
+    expect desk.is_visible("A closure lasts from 1 to 60 days.")
+    desk.type("Closed through", "2027-03-09")
+    desk.click("Close it")
+    referee.send(Server.closures.close(Shutdown { name: "Party", first: march(2), last: march(2) }))
+
+    tab.reload()
+    expect tab.texts(css(".closures .name, .closures small, .closures button"))
+      == ["Party", "Mar 2, 2027 · 1 day", "Office move", "Mar 4 to Mar 9, 2027 · 6 days"]
+    expect tab.is_visible("Ann vs Bo is due by Mar 15, 2027.") and not tab.is_visible("Closed now")
+
+    desk.reload()
+    desk.click("Cancel “Party”")
+    desk.click("Yes")
+    pass_days(3)
+    desk.reload()
+    desk.click("Cut short “Office move”")
+    desk.click("Yes")
+    expect desk.texts(css(".closures .badge, .closures small, .closures button"))
+      == ["Closed now", "Mar 4, 2027 · 1 day"]
+    expect desk.is_visible("Ann vs Bo is due by Mar 9, 2027.")
   })
 }
 

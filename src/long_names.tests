@@ -3,6 +3,8 @@ import calls { Edit }
 import test_tabs { BrowserTab, css }
 import server/scenarios
 import ./account
+import ./calendar { march }
+import ./closures { Shutdown }
 import ./holidays
 import ./main { play }
 import ./office {
@@ -53,6 +55,12 @@ test "on a phone, the longest names stay in their place on every screen" {
     for player in [cy, bo] { player.send(Server.line.join()) }
     pass_days(8)
     referee.send(Server.holidays.excuse(id_of(cy), in_march(30, 31)))
+    referee.send(Server.closures.close(Shutdown {
+      name: "C".repeat(60),
+      first: march(30),
+      last: march(31),
+    }))
+
     ann.send(Server.requests.ask(in_march(30, 31), ""))
     ann.send(reporting(ann, 10, 3))
     for player in [ann, cy] { expect spills(player.open_tab("/")) == [] }

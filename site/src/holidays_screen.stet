@@ -1,12 +1,14 @@
-// Who is away, and what that does to the next match.
+// Who is away, when the office is closed, and what that does to the next match.
 import avatar { Avatar }
 import calls
 import locale
 import time { Date }
 import widgets/dialog
 import ../../src/bouts { TitleMatch }
+import ../../src/closures
 import ../../src/holidays { ListedHoliday }
 import ../../src/requests
+import ./closure_views { CloseForm, ClosureSection }
 import ./holiday_forms { AskForm, ExcuseForm, span_text }
 import ./layout { Shell }
 import ./player_views { PlayerName }
@@ -14,23 +16,28 @@ import ./request_views { RequestSection }
 
 view HolidaysScreen() at "/holidays" in Shell {
   live shown = await Server.holidays.upcoming()
+  live closed = await Server.closures.upcoming()
   live asked = await Server.requests.list()
   live bout = await Server.bouts.current()
 
   <title>"Holidays"</title>
   <hgroup>
     <h1>"Holidays"</h1>
-    <p>"The clock stops while either player of the title match is on an excused holiday."</p>
+    <p>
+      "The clock stops while the office is closed, or either player of the title match is on an excused holiday."
+    </p>
   </hgroup>
   if @bout is some(bout) { <p class="alert deadline">{deadline(bout)}</p> }
   <div class="ringside">
     <div class="stack">
       if not @asked.is_empty() { <RequestSection asked={@asked}/> }
       <ExcusedSection excused={@shown.excused} today={@shown.today}/>
+      <ClosureSection upcoming={@closed.listed}/>
     </div>
     <div class="stack">
       if not @asked.any(it => it.player.is_me) { <AskForm/> }
       if @shown.may_excuse { <ExcuseForm/> }
+      if @closed.may_close { <CloseForm/> }
     </div>
   </div>
 }

@@ -45,9 +45,9 @@ view RuleList(days: Int, zone: Str, weekdays: List<Weekday>) {
       view icon() { <Icon name={icons.calendar_days}/> }
       "A playing day is one on which the office is open and neither player is excused. The office is open {open_days(weekdays)}. A match keeps the weekdays that it was set with."
     </Rule>
-    <Rule title="Holidays stop the clock">
+    <Rule title="Holidays and closures stop the clock">
       view icon() { <Icon name={icons.tree_palm}/> }
-      "The days that either player is away don't count, if a referee has excused them beforehand."
+      "The days that either player is away don't count, if a referee has excused them beforehand. Nor do the days of a closure, which a referee sets under Holidays. You can still report, confirm and claim while the clock is stopped."
     </Rule>
     <Rule title="Nobody referees their own match">
       view icon() { <Icon name={icons.scale}/> }

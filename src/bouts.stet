@@ -2,6 +2,7 @@
 import time { Date }
 import server/backend { Now, User }
 import ./access { BoutAction }
+import ./calendar { Weekday }
 import ./outcomes { Score }
 import ./players { Player }
 import ./state { Bout, State }
@@ -23,12 +24,16 @@ pub data WaitingReport {
   throw_out_restarts_clock: Bool,
 }
 
+// A reason why today isn't a playing day.
+pub type Stoppage = closure(name: Text) | weekday(Weekday) | away(name: Text, until: Date)
+
 pub data TitleMatch {
   id: MatchId,
   champion: Player,
   challenger: Player,
   due: Date,
-  days_left: Int,      // This is 0 on the due date, and negative after it.
+  days_left: Int,  // The playing days after today. Once it's overdue, minus the calendar days.
+  stoppages: List<Stoppage>,
   is_claimable: Bool,  // The challenger could take the belt by forfeit now.
   report: WaitingReport?,
   offered: List<BoutAction>,
@@ -36,12 +41,18 @@ pub data TitleMatch {
 
 export query current(user: User, db: State, now: Now) -> TitleMatch? {
   (bout, challenger_id, today) = (try db.bout, try db.challenger_id(), db.today(now))
+  is_overdue = today > bout.due
   TitleMatch {
     id: MatchId(db, bout),
     champion: Player(db, user, try db.champion_id()),
     challenger: Player(db, user, challenger_id),
     due: bout.due,
-    days_left: time.days_between(today, bout.due),
+    days_left: if is_overdue {
+      time.days_between(today, bout.due)
+    } else {
+      db.playing_days_left(bout, today)
+    },
+    stoppages: if is_overdue { [] } else { stoppages_on(db, bout, today) },
     is_claimable: access.forfeit_refusal(db, challenger_id, today, bout) is none,
     report: bout.report.map(report => WaitingReport {
       reported: ReportedScore { id: MatchId(db, bout), score: report.score },
@@ -51,4 +62,33 @@ export query current(user: User, db: State, now: Now) -> TitleMatch? {
     }),
     offered: BoutAction.all.filter(it => access.bout_refusal(db, user, today, bout, it) is none),
   }
+}
+
+fn stoppages_on(db: State, bout: Bout, today: Date) -> List<Stoppage> {
+  var found = List<Stoppage>()
+  for closure in db.closures.all().values() {
+    if closure.days.has_day(today.day_number()) { found.push(:closure(closure.name)) }
+  }
+
+  weekday = calendar.weekday_on(today.day_number())
+  if not bout.weekdays.has(weekday) { found.push(:weekday(weekday)) }
+  for player in [db.champion_id(), db.challenger_id()] {
+    if player is some(id) and away_until(db, id, today) is some(last) {
+      found.push(:away(db.name_of(id), last))
+    }
+  }
+
+  found
+}
+
+// The last day of a player's absence, or none if they're here today. Their holidays come in order,
+// and one may run on from another.
+fn away_until(db: State, player_id: Str, today: Date) -> Date? {
+  var until: Date? = none
+  for days in db.holidays_of(player_id) {
+    next_day = if until is some(last) { last.day_number() + 1 } else { today.day_number() }
+    if days.has_day(next_day) { until = days.last }
+  }
+
+  until
 }

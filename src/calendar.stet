@@ -22,13 +22,13 @@ pub const all_week: Weekdays = [
 ]
 
 // Days are numbered from January 1, 1970, which was a Thursday.
-fn weekday_on(day: Int) -> Weekday { Weekday.all[(day + 3).floor_mod(7)] }
+pub fn weekday_on(day: Int) -> Weekday { Weekday.all[(day + 3).floor_mod(7)] }
 
 // The days of a holiday or a closure, including its first and its last.
 pub data Span { first: Date, last: Date }
   where 0 <= time.days_between(first, last) < 60, "A holiday lasts from 1 to 60 days."
 
-fn Span.has_day(self, day: Int) -> Bool { @first.day_number() <= day <= @last.day_number() }
+pub fn Span.has_day(self, day: Int) -> Bool { @first.day_number() <= day <= @last.day_number() }
 
 pub fn Span.size(self) -> Int { time.days_between(@first, @last) + 1 }
 
@@ -84,6 +84,20 @@ fn days_until_due(
   }
 
   passed
+}
+
+// The number of playing days after `day`, up to and including `last`.
+pub fn playing_days_after(day: Date, last: Date, weekdays: Weekdays, days_off: [Span]) -> Int {
+  spec wait = time.days_between(day, last)
+  claim result
+    == range_list(1, wait + 1).count(n => counts(day.day_number() + n, weekdays, days_off))
+
+  var counted = 0
+  for passed in 1..=time.days_between(day, last) {
+    if is_playing_day(day.day_number() + passed, weekdays, days_off) { counted += 1 }
+  }
+
+  counted
 }
 
 fn is_playing_day(day: Int, weekdays: Weekdays, days_off: [Span]) -> Bool {

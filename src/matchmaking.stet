@@ -70,6 +70,13 @@ fn State.due_date(self, set_on: Date, days: DaysToDefend, weekdays: Weekdays) ->
   due
 }
 
+// The match's playing days after today.
+pub fn State.playing_days_left(self, bout: Bout, today: Date) -> Int {
+  // The date can go back to before the match was set.
+  counted_from = if today < bout.set_on { bout.set_on } else { today }
+  calendar.playing_days_after(counted_from, bout.due, bout.weekdays, @days_off())
+}
+
 // The days that are closed, or that either player is excused for.
 fn State.days_off(self) -> List<Span> {
   var spans = @closed_days()

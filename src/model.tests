@@ -58,6 +58,16 @@ fn Model.due(self) -> Int {
   day
 }
 
+fn Model.days_left(self) -> Int {
+  if @today > @due() { return @due() - @today }
+  var left = 7
+  for day in (@set_on + 1)..=@today {
+    if @is_playing_day(day) { left -= 1 }
+  }
+
+  left
+}
+
 fn Model.may(self, who: Who, action: BoutAction) -> Bool {
   challenger = @line.first() else return false
   is_overdue = @today > @due()
@@ -266,6 +276,9 @@ fn Season.compare(self) {
     expect (shown is none) == @model.line.is_empty()
     bout = shown else continue
     expect bout.champion.id == @ids[Int(@model.champion)] and bout.due == date_of(@model.due())
+    expect bout.days_left == @model.days_left()
+    expect bout.stoppages.is_empty()
+      == (@model.today > @model.due() or @model.is_playing_day(@model.today))
     expect bout.is_claimable == @model.may(@model.line[0], :claim_forfeit)
     expect bout.offered == BoutAction.all.filter(it => @model.may(who, it))
   }

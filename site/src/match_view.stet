@@ -1,7 +1,7 @@
 // The next title match.
 import avatar { Avatar }
 import locale
-import ../../src/bouts { TitleMatch }
+import ../../src/bouts { Stoppage, TitleMatch }
 import ../../src/players { Player }
 import ./player_views { PlayerName }
 import ./result_views { ForfeitPanel, ForfeitWarning, ReportForm, ReportPanel }
@@ -29,10 +29,23 @@ view MatchDetails(bout: TitleMatch) {
     <Corner title="Challenger" player={bout.challenger}/>
   </div>
   <p class="deadline muted">"Due by the end of {locale.date(bout.due, :full)}"</p>
+  if not bout.stoppages.is_empty() {
+    <p class="alert stopped" role="status">
+      "The clock is stopped today, because {locale.list(bout.stoppages.map(reason))}."
+    </p>
+  }
   if bout.is_claimable and bout.champion.is_me { <ForfeitWarning bout={bout}/> }
   if bout.report is some(report) { <ReportPanel bout={bout} report={report}/> }
   if bout.offered.has(:claim_forfeit) { <ForfeitPanel bout={bout}/> }
   if bout.offered.has(:report) { <ReportForm bout={bout}/> }
+}
+
+fn reason(stoppage: Stoppage) -> Text {
+  match stoppage {
+    :closure(name) => "the office is closed for “{name}”"
+    :weekday(weekday) => "the office is closed on {weekday.title}s"
+    :away(name, until) => "{name} is away until the end of {locale.date(until)}"
+  }
 }
 
 view Corner(title: Str, player: Player) {
@@ -54,7 +67,7 @@ view Countdown(days_left: Int) {
     } else if days_left == 0 {
       "Due today"
     } else {
-      "{days_left.with_noun("day", "days")} left"
+      "{days_left.with_noun("playing day", "playing days")} left"
     }
   </span>
 }

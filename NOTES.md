@@ -75,7 +75,7 @@ None.
 - A forfeit isn't a win or a loss in the standings. A record that's only equaled stays with whoever set it.
 - Mail goes to both players when a match is set, its date moves or a report is thrown out; to the other player when a result is reported; to the referees for a dispute or a request; and to whoever asked, when a request is answered. Nobody is mailed about losing the belt.
 - A mail that's still waiting to go is replaced by a newer one on the same topic, such as the due date. After 20 in quick succession on one topic, a person gets one every five minutes.
-- Reminders go at 09:00 office time, by how things stand then, and name both players and the due date. So a date that moves after 09:00 brings no reminder until the next day's.
+- Reminders go at 09:00 office time, by how things stand then, and name both players and the due date. So nothing that's done later that day brings another.
 - On a match's last two playing days, or its only one, both players are told to play. If a report is waiting, only the player who didn't make it is reminded, and if it's disputed, neither is.
 - On the calendar day after the due date, both players are told if the challenger can claim the belt. If a report is waiting, the referees who aren't in the match are told. Nothing follows.
 - If the server is down at 09:00, or a new time zone skips that hour, the day's reminders go later that same day, or not at all.

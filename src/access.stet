@@ -33,6 +33,10 @@ pub fn refereeing_refusal(db: State, user: User) -> Text? {
   if is_in_title_match(db, user.id) { not_neutral } else { none }
 }
 
+pub fn may_referee(db: State, member: Member) -> Bool {
+  member.role >= Role.referee.rank() and not is_in_title_match(db, member.id)
+}
+
 // ## The line
 
 pub fn joining_refusal(db: State, user: User) -> Text? {

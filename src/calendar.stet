@@ -1,6 +1,7 @@
 // How the championship counts its days.
 import time { Date }
 import tzdata
+import zone { LocalTime }
 
 pub type DaysToDefend = Int where 1 <= it <= 90, "Choose from 1 to 90 days."
 
@@ -40,10 +41,12 @@ pub fn Span.part_from(self, day: Date) -> Span {
   Span { first: if @first < day { day } else { @first }, last: @last }
 }
 
-pub fn date_in(zone_name: Str, now: Moment) -> Date {
-  zone = tzdata.load(zone_name) else panic("a time zone is looked up before it's saved")
-  zone.to_local(now).date
+pub fn time_in(zone_name: Str, now: Moment) -> LocalTime {
+  found = tzdata.load(zone_name) else panic("a time zone is looked up before it's saved")
+  found.to_local(now)
 }
+
+pub fn date_in(zone_name: Str, now: Moment) -> Date { time_in(zone_name, now).date }
 
 // The last day on which a match may be played. The day on which it's set isn't counted, and nor is
 // a closed weekday or any of the days off.
@@ -100,7 +103,7 @@ pub fn playing_days_after(day: Date, last: Date, weekdays: Weekdays, days_off: [
   counted
 }
 
-fn is_playing_day(day: Int, weekdays: Weekdays, days_off: [Span]) -> Bool {
+pub fn is_playing_day(day: Int, weekdays: Weekdays, days_off: [Span]) -> Bool {
   claim result == counts(day, weekdays, days_off)
 
   weekdays.has(weekday_on(day)) and not days_off.any(span => span.has_day(day))

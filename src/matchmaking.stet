@@ -77,6 +77,12 @@ pub fn State.playing_days_left(self, bout: Bout, today: Date) -> Int {
   calendar.playing_days_after(counted_from, bout.due, bout.weekdays, @days_off())
 }
 
+// Whether today is one of the playing days that the match was given.
+pub fn State.is_match_day(self, bout: Bout, today: Date) -> Bool {
+  bout.set_on < today <= bout.due
+    and calendar.is_playing_day(today.day_number(), bout.weekdays, @days_off())
+}
+
 // The days that are closed, or that either player is excused for.
 fn State.days_off(self) -> List<Span> {
   var spans = @closed_days()

@@ -6,6 +6,7 @@ import time { Date }
 import zone
 import server/jobs
 import server/mail
+import server/members { Member }
 import server/rate
 import server/saved_state { Tx }
 import ./account_mail
@@ -92,11 +93,26 @@ const mail_per_topic = rate.Rate { name: "notices", n: 12, per: 1h, burst: 20 }
 
 fn deliver(mailer: Mailer, site_url: Href, job: jobs.Job<Notice>) {
   Notice { user_id, subject, text, topic_key } = job.value
-  member = database.members().get(user_id) else return
-  if member.disabled or member.invited { return }
+  member = reader(user_id) else return
   is_retry = job.earlier_tries > 0
   if not is_retry and not rate.spend(mail_per_topic, topic_key, 1) { fail jobs.again_in(1m) }
+  mail_to(member, mailer, site_url, subject, text, job.idempotency_key)
+}
 
+// Someone who can't sign in gets no mail.
+pub fn reader(user_id: Str) -> Member? {
+  member = try database.members().get(user_id)
+  if member.disabled or member.invited { none } else { member }
+}
+
+pub fn mail_to(
+  member: Member,
+  mailer: Mailer,
+  site_url: Href,
+  subject: Str,
+  text: Str,
+  idempotency_key: Str,
+) {
   address = smtp.Address.parse_international(member.name)
     else fail jobs.give_up(error.other("a member's address can't be mailed"))
 
@@ -107,5 +123,5 @@ fn deliver(mailer: Mailer, site_url: Href, job: jobs.Job<Notice>) {
     text: "{text}\n\n{site_url}\n",
   }
 
-  jobs.require_sent(mail.try_send_smtp(mailer.relay, job.idempotency_key, message))
+  jobs.require_sent(mail.try_send_smtp(mailer.relay, idempotency_key, message))
 }

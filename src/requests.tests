@@ -178,6 +178,8 @@ test "at no step can another player tell that a request was declined, taken back
     wait(10s)
     since = checkpoint()
     var absence = Absence { player_id: id_of(ann), days: in_march(4, 6) }
+    reminder: Text =
+      "Ann vs Bo is due by the end of Monday, March 8. Please play it, and report the result."
     for step in steps {
       today = bo.send(Server.holidays.upcoming()).today.day
       if step is :ask { absence.days = in_march(today + 3, today + 5) }
@@ -197,10 +199,10 @@ test "at no step can another player tell that a request was declined, taken back
       wait(10s)
       pry(bo, seen)
 
-      // two_worlds doesn't compare mail.
-      for name in ["bo", "cy"] {
-        expect since.outgoing_calls("MAIL {name}@example.com").is_empty()
-      }
+      // two_worlds doesn't compare mail. Bo's only one is the reminder of March 7.
+      expect since.outgoing_calls("MAIL cy@example.com").is_empty()
+      expect since.outgoing_calls("MAIL bo@example.com").map(it => copy it.body.lines()[0])
+        == if today >= 7 or step is :expire { [reminder] } else { [] }
     }
 
     try_each_match_call(bo)

@@ -14,6 +14,7 @@ import ./news
 import ./notices
 import ./people
 import ./players
+import ./reminders
 import ./requests
 import ./reset
 import ./results
@@ -48,6 +49,8 @@ pub fn add(edit router: backend.Router) {
   router.background(() => account_mail.send_codes(database))
   router.background(() => account_mail.send_links(database))
   router.background(() => notices.deliver_all())
+  router.background(() => reminders.hold_rounds())
+  router.background(() => reminders.deliver_all())
 }
 
 // Says who sent each request.

@@ -13,6 +13,7 @@ pub State is saved_state.Stored {
   fn add_to_change(before: State, edit after: State, edit tx: Tx) {
     after.set_next_bout(before, tx.now)
     notices.send_for_bout(before.bout, after, edit tx)
+    reminders.drop_outdated(before.bout, after.bout, edit tx)
   }
 
   fn rules(before: State, after: State, edit tx: Tx) {
@@ -29,6 +30,8 @@ pub State is saved_state.Stored {
       closures: _,
       requests: _,
       news: _,
+      last_round: _,
+      reminded: _,
     } = after
 
     only_own_name = names.all_changes(before.names, (id, _, _) => id == tx.user_id)
@@ -98,6 +101,12 @@ pub State is saved_state.Stored {
 
     signed = tx.keeps_rule("the news says who acted, and when", news_is_signed(before, after, tx))
     proved require signed
+
+    reminding = tx.keeps_rule(
+      "a reminder is for the match that's on",
+      reminders_are_current(before, after, tx),
+    )
+    proved require reminding
 
     // This proof rests on the last of the invariants.
     no_surprise =

@@ -7,6 +7,7 @@ part rules/due_date_lemmas
 part rules/due_date_rules
 part rules/line_rules
 part rules/referee_rules
+part rules/reminder_rules
 
 import time { Date }
 import server/members
@@ -16,6 +17,7 @@ import server/store
 import ./calendar { DaysToDefend, Span, Weekdays }
 import ./notices
 import ./outcomes { Outcome, Score }
+import ./reminders
 import ./roles { Role }
 import ./spelling
 
@@ -81,6 +83,9 @@ pub type Event =
 
 pub data NewsItem { at: Moment, actor_id: Text, event: Event }
 
+// A time at which the day's reminders were worked out, and the office's date then.
+pub data Round { at: Moment, day: Date }
+
 pub type State {
   // By user id. Show these to others, and not email addresses.
   pub names: store.Table<Text, UserName> = store.Table(),
@@ -96,6 +101,10 @@ pub type State {
   pub closures: store.Table<Date, Closure> = store.Table(),  // by first day
   pub requests: store.Table<Text, Private<HolidayRequest>> = store.Table(),  // by player
   pub news: store.Table<Int, NewsItem> = store.Table(),  // numbered from 1
+
+  pub last_round: Round? = none,
+  // The due date that each reminder gave, by its match, its day and its reader.
+  pub reminded: store.Table<(Int, Date, Text), Date> = store.Table(),
 }
 
 pub State is store.Tables

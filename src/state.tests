@@ -535,6 +535,22 @@ test "a change to a request touches nothing that others can read, unless it's ap
   }) == "a request leaves no trace"
 }
 
+test "a reminder is noted for today, this match and its due date, and the note stays" {
+  key: (Int, Date, Text) = (1, march(8), "ann")
+  expect broken_rule(sample(), "", day: 8, db => db.reminded.put(key, march(9))) == ""
+  (number, day, due) = each((2, 8, 9), (1, 7, 9), (1, 8, 10))
+  expect broken_rule(
+    sample(),
+    "",
+    day: 8,
+    db => db.reminded.put((number, march(day), "ann"), march(due)),
+  ).contains("a reminder")
+
+  var before = sample()
+  before.reminded.put(key, march(9))
+  expect broken_rule(before, "", day: 8, db => db.reminded.remove(key)).contains("a reminder")
+}
+
 test "an item of news is never removed" {
   var before = sample()
   before.news.insert(1, NewsItem { at: Moment.epoch(), actor_id: "ref", event: :removed("ed") })

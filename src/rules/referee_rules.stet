@@ -87,6 +87,8 @@ fn changes_only_requests(before: State, after: State) -> Bool {
     closures,
     requests: _,
     news,
+    last_round,
+    reminded,
   } = after
 
   names.all_changes(before.names, (_, _, _) => false)
@@ -95,6 +97,8 @@ fn changes_only_requests(before: State, after: State) -> Bool {
     and holidays.all_changes(before.holidays, (_, _, _) => false)
     and closures.all_changes(before.closures, (_, _, _) => false)
     and news.all_changes(before.news, (_, _, _) => false)
+    and reminded.all_changes(before.reminded, (_, _, _) => false)
+    and last_round == before.last_round
     and line == before.line
     and bout == before.bout
     and bouts_set == before.bouts_set

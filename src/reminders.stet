@@ -1,6 +1,7 @@
 // The mail that warns people as a match runs out of days, and on the day after it has.
 import json { Json }
 import time { Date }
+import server/backend { User }
 import server/jobs
 import server/members { Member }
 import server/saved_state { Tx }
@@ -12,6 +13,14 @@ import ./notices
 import ./state { Bout, database, Round, State }
 
 // ## Who is reminded
+
+export query are_on(user: User, db: State) -> Bool { not db.unreminded.has(user.id) }
+
+export mutation switch(user: User, edit db: State, is_on: Bool) {
+  claim succeeds and db.unreminded.has(user.id) != is_on
+
+  if is_on { db.unreminded.remove(user.id) } else { db.unreminded.put(user.id, ()) }
+}
 
 table Nudge | subject: Str {
   play      | "Time to play your title match"
@@ -89,7 +98,7 @@ fn is_in_hours(db: State, day: Date, moment: Moment) -> Bool {
 fn remind(edit db: State, edit tx: Tx, bout: Bout, user_id: Str, nudge: Nudge) {
   day = db.today(tx.now)
   key: (Int, Date, Text) = (bout.number, day, user_id)
-  if db.reminded.has(key) { return }
+  if db.unreminded.has(user_id) or db.reminded.has(key) { return }
   db.reminded.insert(key, bout.due)
   Reminders {}.add(edit tx, owner, Reminder {
     user_id,
@@ -144,4 +153,5 @@ fn still_stands(db: State, reminder: Reminder, now: Moment) -> Bool {
   bout.number == reminder.match_number
     and bout.due == reminder.due
     and db.today(now) <= reminder.day
+    and not db.unreminded.has(reminder.user_id)
 }

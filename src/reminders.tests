@@ -1,4 +1,5 @@
 import calls { Edit }
+import test_tabs
 import tzdata
 import zone
 import server/scenarios {
@@ -277,5 +278,43 @@ test "if a new time zone brings yesterday back, a waiting reminder keeps to its 
     expect reminders_since(since) == to_both("04 09:00", :play)
     wait(30m)
     expect reminders_since(since).size == 4
+  })
+}
+
+test "a player can switch their own reminders off and on, and still gets other mail"
+    with test_tabs {
+  play(() => {
+    since = checkpoint()
+    Office { referee, ann, bo, .. } = weekday_office()
+    expect bo.open_tab("/rules").is_visible("Reminders go at 09:00")
+    tab = bo.open_tab("/account")
+    expect tab.is_checked("Mail me reminders")
+    tab.click("Mail me reminders")
+    tab.reload()
+    expect not tab.is_checked("Mail me reminders") and ann.send(Server.reminders.are_on())
+
+    live_until(5)
+    referee.send(closing(8, 9))
+    live_until(10)
+    expect last_text(since, "bo")
+      == "Ann defends the belt against Bo by the end of Wednesday, March 10."
+
+    tab.click("Mail me reminders")
+    live_until(11)
+    expect reminders_since(since)
+      == ["05 09:00 ann play", "10 09:00 ann play"] + to_both("11 09:00", :forfeit)
+  })
+}
+
+test "switching reminders off drops one that's waiting" {
+  play(() => {
+    since = checkpoint()
+    bo = weekday_office().bo
+    set_peer("smtp", :down)
+    skip_to(5, 9)
+    bo.send(Server.reminders.switch(false))
+    set_peer("smtp", :ok)
+    wait(30m)
+    expect reminders_since(since).map(it => Text(it[9..])) == ["ann play"]
   })
 }

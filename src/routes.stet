@@ -41,6 +41,7 @@ pub fn add(edit router: backend.Router) {
   news.add_routes(edit router)
   people.add_routes(edit router)
   players.add_routes(edit router)
+  reminders.add_routes(edit router)
   requests.add_routes(edit router)
   reset.add_routes(edit router)
   results.add_routes(edit router)

@@ -30,6 +30,7 @@ pub State is saved_state.Stored {
       closures: _,
       requests: _,
       news: _,
+      unreminded: _,
       last_round: _,
       reminded: _,
     } = after
@@ -107,6 +108,10 @@ pub State is saved_state.Stored {
       reminders_are_current(before, after, tx),
     )
     proved require reminding
+
+    switching =
+      tx.keeps_rule("people switch their own reminders", switches_are_own(before, after, tx))
+    proved require switching
 
     // This proof rests on the last of the invariants.
     no_surprise =

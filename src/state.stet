@@ -102,6 +102,7 @@ pub type State {
   pub requests: store.Table<Text, Private<HolidayRequest>> = store.Table(),  // by player
   pub news: store.Table<Int, NewsItem> = store.Table(),  // numbered from 1
 
+  pub unreminded: store.Table<Text, ()> = store.Table(),  // who has switched reminders off
   pub last_round: Round? = none,
   // The due date that each reminder gave, by its match, its day and its reader.
   pub reminded: store.Table<(Int, Date, Text), Date> = store.Table(),

@@ -551,6 +551,18 @@ test "a reminder is noted for today, this match and its due date, and the note s
   expect broken_rule(before, "", day: 8, db => db.reminded.remove(key)).contains("a reminder")
 }
 
+test "only its owner switches an account's reminders, and then none is noted for them" {
+  expect broken_rule(sample(), "ann", db => db.unreminded.put("ann", ())) == ""
+  var before = sample()
+  before.unreminded.put("ann", ())
+  expect broken_rule(sample(), each("bo", "ref"), db => db.unreminded.put("ann", ()))
+    .contains("switch")
+  expect broken_rule(before, each("bo", "ref"), db => db.unreminded.remove("ann"))
+    .contains("switch")
+  expect broken_rule(before, "", day: 8, db => db.reminded.put((1, march(8), "ann"), march(9)))
+    .contains("a reminder")
+}
+
 test "an item of news is never removed" {
   var before = sample()
   before.news.insert(1, NewsItem { at: Moment.epoch(), actor_id: "ref", event: :removed("ed") })

@@ -2,14 +2,17 @@
 import editing { Draft }
 import widgets/toasts
 import ../../src/account { UserName }
+import ../../src/reminders
 import ./layout { Field, Shell }
 
 view AccountScreen() at "/account" in Shell {
   live me = await Server.account.me()
+  live are_reminders_on = await Server.reminders.are_on()
 
   <title>"Your account"</title>
   <h1>"Your account"</h1>
   <NameForm name={@me.name}/>
+  <ReminderSwitch is_on={@are_reminders_on}/>
   <PasswordForm/>
 }
 
@@ -28,6 +31,20 @@ view NameForm(name: UserName) {
     <Field label="Your name, as it goes on the belt" value={edit @draft} required/>
     <button>"Save name"</button>
   </form>
+}
+
+view ReminderSwitch(is_on: Bool) {
+  live is_checked = Server.reminders.switch.pending.last()?.args.is_on else is_on
+
+  <section class="card stack short-form">
+    <label>
+      <input type="checkbox" checked={@is_checked} on.change={Server.reminders.switch(checked)}/>
+      "Mail me reminders"
+    </label>
+    <p class="muted">
+      "They go at 09:00, when a title match is nearly due or has just become overdue. You get your other mail either way."
+    </p>
+  </section>
 }
 
 view PasswordForm() {

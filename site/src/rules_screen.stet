@@ -49,6 +49,10 @@ view RuleList(days: Int, zone: Str, weekdays: List<Weekday>) {
       view icon() { <Icon name={icons.tree_palm}/> }
       "The days that either player is away don't count, if a referee has excused them beforehand. Nor do the days of a closure, which a referee sets under Holidays. You can still report, confirm and claim while the clock is stopped."
     </Rule>
+    <Rule title="Reminders go at 09:00">
+      view icon() { <Icon name={icons.bell}/> }
+      "Both players are mailed on a match's last two playing days. If a report is waiting, only whoever has to answer it is, and if it's disputed, neither is. On the day after the due date, both are told if the belt can be claimed, and the referees if a report is waiting. You can switch yours off in your account."
+    </Rule>
     <Rule title="Nobody referees their own match">
       view icon() { <Icon name={icons.scale}/> }
       "A referee who holds the belt, or is first in line, leaves the decisions to another. Nor can they lower anyone's role, or disable a referee."

@@ -87,6 +87,7 @@ fn changes_only_requests(before: State, after: State) -> Bool {
     closures,
     requests: _,
     news,
+    unreminded,
     last_round,
     reminded,
   } = after
@@ -97,6 +98,7 @@ fn changes_only_requests(before: State, after: State) -> Bool {
     and holidays.all_changes(before.holidays, (_, _, _) => false)
     and closures.all_changes(before.closures, (_, _, _) => false)
     and news.all_changes(before.news, (_, _, _) => false)
+    and unreminded.all_changes(before.unreminded, (_, _, _) => false)
     and reminded.all_changes(before.reminded, (_, _, _) => false)
     and last_round == before.last_round
     and line == before.line

@@ -9,5 +9,10 @@ fn reminders_are_current(before: State, after: State, tx: Tx) -> Bool {
       and new_row == bout.due
       and key.0 == bout.number
       and key.1 == after.today(tx.now)
+      and not after.unreminded.has(key.2)
   })
+}
+
+fn switches_are_own(before: State, after: State, tx: Tx) -> Bool {
+  after.unreminded.all_changes(before.unreminded, (user_id, _, _) => user_id == tx.user_id)
 }

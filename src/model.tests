@@ -2,7 +2,7 @@
 // everyone sees after each step. The model shares no logic with the server.
 import calls { ExportCall, Seen }
 import time { Date }
-import server/scenarios { TestClient, kill, start }
+import server/scenarios { TestClient, checkpoint, kill, start, wait }
 import ./access { BoutAction }
 import ./account { signed_in }
 import ./bouts
@@ -85,6 +85,21 @@ fn Model.may(self, who: Who, action: BoutAction) -> Bool {
     :claim_forfeit => may_claim and (is_too_late or (word.winner == who and not word.is_disputed))
     :referee => who is :referee and not @is_playing(who) and (word.is_disputed or is_overdue)
   }
+}
+
+// Words from the subject of the reminder that's due this morning, if there's one.
+fn Model.reminder_for(self, who: Who) -> Text? {
+  if @line.is_empty() { return none }
+  if @today == @due() + 1 {
+    if @is_playing(who) and @may(@line[0], :claim_forfeit) { return "forfeit" }
+    return if @may(who, :referee) { "referee" } else { none }
+  }
+
+  var last_but_one = @due() - 1
+  while not @is_playing_day(last_but_one) { last_but_one -= 1 }
+  if @today != @due() and @today != last_but_one { return none }
+  if @may(who, :report) { return "play" }
+  if @may(who, :confirm) { "answer" } else { none }
 }
 
 fn Model.set_match(edit self) {
@@ -209,12 +224,26 @@ fn Season.take_step(edit self, step: Step) {
       if @attempt(:referee, call, is_neutral) { @model.house_weekdays = open }
     }
     :pass(days) => {
+      wait(5s)
+      since = checkpoint()
       pass_days(days)
+      wait(5s)
 
       // Sessions last 30 days.
       @clients = ["Ann", "Bo", "Cy", "admin"].map(name => signed_in(name))
       @model.today += days
       @model.tallies[Int(@model.champion)].days += days
+
+      // A scene begins just after 09:00, so the last of those days has had its reminders.
+      for i, name in ["ann", "bo", "cy", "admin"] {
+        sent = since.outgoing_calls("MAIL {name}@example.com")
+        subjects = sent.filter(it => it.body.contains(" vs ")).map(it => it.header("subject"))
+        if days > 0 and @model.reminder_for(Who.all[i]) is some(words) {
+          expect subjects.size == 1 and subjects[0].contains(words)
+        } else {
+          expect subjects == []
+        }
+      }
     }
     :restart => {
       kill()

@@ -40,6 +40,13 @@ pub data TitleMatch {
 }
 
 export query current(user: User, db: State, now: Now) -> TitleMatch? {
+  claim if succeeds and result is some(shown) and db.bout is some(owed) {
+    shown.due == owed.due
+      and if owed.set_on <= db.today(now) <= owed.due {
+        shown.days_left == db.playing_days_after(owed, db.today(now))
+      }
+  }
+
   (bout, challenger_id, today) = (try db.bout, try db.challenger_id(), db.today(now))
   is_overdue = today > bout.due
   TitleMatch {

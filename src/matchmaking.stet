@@ -56,35 +56,40 @@ fn State.due_date(self, set_on: Date, days: DaysToDefend, weekdays: Weekdays) ->
   )
 
   days_off = @days_off()
-  prove every day: Int {
-    calendar.counts(day, weekdays, days_off) == can_play(@timetable(weekdays), day)
-  }
-
   due = calendar.due_date(set_on, days, weekdays, days_off)
-  spec start = set_on.day_number()
-  proof count_same(
-    range_list(1, time.days_between(set_on, due) + 1),
-    n => calendar.counts(start + n, weekdays, days_off),
-    n => can_play(@timetable(weekdays), start + n),
-  )
+  proof counts_alike(self, weekdays, days_off, set_on.day_number(), time.days_between(set_on, due))
   due
 }
 
 // The match's playing days after today.
 pub fn State.playing_days_left(self, bout: Bout, today: Date) -> Int {
+  claim result == @playing_days_after(bout, if today < bout.set_on { bout.set_on } else { today })
+
   // The date can go back to before the match was set.
   counted_from = if today < bout.set_on { bout.set_on } else { today }
-  calendar.playing_days_after(counted_from, bout.due, bout.weekdays, @days_off())
+  days_off = @days_off()
+  proof counts_alike(
+    self,
+    bout.weekdays,
+    days_off,
+    counted_from.day_number(),
+    time.days_between(counted_from, bout.due),
+  )
+  calendar.playing_days_after(counted_from, bout.due, bout.weekdays, days_off)
 }
 
 // Whether today is one of the playing days that the match was given.
 pub fn State.is_match_day(self, bout: Bout, today: Date) -> Bool {
+  claim result == (bout.set_on < today <= bout.due and @is_playing_day(bout, today))
+
   bout.set_on < today <= bout.due
     and calendar.is_playing_day(today.day_number(), bout.weekdays, @days_off())
 }
 
 // The days that are closed, or that either player is excused for.
 fn State.days_off(self) -> List<Span> {
+  claim every day: Int { calendar.is_free(day, result) != is_day_off(self, day) }
+
   var spans = @closed_days()
   if @champion_id() is some(id) { spans += @holidays_of(id) }
   if @challenger_id() is some(id) { spans += @holidays_of(id) }
@@ -93,6 +98,9 @@ fn State.days_off(self) -> List<Span> {
 
 pub fn State.closed_days(self) -> List<Span> {
   claim every day: Int { calendar.is_free(day, result) != is_closed(@closures, day) }
+  claim every first: Date {
+    if @closures.row(first) is some(closure) { result.has(closure.days) }
+  }
 
   @closures.all().to_list().map(row => row.1.days)
 }

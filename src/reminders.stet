@@ -10,6 +10,7 @@ import ./account_mail
 import ./calendar
 import ./mail_settings { Mailer }
 import ./notices
+import ./roles { Role }
 import ./state { Bout, database, Round, State }
 
 // ## Who is reminded
@@ -30,6 +31,38 @@ table Nudge | subject: Str {
 }
 
 fn nudge_for(db: State, bout: Bout, today: Date, member: Member) -> Nudge? {
+  spec is_on = db.champion_id() is not none and not db.line.is_empty()
+  spec is_player = db.champion_id() == member.id or db.line.first() == member.id
+  spec is_nearly_due = bout.set_on < today <= bout.due
+    and db.is_playing_day(bout, today)
+    and db.playing_days_after(bout, today) <= 1
+  spec is_day_after = today.day_number() == bout.due.day_number() + 1
+  claim if is_on {
+    (result == Nudge.play) == (is_player and is_nearly_due and bout.report is none)
+  }
+
+  claim if is_on {
+    (result == Nudge.answer)
+      == (is_player
+        and is_nearly_due
+        and bout.report is some(waiting)
+        and not waiting.is_disputed
+        and waiting.reporter_id != member.id)
+  }
+
+  claim if is_on {
+    (result == Nudge.rule)
+      == (is_day_after
+        and bout.report is not none
+        and not is_player
+        and member.role >= Role.referee.rank())
+  }
+
+  claim if db.challenger_id() is some(rival_id) {
+    (result == Nudge.forfeit)
+      == (is_day_after and is_player and access.forfeit_refusal(db, rival_id, today, bout) is none)
+  }
+
   challenger_id = try db.challenger_id()
   is_playing = db.champion_id() == member.id or challenger_id == member.id
   if time.days_between(bout.due, today) == 1 {
@@ -84,8 +117,17 @@ fn hold_round(edit db: State, edit tx: Tx) {
 
   bout = copy (db.bout else return)
   for member in tx.members.list().items {
+    invariant every key: (Int, Date, Text) {
+      db.reminded.row(key) == (old db.reminded).row(key)
+        or ((old db.reminded).row(key) is none
+          and db.reminded.row(key) == bout.due
+          and key.0 == bout.number
+          and key.1 == today
+          and not db.unreminded.has(key.2))
+    }
+
     nudge = nudge_for(db, bout, today, member) else continue
-    remind(edit db, edit tx, bout, member.id, nudge)
+    remind(edit db, edit tx, bout, today, member.id, nudge)
   }
 }
 
@@ -95,8 +137,7 @@ fn is_in_hours(db: State, day: Date, moment: Moment) -> Bool {
   local.date == day and local.time.hour >= round_hour
 }
 
-fn remind(edit db: State, edit tx: Tx, bout: Bout, user_id: Str, nudge: Nudge) {
-  day = db.today(tx.now)
+fn remind(edit db: State, edit tx: Tx, bout: Bout, day: Date, user_id: Str, nudge: Nudge) {
   key: (Int, Date, Text) = (bout.number, day, user_id)
   if db.unreminded.has(user_id) or db.reminded.has(key) { return }
   db.reminded.insert(key, bout.due)
@@ -139,6 +180,8 @@ pub fn deliver_all() {
 }
 
 fn deliver(mailer: Mailer, site_url: Href, job: jobs.Job<Reminder>) {
+  claim before notices.mail_to(_) { last still_stands(_, job.value, _) returned true }
+
   (db, now) = (database.state(), Clock.now())
   if not still_stands(db, job.value, now) { return }
 
@@ -149,6 +192,12 @@ fn deliver(mailer: Mailer, site_url: Href, job: jobs.Job<Reminder>) {
 }
 
 fn still_stands(db: State, reminder: Reminder, now: Moment) -> Bool {
+  claim if result {
+    db.bout?.number == reminder.match_number and db.bout?.due == reminder.due
+  }
+
+  claim if db.today(now) > reminder.day { not result }
+
   bout = db.bout else return false
   bout.number == reminder.match_number
     and bout.due == reminder.due

@@ -5,6 +5,25 @@ spec fn has_same_past(a: Timetable, b: Timetable, today: Int) -> Bool {
   every day: Int { day >= today or can_play(a, day) == can_play(b, day) }
 }
 
+spec fn is_day_off(db: State, day: Int) -> Bool {
+  is_closed(db.closures, day)
+    or (db.champion_id() is some(holder) and is_away(db.holidays, holder, day))
+    or (db.challenger_id() is some(rival) and is_away(db.holidays, rival, day))
+}
+
+// The calendar counts from a list of the days off, and the rules from the tables.
+proof fn counts_alike(db: State, weekdays: Weekdays, days_off: [Span], start: Int, wait: Int) {
+  require every day: Int { calendar.is_free(day, days_off) != is_day_off(db, day) }
+  claim range_list(1, wait + 1).count(n => calendar.counts(start + n, weekdays, days_off))
+    == playing_days(db.timetable(weekdays), start, wait)
+
+  count_same(
+    range_list(1, wait + 1),
+    n => calendar.counts(start + n, weekdays, days_off),
+    n => can_play(db.timetable(weekdays), start + n),
+  )
+}
+
 proof fn only_one_wait(timetable: Timetable, start: Int, a: Int, b: Int, days: Int) {
   claim if gives_full_time(timetable, start, a, days)
       and gives_full_time(timetable, start, b, days)

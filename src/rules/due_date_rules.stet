@@ -61,6 +61,15 @@ spec fn State.is_due_truly(self) -> Bool {
   gives_full_time(@timetable(bout.weekdays), bout.set_on.day_number(), wait, bout.days)
 }
 
+// The match's playing days from the day after `day` to its due date.
+pub spec fn State.playing_days_after(self, bout: Bout, day: Date) -> Int {
+  playing_days(@timetable(bout.weekdays), day.day_number(), time.days_between(day, bout.due))
+}
+
+pub spec fn State.is_playing_day(self, bout: Bout, day: Date) -> Bool {
+  can_play(@timetable(bout.weekdays), day.day_number())
+}
+
 // This is `is_due_truly` in a form that can run.
 fn State.has_true_due_date(self) -> Bool {
   claim result == @is_due_truly()

@@ -45,15 +45,21 @@ fn closures_are_fair(before: State, after: State, tx: Tx) -> Bool {
       (none, none) => true
       (none, some(added)) => today <= added.days.first
         and first == added.days.first
-        and after.closures.all()
-          .to_list()
-          .all(row => row.0 == first or not row.1.days.overlaps(added.days))
+        and overlaps_no_other(after.closures, added.days)
       (some(earlier), some(later)) => later.days.first == earlier.days.first
         and today <= later.days.last <= earlier.days.last
         and later.name == earlier.name
       (some(canceled), none) => today < canceled.days.first
     }
   })
+}
+
+fn overlaps_no_other(closures: ClosureTable, days: Span) -> Bool {
+  claim result == every first: Date {
+    if first != days.first and closures.row(first) is some(other) { not other.days.overlaps(days) }
+  }
+
+  closures.all().to_list().all(row => row.0 == days.first or not row.1.days.overlaps(days))
 }
 
 // A referee may answer a request, but not make one up.

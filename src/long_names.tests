@@ -72,3 +72,19 @@ test "on a phone, the longest names stay in their place on every screen" {
     }
   })
 }
+
+test "on a phone, the longest names fit in the reasons for a stopped clock" {
+  play(() => {
+    Office { referee, ann, .. } = started_office()
+    _ = ann.send(Server.account.rename(Edit.of("Ann", "W".repeat(100))))
+    referee.send(Server.holidays.excuse(id_of(ann), in_march(1, 2)))
+    referee.send(Server.closures.close(Shutdown {
+      name: "M".repeat(60),
+      first: march(1),
+      last: march(2),
+    }))
+
+    tab = ann.open_tab("/")
+    expect spills(tab) == [] and tab.is_visible(css(".stopped"))
+  })
+}

@@ -36,7 +36,7 @@ view NameForm(name: UserName) {
 view ReminderSwitch(is_on: Bool) {
   live is_checked = Server.reminders.switch.pending.last()?.args.is_on else is_on
 
-  <section class="card stack short-form">
+  <div class="card stack short-form">
     <label>
       <input type="checkbox" checked={@is_checked} on.change={Server.reminders.switch(checked)}/>
       "Mail me reminders"
@@ -44,7 +44,7 @@ view ReminderSwitch(is_on: Bool) {
     <p class="muted">
       "They go at 09:00, when a title match is nearly due or has just become overdue. You get your other mail either way."
     </p>
-  </section>
+  </div>
 }
 
 view PasswordForm() {

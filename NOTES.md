@@ -43,7 +43,7 @@ None.
 21. Only a referee closes the office. A closure can't start in the past or overlap another, and its days stay closed once they've begun.
 22. No change to the office's calendar makes a match overdue, or takes away a forfeit that's been earned.
 23. Nobody is reminded of a match that's over, or of a date that no longer stands.
-24. Nobody gets two reminders for one match on one date, even after a restart or a change of time zone.
+24. Nobody is sent two reminders for one match on one date, even after a restart or a change of time zone. The same mail is only tried again if the server can't tell that the relay took it, since a lost warning is worse than a copy.
 
 ## Other rules that people will notice
 - Anyone who can reach the server and confirm an email address may have an account, unless share/joining.stet makes it invitation only.

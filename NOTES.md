@@ -1,13 +1,13 @@
 # Notes
 
 ## Open questions
-None.
+- **Should a challenger be able to let someone go first while a report of their match is waiting?** The ticket makes no exception, but a new match would erase the report, so a beaten challenger could undo their loss and stay in the line. Rule 12 is kept: it's refused until the report is settled, withdrawn or thrown out. That includes a report that the champion made late.
 
 ## Rules that must always hold
 
 ### Who may see and do what
 - **A visitor** sees only the forms to sign in, join and reset a password.
-- **A player** sees the belt, the line, the history, the news, the excused holidays and the closures. They join and leave the line, report and answer their own results, claim a forfeit, ask for a holiday, and switch their own reminders off or on.
+- **A player** sees the belt, the line, the history, the news, the excused holidays and the closures. They join and leave the line, let the player behind them go first, report and answer their own results, claim a forfeit, ask for a holiday, and switch their own reminders off or on.
 - **A referee** is a player who also names the first champion, decides disputes, excuses holidays, closes the office, takes people out of the line, sets the house rules, and invites or disables players.
 - **An admin** is a referee who also gives out roles.
 
@@ -20,14 +20,14 @@ None.
 
 ### The line
 6. Nobody is in the line twice, and the champion isn't in it.
-7. Nobody jumps the line. People join only at the back, and only by their own choice.
+7. Nobody jumps the line, though they can be let ahead. People join only at the back, and only by their own choice. Nobody moves back except by their own choice, and then by one place. A swap keeps both players in the line, and changes nobody else's place.
 8. A beaten player is out of the line, and so rejoins only at the back.
 9. Nobody loses their place, unless they leave, play their match or are taken out by a referee.
 10. Whenever someone is waiting, the champion owes a match to whoever is first, with the full number of playing days to play it.
 
 ### Results and forfeits
 11. Only the two players report a result, and nobody confirms their own report. It counts unconfirmed only if a referee rules on it, once its loser has disputed it or the due date has passed.
-12. A report goes only with a result, its winner's withdrawal, or a referee throwing it out. So while one is waiting, the challenger can't leave the line, and nobody can take them out or disable them.
+12. A report goes only with a result, its winner's withdrawal, or a referee throwing it out. So while one is waiting, the challenger can't leave the line or let anyone go first, and nobody can take them out or disable them.
 13. Only the challenger claims a forfeit, and only after the due date has passed. A report that's disputed, or is a win for the champion, has to be settled first, unless the champion made it after the due date.
 
 ### Referees and holidays
@@ -55,6 +55,9 @@ None.
 - A result is dated, and a reign begins, on the day that it's settled, but never before the current reign began. A reign that begins and ends on one day is held for 0 days.
 - Each side scores from 0 to 99 goals, and there are no draws.
 - A beaten player isn't put back in the line. They choose whether to rejoin.
+- A player can let whoever is directly behind them go first, as often as they like, and it's in the news. It's refused if the player whom they named is no longer there.
+- A challenger who does that gives up their match, and any forfeit, with no loss or defense. Whoever moves up gets a new match. A swap further back changes no match, and sends no mail.
+- The question warns of the forfeit whenever it could be claimed. If it only became claimable after the question was drawn, the swap is refused, and the player can ask again.
 - People can line up before there's a champion. A referee may name anyone who can sign in, including themselves.
 - A match can still be played and reported after its due date, until the challenger claims the forfeit. Whenever they could claim it, the champion's screen says so, even after a late match, until its result is settled.
 - Only a report's winner can withdraw it, and only its loser can dispute it. Once it's disputed, only a referee can settle it, though a forfeit still overrides a champion's late report.

@@ -55,6 +55,16 @@ pub fn removal_refusal(db: State, user: User, player_id: Str) -> Text? {
   if player_id == user.id { none } else { refereeing_refusal(db, user) }
 }
 
+pub fn swap_refusal(db: State, user: User, player_id: Str) -> Text? {
+  if not db.line.has(user.id) { return "You aren't in the line." }
+  if db.id_behind(user.id) != player_id { return "That player is no longer directly behind you." }
+  if has_report_waiting(db, user.id) {
+    return "Your match's result has to be settled before you let anyone go first."
+  }
+
+  none
+}
+
 const settle_first = "A report of their match is waiting. Settle the result first."
 
 // The report would go with the player's place in the line.

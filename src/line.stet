@@ -26,6 +26,14 @@ export mutation join(user: User, edit db: State, edit tx: Tx) {
   news.announce(edit db, tx, :joined)
 }
 
+// The call names whoever is behind the user, so that sending it twice can't cost them two places.
+export mutation let_ahead(user: User, edit db: State, edit tx: Tx, player_id: Text) {
+  access.check(access.swap_refusal(db, user, player_id))
+  place = db.line.find(user.id) else panic("a swap is refused unless its player is in the line")
+  db.line.swap(place, place + 1)
+  news.announce(edit db, tx, :let_ahead(player_id))
+}
+
 // The rules let a referee take anyone out, so each call claims that it took just the one it names.
 pub spec fn loses_only(before: [Text], after: [Text], player_id: Str) -> Bool {
   every id in before { after.has(id) == (id != player_id) }

@@ -3,6 +3,11 @@ part of state
 
 pub fn State.challenger_id(self) -> Text? { copy @line.first() }
 
+pub fn State.id_behind(self, player_id: Str) -> Text? {
+  place = try @line.find(player_id)
+  copy @line.get(place + 1)
+}
+
 // This ends every change, so no mutation can let a champion off by forgetting to call it.
 fn State.set_next_bout(edit self, before: State, now: Moment) {
   if @champion_id() == before.champion_id() and @challenger_id() == before.challenger_id() {

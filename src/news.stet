@@ -35,6 +35,7 @@ fn describe(db: State, item: NewsItem) -> Text {
     :joined => "{actor} joined the line."
     :removed(id) if id == item.actor_id => "{actor} left the line."
     :removed(id) => "{actor} took {db.name_of(id)} out of the line."
+    :let_ahead(id) => "{actor} let {db.name_of(id)} go first."
     :reported => "{actor} reported a result."
     :withdrew => "{actor} withdrew the report."
     :disputed => "{actor} disputed the report."

@@ -17,14 +17,14 @@ with scenarios
 
 // Returns the first line of the last mail that each person has had since then.
 fn mail_since(since: Checkpoint) -> List<Text> {
-  ["admin", "ann", "bo", "cy"].filter_map(name => {
+  ["admin", "ann", "bo", "cy", "di"].filter_map(name => {
     sent = since.outgoing_calls("MAIL {name}@example.com")
     if sent.is_empty() { return none }
     "{name}: {last_as_reply(sent).body.lines()[0]}"
   })
 }
 
-fn mail_from<E>(step: fn() fails E) -> List<Text> {
+pub fn mail_from<E>(step: fn() fails E) -> List<Text> {
   wait(10s)
   since = checkpoint()
   step()

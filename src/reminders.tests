@@ -5,14 +5,15 @@ import zone
 import server/scenarios {
   Checkpoint, TestClient, checkpoint, kill, move_clock, set_peer, start, wait,
 }
+import ./account { joined }
 import ./calendar { march }
 import ./holidays
 import ./house_rules { Choices }
 import ./line
 import ./main { play }
 import ./office {
-  Office, closing, house_choices, id_of, in_march, play_match, reopening, reporting, seen_report,
-  title_match, weekday_office,
+  Office, closing, house_choices, id_of, in_march, letting_ahead, play_match, reopening, reporting,
+  seen_report, title_match, weekday_office,
 }
 import ./people { invited }
 import ./results
@@ -79,6 +80,20 @@ test "the reminders follow a due date that moves" {
     live_until(12)
     expect reminders_since(since)
       == to_both("05 09:00", :play) + to_both("10 09:00", :play) + to_both("11 09:00", :forfeit)
+  })
+}
+
+test "once the challenger has stepped back, only the new match has reminders" {
+  play(() => {
+    since = checkpoint()
+    Office { bo, cy, .. } = weekday_office()
+    joined("Di").send(Server.line.join())
+    live_until(5, 8)
+    bo.send(letting_ahead(cy))
+    expect title_match(bo).due == march(12)
+    live_until(12)
+    expect reminders_since(since)
+      == ["11 09:00 ann play", "11 09:00 cy play", "12 09:00 ann play", "12 09:00 cy play"]
   })
 }
 

@@ -80,6 +80,7 @@ pub type Event =
   | changed_weekdays(Weekdays)
   | closed(Closure)
   | ended_closure(name: Text)
+  | let_ahead(player_id: Text)
 
 pub data NewsItem { at: Moment, actor_id: Text, event: Event }
 

@@ -68,6 +68,35 @@ test "people join only at the back, and only by their own choice" {
   expect broken_rule(sample(), each("di", "ref"), db => db.line.swap(1, 2)).contains("jumps")
 }
 
+test "a player can move back one place, and nobody else can reorder the line" {
+  user_id = each("ann", "bo", "cy", "di", "ref")
+  (line, stepper_id): (List<Text>, Text?) = each(
+    (["cy", "bo", "di"], "bo"),
+    (["bo", "di", "cy"], "cy"),
+    (["cy", "di", "bo"], none),
+    (["di", "bo", "cy"], none),
+    (["di", "cy", "bo"], none),
+  )
+
+  expect broken_rule(sample(), user_id, db => db.line = line)
+    == if stepper_id == user_id { "" } else { "nobody jumps the line" }
+}
+
+test "a swap takes nobody out, puts nobody in, and moves nobody else" {
+  before = State { line: ["bo", "cy", "di", "ed", "flo"] }
+  expect broken_rule(before, "di", db => db.line = ["bo", "cy", "ed", "di", "flo"]) == ""
+  (user_id, line): (Text, List<Text>) = each(
+    ("di", ["bo", "cy", "ed", "di"]),
+    ("di", ["bo", "cy", "ed", "di", "flo", "gus"]),
+    ("di", ["bo", "cy", "gus", "di", "flo"]),
+    ("di", ["bo", "cy", "ed", "gus", "flo"]),
+    ("di", ["cy", "bo", "ed", "di", "flo"]),
+    ("cy", ["bo", "di", "cy", "flo", "ed"]),
+  )
+
+  expect broken_rule(before, user_id, db => db.line = line).contains("jumps")
+}
+
 test "nobody is in the line twice, and the champion isn't in it" {
   id = each("ann", "cy")
   expect broken_rule(sample(), id, db => db.line.push(id)).contains("one place")
@@ -300,6 +329,14 @@ test "while a report is waiting, nobody takes its challenger out of the line" {
   waiting = sample_with(Report { ..report, is_disputed: each(false, true) })
   expect broken_rule(waiting, "ref", db => db.line = ["bo", "di"]) == ""
   expect broken_rule(waiting, each("bo", "ref"), day: each(5, 10), db => db.line = ["cy", "di"])
+    .contains("reports are")
+}
+
+test "a challenger can't erase a report by stepping back" {
+  report = report_by(each("ann", "bo"), each(upset, defense))
+  waiting = sample_with(Report { ..report, is_disputed: each(false, true) })
+  expect broken_rule(waiting, "cy", db => db.line.swap(1, 2)) == ""
+  expect broken_rule(waiting, "bo", day: each(5, 10), db => db.line.swap(0, 1))
     .contains("reports are")
 }
 

@@ -9,10 +9,23 @@ fn State.has_sound_line(self) -> Bool {
 
 pub fn has_no_repeats(ids: [Text]) -> Bool { ids.all(id => ids.count(other => other == id) <= 1) }
 
-// Either the user has joined at the back, or those who are left are in the order that they were.
+// Either the user has joined at the back or stepped back one place, or those who are left are in
+// the order that they were.
 fn line_keeps_order(before: State, after: State, tx: Tx) -> Bool {
   after.line == before.line + [tx.user_id]
     or after.line == before.line.filter(id => after.line.has(id))
+    or is_step_back(before.line, after.line, tx.user_id)
+}
+
+// The player has swapped with whoever was directly behind them, and nobody else has moved.
+pub fn is_step_back(before: [Text], after: [Text], player_id: Str) -> Bool {
+  place = before.find(player_id) else return false
+  after.size == before.size
+    and place + 1 < before.size
+    and after[..place] == before[..place]
+    and after[place] == before[place + 1]
+    and after[place + 1] == player_id
+    and after[place + 2..] == before[place + 2..]
 }
 
 fn places_are_kept(before: State, after: State, tx: Tx) -> Bool {

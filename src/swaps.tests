@@ -1,0 +1,186 @@
+// Letting the next player go first.
+import calls { Edit }
+import tasks
+import server/scenarios { TestClient, kill, start }
+import ./account { joined }
+import ./belt
+import ./calendar { march }
+import ./holidays
+import ./house_rules { Choices }
+import ./line
+import ./main { play }
+import ./news
+import ./notices { mail_from }
+import ./office {
+  Office, claiming, closing, house_choices, id_of, in_march, latest_news, letting_ahead,
+  names_in_line, new_office, pass_days, play_match, refusal, reporting, seen_report, title_match,
+  weekday_office,
+}
+import ./results
+import ./standings
+
+with scenarios
+
+const not_behind = "That player is no longer directly behind you."
+
+// Ann is the champion, and the line is Bo, Cy, Di. Bo's match is due on Monday, March 8.
+fn office_and_di() -> (Office, TestClient) {
+  (office, di) = (weekday_office(), joined("Di"))
+  di.send(Server.line.join())
+  (office, di)
+}
+
+fn fixture(client: TestClient) -> Text {
+  bout = title_match(client)
+  "{bout.champion.name} vs {bout.challenger.name} by {bout.due}"
+}
+
+fn all_news(client: TestClient) -> List<Text> {
+  client.send(Server.news.list(none)).headlines.map(it => it.text)
+}
+
+test "a challenger who is away lets the line go on, one place at a time" {
+  play(() => {
+    (Office { referee, ann, bo, cy }, di) = office_and_di()
+    referee.send(Server.holidays.excuse(id_of(bo), in_march(2, 29)))
+    expect fixture(ann) == "Ann vs Bo by 2027-04-05"
+
+    pass_days(1)
+    text = "Ann defends the belt against Cy by the end of Tuesday, March 9."
+    expect mail_from(() => bo.send(letting_ahead(cy))) == ["ann: {text}", "cy: {text}"]
+    expect names_in_line(ann) == ["Cy", "Bo", "Di"]
+    expect fixture(ann) == "Ann vs Cy by 2027-03-09"
+    expect latest_news(ann) == "Bo let Cy go first."
+    expect ann.send(Server.standings.list())
+        .map(it => (it.player.name, it.defenses, it.wins, it.losses))
+      == [("Ann", 0, 0, 0)]
+
+    pass_days(1)
+    play_match(ann, cy, 3, 10)
+    expect fixture(ann) == "Cy vs Bo by 2027-04-05"
+    bo.send(letting_ahead(di))
+
+    kill()
+    start([])
+    expect names_in_line(ann) == ["Di", "Bo"]
+    expect fixture(ann) == "Cy vs Di by 2027-03-10"
+    expect latest_news(ann) == "Bo let Di go first."
+  })
+}
+
+test "a swap further back leaves the match as it is, and mails nobody" {
+  play(() => {
+    (Office { referee, ann, cy, .. }, di) = office_and_di()
+    pass_days(1)
+    before = title_match(ann)
+    expect mail_from(() => cy.send(letting_ahead(di))) == []
+    expect title_match(ann) == before and before.due == march(8)
+
+    expect refusal(cy, letting_ahead(di)) == not_behind
+    for outsider in [ann, referee] {
+      expect refusal(outsider, letting_ahead(di)) == "You aren't in the line."
+    }
+
+    expect names_in_line(ann) == ["Bo", "Di", "Cy"]
+  })
+}
+
+test "only the player who is directly behind can be let ahead" {
+  play(() => {
+    (Office { ann, bo, .. }, di) = office_and_di()
+    for other in [ann, bo, di] { expect refusal(bo, letting_ahead(other)) == not_behind }
+  })
+}
+
+test "a request that's sent twice at once costs one place, and is in the news once" {
+  play(() => {
+    (Office { bo, cy, .. }, _) = office_and_di()
+    call = letting_ahead(cy)
+    simulate(only: [], () => {
+      expect tasks.map_index(2, _ => refusal(bo, call)).sorted() == ["", not_behind]
+      expect names_in_line(bo) == ["Cy", "Bo", "Di"]
+      expect all_news(bo)[..2] == ["Bo let Cy go first.", "Di joined the line."]
+    })
+  })
+}
+
+test "if two neighbors step back at once, each has let ahead just the player they named" {
+  play(() => {
+    (Office { bo, cy, .. }, di) = office_and_di()
+    (callers, sent) = ([copy bo, copy cy], [letting_ahead(cy), letting_ahead(di)])
+    simulate(only: [], () => {
+      answers = tasks.map_index(2, i => refusal(callers[i], sent[i]))
+      expect answers.sorted() == ["", not_behind]
+      expect names_in_line(bo)
+        == if answers[0] == "" { ["Cy", "Bo", "Di"] } else { ["Bo", "Di", "Cy"] }
+    })
+  })
+}
+
+test "stepping back gives up a forfeit, and coming to the front again doesn't bring it back" {
+  play(() => {
+    (Office { ann, bo, cy, .. }, _) = office_and_di()
+    pass_days(8)
+    (earned, too_early) = (claiming(bo), "The champion still has time to play you.")
+    bo.send(letting_ahead(cy))
+    expect fixture(ann) == "Ann vs Cy by 2027-03-16"
+    expect refusal(cy, claiming(cy)) == too_early
+    expect refusal(bo, claiming(bo))
+      == "Only the champion and whoever is first in line can do that."
+
+    cy.send(letting_ahead(bo))
+    expect fixture(ann) == "Ann vs Bo by 2027-03-16"
+    expect refusal(bo, claiming(bo)) == too_early
+    expect refusal(bo, earned) == "That match has already been decided or called off."
+  })
+}
+
+test "the new match has today's house rules, even if it's set during a closure" {
+  play(() => {
+    (Office { referee, bo, cy, .. }, _) = office_and_di()
+    saved = house_choices(referee)
+    choices = Choices { ..saved, days_to_defend: 2, weekdays: [:tuesday, :saturday] }
+    _ = referee.send(Server.house_rules.change(Edit.of(saved, choices)))
+    referee.send(closing(1, 2))
+    bo.send(letting_ahead(cy))
+    expect fixture(bo) == "Ann vs Cy by 2027-03-09"
+  })
+}
+
+test "players can swap before there's a champion" {
+  play(() => {
+    (Office { referee, ann, bo, cy }, di) = (new_office(), joined("Di"))
+    for player in [bo, cy, di] { player.send(Server.line.join()) }
+    expect mail_from(() => bo.send(letting_ahead(cy))) == []
+    referee.send(Server.belt.name_first_champion(id_of(ann)))
+    expect title_match(ann).challenger.name == "Cy"
+  })
+}
+
+test "a challenger can't step back from a report, though those behind can still swap" {
+  play(() => {
+    (Office { ann, bo, cy, .. }, di) = office_and_di()
+    pass_days(each(0, 8))
+    ann.send(reporting(ann, 10, 3))
+    if each(false, true) { bo.send(Server.results.dispute(seen_report(bo))) }
+    before = title_match(ann)
+    expect refusal(bo, letting_ahead(cy))
+      == "Your match's result has to be settled before you let anyone go first."
+    cy.send(letting_ahead(di))
+    expect names_in_line(ann) == ["Bo", "Di", "Cy"] and title_match(ann) == before
+  })
+}
+
+test "of a report and its challenger's step back at once, just one goes through" {
+  play(() => {
+    (Office { ann, bo, cy, .. }, _) = office_and_di()
+    (callers, sent) = ([copy ann, copy bo], [reporting(ann, 10, 3), letting_ahead(cy)])
+    simulate(only: [], () => {
+      is_done = tasks.map_index(2, i => refusal(callers[i], sent[i]) == "")
+      expect is_done[0] != is_done[1]
+      bout = title_match(cy)
+      expect (bout.report is not none) == is_done[0]
+      expect bout.challenger.name == if is_done[0] { "Bo" } else { "Cy" }
+    })
+  })
+}

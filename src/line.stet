@@ -5,16 +5,26 @@ import ./news
 import ./players { Player }
 import ./state { State }
 
-pub data Place { player: Player, may_remove: Bool }
+// What the user is offered on their own place.
+pub data Swap { behind: Player }
+
+pub data Place { player: Player, may_remove: Bool, swap: Swap? }
 pub data Line { places: List<Place>, may_join: Bool }
 
 export query show(user: User, db: State) -> Line {
   places = db.line.map(id => Place {
     player: Player(db, user, id),
     may_remove: access.removal_refusal(db, user, id) is none,
+    swap: if id == user.id { swap_for(db, user) } else { none },
   })
 
   Line { places, may_join: access.joining_refusal(db, user) is none }
+}
+
+fn swap_for(db: State, user: User) -> Swap? {
+  behind_id = try db.id_behind(user.id)
+  if access.swap_refusal(db, user, behind_id) is not none { return none }
+  Swap { behind: Player(db, user, behind_id) }
 }
 
 export mutation join(user: User, edit db: State, edit tx: Tx) {

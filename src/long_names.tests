@@ -88,3 +88,22 @@ test "on a phone, the longest names fit in the reasons for a stopped clock" {
     expect spills(tab) == [] and tab.is_visible(css(".stopped"))
   })
 }
+
+test "on a phone, a place has room for both of its buttons, with the longest names" {
+  play(() => {
+    Office { bo, cy, .. } = started_office()
+    _ = bo.send(Server.account.rename(Edit.of("Bo", "M".repeat(100))))
+    _ = cy.send(Server.account.rename(Edit.of("Cy", "W".repeat(100))))
+    (tab, label) = (bo.open_tab("/"), "Let {"W".repeat(100)} go first")
+    expect spills(tab) == []
+
+    (swap, leave) = (tab.bounding_box(label), tab.bounding_box("Leave"))
+    names = tab.bounding_boxes(css(".line .name"))
+    expect names[0].x + names[0].width <= leave.x and leave.x + leave.width <= 390
+    for above in [names[0], leave] { expect above.y + above.height <= swap.y }
+    expect swap.y + swap.height <= names[1].y and 0 <= swap.x and swap.x + swap.width <= 390
+
+    tab.click(label)
+    expect spills(tab) == [] and not tab.overflows_horizontally(css("dialog[open]"))
+  })
+}

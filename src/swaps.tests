@@ -1,7 +1,8 @@
 // Letting the next player go first.
 import calls { Edit }
 import tasks
-import server/scenarios { TestClient, kill, start }
+import test_tabs { BrowserTab, css }
+import server/scenarios { TestClient, becomes_true, kill, start, wait }
 import ./account { joined }
 import ./belt
 import ./calendar { march }
@@ -182,5 +183,78 @@ test "of a report and its challenger's step back at once, just one goes through"
       expect (bout.report is not none) == is_done[0]
       expect bout.challenger.name == if is_done[0] { "Bo" } else { "Cy" }
     })
+  })
+}
+
+// ## The page
+
+fn swap_buttons(tab: BrowserTab) -> List<Text> { tab.texts(css(".swap button")) }
+
+test "a player's own place names whoever is behind, and asks before it swaps" with test_tabs {
+  play(() => {
+    (Office { referee, ann, bo, cy }, _) = office_and_di()
+    (tab, watching) = (cy.open_tab("/"), bo.open_tab("/"))
+    expect swap_buttons(tab) == ["Let Di go first"]
+    expect swap_buttons(watching) == ["Let Cy go first"]
+
+    tab.click("Let Di go first")
+    expect tab.is_visible("Let Di go first?")
+    tab.click("Cancel")
+    expect names_in_line(ann) == ["Bo", "Cy", "Di"]
+
+    tab.click("Let Di go first")
+    tab.click("Swap places")
+    expect tab.texts(css(".line .name")) == ["Bo", "Di", "Cy"] and swap_buttons(tab) == []
+    expect tab.is_visible("Cy let Di go first.")
+    expect becomes_true(15s, () => swap_buttons(watching) == ["Let Di go first"])
+    for outsider in [ann, referee] { expect swap_buttons(outsider.open_tab("/")) == [] }
+
+    tab.visit("/rules")
+    expect tab.is_visible("You can let the next player go first")
+  })
+}
+
+test "it's refused if the player it named leaves while the question is open" with test_tabs {
+  play(() => {
+    (Office { ann, bo, cy, .. }, di) = office_and_di()
+    is_cy_last = each(false, true)
+    if is_cy_last { di.send(Server.line.remove(id_of(di))) }
+    (tab, before) = (bo.open_tab("/"), title_match(ann))
+    tab.click("Let Cy go first")
+    cy.send(Server.line.remove(id_of(cy)))
+    wait(each(0s, 15s))  // The screen behind the question may have heard of it.
+    tab.click("Swap places")
+    expect tab.is_visible(not_behind)
+    expect names_in_line(ann) == if is_cy_last { ["Bo"] } else { ["Bo", "Di"] }
+    expect title_match(ann) == before
+  })
+}
+
+test "it's refused if a report comes while the question is open" with test_tabs {
+  play(() => {
+    (Office { ann, bo, .. }, _) = office_and_di()
+    tab = bo.open_tab("/")
+    tab.click("Let Cy go first")
+    ann.send(reporting(ann, 10, 3))
+    wait(each(0s, 15s))
+    tab.click("Swap places")
+    expect tab.is_visible("Your match's result has to be settled before you let anyone go first.")
+    expect becomes_true(15s, () => swap_buttons(tab) == [])
+
+    ann.send(Server.results.withdraw(seen_report(ann)))
+    expect becomes_true(15s, () => swap_buttons(tab) == ["Let Cy go first"])
+  })
+}
+
+test "a swap whose reply is lost is saved once" with test_tabs {
+  play(() => {
+    (Office { bo, .. }, _) = office_and_di()
+    tab = bo.open_tab("/")
+    tab.click("Let Cy go first")
+    tab.set_network(:lost_reply(1), only: "let_ahead")
+    tab.click("Swap places")
+    wait(1m)
+    expect tab.texts(css(".line .name")) == ["Cy", "Bo", "Di"] and not tab.is_visible(not_behind)
+    expect all_news(bo)[..2] == ["Bo let Cy go first.", "Di joined the line."]
   })
 }

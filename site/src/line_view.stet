@@ -2,7 +2,7 @@
 import avatar { Avatar }
 import icons { Icon }
 import widgets/dialog
-import ../../src/line { Line, Place }
+import ../../src/line { Line, Place, Swap }
 import ./player_views { PlayerName }
 
 pub view LineSection(shown: Line) {
@@ -54,5 +54,26 @@ view PlaceRow(number: Int, place: Place) {
         <Icon name={icons.x}/>
       </button>
     }
+    if @player.is_me { <SwapButton swap={place.swap}/> }
   </li>
+}
+
+// The line may change while the question is open. So the answer is for the player whom it named, and
+// the button is only hidden, which keeps the question there to be refused.
+view SwapButton(swap: Swap?) {
+  action let_ahead(asked: Swap) {
+    skip if running
+
+    detail = "The two of you swap places, so you move back by one."
+    question = "Let {asked.behind.name} go first?"
+    if await dialog.confirm(question, detail: detail, accept: "Swap places") {
+      await Server.line.let_ahead(asked.behind.id)
+    }
+  }
+
+  <p class="swap" hidden={swap is none}>
+    <button class="small" on.click={if swap is some(offered) { let_ahead(offered) }}>
+      if swap is some(offered) { "Let {offered.behind.name} go first" }
+    </button>
+  </p>
 }

@@ -29,6 +29,10 @@ view RuleList(days: Int, zone: Str, weekdays: List<Weekday>) {
       view icon() { <Icon name={icons.crown}/> }
       "Join the line and wait your turn. The champion has to play whoever is first."
     </Rule>
+    <Rule title="You can let the next player go first">
+      view icon() { <Icon name={icons.arrow_down_up}/> }
+      "Anyone in the line can swap places with whoever is directly behind them, as often as they like. A challenger who does so gives up their match and any forfeit, and can't while a report is waiting."
+    </Rule>
     <Rule title="One reports, and the other confirms">
       view icon() { <Icon name={icons.handshake}/> }
       "If a report is wrong, its winner can withdraw it, and its loser can call the referee. A referee also settles one that's still unanswered after the due date."

@@ -156,6 +156,10 @@ pub fn forfeit_refusal(db: State, user_id: Str, today: Date, bout: Bout) -> Text
   none
 }
 
+pub fn may_claim_forfeit(db: State, user: User, today: Date) -> Bool {
+  db.bout is some(bout) and forfeit_refusal(db, user.id, today, bout) is none
+}
+
 fn ruling_refusal(db: State, user: User, today: Date, bout: Bout) -> Text? {
   if refereeing_refusal(db, user) is some(reason) { return reason }
   report = bout.report else return report_is_gone

@@ -1,30 +1,35 @@
 // The line of challengers.
-import server/backend { Tx, User }
+import calls
+import time { Date }
+import server/backend { Now, Tx, User }
 import ./access
 import ./news
 import ./players { Player }
 import ./state { State }
 
 // What the user is offered on their own place.
-pub data Swap { behind: Player }
+pub data Swap { behind: Player, gives_up_forfeit: Bool }
 
 pub data Place { player: Player, may_remove: Bool, swap: Swap? }
 pub data Line { places: List<Place>, may_join: Bool }
 
-export query show(user: User, db: State) -> Line {
+export query show(user: User, db: State, now: Now) -> Line {
   places = db.line.map(id => Place {
     player: Player(db, user, id),
     may_remove: access.removal_refusal(db, user, id) is none,
-    swap: if id == user.id { swap_for(db, user) } else { none },
+    swap: if id == user.id { swap_for(db, user, db.today(now)) } else { none },
   })
 
   Line { places, may_join: access.joining_refusal(db, user) is none }
 }
 
-fn swap_for(db: State, user: User) -> Swap? {
+fn swap_for(db: State, user: User, today: Date) -> Swap? {
   behind_id = try db.id_behind(user.id)
   if access.swap_refusal(db, user, behind_id) is not none { return none }
-  Swap { behind: Player(db, user, behind_id) }
+  Swap {
+    behind: Player(db, user, behind_id),
+    gives_up_forfeit: access.may_claim_forfeit(db, user, today),
+  }
 }
 
 export mutation join(user: User, edit db: State, edit tx: Tx) {
@@ -37,8 +42,20 @@ export mutation join(user: User, edit db: State, edit tx: Tx) {
 }
 
 // The call names whoever is behind the user, so that sending it twice can't cost them two places.
-export mutation let_ahead(user: User, edit db: State, edit tx: Tx, player_id: Text) {
+// `was_warned` says whether their question spoke of a forfeit, since it may be from before
+// midnight.
+export mutation let_ahead(
+  user: User,
+  edit db: State,
+  edit tx: Tx,
+  player_id: Text,
+  was_warned: Bool,
+) {
   access.check(access.swap_refusal(db, user, player_id))
+  if not was_warned and access.may_claim_forfeit(db, user, db.today(tx.now)) {
+    fail calls.invalid("You can now claim the belt by forfeit. To give that up, try again.")
+  }
+
   place = db.line.find(user.id) else panic("a swap is refused unless its player is in the line")
   db.line.swap(place, place + 1)
   news.announce(edit db, tx, :let_ahead(player_id))

@@ -97,7 +97,9 @@ pub fn reporting(client: TestClient, champion: Goals, challenger: Goals) -> Expo
   Server.results.report(title_match(client).id, Score { champion, challenger })
 }
 
-pub fn letting_ahead(player: TestClient) -> ExportCall<()> { Server.line.let_ahead(id_of(player)) }
+pub fn letting_ahead(player: TestClient, was_warned: Bool = false) -> ExportCall<()> {
+  Server.line.let_ahead(id_of(player), was_warned)
+}
 
 pub fn claiming(client: TestClient) -> ExportCall<()> {
   Server.results.claim_forfeit(title_match(client).id)

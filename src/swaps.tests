@@ -2,7 +2,7 @@
 import calls { Edit }
 import tasks
 import test_tabs { BrowserTab, css }
-import server/scenarios { TestClient, becomes_true, kill, start, wait }
+import server/scenarios { TestClient, becomes_true, kill, move_clock, start, wait }
 import ./account { joined }
 import ./belt
 import ./calendar { march }
@@ -123,7 +123,7 @@ test "stepping back gives up a forfeit, and coming to the front again doesn't br
     (Office { ann, bo, cy, .. }, _) = office_and_di()
     pass_days(8)
     (earned, too_early) = (claiming(bo), "The champion still has time to play you.")
-    bo.send(letting_ahead(cy))
+    bo.send(letting_ahead(cy, was_warned: true))
     expect fixture(ann) == "Ann vs Cy by 2027-03-16"
     expect refusal(cy, claiming(cy)) == too_early
     expect refusal(bo, claiming(bo))
@@ -243,6 +243,40 @@ test "it's refused if a report comes while the question is open" with test_tabs 
 
     ann.send(Server.results.withdraw(seen_report(ann)))
     expect becomes_true(15s, () => swap_buttons(tab) == ["Let Cy go first"])
+  })
+}
+
+const warning = "You could claim the belt by forfeit now. Stepping back gives that up for good."
+
+test "the question warns of a forfeit just when its player could claim one" with test_tabs {
+  play(() => {
+    (Office { bo, cy, .. }, _) = office_and_di()
+    (days, is_challenger) = (each(7, 8), each(true, false))
+    pass_days(days)
+    tab = if is_challenger { bo.open_tab("/") } else { cy.open_tab("/") }
+    tab.click(css(".swap button"))
+    expect tab.is_visible(warning) == (is_challenger and days == 8)
+    tab.click("Swap places")
+    expect names_in_line(bo) == if is_challenger { ["Cy", "Bo", "Di"] } else { ["Bo", "Di", "Cy"] }
+  })
+}
+
+test "a forfeit that's earned while the question is open isn't given up unwarned" with test_tabs {
+  play(() => {
+    (Office { bo, .. }, _) = office_and_di()
+    pass_days(7)
+    move_clock(14h + 55m)
+    tab = bo.open_tab("/")
+    tab.click("Let Cy go first")
+    wait(10m)
+    tab.click("Swap places")
+    expect tab.is_visible("You can now claim the belt by forfeit. To give that up, try again.")
+    expect title_match(bo).is_claimable
+
+    tab.click("Let Cy go first")
+    expect tab.is_visible(warning)
+    tab.click("Swap places")
+    expect fixture(bo) == "Ann vs Cy by 2027-03-16"
   })
 }
 

@@ -33,7 +33,7 @@ CALLS = [
     ("house_rules/change", {"choices": {"was": RULES, "now": {**RULES, "time_zone": LONG}}}, 400),
     ("house_rules/change", {"choices": {"was": RULES, "now": {**RULES, "weekdays": ["sunday"] * 190_000}}}, 200),
     ("house_rules/find_time_zones", {"words": LONG}, 200),
-    ("line/let_ahead", {"player_id": LONG}, 403),
+    ("line/let_ahead", {"player_id": LONG, "was_warned": False}, 403),
     ("line/remove", {"player_id": LONG}, 403),
     ("news/list", {"before": LONG}, 200),
     ("people/invite", {**NEWCOMER, "role": "player", "name": LONG}, 400),

@@ -64,10 +64,15 @@ view SwapButton(swap: Swap?) {
   action let_ahead(asked: Swap) {
     skip if running
 
-    detail = "The two of you swap places, so you move back by one."
+    detail: Text = if asked.gives_up_forfeit {
+      "You could claim the belt by forfeit now. Stepping back gives that up for good."
+    } else {
+      "The two of you swap places, so you move back by one."
+    }
+
     question = "Let {asked.behind.name} go first?"
-    if await dialog.confirm(question, detail: detail, accept: "Swap places") {
-      await Server.line.let_ahead(asked.behind.id)
+    if await dialog.confirm(question, detail: detail, accept: "Swap places", is_destructive: asked.gives_up_forfeit) {
+      await Server.line.let_ahead(asked.behind.id, asked.gives_up_forfeit)
     }
   }
 

@@ -113,6 +113,21 @@ fn Model.take_out(edit self, who: Who) {
   @line.retain(other => other != who)
 }
 
+// Whom this player may let go first. A report holds the challenger in their place.
+fn Model.may_let_ahead(self, who: Who) -> Who? {
+  if @is_playing(who) and @report is not none { return none }
+  for i in 1..@line.size {
+    if @line[i - 1] == who { return @line[i] }
+  }
+
+  none
+}
+
+fn Model.trade_places(edit self, who: Who, other: Who) {
+  if @line[0] == who { @set_match() }
+  @line = @line.map(it => if it == who { other } else if it == other { who } else { it })
+}
+
 fn Model.settle(edit self, winner: Who, was_played: Bool = true) {
   challenger = @line[0]
   loser = if winner == challenger { @champion } else { challenger }
@@ -132,6 +147,7 @@ fn Model.settle(edit self, winner: Who, was_played: Bool = true) {
 type Step =
   | join(Who)
   | remove(Who, is_by_referee: Bool)
+  | step_back(Who, named: Who?, was_warned: Bool)  // With none, it names whoever its button does.
   | act(choices: List<(Few, Bool)>)
   | excuse(Who, notice: Few, length: Few)
   | cancel(choice: Few)
@@ -179,6 +195,14 @@ fn Season.take_step(edit self, step: Step) {
       is_free_to_go = not @model.is_playing(who) or @model.report is none
       is_allowed = @model.line.has(who) and is_free_to_go and (actor == who or is_neutral)
       if @attempt(actor, Server.line.remove(@ids[Int(who)]), is_allowed) { @model.take_out(who) }
+    }
+    :step_back(who, named, was_warned) => {
+      other = named else (@model.may_let_ahead(who) else who)
+      is_allowed =
+        @model.may_let_ahead(who) == other and (was_warned or not @model.may(who, :claim_forfeit))
+      if @attempt(who, Server.line.let_ahead(@ids[Int(other)], was_warned), is_allowed) {
+        @model.trade_places(who, other)
+      }
     }
     :act(choices) => {
       for (choice, is_defense) in choices[..min(4, choices.size)] { @act(choice, is_defense) }
@@ -301,6 +325,16 @@ fn Season.act(edit self, choice: Int, is_defense: Bool) {
 
 fn Season.compare(self) {
   for who in Who.all {
+    offers = @clients[Int(who)].send(Server.line.show()).places.filter_map(place => {
+      place.swap.map(it => (place.player.id, it.behind.id, it.gives_up_forfeit))
+    })
+
+    if @model.may_let_ahead(who) is some(other) {
+      expect offers == [(@ids[Int(who)], @ids[Int(other)], @model.may(who, :claim_forfeit))]
+    } else {
+      expect offers == []
+    }
+
     shown = @clients[Int(who)].send(Server.bouts.current())
     expect (shown is none) == @model.line.is_empty()
     bout = shown else continue
@@ -360,5 +394,19 @@ test "the server agrees with the model on every report that's made around the du
     :act([(each(0, 1), each(true, false))]),
     :pass(each(0, 1)),
     next_move,
+  ])
+}
+
+test "the server agrees with the model on stepping back around the due date" with scenarios {
+  set_time_limit(5m)
+  reports: List<(Few, Bool)> = if each(true, false) { [(0, true)] } else { [] }
+  play_season([
+    :join(:referee),
+    :pass(each(7, 8)),
+    :act(reports),
+    :step_back(each(Who.bo, Who.cy), none, each(true, false)),
+    :pass(1),
+    :step_back(:cy, none, true),
+    :pass(6),
   ])
 }

@@ -228,13 +228,20 @@ test "a server that was down at 09:00 catches up once, and only that day" {
   })
 }
 
-type Meanwhile = nothing | result | challenger_leaves | new_date | date_comes_back | day_ends
+type Meanwhile =
+  | nothing
+  | result
+  | challenger_leaves
+  | challenger_steps_back
+  | new_date
+  | date_comes_back
+  | day_ends
 
 test "a reminder waits for the relay, unless its match, its date or its day has gone" {
-  meanwhile = Meanwhile.all[each(0..6)]
+  meanwhile = Meanwhile.all[each(0..7)]
   play(() => {
     since = checkpoint()
-    Office { referee, ann, bo, .. } = weekday_office()
+    Office { referee, ann, bo, cy } = weekday_office()
     live_until(5, 8)
     set_peer("smtp", :down)
     live_until(5, 10)
@@ -242,6 +249,7 @@ test "a reminder waits for the relay, unless its match, its date or its day has 
       :nothing => {}
       :result => play_match(ann, bo, 10, 3)
       :challenger_leaves => bo.send(Server.line.remove(id_of(bo)))
+      :challenger_steps_back => bo.send(letting_ahead(cy))
       :new_date => referee.send(Server.holidays.excuse(id_of(ann), in_march(8, 8)))
       :date_comes_back => for call in [closing(8, 8), reopening(8, 8)] { referee.send(call) }
       :day_ends => live_until(6, 0)

@@ -51,6 +51,23 @@ export mutation let_ahead(
   player_id: Text,
   was_warned: Bool,
 ) {
+  spec before = old db.line
+  spec is_behind = any i in 1..before.size { before[i - 1] == user.id and before[i] == player_id }
+  spec is_challenger = before.first() == user.id
+  spec is_reported = is_challenger and old db.bout?.report is not none
+  spec has_forfeit = is_challenger and old db.bout is some(owed) and old db.today(tx.now) > owed.due
+  claim if state.has_no_repeats(before) {
+    succeeds == (is_behind and not is_reported and (was_warned or not has_forfeit))
+  }
+
+  claim if succeeds and state.has_no_repeats(before) {
+    db.line.size == before.size and every i, id in before {
+      db.line[i] == if id == user.id { player_id } else if id == player_id { user.id } else { id }
+    }
+  }
+
+  claim db.results.size() == old db.results.size() and db.reigns.size() == old db.reigns.size()
+
   access.check(access.swap_refusal(db, user, player_id))
   if not was_warned and access.may_claim_forfeit(db, user, db.today(tx.now)) {
     fail calls.invalid("You can now claim the belt by forfeit. To give that up, try again.")

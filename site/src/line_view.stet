@@ -58,8 +58,8 @@ view PlaceRow(number: Int, place: Place) {
   </li>
 }
 
-// The line may change while the question is open. So the answer is for the player whom it named, and
-// the button is only hidden, which keeps the question there to be refused.
+// The line may change while the question is open. So the answer is for the player whom it named,
+// and the button is only hidden, which keeps the question there to be refused.
 view SwapButton(swap: Swap?) {
   action let_ahead(asked: Swap) {
     skip if running
@@ -71,7 +71,12 @@ view SwapButton(swap: Swap?) {
     }
 
     question = "Let {asked.behind.name} go first?"
-    if await dialog.confirm(question, detail: detail, accept: "Swap places", is_destructive: asked.gives_up_forfeit) {
+    if await dialog.confirm(
+      question,
+      detail: detail,
+      accept: "Swap places",
+      is_destructive: asked.gives_up_forfeit,
+    ) {
       await Server.line.let_ahead(asked.behind.id, asked.gives_up_forfeit)
     }
   }

@@ -18,7 +18,7 @@ fn line_keeps_order(before: State, after: State, tx: Tx) -> Bool {
 }
 
 // The player has swapped with whoever was directly behind them, and nobody else has moved.
-pub fn is_step_back(before: [Text], after: [Text], player_id: Str) -> Bool {
+fn is_step_back(before: [Text], after: [Text], player_id: Str) -> Bool {
   place = before.find(player_id) else return false
   after.size == before.size
     and place + 1 < before.size
@@ -32,4 +32,35 @@ fn places_are_kept(before: State, after: State, tx: Tx) -> Bool {
   played_id = new_result(before, after)?.challenger_id
   is_by_neutral_referee(before, tx)
     or before.line.all(id => after.line.has(id) or id == tx.user_id or played_id == id)
+}
+
+// ## What those rules mean for someone who is waiting
+
+// No change leaves them further back, unless it's their own, and then by one place.
+pub proof fn nobody_is_moved_back(before: State, after: State, tx: Tx) {
+  require before.has_sound_line() and after.has_sound_line() and line_keeps_order(before, after, tx)
+  claim every was, id in before.line {
+    every now, other in after.line {
+      if other == id { now <= was or (id == tx.user_id and now == was + 1) }
+    }
+  }
+
+  has_one_place_each(before.line)
+  has_one_place_each(after.line)
+  leavers_move_nobody_back(before.line, after.line)
+}
+
+proof fn has_one_place_each(ids: [Text]) {
+  require has_no_repeats(ids)
+  claim every i, id in ids {
+    every j, other in ids { id != other or i == j }
+  }
+
+  if ids.size > 0 { has_one_place_each(ids[..ids.size - 1]) }
+}
+
+proof fn leavers_move_nobody_back(ids: [Text], kept: [Text]) {
+  claim every now, id in ids.filter(it => kept.has(it)) { ids[now..].has(id) }
+
+  if ids.size > 0 { leavers_move_nobody_back(ids[..ids.size - 1], kept) }
 }

@@ -1,6 +1,6 @@
 # The Office Title Belt
 
-A web app for an office's foosball championship. There's one belt, and a line of challengers whom its holder can't dodge. It shows the next title match and its due date, the chain of reigns, the standings and the news, and it mails whoever has to act next. It counts only the days that the office is open, and sends reminders before they run out. SPEC.md is the brief, and NOTES.md has the rules.
+A web app for an office's foosball championship. There's one belt, and a line of challengers whom its holder can't dodge. It shows the next title match and its due date, the chain of reigns, the standings and the news, and it mails whoever has to act next. It counts only the days that the office is open, and sends reminders before they run out. Anyone in the line can let the player behind them go first. SPEC.md is the brief, and NOTES.md has the rules.
 
 ## Starting it
 It's written in Stet. Its tests and `stet run --watch` need Node 22.15 or later.
@@ -15,7 +15,7 @@ The server also starts with no settings, but then there's nobody to name a champ
 
 ## Two limits
 - **A forfeit stands over a report that the champion makes after the due date,** since the app can't know whether they played. So a challenger can play late, lose, and still claim the belt, until that result is settled. The champion's screen says so meanwhile.
-- **Referees are trusted, including those further back in the line.** One could cancel a closure or the champion's holiday, shorten the days to defend, and take out everyone ahead. An admin in the title match may still appoint a referee or an admin, who could be a friend. The news shows each step.
+- **Referees are trusted, including those further back in the line.** One could cancel a closure or the champion's holiday, shorten the days to defend, and take out everyone ahead. A challenger who is a referee gets those powers back by letting someone go first. An admin in the title match may still appoint a referee or an admin, who could be a friend. The news shows each step.
 
 If no neutral referee is left and no admin will appoint one, the way out is to start the server with a new ADMIN_EMAIL. That adds an admin who isn't in the match.
 
@@ -29,6 +29,7 @@ If no neutral referee is left and no admin will appoint one, the way out is to s
 - Only a report's loser disputes it, and only its winner withdraws it, before it's disputed. Otherwise it goes only with a result, or when a referee throws out one that's disputed or overdue. While it's waiting, the challenger keeps their place.
 - Only the challenger gets a forfeit, and only after the due date. They never get one over a report that's disputed or says that they lost, unless the champion made it after the due date.
 - People join the line only at the back and by their own choice. Nobody has two places, the champion has none, and a beaten challenger loses theirs. Only a referee takes anyone else out.
+- Nobody moves back in the line except by their own choice, and then by one place. That swap keeps both players in the line, and moves nobody else.
 - While there's a champion and someone is waiting, a match is due. It gets a new number, and the house's number of days and open weekdays. It keeps them all, even if its clock restarts.
 - The due date gives the players exactly that many playing days, and falls on one. Those are the match's open weekdays that aren't in a closure or in either player's excused holiday.
 - Only a referee who isn't in the match moves its due date, and never into the past. When one throws out a report that the challenger made in time, the match's full days are counted again from that day. Nothing else restarts the count, or moves a date that has passed.
@@ -42,6 +43,7 @@ These are proved of the queries and mutations that there are today. A new one ne
 
 - A report, an answer, a ruling or a forfeit is refused unless it names the current reign and the match that's on. An answer or a ruling also has to name the score that's waiting. A report, a confirmation or a referee's decision saves the score that was sent, and a forfeit saves a forfeit. A dispute marks the report, and withdrawing it or throwing it out removes it.
 - Taking someone out of the line, disabling them, naming them the first champion or ruling on their challenge costs them their place, and costs nobody else theirs.
+- Letting someone go first succeeds just when the player who was named is directly behind, the caller has no report waiting, and the call says that they were warned of any forfeit that they could claim. It swaps those two, and adds no result or reign.
 - Excusing a holiday saves the days that were sent, for the player who was named, and approving one saves those of them from today on.
 - Closing the office saves the name and the days that were sent. Canceling a closure leaves it no day after today.
 - The match's screen is sent the saved due date. From the day that the match is set until that date, it's also sent the number of playing days left after today.
@@ -68,7 +70,7 @@ The proofs don't stop a referee from using their powers unfairly. The proofs tak
 - Which day it is in the office.
 - That the chosen reminders go at 09:00, are caught up only that day, and aren't repeated after a restart or a new time zone. If the server crashes, or the relay hangs up, just as the relay takes a mail, it's sent again with the same Message-ID, which many mailboxes hide.
 - That data from before playing days opens with its due date. test/before_playing_days has what that build saved.
-- Wins and losses in the standings, which reigns are on each page of the history, and the other queries' answers, such as the days overdue, why the clock is stopped, the list of closures, and the champion's warning of a forfeit.
+- Wins and losses in the standings, which reigns are on each page of the history, and the other queries' answers, such as the days overdue, why the clock is stopped, the list of closures, the champion's warning of a forfeit, and who is offered a swap and warned that it gives one up.
 - That each action gets its item of news, including a change of role.
 - That the other valid calls succeed, such as a dispute, a ruling, a holiday or a closure, and that overlapping holidays are refused.
 - That no reply or other mail tells other players of a holiday request, whether it's waiting, declined, taken back or expired.
@@ -80,7 +82,7 @@ The proofs don't stop a referee from using their powers unfairly. The proofs tak
 - The other files in src/ export what the screens in site/src/ call. Their tests are beside them.
 - After changing a saved type, run `stet accept`, and commit what it writes.
 
-The page uses Stet's look, data table, dialog, toasts, menus, combobox, avatars and icons. It leaves out tabs, since each screen has its own address, and sortable, since nobody may reorder the line. Players are picked from a plain select, and weekdays with checkboxes, and not from the combobox, since those lists are short.
+The page uses Stet's look, data table, dialog, toasts, menus, combobox, avatars and icons. It leaves out tabs, since each screen has its own address, and sortable, since the only way to reorder the line is to step back one place. Players are picked from a plain select, and weekdays with checkboxes, and not from the combobox, since those lists are short.
 
 ## Putting it online
 Stet's pages are experimental.

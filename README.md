@@ -15,53 +15,89 @@ The server also starts with no settings, but then there's nobody to name a champ
 
 ## Two limits
 - **A forfeit stands over a report that the champion makes after the due date,** since the app can't know whether they played. So a challenger can play late, lose, and still claim the belt, until that result is settled. The champion's screen says so meanwhile.
-- **Referees are trusted, including those further back in the line.** One could cancel a closure or the champion's holiday, shorten the days to defend, and take out everyone ahead. A challenger who is a referee gets those powers back by letting someone go first. An admin in the title match may still appoint a referee or an admin, who could be a friend. The news shows each step.
+- **Referees are trusted, including those further back in the line.** One could cancel a closure or the champion's holiday, shorten the days to defend, and take out everyone ahead. A challenger who is a referee gets those powers back by letting someone go first. An admin in the title match may still appoint a referee or an admin, who could be a friend. The news shows each of those steps. But a referee can also disable the champion, who then can't sign in and gets no mail, and the news doesn't show that.
 
 If no neutral referee is left and no admin will appoint one, the way out is to start the server with a new ADMIN_EMAIL. That adds an admin who isn't in the match.
 
 ## What's proved
-`stet prove` shows that no mutation can save a change that breaks these. They're also checked on every save.
+A *report* is a score that one player has given, and that doesn't count yet. A *result* is a settled score or a forfeit. The *challenger* is whoever is first in line, and a *neutral referee* is one who is neither the champion nor the challenger at that moment.
 
-- Once a referee has named the first champion there's always exactly one, and no reign begins before the last one did. Saved reigns, results and news never change.
-- A result is dated, and a reign begins, on the day that it's saved, or on the current reign's first day if the date has been put back before that. An item of news has the name of whoever saved it, and the time.
-- A result is always between the current champion and whoever is first in line. The belt passes if the challenger wins or takes a forfeit, and in no other way.
-- A score counts only if the other player confirms it, or a referee rules on a report that's disputed or overdue.
-- Only a report's loser disputes it, and only its winner withdraws it, before it's disputed. Otherwise it goes only with a result, or when a referee throws out one that's disputed or overdue. While it's waiting, the challenger keeps their place.
-- Only the challenger gets a forfeit, and only after the due date. They never get one over a report that's disputed or says that they lost, unless the champion made it after the due date.
-- People join the line only at the back and by their own choice. Nobody has two places, the champion has none, and a beaten challenger loses theirs. Only a referee takes anyone else out.
-- Nobody moves back in the line except by their own choice, and then by one place. That swap keeps both players in the line, and moves nobody else.
-- While there's a champion and someone is waiting, a match is due. It gets a new number, and the house's number of days and open weekdays. It keeps them all, even if its clock restarts.
-- The due date gives the players exactly that many playing days, and falls on one. Those are the match's open weekdays that aren't in a closure or in either player's excused holiday.
-- Only a referee who isn't in the match moves its due date, and never into the past. When one throws out a report that the challenger made in time, the match's full days are counted again from that day. Nothing else restarts the count, or moves a date that has passed.
-- Nobody excuses their own holiday, or one that starts in the past. A holiday never loses a day that has begun.
-- Only a referee who isn't in the match changes the weekdays, closes the office or cancels a closure. A closure never starts in the past, overlaps another, or loses a day that has begun.
-- No change to the closures, the holidays or the house rules makes a match overdue, or stops it being overdue.
-- Only its owner switches an account's reminders. The record of a reminder is for today, the current match and its due date, and for someone who has reminders on. It's never changed or removed, and a person has at most one for a match and a date.
-- A change that makes, declines or removes a holiday request changes nothing else about the championship, the names or the news, unless it replaces that request with a holiday for its player.
+### Rules that no change can break
+`stet prove` shows that nothing the server saves can break these. They're also checked on every save.
 
+**The belt**
+- Once a referee has named the first champion there's always exactly one, and no reign begins before the last one did.
+- A result is always between the current champion and the challenger. The belt passes if the challenger wins or takes a forfeit, and in no other way.
+- Saved reigns, results and news never change, though they show each player's current name.
+- A result is dated, and a reign begins, on the day that it's saved, but never before the current reign began. An item of news records who made the change, and when.
+
+**Reports and forfeits**
+- A score counts only if the other player confirms it, or a neutral referee rules on a report that's disputed or overdue.
+- Only a report's loser disputes it. Only its winner withdraws it, and not once it's disputed.
+- Otherwise a report stays until the match has a result, or a neutral referee throws it out once it's disputed or overdue. Meanwhile the challenger stays first in line.
+- Only the challenger gets a forfeit, and only after the due date. A report that's disputed, or says that they lost, blocks it, unless the champion made that report after the due date.
+
+**The line**
+- People join only at the back, and by their own choice. Nobody has two places, the champion has none, and a beaten challenger loses theirs. Only a neutral referee takes anyone else out.
+- Nobody moves back except by their own choice, and then by one place. That swap keeps both players in the line, and moves nobody else.
+
+**Due dates**
+- While there's a champion and someone is waiting, a match is due. It keeps the number of days and the open weekdays that the house rules gave when it was set.
+- The due date gives the players exactly that many playing days, and falls on one. A playing day is an open weekday that isn't in a closure or in either player's excused holiday.
+- Each new challenger gets a new match, with a new count. So a challenger who steps back or leaves ends the old count, even if they come straight back to the front.
+- Within a match, only a neutral referee moves the due date, and never into the past. If one throws out a report that the challenger made in time, the count starts again from that day. Nothing else restarts it, or moves a date that has passed.
+- Only a neutral referee excuses a holiday, and never their own. Only a neutral referee closes the office, cancels a holiday or a closure, or changes the house rules.
+- No holiday or closure starts in the past, or loses a day that has begun. Closures never overlap.
+- No change to the closures, the holidays or the house rules makes a match overdue at that moment, or stops it being overdue.
+
+**Reminders and holiday requests**
+- Only you switch your reminders on or off.
+- The server's list of reminders has at most one for a person, a match and a day, and gains none for someone who has them off. That the mail follows this list is only tested.
+- Making, declining or removing a holiday request changes nothing else in the championship, the names or the news. Only approving it does.
+
+### What today's actions and screens do
 These are proved of the queries and mutations that there are today. A new one needs claims of its own.
 
-- A report, an answer, a ruling or a forfeit is refused unless it names the current reign and the match that's on. An answer or a ruling also has to name the score that's waiting. A report, a confirmation or a referee's decision saves the score that was sent, and a forfeit saves a forfeit. A dispute marks the report, and withdrawing it or throwing it out removes it.
-- Taking someone out of the line, disabling them, naming them the first champion or ruling on their challenge costs them their place, and costs nobody else theirs.
-- Letting someone go first succeeds just when the player who was named is directly behind, the caller has no report waiting, and the call says that they were warned of any forfeit that they could claim. It swaps those two, and adds no result or reign.
-- Excusing a holiday saves the days that were sent, for the player who was named, and approving one saves those of them from today on.
-- Closing the office saves the name and the days that were sent. Canceling a closure leaves it no day after today.
-- The match's screen is sent the saved due date. From the day that the match is set until that date, it's also sent the number of playing days left after today.
-- The function that chooses a person's reminder picks just the players on a match's last two playing days, only the one who has to answer an undisputed report, and neither for a disputed one. On the day after the due date it picks both if the forfeit would be allowed, and the referees outside the match if a report is waiting. It picks nobody else.
-- Each try at mailing a reminder first checks that its match is on, its due date stands and its day hasn't ended. A mail that the relay is already taking can't be called back.
-- After its last day, a request can't be approved or declined, and is listed only for its player.
-- Each reign that the server sends has its saved champion, the days from its start to the next reign's or to today (never below 0), and each of its successful defenses exactly once. The belt's screen is sent the current reign.
-- The longest reign and the most defenses are the greatest of any reign, and go to the first that reached them. Everyone who has held the belt is in the standings, with their reigns, days and defenses added up.
-- Anyone who isn't the champion or in the line can join it. When no report is waiting, the challenger's claim to an overdue match succeeds.
-- When no report is waiting, either player is allowed to report, and the other player is always allowed to confirm an undisputed report. That those calls then succeed is only tested.
-- Neither the champion nor the challenger can lower anyone's role, disable a referee, an admin, the champion or anyone in the line, or withdraw the invitation of a referee or an admin. Only the mutations that this is proved of can change a role, or disable or remove an account.
-- The only function that can open a holiday request does so just for its player or a referee. A player's list of requests has nobody else's. Declining one sends a notice only to its player, and taking one back or dismissing it sends none.
+**Playing**
+- A report, an answer, a ruling or a forfeit is refused unless it's for the current reign and match. An answer or a ruling is also refused unless it's for the score that's waiting.
+- A report, a confirmation or a ruling saves the score that was sent, and a forfeit saves a forfeit. A dispute marks the report, and withdrawing it or throwing it out removes it.
+- When no report is waiting, the challenger's claim to an overdue match succeeds.
+- Either player has permission to report when no report is waiting, and the other to confirm it unless it's disputed. That those calls then succeed is only tested.
+- Anyone who isn't the champion or in the line can join it.
+- You can let someone go first exactly when they're directly behind you and no report of your match is waiting. If you could claim a forfeit, your page also has to say that it warned you. The two of you swap, and no result or reign is added.
 
-The proofs don't stop a referee from using their powers unfairly. The proofs take the office's date and the caller's identity and role as given, and trust Stet's store. They say nothing of a call that panics. Rows that another release saved are checked at a start, but only for the line's places, that a match is owed, and its due date.
+**Refereeing**
+- Taking someone out of the line, disabling them, naming them the first champion or deciding their match costs them their place, and costs nobody else theirs.
+- Excusing a holiday saves the days and the player that were sent. Approving a request saves its days from today on.
+- Closing the office saves the name and the days that were sent. Canceling a closure leaves it no day after today.
+- While they're the champion or the challenger, nobody can lower a role, or withdraw the invitation of a referee or an admin. Nor can they disable a referee, an admin, the champion or anyone in the line. No other action in the app gets around that, but a challenger who steps back is free of it.
+
+**Holiday requests**
+- Only the player who asked, and referees, can read a request. A player's list of requests has nobody else's.
+- Declining one mails nobody but its player, and taking it back or dismissing it mails nobody. Who is mailed when one is made is only tested.
+- After its last day, a request can't be approved or declined, and is listed only for its player.
+
+**Who is due a reminder**
+- On a match's last two playing days, both players are. If a report is waiting, only the player who didn't make it is, and if it's disputed, neither is.
+- On the day after the due date, both players are if the app would allow the forfeit, and the neutral referees are if a report is waiting. Nobody else is ever due one.
+- Before each try at mailing one, the server checks that its match is on, its due date stands and its day hasn't ended. Other mail has no such check.
+
+**The figures that the server sends**
+- A match that's sent has the saved due date and, from the day that it's set until then, the number of playing days left after today. That it's sent at all, and names the right players, is only tested.
+- Each reign has the right champion and first day, and each successful defense exactly once. Its days held run to the next reign's start or to today, and are never below 0. The belt's screen gets the current reign.
+- The longest reign and the most defenses are the greatest of any reign, and go to the first that reached them.
+- Everyone who has held the belt is in the standings, with their reigns, days and defenses added up.
+
+### Where the proofs stop
+- They're about the server. What the page draws and what a mail says, including names and scores, is only tested.
+- "Today" and "the past" go by the office's date, which they take as given. A referee who changes the time zone can put that date back, and then cancel a day that had begun or excuse one that was over.
+- They don't stop a referee from using their powers unfairly.
+- They take the caller's identity and role as given, trust Stet's store, and say nothing of a call that panics.
+- Data that another release saved is checked at a start, but only for the line's places, that a match is owed, and its due date.
 
 ## What's only checked on each save
 - Only a referee sets someone else's name.
-- Nobody is given another player's name. Which names count as the same is only tested.
+- Nobody is given another player's name. Which names count as the same is only tested, and REVIEWS.md has a look-alike that gets through.
 
 ## What's only tested
 `stet test` plays scenes with the real page and server: several people at once, stale screens, lost replies, crashes and restarts. It also compares the server with a plain model over generated seasons, and breaks each rule on purpose to see it refused. Only tests cover:
@@ -72,7 +108,7 @@ The proofs don't stop a referee from using their powers unfairly. The proofs tak
 - That data from before playing days opens with its due date. test/before_playing_days has what that build saved.
 - Wins and losses in the standings, which reigns are on each page of the history, and the other queries' answers, such as the days overdue, why the clock is stopped, the list of closures, the champion's warning of a forfeit, and who is offered a swap and warned that it gives one up.
 - That each action gets its item of news, including a change of role.
-- That the other valid calls succeed, such as a dispute, a ruling, a holiday or a closure, and that overlapping holidays are refused.
+- That the other valid calls succeed, such as a dispute, a ruling, a holiday, a closure or a forfeit while a report is waiting. Also that overlapping holidays are refused, and that canceling a holiday removes its days after today.
 - That no reply or other mail tells other players of a holiday request, whether it's waiting, declined, taken back or expired.
 - The rest of accounts, roles and names.
 - That the longest requests are answered promptly. test/largest_calls.py tries that on the built server, and needs Python 3.

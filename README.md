@@ -73,7 +73,7 @@ These are proved of the queries and mutations that there are today. A new one ne
 - While they're the champion or the challenger, nobody can lower a role, or withdraw the invitation of a referee or an admin. Nor can they disable a referee, an admin, the champion or anyone in the line. No other action in the app gets around that, but a challenger who steps back is free of it.
 
 **Holiday requests**
-- Only the player who asked, and referees, can read a request. A player's list of requests has nobody else's.
+- A saved request is opened only for the player who asked, or for a referee. A player's list of requests has nobody else's.
 - Declining one mails nobody but its player, and taking it back or dismissing it mails nobody. Who is mailed when one is made is only tested.
 - After its last day, a request can't be approved or declined, and is listed only for its player.
 

@@ -87,6 +87,13 @@ fn Model.may(self, who: Who, action: BoutAction) -> Bool {
   }
 }
 
+// Whether the challenger can't claim a forfeit now, but could if the report were gone.
+fn Model.is_forfeit_held_off(self) -> Bool {
+  challenger = @line.first() else return false
+  not @may(challenger, :claim_forfeit)
+    and Model { ..self, report: none }.may(challenger, :claim_forfeit)
+}
+
 // Words from the subject of the reminder that's due this morning, if there's one.
 fn Model.reminder_for(self, who: Who) -> Text? {
   if @line.is_empty() { return none }
@@ -295,7 +302,12 @@ fn Season.act(edit self, choice: Int, is_defense: Bool) {
       @model.settle(@model.report?.winner else panic("only a report can be confirmed"))
     }
     :withdraw => {
-      client.send(Server.results.withdraw(seen_report(client)))
+      seen = seen_report(client)
+      if not @attempt(who, Server.results.withdraw(seen), not @model.is_forfeit_held_off()) {
+        @compare()
+        client.send(Server.results.withdraw(seen, was_warned: true))
+      }
+
       @model.report = none
     }
     :dispute => {

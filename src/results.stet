@@ -51,9 +51,24 @@ export mutation confirm(user: User, edit db: State, edit tx: Tx, seen: Seen<Repo
   settle(edit db, tx, bout, :played(waiting.score))
 }
 
-export mutation withdraw(user: User, edit db: State, edit tx: Tx, seen: Seen<ReportedScore>) {
+spec fn is_claimable(db: State, now: Moment) -> Bool {
+  db.bout is some(bout)
+    and db.line.first() is some(challenger_id)
+    and access.forfeit_refusal(db, challenger_id, db.today(now), bout) is none
+}
+
+// `was_warned` says whether the user's page spoke of a forfeit, since it may be from before
+// midnight.
+export mutation withdraw(
+  user: User,
+  edit db: State,
+  edit tx: Tx,
+  seen: Seen<ReportedScore>,
+  was_warned: Bool = false,
+) {
   claim if succeeds { is_waiting(old db, seen.value) }
   claim if succeeds { db.bout?.report is none }
+  claim if succeeds and is_claimable(db, tx.now) { was_warned or is_claimable(old db, tx.now) }
 
   (bout, _) = report_to_answer(db, user, tx, seen, :withdraw)
   db.bout = Bout { ..bout, report: none }

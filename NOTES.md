@@ -28,7 +28,7 @@
 ### Results and forfeits
 11. Only the two players report a result, and nobody confirms their own report. It counts unconfirmed only if a referee rules on it, once its loser has disputed it or the due date has passed.
 12. A report goes only with a result, its winner's withdrawal, or a referee throwing it out. So while one is waiting, the challenger can't leave the line or let anyone go first, and nobody can take them out or disable them.
-13. Only the challenger claims a forfeit, and only after the due date has passed. A report that's disputed, or is a win for the champion, has to be settled first, unless the champion made it after the due date.
+13. Only the challenger claims a forfeit, and only after the due date has passed. A report that's disputed, or is a win for the champion, has to be settled first, unless the champion made it after the due date. A champion never opens the way to a forfeit by withdrawing a report, unless they were warned.
 
 ### Referees and holidays
 14. A due date always gives the match's full number of playing days, and falls on one. A playing day is one on which the office is open and neither player is excused. The date moves only by a referee's decision, and never into the past. When a referee throws out a report that the challenger made on or before the due date, the clock starts again from that day, so the champion has the match's full days before any forfeit. That's the only way that a date that has passed can move.
@@ -61,6 +61,7 @@
 - People can line up before there's a champion. A referee may name anyone who can sign in, including themselves.
 - A match can still be played and reported after its due date, until the challenger claims the forfeit. Whenever they could claim it, the champion's screen says so, even after a late match, until its result is settled.
 - Only a report's winner can withdraw it, and only its loser can dispute it. Once it's disputed, only a referee can settle it, though a forfeit still overrides a champion's late report.
+- A withdrawal asks first only if it would let the challenger claim a forfeit that they can't claim now. The question says that the champion could lose the belt even if they report again, and that a referee can enter the true score. If the page hadn't asked, as just after midnight, the withdrawal is refused, and they can try again.
 - The clock doesn't stop for a dispute. Throwing out the champion's report, or one made after the due date, moves nothing, and nor does withdrawing one. The referee's form says beforehand whether the clock will restart.
 - A restarted match keeps its own number of days, whatever the house's is by then. Its new date is mailed to both players. If the count comes to the same date, they're told that instead.
 - A holiday lasts from 1 to 60 days, and can't overlap another of the same player's. A referee can cancel its days after today.

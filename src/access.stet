@@ -160,6 +160,13 @@ pub fn may_claim_forfeit(db: State, user: User, today: Date) -> Bool {
   db.bout is some(bout) and forfeit_refusal(db, user.id, today, bout) is none
 }
 
+// Whether the waiting report is all that keeps the challenger from claiming the belt.
+pub fn report_holds_off_forfeit(db: State, today: Date, bout: Bout) -> Bool {
+  challenger_id = db.challenger_id() else return false
+  forfeit_refusal(db, challenger_id, today, bout) is not none
+    and forfeit_refusal(db, challenger_id, today, Bout { ..bout, report: none }) is none
+}
+
 fn ruling_refusal(db: State, user: User, today: Date, bout: Bout) -> Text? {
   if refereeing_refusal(db, user) is some(reason) { return reason }
   report = bout.report else return report_is_gone

@@ -21,6 +21,7 @@ pub data WaitingReport {
   reported: ReportedScore,
   reporter: Player,
   is_disputed: Bool,
+  holds_off_forfeit: Bool,  // Without it, the challenger could take the belt now.
   throw_out_restarts_clock: Bool,
 }
 
@@ -65,6 +66,7 @@ export query current(user: User, db: State, now: Now) -> TitleMatch? {
       reported: ReportedScore { id: MatchId(db, bout), score: report.score },
       reporter: Player(db, user, report.reporter_id),
       is_disputed: report.is_disputed,
+      holds_off_forfeit: access.report_holds_off_forfeit(db, today, bout),
       throw_out_restarts_clock: db.throw_out_restarts_clock(),
     }),
     offered: BoutAction.all.filter(it => access.bout_refusal(db, user, today, bout, it) is none),

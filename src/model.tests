@@ -355,6 +355,7 @@ fn Season.compare(self) {
     expect bout.stoppages.is_empty()
       == (@model.today > @model.due() or @model.is_playing_day(@model.today))
     expect bout.is_claimable == @model.may(@model.line[0], :claim_forfeit)
+    expect (bout.report?.holds_off_forfeit == true) == @model.is_forfeit_held_off()
     expect bout.offered == BoutAction.all.filter(it => @model.may(who, it))
   }
 

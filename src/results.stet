@@ -71,6 +71,12 @@ export mutation withdraw(
   claim if succeeds and is_claimable(db, tx.now) { was_warned or is_claimable(old db, tx.now) }
 
   (bout, _) = report_to_answer(db, user, tx, seen, :withdraw)
+  if not was_warned and access.report_holds_off_forfeit(db, db.today(tx.now), bout) {
+    fail calls.invalid(
+      "The due date has passed, so withdrawing it could cost you the belt. To go ahead, try again."
+    )
+  }
+
   db.bout = Bout { ..bout, report: none }
   news.announce(edit db, tx, :withdrew)
 }

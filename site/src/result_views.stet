@@ -24,6 +24,25 @@ view ScoreFields(bout: TitleMatch) {
 pub view ReportPanel(bout: TitleMatch, report: WaitingReport) {
   live decision = calls.deciding_on(report.reported)
 
+  action withdraw(needs_warning: Bool) {
+    skip if running
+
+    if needs_warning {
+      detail =
+        "The due date has passed, so {bout.challenger.name} could then claim the belt by forfeit. You could lose it even if you report again. If the score is wrong, a referee can enter the true one instead."
+      is_sure = await dialog.confirm(
+        "Withdraw this report?",
+        detail: detail,
+        accept: "Withdraw it anyway",
+        is_destructive: true,
+      )
+
+      if not is_sure { return }
+    }
+
+    await Server.results.withdraw(@decision.seen, needs_warning)
+  }
+
   action dispute() {
     skip if running
 
@@ -43,7 +62,7 @@ pub view ReportPanel(bout: TitleMatch, report: WaitingReport) {
         </button>
       }
       if bout.offered.has(:withdraw) {
-        <button on.click={await Server.results.withdraw(@decision.seen)}>"Withdraw it"</button>
+        <button on.click={withdraw(report.holds_off_forfeit)}>"Withdraw it"</button>
       }
       if bout.offered.has(:dispute) { <button on.click={dispute()}>"Call the referee"</button> }
     </div>

@@ -1,7 +1,7 @@
 # Notes
 
 ## Open questions
-- **Should a challenger be able to let someone go first while a report of their match is waiting?** The ticket makes no exception, but a new match would erase the report, so a beaten challenger could undo their loss and stay in the line. Rule 12 is kept: it's refused until the report is settled, withdrawn or thrown out. That includes a report that the champion made late.
+None.
 
 ## Rules that must always hold
 
@@ -27,7 +27,7 @@
 
 ### Results and forfeits
 11. Only the two players report a result, and nobody confirms their own report. It counts unconfirmed only if a referee rules on it, once its loser has disputed it or the due date has passed.
-12. A report goes only with a result, its winner's withdrawal, or a referee throwing it out. So while one is waiting, the challenger can't leave the line or let anyone go first, and nobody can take them out or disable them.
+12. A report goes only with a result, its winner's withdrawal, or a referee throwing it out. So while any is waiting, even a champion's late one, the challenger can't leave the line or let anyone go first, and nobody can take them out or disable them.
 13. Only the challenger claims a forfeit, and only after the due date has passed. A report that's disputed, or is a win for the champion, has to be settled first, unless the champion made it after the due date. A champion never opens the way to a forfeit by withdrawing a report, unless they were warned.
 
 ### Referees and holidays

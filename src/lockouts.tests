@@ -5,11 +5,9 @@ import ./line
 import ./main { play }
 import ./news
 import ./office { Office, id_of, names_in_line, play_match, refusal, title_match, weekday_office }
-import ./people { invited }
+import ./people { invited, not_neutral }
 
 with scenarios
-
-const not_neutral = "You're in the title match, so another referee has to do that."
 
 fn all_news(client: TestClient) -> List<Text> {
   client.send(Server.news.list(none)).headlines.map(it => it.text)

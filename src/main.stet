@@ -22,9 +22,10 @@ import ./state { database }
 claim never uses private_rows.read_as except [access.request]
 
 // The rules can't see accounts. So each way to take away someone's powers is in one function, whose
-// claims say that neither player in the title match can use it on a referee.
+// claims say when the players in the title match can't use it, and what the news is told.
 claim never uses members.set_role except [people.set_role]
 claim never uses members.disable except [people.set_disabled]
+claim never uses members.enable except [people.set_disabled]
 claim never uses members.withdraw_invitation except [people.withdraw]
 claim never uses members.remove_account except [people.withdraw]
 

@@ -58,6 +58,8 @@ fn describe(db: State, item: NewsItem) -> Text {
       "{actor} closed the office for “{closure.name}”: {notices.spelled_out_days(closure.days)}."
     :ended_closure(name) => "{actor} canceled what was left of the closure for “{name}”."
     :gave_role(id, role) => "{actor} made {db.name_of(id)} {with_article(role)}."
+    :disabled(id) => "{actor} disabled {db.name_of(id)}'s account."
+    :enabled(id) => "{actor} enabled {db.name_of(id)}'s account."
     :invited(id, name, role) =>
       "{actor} invited {db.names.get(id) else name} as {with_article(role)}."
   }

@@ -14,7 +14,7 @@ import ./account_mail
 import ./line
 import ./news
 import ./roles { Role }
-import ./state { database, State }
+import ./state { database, Event, State }
 
 // If the role went to whoever joined first, a stranger could take over a new server. If no admin
 // can sign in, a new ADMIN_EMAIL adds another, who can then disable the old ones.
@@ -138,10 +138,15 @@ export mutation set_disabled(
   id: Text,
   is_disabled: Bool,
 ) {
-  spec is_rival = old db.champion_id() == id or (old db.line).has(id)
-  spec is_referee = ranks_above(old tx, id, :player)
-  claim if is_disabled and is_in_match(old db, old tx.user_id) and (is_rival or is_referee) {
-    fails
+  claim if is_disabled and is_in_match(old db, old tx.user_id) { fails }
+
+  spec is_news =
+    (old tx).members.get(id) is some(was) and not was.invited and was.disabled != is_disabled
+  claim if succeeds and is_news {
+    db.news.size() > old db.news.size()
+      and db.news.row(db.news.size()) is some(item)
+      and item.actor_id == old tx.user_id
+      and item.event == if is_disabled { Event.disabled(id) } else { Event.enabled(id) }
   }
 
   claim if succeeds and is_disabled { line.loses_only(old db.line, db.line, id) }

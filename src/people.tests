@@ -81,6 +81,7 @@ test "an admin who is added later gets a name of their own" with scenarios {
 }
 
 pub const for_another_admin = "You're in the title match, so another admin has to do that."
+pub const not_neutral = "You're in the title match, so another referee has to do that."
 
 fn latest_news(client: TestClient) -> Text { client.send(Server.news.list(none)).headlines[0].text }
 
@@ -204,17 +205,22 @@ fn try_deed(
     :withdraw => (Server.people.withdraw(id), Role.player)
   }
 
-  is_refused = is_playing and left.rank() < had.rank()
-  expect refusal(admin, call) == if is_refused { for_another_admin } else { "" }
+  takes_powers = left.rank() < had.rank()
+  is_refused = is_playing and (takes_powers or deed is :disable)
+  reason = if takes_powers { for_another_admin } else { not_neutral }
+  expect refusal(admin, call) == if is_refused { reason } else { "" }
   expect powers_of(admin, id) == if is_refused { had } else { left }
   if deed is :set_role(_) | :invite_again(_) and not is_refused and left != had {
     expect ["Admin", name, left.name].all(word => latest_news(cy).contains(word))
+  } else if deed is :disable and not is_refused and has_accepted {
+    expect latest_news(cy) == "Admin disabled {name}'s account."
   } else {
     expect latest_news(cy) == earlier
   }
 }
 
-test "an admin can take powers away just when they aren't in the title match" with scenarios {
+test "an admin can take powers away or disable just when they aren't in the title match"
+    with scenarios {
   set_time_limit(5m)
   (seat, had) = (each(Seat.all), each(Role.all))
   play(() => {

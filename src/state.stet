@@ -81,6 +81,8 @@ pub type Event =
   | closed(Closure)
   | ended_closure(name: Text)
   | let_ahead(player_id: Text)
+  | disabled(player_id: Text)
+  | enabled(player_id: Text)
 
 pub data NewsItem { at: Moment, actor_id: Text, event: Event }
 

@@ -33,9 +33,9 @@ None.
 ### Referees and holidays
 14. A due date always gives the match's full number of playing days, and falls on one. A playing day is one on which the office is open and neither player is excused. The date moves only by a referee's decision, and never into the past. When a referee throws out a report that the challenger made on or before the due date, the clock starts again from that day, so the champion has the match's full days before any forfeit. That's the only way that a date that has passed can move.
 15. A holiday is excused only beforehand, by a referee, and never by the person who takes it. So it can't start in the past, and doesn't move a due date that has passed. Its days stay excused once they've begun.
-16. The champion and the challenger make no referee's decisions about the championship, whatever their role. So they can't close the office, cancel a closure or change the weekdays. They can't disable the champion or anyone in the line.
-17. Neither of them can take away a referee's power to rule on their match, and the champion can't even while the line is empty. So they can't lower anyone's role, even by inviting them again, or disable a referee or an admin, or withdraw the invitation of one. They can still raise a role, and invite.
-18. Every change of role is in the news, including an invitation as a referee or an admin: who did it, to whom, and the role, with no email address.
+16. The champion and the challenger make no referee's decisions about the championship, whatever their role. So they can't close the office, cancel a closure or change the weekdays. They can't disable anyone, and the champion can't even while the line is empty.
+17. Neither of them can take away a referee's power to rule on their match, and the champion can't even while the line is empty. So they can't lower anyone's role, even by inviting them again, or withdraw the invitation of a referee or an admin. They can still raise a role, enable, invite, and withdraw a player's invitation.
+18. Every change of role is in the news, including an invitation as a referee or an admin: who did it, to whom, and the role. So is each time that someone who has joined is disabled or enabled, so nobody is locked out without the news saying so. It never has an email address.
 19. A request for a holiday, and its reason, are seen only by whoever asked and by referees. Unless it's approved, all that anyone else can read, including the news and mail, is as if it had never been made.
 
 ### The office's calendar and reminders
@@ -72,7 +72,7 @@ None.
 - A closed day stops only the clock. People still report, confirm and claim, and days held count it.
 - The countdown gives the playing days left after today, "Due today", or the calendar days overdue. On a closed or excused day, a match that isn't overdue gives every reason that its clock is stopped. Someone whose holidays run on from each other is away until the last one ends.
 - A new number of days, or new weekdays, apply from the next match. Each is in the news. A new time zone is refused while it would change whether the match is overdue.
-- A disabled player loses their place in the line. A disabled champion keeps the belt until it's claimed by forfeit.
+- A disabled player loses their place in the line. A disabled champion keeps the belt until it's claimed by forfeit. Disabling or enabling someone makes no news if it changes nothing, or if they haven't accepted their invitation.
 - No two players may choose the same name, whatever its capitals, spaces or invisible characters. Letters from another alphabet count as different, even if they look alike. A name has to show, and can't have control characters or ones that reverse text.
 - A new name shows throughout the history. The news of a withdrawn invitation keeps the name that it was made under.
 - An admin who is added at a start is called Admin, with a number if that's taken. That isn't in the news, since it's a new account that no player made.

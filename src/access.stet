@@ -83,16 +83,17 @@ pub fn role_refusal(db: State, staff_id: Str, member: Member, role: Role) -> Tex
   none
 }
 
-// This is for disabling an account, and for withdrawing an invitation.
-pub fn lockout_refusal(db: State, staff_id: Str, member: Member) -> Text? {
-  if has_report_waiting(db, member.id) { return settle_first }
+// Someone whose invitation is withdrawn gets none of their role's powers.
+pub fn uninviting_refusal(db: State, staff_id: Str, member: Member) -> Text? {
+  role_refusal(db, staff_id, member, :player)
+}
 
-  // Someone who is locked out has none of their role's powers.
+pub fn disabling_refusal(db: State, staff_id: Str, member: Member) -> Text? {
+  if has_report_waiting(db, member.id) { return settle_first }
   if role_refusal(db, staff_id, member, :player) is some(reason) { return reason }
 
-  // Locking a rival out would be a way to dodge them, or to win by forfeit.
-  is_competing = db.line.has(member.id) or db.champion_id() == member.id
-  if is_competing and is_in_title_match(db, staff_id) { not_neutral } else { none }
+  // Anyone could be the next challenger, so locking them out would be a way to dodge them.
+  if is_in_title_match(db, staff_id) { not_neutral } else { none }
 }
 
 // ## The title match

@@ -1,10 +1,13 @@
 // Who may disable an account, and what the news says of it.
+import tasks
 import test_tabs { css }
 import server/scenarios { TestClient }
 import ./line
 import ./main { play }
 import ./news
-import ./office { Office, id_of, names_in_line, play_match, refusal, title_match, weekday_office }
+import ./office {
+  Office, id_of, names_in_line, new_office, play_match, refusal, title_match, weekday_office,
+}
 import ./people { invited, not_neutral }
 
 with scenarios
@@ -40,6 +43,40 @@ test "a challenger can't disable anyone either, but both players can enable" {
       player.send(Server.people.set_disabled(di_id, false))
       expect all_news(bo)[0] == "{name} enabled Di's account."
     }
+  })
+}
+
+test "a champion who is a referee can still invite a player, and withdraw that" with test_tabs {
+  play(() => {
+    Office { referee: admin, ann, .. } = weekday_office()
+    admin.send(Server.people.set_role(id_of(ann), :referee))
+    ann.send(Server.people.invite("Ed", "ed@example.com", :player))
+    tab = ann.open_tab("/people")
+    tab.click("Change ed@example.com")
+    expect tab.texts(css("[role=menuitem]")) == ["Withdraw the invitation"]
+    tab.click("Withdraw the invitation")
+    expect tab.count(css(".list li")) == 4
+  })
+}
+
+test "disabling or enabling someone who hasn't accepted makes no news" {
+  play(() => {
+    admin = new_office().referee
+    admin.send(Server.people.invite("Ed", "ed@example.com", :player))
+    ed = admin.send(Server.people.list()).first_where(it => it.is_invited) else panic("not listed")
+    for is_disabled in [true, false] { admin.send(Server.people.set_disabled(ed.id, is_disabled)) }
+    expect all_news(admin) == []
+  })
+}
+
+test "if two referees disable a player at once, the news has it once" {
+  play(() => {
+    (Office { referee: admin, bo, cy, .. }, (ref, _)) = (weekday_office(), invited("Ref", :referee))
+    (callers, disabling) = ([copy admin, copy ref], Server.people.set_disabled(id_of(cy), true))
+    simulate(only: [], () => {
+      expect tasks.map_index(2, i => refusal(callers[i], disabling)) == ["", ""]
+      expect all_news(bo).count(it => it.ends_with(" disabled Cy's account.")) == 1
+    })
   })
 }
 

@@ -59,7 +59,9 @@ test "the news says what the referee did" {
     referee.send(Server.people.set_disabled(id_of(cy), true))
     referee.send(Server.people.set_disabled(id_of(ann), true))
 
-    expect bo.send(Server.news.list(none)).headlines[..8].map(it => it.text) == [
+    expect bo.send(Server.news.list(none)).headlines[..10].map(it => it.text) == [
+      "Admin disabled Ann's account.",
+      "Admin disabled Cy's account.",
       "Admin took Cy out of the line.",
       "Admin ruled that Bo took the belt from Ann, 10–7.",
       "Bo reported a result.",

@@ -58,7 +58,6 @@ fn Person.new(db: State, staff: Staff, member: Member) -> Person {
   (role, is_admin) = (roles.with_rank(member.role), staff.role >= Role.admin.rank())
   may_change =
     member.role < staff.role or (member.role == staff.role and is_admin and member.id != staff.id)
-  may_lock_out = may_change and access.lockout_refusal(db, staff.id, member) is none
   Person {
     id: member.id,
     name: db.name_of(member.id),
@@ -72,9 +71,13 @@ fn Person.new(db: State, staff: Staff, member: Member) -> Person {
         and it != role
         and access.role_refusal(db, staff.id, member, it) is none
     }),
-    may_disable: may_lock_out and not member.disabled,
+    may_disable: may_change
+      and not member.disabled
+      and access.disabling_refusal(db, staff.id, member) is none,
     may_enable: may_change and member.disabled,
-    may_withdraw: may_lock_out and member.invited,
+    may_withdraw: may_change
+      and member.invited
+      and access.uninviting_refusal(db, staff.id, member) is none,
   }
 }
 
@@ -109,7 +112,7 @@ spec fn ranks_above(tx: Tx, id: Str, role: Role) -> Bool {
 export mutation withdraw(staff: Staff, edit db: State, edit tx: Tx, id: Text) {
   claim if is_in_match(old db, old tx.user_id) and ranks_above(old tx, id, :player) { fails }
 
-  access.check(access.lockout_refusal(db, tx.user_id, member_of(tx, id)))
+  access.check(access.uninviting_refusal(db, tx.user_id, member_of(tx, id)))
   members.withdraw_invitation(edit tx, id, members.as_staff(staff), database)
   db.names.remove(id)
 }
@@ -152,14 +155,18 @@ export mutation set_disabled(
   claim if succeeds and is_disabled { line.loses_only(old db.line, db.line, id) }
   claim if not is_disabled { db.line == old db.line }
 
+  member = member_of(tx, id)
   if is_disabled {
-    access.check(access.lockout_refusal(db, tx.user_id, member_of(tx, id)))
+    access.check(access.disabling_refusal(db, tx.user_id, member))
     members.disable(edit tx, id, members.as_staff(staff), database)
     if db.line.has(id) { news.announce(edit db, tx, :removed(id)) }
     line.take_out(edit db, id)
   } else {
     members.enable(edit tx, id, members.as_staff(staff), database)
   }
+
+  if member.invited or member.disabled == is_disabled { return }
+  news.announce(edit db, tx, if is_disabled { :disabled(id) } else { :enabled(id) })
 }
 
 fn member_of(tx: Tx, id: Str) -> Member {

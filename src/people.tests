@@ -121,8 +121,8 @@ test "the page offers an admin in the title match only what they may do" with sc
     for (name, offered) in [
       ("ref", "Make admin"),
       ("di", "Make admin"),
-      ("cy", "Make referee, Make admin, Disable"),
-      ("ed", "Make referee, Make admin, Disable, Withdraw the invitation"),
+      ("cy", "Make referee, Make admin"),
+      ("ed", "Make referee, Make admin, Withdraw the invitation"),
     ] {
       tab.click("Change {name}@example.com")
       expect tab.texts(css("[role=menuitem]")).join(", ") == offered

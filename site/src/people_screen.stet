@@ -54,7 +54,7 @@ view InviteForm(is_admin: Bool) {
 }
 
 view PersonRow(person: Person) {
-  live has_menu = person.may_disable or person.may_enable or not person.roles_offered.is_empty()
+  live has_menu = person.may_disable or person.may_enable or person.may_withdraw or not person.roles_offered.is_empty()
 
   <li tabindex="-1">
     <Avatar name={person.name}/>

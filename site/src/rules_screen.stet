@@ -59,7 +59,7 @@ view RuleList(days: Int, zone: Str, weekdays: List<Weekday>) {
     </Rule>
     <Rule title="Nobody referees their own match">
       view icon() { <Icon name={icons.scale}/> }
-      "A referee who holds the belt, or is first in line, leaves the decisions to another. Nor can they lower anyone's role, or disable a referee."
+      "A referee who holds the belt, or is first in line, leaves the decisions to another. Nor can they lower anyone's role, or disable anyone."
     </Rule>
   </ul>
 }

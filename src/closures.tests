@@ -158,6 +158,21 @@ test "a closure has 1 to 60 days, and a name of 1 to 60 characters" {
   })
 }
 
+test "a closure's name can be in any script, but can't turn text around or break a line" {
+  play(() => {
+    referee = weekday_office().referee
+    hidden: List<ClosureName> = ["\u{202e}Party", "Move\nday", "Move\u{2028}day", "\u{2800}"]
+    for name in hidden {
+      expect refusal(referee, Server.closures.close(Shutdown { ..office_move(1, 12), name }))
+        == "Enter the name with no hidden characters."
+    }
+
+    expect title_match(referee).due.day == 8
+    referee.send(Server.closures.close(Shutdown { ..office_move(2, 2), name: "פסח" }))
+    expect title_match(referee).due.day == 9
+  })
+}
+
 test "of two overlapping closures that arrive at once, just one is saved" {
   play(() => {
     Office { referee, cy, .. } = weekday_office()

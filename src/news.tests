@@ -10,7 +10,9 @@ import ./office {
 }
 import ./outcomes { Score }
 import ./people
+import ./reading_order { keeps_its_order }
 import ./results
+import ./state { Closure, ClosureName, UserName }
 
 with scenarios
 
@@ -87,4 +89,39 @@ test "the older news begins where the first page ends" with test_tabs {
     tab.click("Older news")
     expect tab.texts(css(".news p")) == ["Ann left the line.", "Ann joined the line."]
   })
+}
+
+const pieces: List<Text> = [
+  "Bo",
+  "7",
+  " ",
+  "רון",
+  "سارة",
+  "\u{1e900}",
+  "\n",
+  "\u{85}",
+  "\u{2029}",
+  "\u{200f}",
+  "\u{202b}",
+  "\u{202c}",
+  "\u{202e}",
+  "\u{2067}",
+  "\u{2069}",
+]
+
+type Picks = List<u8> where it.size <= 8
+
+// An earlier release saved names with any of these in them.
+test "no saved name reorders the news around it" (picks: Picks) {
+  name = UserName.of(picks.map(it => pieces[Int(it) % pieces.size]).join("")) else return
+  var db = state.empty_state()
+  db.names.put("bo", name)
+  for event in [
+    Event.settled("bo", "bo", :played(Score { champion: 10, challenger: 4 })),
+    :closed(Closure { name: ClosureName(name), days: in_march(1, 12) }),
+    :ended_closure(name),
+    :invited("withdrawn", name, :referee),
+  ] {
+    expect keeps_its_order(describe(db, NewsItem { at: Clock.now(), actor_id: "bo", event }))
+  }
 }

@@ -27,7 +27,7 @@ pub State is saved_state.Stored {
       bouts_set: _,
       house_rules: _,
       holidays: _,
-      closures: _,
+      closures,
       requests: _,
       news: _,
       unreminded: _,
@@ -47,6 +47,19 @@ pub State is saved_state.Stored {
     })
 
     tx.guard_rule("nobody is given another player's name", is_new_look)
+
+    // A name that an earlier release saved may stay as it is.
+    are_readable = names.all_new_values(
+      before.names,
+      name => name,
+      name => spelling.is_readable(name),
+    )
+      and closures.all_new_values(
+        before.closures,
+        it => it.name,
+        name => spelling.is_readable(name),
+      )
+    tx.guard_rule("a new name is readable", are_readable)
 
     history = tx.keeps_rule("the history is never changed", history_is_fixed(before, after))
     proved require history

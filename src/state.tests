@@ -46,6 +46,17 @@ test "nobody is given a name that looks like another's" {
   expect broken_rule(before, "bo", db => db.line.push("bo")) == ""
 }
 
+test "no player or closure is given an unreadable name, though a saved one may stay" {
+  closure = Closure { name: "\u{202e}Party", days: Span { first: march(5), last: march(9) } }
+  expect broken_rule(State {}, "ann", db => db.names.put("ann", "A\nnn")).contains("readable")
+  expect broken_rule(State {}, "ref", db => db.closures.put(march(5), closure)).contains("readable")
+
+  var before = State {}
+  before.closures.put(march(5), closure)
+  cut_short = Closure { ..closure, days: Span { first: march(5), last: march(5) } }
+  expect broken_rule(before, "ref", db => db.closures.put(march(5), cut_short)) == ""
+}
+
 test "only a referee names the first champion" {
   expect broken_rule(State {}, "ref", db => put_reign(edit db, 1, "ann", 5)) == ""
   expect broken_rule(State {}, "ann", db => put_reign(edit db, 1, "ann", 5)).contains("names the")

@@ -1,0 +1,108 @@
+// A name mustn't reorder the words around it. test/reading_order.py checks some lines as a browser
+// draws them, and this checks every screen, question and mail by what Unicode says of their text.
+import calls { Edit }
+import test_tabs { BrowserTab, css }
+import unicode
+import server/scenarios { checkpoint, wait }
+import ./account
+import ./closures { Shutdown }
+import ./holidays
+import ./line
+import ./main { play }
+import ./office {
+  Office, claiming, id_of, in_march, office_move, office_with_history, pass_days, refusal,
+  reporting, seen_report,
+}
+import ./people
+import ./requests
+import ./results
+
+fn is_right_to_left(letter: Char) -> Bool {
+  unicode.script(letter).label is "Hebrew" | "Arabic" | "Syriac" | "Thaana" | "Nko" | "Adlam"
+    or letter is '\u{200f}' | '\u{202b}' | '\u{202e}'
+}
+
+// A browser draws a text from left to right if all that runs the other way is inside isolates. The
+// end of a paragraph ends those too.
+pub fn keeps_its_order(text: Str) -> Bool {
+  var depth = 0
+  for letter in text.chars {
+    match letter {
+      '\u{2066}'..='\u{2068}' => depth += 1
+      '\u{2069}' => depth = max(0, depth - 1)
+      '\n' | '\r' | '\u{1c}'..='\u{1e}' | '\u{85}' | '\u{2029}' => depth = 0
+      else => if depth == 0 and is_right_to_left(letter) { return false }
+    }
+  }
+
+  depth == 0
+}
+
+// A name or an initial that has a line to itself has nothing to reorder.
+fn disordered(lines: [Text]) -> List<Text> {
+  lines.filter(
+    it => it.bytes.any(byte => byte is 'a'..='z' | '0'..='9') and not keeps_its_order(it)
+  )
+}
+
+fn disordered_on(tab: BrowserTab) -> List<Text> {
+  disordered(tab.texts(css("h1, h2, p, label, button, small, dd, td, span")))
+}
+
+test "no name reorders the words around it, on any screen, in any question or in any mail"
+    with scenarios, test_tabs {
+  set_time_limit(5m)
+  play(() => {
+    Office { referee, ann, bo, cy } = office_with_history()
+    for (client, was, name) in [
+      (ann, "Ann", "سارة"),
+      (bo, "Bo", "Bo\u{200f}"),
+      (cy, "Cy", "רון"),
+      (referee, "Admin", "ދިވެހި"),
+    ] {
+      _ = client.send(Server.account.rename(Edit.of(was, name)))
+    }
+
+    since = checkpoint()
+    for player in [cy, bo] { player.send(Server.line.join()) }
+    referee.send(Server.holidays.excuse(id_of(cy), in_march(22, 23)))
+    referee.send(Server.closures.close(Shutdown { ..office_move(22, 23), name: "פסח" }))
+    ann.send(Server.requests.ask(in_march(30, 31), ""))
+    desk = referee.open_tab("/")
+    for address in ["/", "/reigns", "/standings", "/holidays", "/news", "/people", "/rules"] {
+      desk.visit(address)
+      expect disordered_on(desk) == []
+    }
+
+    for (client, address, buttons) in [
+      (cy, "/", [css(".swap button")][..]),
+      (referee, "/", [css(".line li:first-child button")][..]),
+      (referee, "/holidays", [css(".excused button")][..]),
+      (referee, "/holidays", [css(".closures button")][..]),
+      (referee, "/people", [Text("Change cy@example.com"), "Disable"][..]),
+    ] {
+      tab = client.open_tab(address)
+      for button in buttons { tab.click(button) }
+      expect tab.is_visible(css("dialog[open]")) and disordered_on(tab) == []
+      tab.close()
+    }
+
+    // The match is now due on March 30. It's overdue, and then has a report that blocks a forfeit.
+    pass_days(9)
+    for player in [ann, cy] { expect disordered_on(player.open_tab("/")) == [] }
+    cy.send(reporting(cy, 10, 4))
+    for client in [referee, cy] { expect disordered_on(client.open_tab("/")) == [] }
+    tab = ann.open_tab("/")
+    tab.click("Withdraw it")
+    expect disordered_on(tab) == []
+    tab.click("Withdraw it anyway")
+
+    wait(10s)
+    stale = claiming(cy)
+    cy.send(stale)
+    expect keeps_its_order(refusal(cy, stale))
+    wait(10s)
+    mail = since.outgoing_calls("MAIL ")
+    expect mail.size > 8 and disordered(mail.map(it => copy it.body)) == []
+  })
+}

@@ -111,7 +111,7 @@ test "withdrawing the challenger's timely report leaves the due date as it was" 
     (winner, goals) = each((ann, (10, 3)), (bo, (3, 10)))
     bo.send(reporting(bo, goals.0, goals.1))
     pass_days(each(3, 8))
-    winner.send(Server.results.withdraw(seen_report(winner)))
+    winner.send(Server.results.withdraw(seen_report(winner), was_warned: true))
     expect title_match(bo).due.day == 8
   })
 }

@@ -45,6 +45,9 @@ None.
 23. Nobody is reminded of a match that's over, or of a date that no longer stands.
 24. Nobody is sent two reminders for one match on one date, even after a restart or a change of time zone. The same mail is only tried again if the server can't tell that the relay took it, since a lost warning is worse than a copy.
 
+### Names
+25. A player's or a closure's name never changes the order of the words, scores or dates around it, on a screen or in a mail. That includes names that an earlier release saved.
+
 ## Other rules that people will notice
 - Anyone who can reach the server and confirm an email address may have an account, unless share/joining.stet makes it invitation only.
 - There's no limit on how much one account may do, until it's disabled. The news is kept for good.
@@ -68,12 +71,13 @@ None.
 - Each player has one request for a holiday at a time, and it stops no clock until it's approved.
 - Approving a request that has begun excuses its days from today on, and an approval's mail gives the excused days. It's refused, like any holiday, if one of those days is already excused or its player is disabled.
 - After its last day, an unanswered request can't be answered. Only whoever asked then sees it, marked Expired, and they dismiss it before they ask again. One that was declined stays marked Declined.
-- A closure lasts from 1 to 60 days, and has a name of 1 to 60 characters that isn't blank. It may overlap holidays, requests and closed weekdays. A referee can cancel its days after today. Closing and canceling are in the news, and move a due date that hasn't passed.
+- A closure lasts from 1 to 60 days, and has a name of 1 to 60 characters, which is refused for the same hidden characters as a player's. It may overlap holidays, requests and closed weekdays. A referee can cancel its days after today. Closing and canceling are in the news, and move a due date that hasn't passed.
 - A closed day stops only the clock. People still report, confirm and claim, and days held count it.
 - The countdown gives the playing days left after today, "Due today", or the calendar days overdue. On a closed or excused day, a match that isn't overdue gives every reason that its clock is stopped. Someone whose holidays run on from each other is away until the last one ends.
 - A new number of days, or new weekdays, apply from the next match. Each is in the news. A new time zone is refused while it would change whether the match is overdue.
 - A disabled player loses their place in the line. A disabled champion keeps the belt until it's claimed by forfeit. Disabling or enabling someone makes no news if it changes nothing, or if they haven't accepted their invitation.
-- No two players may choose the same name, whatever its capitals, spaces or invisible characters. Letters from another alphabet count as different, even if they look alike. A name has to show, and can't have control characters or ones that reverse text.
+- No two players may choose the same name, whatever its capitals, spaces or invisible characters. Letters from another alphabet count as different, even if they look alike. A name can be in any script, but has to show, and can't have control characters, line breaks or ones that reverse text.
+- A name is shown without any invisible marks of direction. If an earlier release saved one that would now be refused, it's shown with a space for each line break or control character, and without the characters that reverse text.
 - A new name shows throughout the history. The news of a withdrawn invitation keeps the name that it was made under.
 - An admin who is added at a start is called Admin, with a number if that's taken. That isn't in the news, since it's a new account that no player made.
 - A forfeit isn't a win or a loss in the standings. A record that's only equaled stays with whoever set it.

@@ -26,18 +26,11 @@ fn own_name(db: State, user: User) -> UserName {
   db.names.get(user.id) else panic("every account has a name")
 }
 
-// This isn't in UserName's `where`, which would also judge the names that are already saved.
-fn check_readable(name: Str) {
-  if not spelling.is_readable(name) {
-    fail calls.invalid("Enter the name with no hidden characters.")
-  }
-}
-
 const name_is_taken = "Another player has that name. Add an initial or a nickname."
 
 // Players know each other only by name, so two of them can't share one.
 pub fn set_name(edit db: State, user_id: Str, name: UserName) {
-  check_readable(name)
+  spelling.check_readable(name)
   if db.is_name_taken(user_id, name) { fail calls.invalid(name_is_taken) }
   db.names.put(user_id, name)
 }
@@ -57,7 +50,7 @@ export mutation join(
 
   if not anyone_may_join { fail calls.forbidden("You need an invitation to join.") }
   account_mail.check_can_send()
-  check_readable(name)
+  spelling.check_readable(name)
   backend.sign_up_with_code(edit session, email, password, code, database, (draft, user) => {
     set_name(edit draft.state, user.id, name) catch _ { fail error.new(400, name_is_taken) }
   })

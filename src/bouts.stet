@@ -1,6 +1,7 @@
 // The title match between the champion and whoever is first in line, as the page shows it.
 import time { Date }
 import server/backend { Now, User }
+import ../share/names { Name }
 import ./access { BoutAction }
 import ./calendar { Weekday }
 import ./outcomes { Score }
@@ -26,7 +27,7 @@ pub data WaitingReport {
 }
 
 // A reason why today isn't a playing day.
-pub type Stoppage = closure(name: Text) | weekday(Weekday) | away(name: Text, until: Date)
+pub type Stoppage = closure(name: Name) | weekday(Weekday) | away(name: Name, until: Date)
 
 pub data TitleMatch {
   id: MatchId,
@@ -76,7 +77,7 @@ export query current(user: User, db: State, now: Now) -> TitleMatch? {
 fn stoppages_on(db: State, bout: Bout, today: Date) -> List<Stoppage> {
   var found = List<Stoppage>()
   for closure in db.closures.all().values() {
-    if closure.days.has_day(today.day_number()) { found.push(:closure(closure.name)) }
+    if closure.days.has_day(today.day_number()) { found.push(:closure(Name(closure.name))) }
   }
 
   weekday = calendar.weekday_on(today.day_number())

@@ -5,6 +5,7 @@ import server/backend { Now, Tx, User }
 import ./access
 import ./calendar { Span }
 import ./news
+import ./spelling
 import ./state { Closure, State }
 
 pub type ClosureName = state.ClosureName
@@ -45,6 +46,7 @@ export mutation close(user: User, edit db: State, edit tx: Tx, shutdown: Shutdow
   }
 
   access.check(access.refereeing_refusal(db, user))
+  spelling.check_readable(shutdown.name)
   (today, days) = (db.today(tx.now), Span { first: shutdown.first, last: shutdown.last })
   if days.first < today { fail calls.invalid("A closure can't start before today.") }
   if db.closed_days().any(other => other.overlaps(days)) {

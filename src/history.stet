@@ -1,6 +1,7 @@
 // The chain of reigns, and the records that they've set.
 import time { Date }
 import server/backend { Now, User }
+import ../share/names { Name }
 import ./outcomes { Outcome }
 import ./players { Player }
 import ./state { State }
@@ -95,7 +96,7 @@ pub fn all_stories(db: State, user: User, today: Date) -> List<ReignStory> {
   db.reigns.all().keys().filter_map(number => story(db, user, number, today))
 }
 
-pub data Record { holder: Text, amount: Int }
+pub data Record { holder: Name, amount: Int }
 
 // `older` is what to pass as `before` for the next page, if there is one.
 pub data Lineage {

@@ -2,6 +2,7 @@
 import calls { Seen }
 import time { Date }
 import server/backend { Now, Tx, User }
+import ../share/names { Name }
 import ./access
 import ./calendar { Span }
 import ./news
@@ -9,7 +10,7 @@ import ./players { Player }
 import ./state { Holiday, State }
 
 pub data Absence { player_id: Text, days: Span }
-pub data ListedHoliday { absence: Absence, player: Player, referee: Text, may_end: Bool }
+pub data ListedHoliday { absence: Absence, player: Player, referee: Name, may_end: Bool }
 pub data Holidays { today: Date, excused: List<ListedHoliday>, may_excuse: Bool }
 
 // The holidays that aren't over, soonest first.
@@ -27,7 +28,7 @@ export query upcoming(user: User, db: State, now: Now) -> Holidays {
     })
   }
 
-  excused.sort_by(it => (it.absence.days.first, it.player.name[..]))
+  excused.sort_by(it => (it.absence.days.first, Str(it.player.name)))
   Holidays { today, excused, may_excuse: access.refereeing_refusal(db, user) is none }
 }
 

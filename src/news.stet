@@ -1,5 +1,6 @@
 // A record of who did what, which everyone can read. It's what keeps the referees honest.
 import server/backend { Tx, User }
+import ../share/names { Name }
 import ./notices
 import ./outcomes { Outcome }
 import ./roles { Role }
@@ -54,14 +55,13 @@ fn describe(db: State, item: NewsItem) -> Text {
     }
     :changed_weekdays(weekdays) =>
       "{actor} set the office's open weekdays: {weekdays.map(it => Text(it.title)).join(", ")}."
-    :closed(closure) =>
-      "{actor} closed the office for “{closure.name}”: {notices.spelled_out_days(closure.days)}."
-    :ended_closure(name) => "{actor} canceled what was left of the closure for “{name}”."
+    :closed(closure) => "{actor} closed the office for “{Name(closure.name)}”: {notices.spelled_out_days(closure.days)}."
+    :ended_closure(name) => "{actor} canceled what was left of the closure for “{Name(name)}”."
     :gave_role(id, role) => "{actor} made {db.name_of(id)} {with_article(role)}."
     :disabled(id) => "{actor} disabled {db.name_of(id)}'s account."
     :enabled(id) => "{actor} enabled {db.name_of(id)}'s account."
     :invited(id, name, role) =>
-      "{actor} invited {db.names.get(id) else name} as {with_article(role)}."
+      "{actor} invited {Name(db.names.get(id) else name)} as {with_article(role)}."
   }
 }
 
@@ -71,7 +71,7 @@ table with_article(role: Role) -> Str {
   :admin   => "an admin"
 }
 
-fn describe_result(champion: Str, challenger: Str, outcome: Outcome) -> Text {
+fn describe_result(champion: Name, challenger: Name, outcome: Outcome) -> Text {
   match outcome {
     :played(score) if score.is_defense() =>
       "{champion} defended the belt against {challenger}, {score.champion}–{score.challenger}."

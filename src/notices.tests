@@ -220,7 +220,7 @@ test "whatever the relay does, everyone's last mail agrees with the page" (turns
     text =
       "Ann defends the belt against {bout.challenger.name} by the end of {spelled_out(bout.due)}."
     expect last_word(since, "Ann", "by the end of") == text
-    expect last_word(since, bout.challenger.name, "by the end of") == text
+    expect last_word(since, Str(bout.challenger.name), "by the end of") == text
     expect last_word(since, "Cy", "your holiday") == answer
   })
 }

@@ -81,7 +81,7 @@ pub fn latest_news(client: TestClient) -> Text {
 }
 
 pub fn names_in_line(client: TestClient) -> List<Text> {
-  client.send(Server.line.show()).places.map(place => place.player.name)
+  client.send(Server.line.show()).places.map(place => Text(place.player.name))
 }
 
 pub fn title_match(client: TestClient) -> TitleMatch {
@@ -89,7 +89,7 @@ pub fn title_match(client: TestClient) -> TitleMatch {
 }
 
 pub fn champion_name(client: TestClient) -> Text? {
-  client.send(Server.belt.show()).reign?.champion.name
+  client.send(Server.belt.show()).reign.map(it => Text(it.champion.name))
 }
 
 // The call that reports this score for the match that the client now sees.

@@ -1,13 +1,14 @@
-// Opens the data that the last build before playing days saved. That build played started_office,
-// and then moved the office to London time.
-import server/scenarios { checkpoint, wait }
-import ./account { joined }
+// Opens data that earlier builds saved.
+import calls { Seen }
+import server/scenarios { TestClient, checkpoint, wait }
+import ./account { joined, signed_in }
 import ./calendar
 import ./closures
 import ./main { play_on }
 import ./news
-import ./office { house_choices, pass_days, title_match }
+import ./office { house_choices, latest_news, pass_days, title_match }
 
+// The last build before playing days played started_office, and moved the office to London time.
 const journal: [u8] = embed "../test/before_playing_days/state.0"
 const spare_journal: [u8] = embed "../test/before_playing_days/state.1"
 
@@ -29,5 +30,38 @@ test "data from before playing days keeps its due date, and has reminders on" wi
       expect since.outgoing_calls("MAIL {name}@example.com").map(it => it.header("subject"))
         == ["Time to play your title match"]
     }
+  })
+}
+
+// A build that took misleading names played weekday_office, and then all this on March 1:
+// - Di, Ed and Flo joined. Bo added U+200F to his name, Cy took a Hebrew one and Di an Arabic one.
+//   Ed became Ann and U+FFFC, and Flo U+FFFC alone.
+// - Ann beat Bo 10–3 and Cy 10–4. Di beat her 10–7, Cy beat Di 10–6, and Di joined the line again.
+// - The office was closed three times, under a name that starts with U+202E, one that has a line
+//   break and ends with U+2069 and U+202E, and a Hebrew one.
+// - Ed became a referee. The mail relay went down, and Bo asked to be excused from March 15.
+const names_journal: [u8] = embed "../test/misleading_names/state.0"
+const spare_names_journal: [u8] = embed "../test/misleading_names/state.1"
+
+fn play_on_misleading_names(scene: fn()) {
+  play_on([("data/state.0", names_journal), ("data/state.1", spare_names_journal)], scene)
+}
+
+// A scene numbers its writes' keys from the start, so the usual one could be taken for a repeat.
+// This client can make one write.
+fn returning(name: Str) -> TestClient {
+  signed_in(name).with_header("idempotency-key", "a-new-key")
+}
+
+test "a closure whose name would now be refused reads in order, and can be canceled"
+    with scenarios {
+  play_on_misleading_names(() => {
+    admin = returning("admin")
+    expect admin.send(Server.news.list(none)).headlines[3].text
+      == "Admin closed the office for “Party”: Monday, March 1 through Friday, March 12."
+
+    party = copy admin.send(Server.closures.upcoming()).listed[0].shutdown
+    admin.send(Server.closures.end(Seen.of(party)))
+    expect latest_news(admin) == "Admin canceled what was left of the closure for “Party”."
   })
 }

@@ -8,6 +8,7 @@ import calls
 import server/backend { After, Staff, Tx }
 import server/members { Member }
 import server/password_reset
+import ../share/names { Name }
 import ./access
 import ./account { UserName }
 import ./account_mail
@@ -39,7 +40,7 @@ fn free_admin_name(db: State, admin_id: Str) -> UserName {
 
 pub data Person {
   key id: Text,
-  name: Text,
+  name: Name,
   email: Text,
   role: Role,
   is_invited: Bool,
@@ -128,7 +129,7 @@ export mutation set_role(staff: Staff, edit db: State, edit tx: Tx, id: Text, ro
   news.announce(
     edit db,
     tx,
-    if member.invited { :invited(id, db.name_of(id), role) } else { :gave_role(id, role) },
+    if member.invited { :invited(id, Text(db.name_of(id)), role) } else { :gave_role(id, role) },
   )
 }
 

@@ -1,9 +1,10 @@
 // People, as the other players see them.
 import calls
 import server/backend { Tx, User }
+import ../share/names { Name }
 import ./state { database, State }
 
-pub data Player { key id: Text, name: Text, is_me: Bool }
+pub data Player { key id: Text, name: Name, is_me: Bool }
 
 pub fn Player.new(db: State, user: User, id: Str) -> Player {
   Player { id, name: db.name_of(id), is_me: id == user.id }
@@ -15,7 +16,7 @@ export query active(user: User) -> List<Player> {
     .list().items
     .filter(member => not member.disabled and not member.invited)
     .map(member => Player(database.state(), user, member.id))
-    .sorted_by(player => player.name.lower_ascii())
+    .sorted_by(player => Str(player.name).lower_ascii())
 }
 
 pub fn check_active(tx: Tx, id: Str) {

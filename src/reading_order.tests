@@ -4,7 +4,8 @@ import calls { Edit }
 import test_tabs { BrowserTab, css }
 import unicode
 import server/scenarios { checkpoint, wait }
-import ./account
+import ../share/names { Name }
+import ./account { signed_in }
 import ./closures { Shutdown }
 import ./holidays
 import ./line
@@ -13,9 +14,7 @@ import ./office {
   Office, claiming, id_of, in_march, office_move, office_with_history, pass_days, refusal,
   reporting, seen_report,
 }
-import ./people
 import ./requests
-import ./results
 
 fn is_right_to_left(letter: Char) -> Bool {
   unicode.script(letter).label is "Hebrew" | "Arabic" | "Syriac" | "Thaana" | "Nko" | "Adlam"
@@ -74,6 +73,9 @@ test "no name reorders the words around it, on any screen, in any question or in
       expect disordered_on(desk) == []
     }
 
+    desk.visit("/")
+    expect desk.texts(css(".portrait")) == ["س", "ר"]
+
     for (client, address, buttons) in [
       (cy, "/", [css(".swap button")][..]),
       (referee, "/", [css(".line li:first-child button")][..]),
@@ -87,22 +89,41 @@ test "no name reorders the words around it, on any screen, in any question or in
       tab.close()
     }
 
-    // The match is now due on March 30. It's overdue, and then has a report that blocks a forfeit.
+    // The match is due on March 30, by when those sessions have ended.
     pass_days(9)
-    for player in [ann, cy] { expect disordered_on(player.open_tab("/")) == [] }
-    cy.send(reporting(cy, 10, 4))
-    for client in [referee, cy] { expect disordered_on(client.open_tab("/")) == [] }
-    tab = ann.open_tab("/")
+    (champion, challenger) = (signed_in("Ann"), signed_in("Cy"))
+    for player in [champion, challenger] {
+      tab = player.open_tab("/")
+      expect tab.screen().contains("forfeit") and disordered_on(tab) == []
+    }
+
+    challenger.send(reporting(challenger, 10, 4))
+    for client in [signed_in("admin"), challenger] {
+      tab = client.open_tab("/")
+      expect tab.is_visible(css(".report")) and disordered_on(tab) == []
+    }
+
+    tab = champion.open_tab("/")
     tab.click("Withdraw it")
     expect disordered_on(tab) == []
     tab.click("Withdraw it anyway")
 
-    wait(10s)
-    stale = claiming(cy)
-    cy.send(stale)
-    expect keeps_its_order(refusal(cy, stale))
+    forfeit = claiming(challenger)
+    challenger.send(forfeit)
+    expect keeps_its_order(refusal(challenger, forfeit))
     wait(10s)
     mail = since.outgoing_calls("MAIL ")
     expect mail.size > 8 and disordered(mail.map(it => copy it.body)) == []
   })
+}
+
+test "every letter of a right-to-left script is isolated, and other names are shown as they are" {
+  for code in 0..0x20000 {
+    if Char.of(code) is some(letter) and is_right_to_left(letter) {
+      expect keeps_its_order("{Name("{letter}")}")
+    }
+  }
+
+  name: Text = each("Ann", "Zoë", "李明", "👩\u{200d}🚀")
+  expect "{Name(name)}" == name
 }

@@ -1,5 +1,7 @@
 // How a name looks on the page, whatever was typed to make it.
+import calls
 import unicode
+import ../share/names
 
 const braille_blank = '\u{2800}'
 
@@ -20,10 +22,15 @@ pub fn look_of(name: Str) -> Text {
 // A name has to show, and mustn't break up or turn around the sentence that it's in.
 pub fn is_readable(name: Str) -> Bool {
   for letter in name.chars {
-    is_control = letter is '\u{0}'..='\u{1f}' | '\u{7f}'..='\u{9f}'
-    sets_direction = letter is '\u{202a}'..='\u{202e}' | '\u{2066}'..='\u{2069}'
-    if is_control or sets_direction { return false }
+    if names.is_control(letter) or names.sets_direction(letter) { return false }
   }
 
   not look_of(name).is_empty()
+}
+
+// This isn't in a type's `where`, which would also judge the names that are already saved.
+pub fn check_readable(name: Str) {
+  if not is_readable(name) {
+    fail calls.invalid("Enter the name with no hidden characters.")
+  }
 }

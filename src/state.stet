@@ -14,6 +14,7 @@ import server/members
 import server/private_rows { Private }
 import server/saved_state { Tx }
 import server/store
+import ../share/names { Name }
 import ./calendar { DaysToDefend, Span, Weekdays }
 import ./notices
 import ./outcomes { Outcome, Score }
@@ -124,7 +125,7 @@ pub const store_options: saved_state.Options = saved_state.Options {
   },
 }
 
-pub fn State.name_of(self, user_id: Str) -> Text { @names.get(user_id) else "" }
+pub fn State.name_of(self, user_id: Str) -> Name { Name(@names.get(user_id) else "") }
 
 pub fn State.is_name_taken(self, asker_id: Str, name: Str) -> Bool {
   wanted = spelling.look_of(name)

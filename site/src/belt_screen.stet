@@ -21,7 +21,7 @@ view BeltScreen() at "/" in Shell {
   live latest = await Server.news.list(none)
 
   <div class="arena wide-arena">
-    <BeltPicture engraving={@shown.reign?.champion.name else "Unclaimed"}/>
+    <BeltPicture engraving={Str(@shown.reign?.champion.name else "Unclaimed")}/>
     <div class="stack">
       if @shown.reign is some(reign) {
         <Reigning reign={reign} due={@bout?.due}/>

@@ -1,6 +1,7 @@
 // The days on which the whole office is closed.
 import calls
 import widgets/dialog
+import ../../share/names { Name }
 import ../../src/calendar { Span }
 import ../../src/closures { ListedClosure }
 import ./holiday_forms { span_text }
@@ -21,8 +22,9 @@ pub view ClosureSection(upcoming: List<ListedClosure>) {
 
 view ClosureRow(listed: ListedClosure) {
   live decision = calls.deciding_on(listed.shutdown)
+  live name = Name(listed.shutdown.name)
   live verb = if listed.has_begun { "Cut short" } else { "Cancel" }
-  live label = "{@verb} “{listed.shutdown.name}”"
+  live label = "{@verb} “{@name}”"
 
   action end() {
     skip if running
@@ -36,7 +38,7 @@ view ClosureRow(listed: ListedClosure) {
   <li>
     <div>
       <p>
-        <span class="name">{listed.shutdown.name}</span>
+        <span class="name">{@name}</span>
         if listed.has_begun { " " <span class="badge warning">"Closed now"</span> }
       </p>
       <small>{span_text(Span { first: listed.shutdown.first, last: listed.shutdown.last })}</small>

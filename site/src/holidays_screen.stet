@@ -79,7 +79,7 @@ view HolidayRow(listed: ListedHoliday, today: Date) {
   }
 
   <li>
-    <Avatar name={listed.player.name}/>
+    <Avatar name={Str(listed.player.name)}/>
     <div>
       <p>
         <PlayerName player={listed.player}/>

@@ -37,7 +37,7 @@ view PlaceRow(number: Int, place: Place) {
 
   <li>
     <span class="place" class.first={number == 1}>{number}</span>
-    <Avatar name={@player.name}/>
+    <Avatar name={Str(@player.name)}/>
     <div><PlayerName player={@player}/></div>
     if place.may_remove and @player.is_me {
       <button class="ghost small" on.click={remove("Leave the line?", "Give up my place")}>

@@ -50,7 +50,7 @@ fn reason(stoppage: Stoppage) -> Text {
 
 view Corner(title: Str, player: Player) {
   <div class="corner">
-    <Avatar class="portrait" name={player.name}/>
+    <Avatar class="portrait" name={Str(player.name)}/>
     <p><PlayerName player={player}/></p>
     <small>{title}</small>
   </div>

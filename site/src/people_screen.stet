@@ -54,10 +54,13 @@ view InviteForm(is_admin: Bool) {
 }
 
 view PersonRow(person: Person) {
-  live has_menu = person.may_disable or person.may_enable or person.may_withdraw or not person.roles_offered.is_empty()
+  live has_menu = person.may_disable
+    or person.may_enable
+    or person.may_withdraw
+    or not person.roles_offered.is_empty()
 
   <li tabindex="-1">
-    <Avatar name={person.name}/>
+    <Avatar name={Str(person.name)}/>
     <div>
       <span class="name">{person.name}</span>
       <small>

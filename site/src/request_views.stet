@@ -18,7 +18,7 @@ view RequestRow(listed: ListedRequest) {
   live decision = calls.deciding_on(listed.absence)
 
   <li>
-    <Avatar name={listed.player.name}/>
+    <Avatar name={Str(listed.player.name)}/>
     <div>
       <p><PlayerName player={listed.player}/></p>
       <small>{span_text(listed.absence.days)}</small>

@@ -28,8 +28,7 @@ pub view ReportPanel(bout: TitleMatch, report: WaitingReport) {
     skip if running
 
     if needs_warning {
-      detail =
-        "The due date has passed, so {bout.challenger.name} could then claim the belt by forfeit. You could lose it even if you report again. If the score is wrong, a referee can enter the true one instead."
+      detail = "The due date has passed, so {bout.challenger.name} could then claim the belt by forfeit. You could lose it even if you report again. If the score is wrong, a referee can enter the true one instead."
       is_sure = await dialog.confirm(
         "Withdraw this report?",
         detail: detail,

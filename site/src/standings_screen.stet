@@ -2,6 +2,7 @@
 import avatar { Avatar }
 import fields
 import extra/data_table
+import ../../share/names { Name }
 import ../../src/standings { Standing }
 import ./layout { Shell }
 
@@ -19,7 +20,7 @@ Row is fields.Fields
 
 fn Row.new(standing: Standing) -> Row {
   Standing { player, days_held, reigns, defenses, wins, losses } = standing
-  Row { id: player.id, name: player.name, days_held, reigns, defenses, wins, losses }
+  Row { id: player.id, name: Text(player.name), days_held, reigns, defenses, wins, losses }
 }
 
 view StandingsScreen() at "/standings" in Shell {
@@ -50,7 +51,7 @@ view StandingsScreen() at "/standings" in Shell {
     view cell(row, field) {
       if field == "name" {
         <span class="row">
-          <Avatar class="wide-only" name={row.name}/><span class="name">{row.name}</span>
+          <Avatar class="wide-only" name={row.name}/><span class="name">{Name(row.name)}</span>
         </span>
       } else {
         <span class="figure">{@table.cell_text(row, field)}</span>

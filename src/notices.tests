@@ -10,6 +10,7 @@ import ./office {
   seen_report, started_office, title_match,
 }
 import ./outcomes { Score }
+import ./people
 import ./requests
 import ./results
 
@@ -66,6 +67,30 @@ test "a request is mailed to the referees without its note, and its answer to wh
     pass_days(days_later)
     expect mail_from(() => referee.send(answer)) == ["cy: Admin has {words}."]
     expect since.places_reached("Knee operation").is_empty()
+  })
+}
+
+test "a request that was held up goes only to those who are still referees" {
+  (is_demoted, is_restarted) = (each(true, false), each(true, false))
+  play(() => {
+    Office { referee: admin, bo, cy, .. } = weekday_office()
+    admin.send(Server.people.set_role(id_of(cy), :referee))
+    wait(10s)
+    set_peer("smtp", :down)
+    bo.send(Server.requests.ask(in_march(15, 19), ""))
+    if is_demoted { admin.send(Server.people.set_role(id_of(cy), :player)) }
+    if is_restarted {
+      kill()
+      start([])
+    }
+
+    wait(10m)
+    since = checkpoint()
+    set_peer("smtp", :ok)
+    wait(30m)
+    told: List<Text> = if is_demoted { ["admin"] } else { ["admin", "cy"] }
+    expect mail_since(since)
+      == told.map(name => "{name}: Bo would like to be excused from Monday, March 15.")
   })
 }
 

@@ -250,6 +250,48 @@ test "whatever the relay does, everyone's last mail agrees with the page" (turns
   })
 }
 
+type Mishap = outage | restart_in_outage | flood
+data Spell { cys_role: Role, mishap: Mishap }
+type Spells = List<Spell> where it.size <= 5
+
+// In each spell Bo asks for a holiday, and Cy then gets a role. Only after that can held mail go.
+test "whatever holds mail up, only a referee hears of another player's request" (spells: Spells) {
+  set_time_limit(5m)
+  play(() => {
+    Office { referee: admin, bo, cy, .. } = started_office()
+    admin.send(Server.people.set_role(id_of(cy), :referee))
+    var was_referee = true
+    for i, spell in spells {
+      asked = Absence { player_id: id_of(bo), days: in_march(20 + i, 20 + i) }
+      (asking, taking_back) =
+        (Server.requests.ask(asked.days, ""), Server.requests.take_back(Seen.of(asked)))
+      if spell.mishap is :outage | :restart_in_outage { set_peer("smtp", :down) }
+      for _ in 0..if spell.mishap is :flood { 30 } else { 0 } {
+        bo.send(asking)
+        bo.send(taking_back)
+        wait(1s)
+      }
+
+      bo.send(asking)
+      wait(1s)
+      bo.send(taking_back)
+      admin.send(Server.people.set_role(id_of(cy), spell.cys_role))
+      if spell.mishap is :restart_in_outage {
+        kill()
+        start([])
+      }
+
+      since = checkpoint()
+      set_peer("smtp", :ok)
+      wait(10m)
+      is_referee = spell.cys_role is not :player
+      heard = not since.outgoing_calls("MAIL cy@example.com").is_empty()
+      expect heard == (was_referee and is_referee)
+      was_referee = is_referee
+    }
+  })
+}
+
 test "nothing that a player can repeat floods an inbox, or holds up other mail" {
   play(() => {
     Office { bo, cy, .. } = started_office()

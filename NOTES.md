@@ -36,7 +36,7 @@ None.
 16. The champion and the challenger make no referee's decisions about the championship, whatever their role. So they can't close the office, cancel a closure or change the weekdays. They can't disable anyone, and the champion can't even while the line is empty.
 17. Neither of them can take away a referee's power to rule on their match, and the champion can't even while the line is empty. So they can't lower anyone's role, even by inviting them again, or withdraw the invitation of a referee or an admin. They can still raise a role, enable, invite, and withdraw a player's invitation.
 18. Every change of role is in the news, including an invitation as a referee or an admin: who did it, to whom, and the role. So is each time that someone who has joined is disabled or enabled, so nobody is locked out without the news saying so. It never has an email address.
-19. A request for a holiday, and its reason, are seen only by whoever asked and by referees. Unless it's approved, all that anyone else can read, including the news and mail, is as if it had never been made.
+19. A request for a holiday, and its reason, are seen only by whoever asked and by referees. Unless it's approved, all that anyone else can read, including the news and mail, is as if it had never been made. So its mail goes only to someone who is still a referee when it's sent.
 
 ### The office's calendar and reminders
 20. The office is open on at least one weekday. A match keeps the weekdays that it was set with, even if its clock restarts.

@@ -38,6 +38,11 @@ fn Topic.key_for(self, user_id: Str) -> Text {
   }
 }
 
+// A request's key ends with its player's id, so with no id it's how all of them begin.
+fn Notice.is_about_a_request(self) -> Bool {
+  @topic_key.starts_with(Topic.request("").key_for(@user_id))
+}
+
 // The mail is saved with the change, so it outlasts a restart, and a refused change sends none.
 // Jobs are retried in any order, so it replaces any on the same topic that's still waiting.
 pub fn send(edit tx: Tx, user_id: Str, topic: Topic, subject: Str, text: Str) {
@@ -94,6 +99,9 @@ const mail_per_topic = rate.Rate { name: "notices", n: 12, per: 1h, burst: 20 }
 fn deliver(mailer: Mailer, site_url: Href, job: jobs.Job<Notice>) {
   Notice { user_id, subject, text, topic_key } = job.value
   member = reader(user_id) else return
+
+  // A request is private, and its reader may have been demoted while the mail was waiting.
+  if job.value.is_about_a_request() and member.role < Role.referee.rank() { return }
   is_retry = job.earlier_tries > 0
   if not is_retry and not rate.spend(mail_per_topic, topic_key, 1) { fail jobs.again_in(1m) }
   mail_to(member, mailer, site_url, subject, text, job.idempotency_key)

@@ -6,7 +6,8 @@ import ./calendar
 import ./closures
 import ./main { play_on }
 import ./news
-import ./office { house_choices, latest_news, pass_days, title_match }
+import ./office { house_choices, id_of, latest_news, pass_days, title_match }
+import ./people
 
 // The last build before playing days played started_office, and moved the office to London time.
 const journal: [u8] = embed "../test/before_playing_days/state.0"
@@ -63,5 +64,19 @@ test "a closure whose name would now be refused reads in order, and can be cance
     party = copy admin.send(Server.closures.upcoming()).listed[0].shutdown
     admin.send(Server.closures.end(Seen.of(party)))
     expect latest_news(admin) == "Admin canceled what was left of the closure for “Party”."
+  })
+}
+
+test "a request's mail that an earlier build left waiting goes only to those who are still referees"
+    with scenarios {
+  play_on_misleading_names(() => {
+    (since, is_demoted) = (checkpoint(), each(true, false))
+    if is_demoted {
+      returning("admin").send(Server.people.set_role(id_of(signed_in("Ed")), :player))
+    }
+
+    wait(10m)
+    expect since.outgoing_calls("MAIL admin@example.com").size == 1
+    expect since.outgoing_calls("MAIL ed@example.com").size == if is_demoted { 0 } else { 1 }
   })
 }

@@ -115,6 +115,28 @@ test "nobody passes for another player by typing what doesn't show" with scenari
   })
 }
 
+type Way = renaming | joining | inviting
+
+test "U+FFFC makes no name of its own, in renaming, joining or inviting" with scenarios {
+  (name, is_allowed): (UserName, Bool) =
+    each(("Ann\u{fffc}", false), ("\u{fffc}", false), ("Zoë", true), ("李明", true), ("רון", true))
+
+  play(() => {
+    (_, di, since) = (joined("Ann"), joined("Di"), checkpoint())
+    _ = post_join("ed", none)
+    code = mailed_code("ed", since)
+    reply = match each(Way.all) {
+      :renaming => di.post_call(Server.account.rename(Edit.of("Di", name)))
+      :joining =>
+        anonymous().post_call(Server.account.join(name, "ed@example.com", "a-password", code))
+      :inviting =>
+        signed_in("admin").post_call(Server.people.invite(name, "flo@example.com", :player))
+    }
+
+    expect reply.status() == if is_allowed { 200 } else { 400 }
+  })
+}
+
 fn is_free_beside_ann_lee(name: UserName) -> Bool {
   var db = state.empty_state()
   db.names.put("ann", "Ann Lee")

@@ -1,5 +1,6 @@
 // Scenes get their users from `joined`, `signed_in` and `join_by_form`, and from people.tests.
 import test_tabs { BrowserTab, open_tab }
+import unicode
 import server/scenarios {
   Checkpoint, Reply, TestClient, anonymous, as_user, becomes_true, checkpoint, last_as_reply,
 }
@@ -173,6 +174,24 @@ test "no spacing or unseen characters make a name free, or make one by themselve
   (nothing, space) = (picked(unseen, hidden), picked(gaps, spacing + [gap]))
   expect not is_free_beside_ann_lee("A{nothing}nn{space}{nothing}Lee{space}")
   if UserName.of("{nothing}{space}") is some(blank) { expect not is_free_beside_ann_lee(blank) }
+}
+
+// These are all of Unicode's controls, spaces, formatting and ignorable characters, and the two
+// symbols that Chromium draws nothing for.
+test "no character that doesn't show makes a name free, or makes one by itself" {
+  var getting_through = List<Text>()
+  for code in 0..0xe1000 {
+    letter = Char.of(code) else continue
+    is_layout = unicode.category(letter).label is "Cc" | "Cf" | "Zs" | "Zl" | "Zp"
+    if is_layout or unicode.is_default_ignorable(letter) or code is 0x2800 | 0xfffc {
+      names = [UserName.of("Ann Lee{letter}"), UserName.of("{letter}")]
+      if names.any(it => it is some(name) and is_free_beside_ann_lee(name)) {
+        getting_through.push(code.hex(4))
+      }
+    }
+  }
+
+  expect getting_through == []
 }
 
 test "real names are free, in any script" {

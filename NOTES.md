@@ -76,7 +76,7 @@ None.
 - The countdown gives the playing days left after today, "Due today", or the calendar days overdue. On a closed or excused day, a match that isn't overdue gives every reason that its clock is stopped. Someone whose holidays run on from each other is away until the last one ends.
 - A new number of days, or new weekdays, apply from the next match. Each is in the news. A new time zone is refused while it would change whether the match is overdue.
 - A disabled player loses their place in the line. A disabled champion keeps the belt until it's claimed by forfeit. Disabling or enabling someone makes no news if it changes nothing, or if they haven't accepted their invitation.
-- No two players may choose the same name, whatever its capitals, spaces or invisible characters. Letters from another alphabet count as different, even if they look alike. A name can be in any script, but has to show, and can't have control characters, line breaks or ones that reverse text.
+- No two players may choose the same name, whatever its capitals, spaces or invisible characters. README.md gives the look-alikes that get through. Whoever already has a name that would now be refused keeps it until they change it. A name can be in any script, but has to show, and can't have control characters, line breaks or ones that reverse text.
 - A name is shown without any invisible marks of direction. If an earlier release saved one that would now be refused, it's shown with a space for each line break or control character, and without the characters that reverse text.
 - A new name shows throughout the history. The news of a withdrawn invitation keeps the name that it was made under.
 - An admin who is added at a start is called Admin, with a number if that's taken. That isn't in the news, since it's a new account that no player made.

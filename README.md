@@ -13,9 +13,10 @@ It's written in Stet. Its tests and `stet run --watch` need Node 22.15 or later.
 
 The server also starts with no settings, but then there's nobody to name a champion.
 
-## Two limits
+## Three limits
 - **A forfeit stands over a report that the champion makes after the due date,** since the app can't know whether they played. So a challenger can play late, lose, and still claim the belt, until that result is settled. The champion's screen says so meanwhile.
-- **Referees are trusted, including those further back in the line.** One could cancel a closure or the champion's holiday, shorten the days to defend, and take out everyone ahead. A challenger who is a referee gets those powers back by letting someone go first. An admin in the title match may still appoint a referee or an admin, who could be a friend. The news shows each of those steps. But a referee can also disable the champion, who then can't sign in and gets no mail, and the news doesn't show that.
+- **Referees are trusted, including those further back in the line.** One could cancel a closure or the champion's holiday, shorten the days to defend, and take out everyone ahead. A challenger who is a referee gets those powers back by letting someone go first. An admin in the title match may still appoint a referee or an admin, who could be a friend. A referee who isn't in the match can also disable the champion, who then can't sign in and gets no mail. The news shows each of those steps.
+- **Two players' names can still look alike.** They count as the same if they differ only in capitals, spaces or known invisible characters. Letters that only resemble each other count as different, such as a Latin and a Cyrillic A, or I and l. So do `Yıldız` and `YILDIZ`, since Turkish pairs its capitals differently. A font may also leave some other character blank.
 
 If no neutral referee is left and no admin will appoint one, the way out is to start the server with a new ADMIN_EMAIL. That adds an admin who isn't in the match.
 
@@ -97,7 +98,8 @@ These are proved of the queries and mutations that there are today. A new one ne
 
 ## What's only checked on each save
 - Only a referee sets someone else's name.
-- Nobody is given another player's name. Which names count as the same is only tested, and REVIEWS.md has a look-alike that gets through.
+- Nobody is given another player's name. Which names count as the same is only tested.
+- No player or closure is given a name that doesn't show, or that has a control character, a line break or one that reverses text.
 
 ## What's only tested
 `stet test` plays scenes with the real page and server: several people at once, stale screens, lost replies, crashes and restarts. It also compares the server with a plain model over generated seasons, and breaks each rule on purpose to see it refused. Only tests cover:

@@ -1,7 +1,7 @@
 // Opens data that earlier builds saved.
-import calls { Seen }
+import calls { Edit, Seen }
 import server/scenarios { TestClient, checkpoint, wait }
-import ./account { joined, signed_in }
+import ./account { UserName, joined, signed_in }
 import ./calendar
 import ./closures
 import ./main { play_on }
@@ -78,5 +78,15 @@ test "a request's mail that an earlier build left waiting goes only to those who
     wait(10m)
     expect since.outgoing_calls("MAIL admin@example.com").size == 1
     expect since.outgoing_calls("MAIL ed@example.com").size == if is_demoted { 0 } else { 1 }
+  })
+}
+
+test "whoever has a name that would now be refused can sign in and change it" with scenarios {
+  (who, saved): (UserName, UserName) = each(("Ed", "Ann\u{fffc}"), ("Flo", "\u{fffc}"))
+  play_on_misleading_names(() => {
+    player = returning(who)
+    expect player.send(Server.account.me()).name == saved
+    _ = player.send(Server.account.rename(Edit.of(saved, who)))
+    expect player.send(Server.account.me()).name == who
   })
 }

@@ -4,16 +4,21 @@ import unicode
 import ../share/names
 
 const braille_blank = '\u{2800}'
+const object_replacement = '\u{fffc}'
+
+fn is_unseen(letter: Char) -> Bool {
+  letter.is_space()
+    or unicode.is_default_ignorable(letter)
+    or unicode.category(letter) is :format
+    or letter == braille_blank
+    or letter == object_replacement
+}
 
 // This is the same for names that differ only in capitals, spacing or characters that don't show.
 pub fn look_of(name: Str) -> Text {
   var shown = ""
   for letter in unicode.nfkc(name).chars {
-    if letter.is_space() or letter == braille_blank or unicode.is_default_ignorable(letter) {
-      continue
-    }
-
-    shown.push_char(letter)
+    if not is_unseen(letter) { shown.push_char(letter) }
   }
 
   unicode.name_key(shown)

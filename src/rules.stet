@@ -48,19 +48,6 @@ pub State is saved_state.Stored {
 
     tx.guard_rule("nobody is given another player's name", is_new_look)
 
-    // A name that an earlier release saved may stay as it is.
-    are_readable = names.all_new_values(
-      before.names,
-      name => name,
-      name => spelling.is_readable(name),
-    )
-      and closures.all_new_values(
-        before.closures,
-        it => it.name,
-        name => spelling.is_readable(name),
-      )
-    tx.guard_rule("a new name is readable", are_readable)
-
     history = tx.keeps_rule("the history is never changed", history_is_fixed(before, after))
     proved require history
 
@@ -125,6 +112,13 @@ pub State is saved_state.Stored {
     switching =
       tx.keeps_rule("people switch their own reminders", switches_are_own(before, after, tx))
     proved require switching
+
+    // A name that an earlier release saved may stay as it is. This comes after the proved rules,
+    // whose proofs would otherwise have to search through it.
+    has_readable_names = names.all_new_values(before.names, it => it, spelling.is_readable)
+    has_readable_closures =
+      closures.all_new_values(before.closures, it => it.name, spelling.is_readable)
+    tx.guard_rule("a new name is readable", has_readable_names and has_readable_closures)
 
     // This proof rests on the last of the invariants.
     no_surprise =

@@ -62,6 +62,7 @@ These are proved of the queries and mutations that there are today. A new one ne
 **Playing**
 - A report, an answer, a ruling or a forfeit is refused unless it's for the current reign and match. An answer or a ruling is also refused unless it's for the score that's waiting.
 - A report, a confirmation or a ruling saves the score that was sent, and a forfeit saves a forfeit. A dispute marks the report, and withdrawing it or throwing it out removes it.
+- A withdrawal never lets the challenger claim a forfeit that they couldn't just before, unless its page says that it warned the champion. That the page does ask then, and that other withdrawals go through unasked, is only tested.
 - When no report is waiting, the challenger's claim to an overdue match succeeds.
 - Either player has permission to report when no report is waiting, and the other to confirm it unless it's disputed. That those calls then succeed is only tested.
 - Anyone who isn't the champion or in the line can join it.
@@ -71,11 +72,12 @@ These are proved of the queries and mutations that there are today. A new one ne
 - Taking someone out of the line, disabling them, naming them the first champion or deciding their match costs them their place, and costs nobody else theirs.
 - Excusing a holiday saves the days and the player that were sent. Approving a request saves its days from today on.
 - Closing the office saves the name and the days that were sent. Canceling a closure leaves it no day after today.
-- While they're the champion or the challenger, nobody can lower a role, or withdraw the invitation of a referee or an admin. Nor can they disable a referee, an admin, the champion or anyone in the line. No other action in the app gets around that, but a challenger who steps back is free of it.
+- While they're the champion or the challenger, nobody can lower a role, or withdraw the invitation of a referee or an admin. Nor can they disable anyone. No other action in the app gets around that, but a challenger who steps back is free of it.
+- Disabling or enabling someone who has joined adds an item to the news, with who did it and to whom, unless they were already so. No other action disables or enables anyone. The item's wording, and that a repeat or an invitee makes no news, are only tested.
 
 **Holiday requests**
 - A saved request is opened only for the player who asked, or for a referee. A player's list of requests has nobody else's.
-- Declining one mails nobody but its player, and taking it back or dismissing it mails nobody. Who is mailed when one is made is only tested.
+- Declining one mails nobody but its player, and taking it back or dismissing it mails nobody. Who is mailed when one is made, and that they're still a referee at each try, is only tested.
 - After its last day, a request can't be approved or declined, and is listed only for its player.
 
 **Who is due a reminder**
@@ -105,11 +107,13 @@ These are proved of the queries and mutations that there are today. A new one ne
 `stet test` plays scenes with the real page and server: several people at once, stale screens, lost replies, crashes and restarts. It also compares the server with a plain model over generated seasons, and breaks each rule on purpose to see it refused. Only tests cover:
 
 - Everything that the page shows, and all the mail. The tests of long names on a phone need Chromium.
+- That a name doesn't reorder the words around it. Scenes check the text of the screens, questions and mail. test/reading_order.py checks where Chromium draws each character of some news and reigns, and needs Python 3.
 - Which day it is in the office.
 - That the chosen reminders go at 09:00, are caught up only that day, and aren't repeated after a restart or a new time zone. If the server crashes, or the relay hangs up, just as the relay takes a mail, it's sent again with the same Message-ID, which many mailboxes hide.
 - That data from before playing days opens with its due date. test/before_playing_days has what that build saved.
+- That data with names that would now be refused still opens, and that their players can change them. That's in test/misleading_names.
 - Wins and losses in the standings, which reigns are on each page of the history, and the other queries' answers, such as the days overdue, why the clock is stopped, the list of closures, the champion's warning of a forfeit, and who is offered a swap and warned that it gives one up.
-- That each action gets its item of news, including a change of role.
+- That each other action gets its item of news, including a change of role.
 - That the other valid calls succeed, such as a dispute, a ruling, a holiday, a closure or a forfeit while a report is waiting. Also that overlapping holidays are refused, and that canceling a holiday removes its days after today.
 - That no reply or other mail tells other players of a holiday request, whether it's waiting, declined, taken back or expired.
 - The rest of accounts, roles and names.

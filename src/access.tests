@@ -2,16 +2,16 @@ import server/access_test { Customer }
 import server/request_search
 import server/scenarios { anonymous }
 import server/two_worlds
-import ./account { joined, signed_in }
 import ./belt
 import ./bouts
+import ./helpers/accounts { id_of, invited, joined, signed_in }
+import ./helpers/dates { in_march }
+import ./helpers/office { Office, started_office }
+import ./helpers/steps { closing, play_match, reporting, try_each_match_call }
 import ./holidays
 import ./line
 import ./main { play }
-import ./office {
-  Office, closing, id_of, in_march, play_match, reporting, started_office, try_each_match_call,
-}
-import ./people { invited }
+import ./people
 import ./requests
 
 // This fails if a user can see or change what's another's, or use what's only for referees. It

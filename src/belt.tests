@@ -2,8 +2,11 @@ import calls
 import test_tabs { css }
 import server/scenarios { wait }
 import ./account
+import ./helpers/accounts { id_of }
+import ./helpers/dates { pass_days }
+import ./helpers/office { Office, new_office, started_office }
+import ./helpers/steps { refusal }
 import ./main { play }
-import ./office { Office, id_of, new_office, pass_days, refusal, started_office }
 import ./people
 
 test "a referee names the first champion, whose days are then counted" with scenarios, test_tabs {

@@ -1,12 +1,12 @@
 import test_tabs { css }
 import server/scenarios { TestClient, move_clock }
+import ./helpers/accounts { id_of }
+import ./helpers/dates { in_march, pass_days }
+import ./helpers/office { Office, started_office, weekday_office }
+import ./helpers/steps { closing, opening_on, title_match }
 import ./holidays
 import ./line
 import ./main { play }
-import ./office {
-  Office, closing, id_of, in_march, opening_on, pass_days, started_office, title_match,
-  weekday_office,
-}
 
 test "the champion owes a match to whoever is first, and the page counts down to it"
     with scenarios, test_tabs {

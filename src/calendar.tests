@@ -1,8 +1,6 @@
-pub fn march(day: Int) -> Date { Date.of(2027, 3, day) else panic("March has no such day") }
-
-pub const monday_to_friday: Weekdays = [:monday, :tuesday, :wednesday, :thursday, :friday]
-
 // When a match that's set on March 1 is due, with holidays on these days of March.
+import ./helpers/dates { march, monday_to_friday }
+
 fn due(holidays: [(Int, Int)]) -> Int {
   spans = holidays.map(((first, last)) => Span { first: march(first), last: march(last) })
   due_date(march(1), 7, all_week, spans).day

@@ -3,13 +3,15 @@ import tasks
 import test_tabs { css }
 import server/scenarios
 import ./belt
-import ./calendar { march }
+import ./helpers/accounts { id_of }
+import ./helpers/dates { in_march, march, pass_days }
+import ./helpers/office { Office, weekday_office }
+import ./helpers/steps {
+  claiming, closing, latest_news, office_move, opening_on, play_match, refusal, reopening,
+  title_match,
+}
 import ./holidays
 import ./main { play }
-import ./office {
-  Office, claiming, closing, id_of, in_march, latest_news, office_move, opening_on, pass_days,
-  play_match, refusal, reopening, title_match, weekday_office,
-}
 import ./people
 import ./requests
 

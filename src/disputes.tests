@@ -2,14 +2,16 @@ import calls { Edit }
 import test_tabs { css }
 import server/scenarios
 import ./belt
+import ./helpers/accounts { id_of }
+import ./helpers/dates { in_march, pass_days }
+import ./helpers/office { Office, new_office, started_office }
+import ./helpers/steps {
+  champion_name, claiming, names_in_line, refusal, reporting, seen_report, title_match,
+}
 import ./holidays
 import ./house_rules { Choices }
 import ./line
 import ./main { play }
-import ./office {
-  Office, champion_name, claiming, id_of, in_march, names_in_line, new_office, pass_days, refusal,
-  reporting, seen_report, started_office, title_match,
-}
 import ./outcomes { Score }
 import ./results
 

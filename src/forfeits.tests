@@ -1,11 +1,12 @@
 import tasks
 import test_tabs { css }
 import server/scenarios { kill, move_clock, start, wait }
-import ./main { play }
-import ./office {
-  Office, champion_name, claiming, names_in_line, pass_days, refusal, reporting, seen_report,
-  started_office, title_match,
+import ./helpers/dates { pass_days }
+import ./helpers/office { Office, started_office }
+import ./helpers/steps {
+  champion_name, claiming, names_in_line, refusal, reporting, seen_report, title_match,
 }
+import ./main { play }
 import ./results
 
 with scenarios

@@ -1,8 +1,10 @@
 import test_tabs { css }
 import server/scenarios
+import ./helpers/accounts { id_of }
+import ./helpers/office { Office, new_office, office_with_history, started_office }
+import ./helpers/steps { play_match }
 import ./line
 import ./main { play }
-import ./office { Office, id_of, new_office, office_with_history, play_match, started_office }
 
 with scenarios
 

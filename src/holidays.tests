@@ -1,10 +1,11 @@
 import test_tabs { css }
 import server/scenarios { TestClient }
+import ./helpers/accounts { id_of }
+import ./helpers/dates { in_march, pass_days }
+import ./helpers/office { Office, started_office }
+import ./helpers/steps { claiming, play_match, refusal, title_match }
 import ./line
 import ./main { play }
-import ./office {
-  Office, claiming, id_of, in_march, pass_days, play_match, refusal, started_office, title_match,
-}
 
 with scenarios
 

@@ -2,14 +2,16 @@ import calls { ExportCall }
 import json
 import test_tabs
 import server/scenarios { move_clock }
+import ./helpers/accounts { id_of }
+import ./helpers/dates { in_march, pass_days }
+import ./helpers/office { Office, started_office, weekday_office }
+import ./helpers/steps {
+  claiming, latest_news, opening_on, play_match, refusal, reporting, seen_report, title_match,
+}
 import ./history
 import ./holidays
 import ./main { play }
 import ./results
-import ./office {
-  Office, claiming, id_of, in_march, pass_days, play_match, refusal, started_office, title_match,
-  latest_news, opening_on, reporting, seen_report, weekday_office, house_choices,
-}
 
 with scenarios
 

@@ -2,12 +2,13 @@ import tasks
 import test_tabs { css }
 import server/scenarios { becomes_true, wait }
 import ./belt
-import ./main { play }
-import ./office {
-  Office, champion_name, id_of, names_in_line, new_office, refusal, reporting, seen_report,
-  started_office, title_match,
+import ./helpers/accounts { id_of, invited }
+import ./helpers/office { Office, new_office, started_office }
+import ./helpers/steps {
+  champion_name, names_in_line, refusal, reporting, seen_report, title_match,
 }
-import ./people { for_another_admin, invited }
+import ./main { play }
+import ./people { for_another_admin }
 import ./results
 
 test "players join at the back, and one who leaves can't get their place back"

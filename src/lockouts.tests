@@ -2,13 +2,13 @@
 import tasks
 import test_tabs { css }
 import server/scenarios { TestClient }
+import ./helpers/accounts { id_of, invited }
+import ./helpers/office { Office, new_office, weekday_office }
+import ./helpers/steps { names_in_line, play_match, refusal, title_match }
 import ./line
 import ./main { play }
 import ./news
-import ./office {
-  Office, id_of, names_in_line, new_office, play_match, refusal, title_match, weekday_office,
-}
-import ./people { invited, not_neutral }
+import ./people { not_neutral }
 
 with scenarios
 

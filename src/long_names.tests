@@ -3,16 +3,16 @@ import calls { Edit }
 import test_tabs { BrowserTab, css }
 import server/scenarios
 import ./account
-import ./calendar { march }
 import ./closures { Shutdown }
+import ./helpers/accounts { id_of }
+import ./helpers/dates { in_march, march, pass_days }
+import ./helpers/office { Office, office_with_history, started_office }
+import ./helpers/steps { reporting, seen_report }
 import ./holidays
+import ./line
 import ./main { play }
-import ./office {
-  Office, id_of, in_march, office_with_history, pass_days, reporting, seen_report, started_office,
-}
 import ./requests
 import ./results
-import ./line
 
 with scenarios, test_tabs
 

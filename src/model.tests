@@ -4,16 +4,16 @@ import calls { ExportCall, Seen }
 import time { Date }
 import server/scenarios { TestClient, checkpoint, kill, start, wait }
 import ./access { BoutAction }
-import ./account { signed_in }
 import ./bouts
-import ./calendar { Span, Weekday, march }
+import ./calendar { Span, Weekday }
 import ./closures { Shutdown }
+import ./helpers/accounts { id_of, signed_in }
+import ./helpers/dates { march, pass_days }
+import ./helpers/office { Office, started_office }
+import ./helpers/steps { claiming, opening_on, seen_report, title_match }
 import ./holidays { Absence }
 import ./line
 import ./main { play }
-import ./office {
-  Office, claiming, id_of, opening_on, pass_days, seen_report, started_office, title_match,
-}
 import ./outcomes { Score }
 import ./results
 import ./standings

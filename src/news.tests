@@ -1,16 +1,16 @@
 import calls { Seen }
 import test_tabs { css }
 import server/scenarios
+import ./helpers/accounts { id_of }
+import ./helpers/dates { in_march, pass_days }
+import ./helpers/office { Office, new_office, started_office }
+import ./helpers/steps { claiming, play_match, reporting, seen_report }
+import ./helpers/text_direction { keeps_its_order }
 import ./holidays { Absence }
 import ./line
 import ./main { play }
-import ./office {
-  Office, claiming, id_of, in_march, new_office, pass_days, play_match, reporting, seen_report,
-  started_office,
-}
 import ./outcomes { Score }
 import ./people
-import ./reading_order { keeps_its_order }
 import ./results
 import ./state { Closure, ClosureName, UserName }
 

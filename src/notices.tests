@@ -2,13 +2,13 @@ import calls { Seen }
 import server/scenarios { Checkpoint, checkpoint, kill, last_as_reply, set_peer, start, wait }
 import ./bouts { ReportedScore }
 import ./calendar
+import ./helpers/accounts { id_of }
+import ./helpers/dates { in_march, march, pass_days }
+import ./helpers/office { Office, started_office, weekday_office }
+import ./helpers/steps { closing, play_match, reopening, reporting, seen_report, title_match }
 import ./holidays { Absence }
 import ./line
 import ./main { play }
-import ./office {
-  Office, closing, reopening, weekday_office, id_of, in_march, pass_days, play_match, reporting,
-  seen_report, started_office, title_match,
-}
 import ./outcomes { Score }
 import ./people
 import ./requests
@@ -222,7 +222,7 @@ test "whatever the relay does, everyone's last mail agrees with the page" (turns
           challenger.send(Server.line.join())
         }
         :approve | :decline => {
-          day = calendar.march(31).plus_days(i) else panic("that's in April")
+          day = march(31).plus_days(i) else panic("that's in April")
           asked = Absence { player_id: id_of(cy), days: calendar.Span { first: day, last: day } }
           cy.send(Server.requests.ask(asked.days, ""))
           if turn.deed is :approve {

@@ -1,12 +1,14 @@
 // Opens data that earlier builds saved.
 import calls { Edit, Seen }
 import server/scenarios { TestClient, checkpoint, wait }
-import ./account { UserName, joined, signed_in }
+import ./account { UserName }
 import ./calendar
 import ./closures
+import ./helpers/accounts { id_of, joined, signed_in }
+import ./helpers/dates { pass_days }
+import ./helpers/steps { house_choices, latest_news, title_match }
 import ./main { play_on }
 import ./news
-import ./office { house_choices, id_of, latest_news, pass_days, title_match }
 import ./people
 
 // The last build before playing days played started_office, and moved the office to London time.

@@ -1,30 +1,17 @@
-import test_tabs { css, open_tab }
+import test_tabs { css }
 import server/scenarios { TestClient, anonymous, checkpoint, kill, start }
-import ./account { mailed_code, signed_in }
 import ./belt
+import ./helpers/accounts { invited, listed_account, mailed_code, signed_in }
+import ./helpers/office { Office, new_office }
+import ./helpers/steps { champion_name, refusal, reporting, seen_report }
 import ./line
 import ./main { play }
 import ./news
-import ./office { Office, champion_name, new_office, refusal, reporting, seen_report }
 import ./outcomes { Score }
 import ./people
 import ./reset
 import ./results
 import ./roles { Role }
-
-// Returns someone whom the admin has invited, and their account's id.
-pub fn invited(name: Str, role: Role = :player) -> (TestClient, Text) {
-  (admin, since) = (signed_in("admin"), checkpoint())
-  admin.send(Server.people.invite(name, "{name.lower_ascii()}@example.com", role))
-  anonymous().send(Server.reset.set_password(mailed_code(name, since), "a-password"))
-  (signed_in(name), id_of(admin, name))
-}
-
-fn id_of(staff: TestClient, name: Str) -> Text {
-  everyone = staff.send(Server.people.list())
-  copy (everyone.first_where(it => it.email == "{name.lower_ascii()}@example.com")
-    else panic("not listed")).id
-}
 
 test "an admin invites someone as a referee, demotes them, and disables them"
     with scenarios, test_tabs {
@@ -64,7 +51,7 @@ test "a referee can't give a role, or change their equals or an admin" with scen
 test "an admin can disable another, even the first, but not themselves" with scenarios {
   play(() => {
     ((ann, ann_id), first) = (invited("ann", :admin), signed_in("admin"))
-    ann.send(Server.people.set_disabled(id_of(ann, "admin"), true))
+    ann.send(Server.people.set_disabled(listed_account(ann, "admin").id, true))
     expect first.send(Server.people.list()) fails e and e.kind is :signed_out
     expect ann.send(Server.people.set_disabled(ann_id, true)) fails e and e.kind is :forbidden
   })
@@ -90,7 +77,7 @@ test "a beaten admin can't get rid of the referee, and everyone sees who is give
   play(() => {
     (Office { referee: admin, bo, cy, .. }, (ref, ref_id)) =
       (new_office(), invited("Ref", :referee))
-    admin.send(Server.belt.name_first_champion(id_of(admin, "admin")))
+    admin.send(Server.belt.name_first_champion(listed_account(admin, "admin").id))
     for player in [bo, cy] { player.send(Server.line.join()) }
     bo.send(reporting(bo, 3, 10))
     admin.send(Server.results.dispute(seen_report(admin)))
@@ -98,7 +85,7 @@ test "a beaten admin can't get rid of the referee, and everyone sees who is give
     demoting = Server.people.set_role(ref_id, :player)
     expect refusal(admin, demoting) == for_another_admin
     expect refusal(admin, Server.people.set_disabled(ref_id, true)) == for_another_admin
-    admin.send(Server.people.set_role(id_of(admin, "Cy"), :referee))
+    admin.send(Server.people.set_role(listed_account(admin, "Cy").id, :referee))
     expect latest_news(bo) == "Admin made Cy a referee."
 
     ref.send(Server.results.decide(seen_report(ref), Score { champion: 3, challenger: 10 }))
@@ -114,7 +101,7 @@ test "the page offers an admin in the title match only what they may do" with sc
     admin.send(Server.people.invite("Di", "di@example.com", :referee))
     admin.send(Server.people.invite("Ed", "ed@example.com", :player))
     _ = invited("Flo", :admin)
-    admin.send(Server.belt.name_first_champion(id_of(admin, "admin")))
+    admin.send(Server.belt.name_first_champion(listed_account(admin, "admin").id))
 
     tab = admin.open_tab("/people")
     expect not tab.is_visible("Change flo@example.com")
@@ -139,7 +126,7 @@ test "an invitation's news follows a new name, and keeps one after it's withdraw
     admin.send(Server.people.invite("Di", "di@example.com", :admin))
     admin.send(Server.people.invite("Diana", "di@example.com", :admin))
     expect latest_news(bo) == "Admin invited Diana as an admin."
-    admin.send(Server.people.withdraw(id_of(admin, "Di")))
+    admin.send(Server.people.withdraw(listed_account(admin, "Di").id))
     expect latest_news(bo) == "Admin invited Di as an admin."
   })
 }
@@ -152,7 +139,7 @@ test "a new ADMIN_EMAIL settles a dispute that no referee is left to rule on" wi
     bo.send(reporting(bo, 3, 10))
     admin.send(Server.results.dispute(seen_report(admin)))
     start(["ADMIN_EMAIL=rescuer@example.com"])
-    expect refusal(admin, Server.people.set_disabled(id_of(admin, "rescuer"), true))
+    expect refusal(admin, Server.people.set_disabled(listed_account(admin, "rescuer").id, true))
       == for_another_admin
     ruling = Server.results.decide(seen_report(bo), Score { champion: 3, challenger: 10 })
     signed_in("rescuer").send(ruling)
@@ -167,7 +154,7 @@ fn seat_the_admin(office: Office, seat: Seat) {
   Office { referee: admin, bo, .. } = office
   holder = if seat is :champion | :unchallenged_champion { "admin" } else { "Ann" }
   if seat is not :first_with_no_champion {
-    admin.send(Server.belt.name_first_champion(id_of(admin, holder)))
+    admin.send(Server.belt.name_first_champion(listed_account(admin, holder).id))
   }
 
   if seat is :champion | :second_in_line { bo.send(Server.line.join()) }
@@ -197,7 +184,7 @@ fn try_deed(
     admin.send(Server.people.invite(name, email, had))
   }
 
-  (id, earlier) = (id_of(admin, name), latest_news(cy))
+  (id, earlier) = (listed_account(admin, name).id, latest_news(cy))
   (call, left) = match deed {
     :set_role(role) => (Server.people.set_role(id, role), role)
     :invite_again(role) => (Server.people.invite(name, email, role), role)

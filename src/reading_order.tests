@@ -2,40 +2,19 @@
 // draws them, and this checks every screen, question and mail by what Unicode says of their text.
 import calls { Edit }
 import test_tabs { BrowserTab, css }
-import unicode
 import server/scenarios { checkpoint, wait }
 import ../share/names { Name }
-import ./account { signed_in }
+import ./account
 import ./closures { Shutdown }
+import ./helpers/accounts { id_of, signed_in }
+import ./helpers/dates { in_march, pass_days }
+import ./helpers/office { Office, office_with_history }
+import ./helpers/steps { claiming, office_move, refusal, reporting }
+import ./helpers/text_direction { is_right_to_left, keeps_its_order }
 import ./holidays
 import ./line
 import ./main { play }
-import ./office {
-  Office, claiming, id_of, in_march, office_move, office_with_history, pass_days, refusal,
-  reporting, seen_report,
-}
 import ./requests
-
-fn is_right_to_left(letter: Char) -> Bool {
-  unicode.script(letter).label is "Hebrew" | "Arabic" | "Syriac" | "Thaana" | "Nko" | "Adlam"
-    or letter is '\u{200f}' | '\u{202b}' | '\u{202e}'
-}
-
-// A browser draws a text from left to right if all that runs the other way is inside isolates. The
-// end of a paragraph ends those too.
-pub fn keeps_its_order(text: Str) -> Bool {
-  var depth = 0
-  for letter in text.chars {
-    match letter {
-      '\u{2066}'..='\u{2068}' => depth += 1
-      '\u{2069}' => depth = max(0, depth - 1)
-      '\n' | '\r' | '\u{1c}'..='\u{1e}' | '\u{85}' | '\u{2029}' => depth = 0
-      else => if depth == 0 and is_right_to_left(letter) { return false }
-    }
-  }
-
-  depth == 0
-}
 
 // A name or an initial that has a line to itself has nothing to reorder.
 fn disordered(lines: [Text]) -> List<Text> {

@@ -5,34 +5,21 @@ import zone
 import server/scenarios {
   Checkpoint, TestClient, checkpoint, kill, move_clock, set_peer, start, wait,
 }
-import ./account { joined }
-import ./calendar { march }
+import ./calendar
+import ./helpers/accounts { id_of, invited, joined }
+import ./helpers/dates { in_march, live_until, march, skip_to }
+import ./helpers/office { Office, weekday_office }
+import ./helpers/steps {
+  closing, house_choices, letting_ahead, play_match, reopening, reporting, seen_report, title_match,
+}
 import ./holidays
 import ./house_rules { Choices }
 import ./line
 import ./main { play }
-import ./office {
-  Office, closing, house_choices, id_of, in_march, letting_ahead, play_match, reopening, reporting,
-  seen_report, title_match, weekday_office,
-}
-import ./people { invited }
+import ./people
 import ./results
 
 with scenarios
-
-// Skips to that hour of UTC on that day of March, and lets the server notice.
-fn skip_to(day: Int, hour: Int, minute: Int = 0) {
-  target = march(day).start_of_day() + 1h * hour + 1m * minute
-  move_clock(Duration.from_ms(target.ms() - checkpoint().at))
-  wait(5s)
-}
-
-// Stops at every hour until then.
-fn live_until(day: Int, hour: Int = 12) {
-  for hours in 0..=(day - 1) * 24 + hour {
-    if (march(1).start_of_day() + 1h * hours).ms() > checkpoint().at { skip_to(1, hours) }
-  }
-}
 
 // Each reminder that has arrived since then, with its day of March and its time in UTC.
 fn reminders_since(since: Checkpoint) -> List<Text> {

@@ -2,11 +2,12 @@ import test_tabs { css }
 import server/scenarios { TestClient, anonymous, becomes_true, checkpoint, wait }
 import server/two_worlds
 import ./bouts
+import ./helpers/accounts { id_of }
+import ./helpers/dates { in_march, pass_days }
+import ./helpers/office { Office, started_office }
+import ./helpers/steps { refusal, title_match, try_each_match_call }
 import ./main { play }
 import ./news
-import ./office {
-  Office, id_of, in_march, pass_days, refusal, started_office, title_match, try_each_match_call,
-}
 
 with scenarios
 

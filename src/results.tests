@@ -2,11 +2,13 @@ import tasks
 import test_tabs { css }
 import server/scenarios { anonymous, becomes_true, kill, start, wait }
 import ./belt
-import ./main { play }
-import ./office {
-  Office, champion_name, id_of, names_in_line, pass_days, play_match, refusal, reporting,
-  seen_report, started_office, title_match,
+import ./helpers/accounts { id_of }
+import ./helpers/dates { pass_days }
+import ./helpers/office { Office, started_office }
+import ./helpers/steps {
+  champion_name, names_in_line, play_match, refusal, reporting, seen_report, title_match,
 }
+import ./main { play }
 
 with scenarios
 

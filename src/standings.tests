@@ -1,8 +1,9 @@
 import test_tabs { css }
 import server/scenarios
+import ./helpers/office { Office, new_office, office_with_history }
+import ./helpers/steps { play_match }
 import ./line
 import ./main { play }
-import ./office { Office, new_office, office_with_history, play_match }
 
 test "the standings add up each player's reigns, and leave forfeits out of wins and losses"
     with scenarios, test_tabs {

@@ -1,6 +1,6 @@
 // These tests break each rule in rules.stet on purpose. The mutations never do, so nothing else
 // would notice if a rule were weakened or removed.
-import ./calendar { march }
+import ./helpers/dates { march, monday_to_friday }
 
 // Returns the first rule that the edit breaks on that day of March, or "" if it's allowed. The
 // user "ref" is a referee.
@@ -412,7 +412,7 @@ test "a due date can't count a closed weekday, or fall on one" {
     number: 1,
     set_on: march(2),
     days: 8,
-    weekdays: calendar.monday_to_friday,
+    weekdays: monday_to_friday,
     due: march(day),
   }
 

@@ -3,20 +3,20 @@ import calls { Edit }
 import tasks
 import test_tabs { BrowserTab, css }
 import server/scenarios { TestClient, becomes_true, kill, move_clock, start, wait }
-import ./account { joined }
 import ./belt
-import ./calendar { march }
+import ./helpers/accounts { id_of, joined }
+import ./helpers/dates { in_march, march, pass_days }
+import ./helpers/office { Office, new_office, weekday_office }
+import ./helpers/steps {
+  claiming, closing, house_choices, latest_news, letting_ahead, names_in_line, play_match, refusal,
+  reporting, seen_report, title_match,
+}
 import ./holidays
 import ./house_rules { Choices }
 import ./line
 import ./main { play }
 import ./news
 import ./notices { mail_from }
-import ./office {
-  Office, claiming, closing, house_choices, id_of, in_march, latest_news, letting_ahead,
-  names_in_line, new_office, pass_days, play_match, refusal, reporting, seen_report, title_match,
-  weekday_office,
-}
 import ./results
 import ./standings
 

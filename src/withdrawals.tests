@@ -2,11 +2,10 @@
 import test_tabs { css }
 import server/scenarios { move_clock, wait }
 import ./belt
+import ./helpers/dates { pass_days }
+import ./helpers/office { Office, weekday_office }
+import ./helpers/steps { champion_name, claiming, refusal, reporting, seen_report, title_match }
 import ./main { play }
-import ./office {
-  Office, champion_name, claiming, pass_days, refusal, reporting, seen_report, title_match,
-  weekday_office,
-}
 import ./outcomes { Score }
 import ./results
 

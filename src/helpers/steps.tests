@@ -1,71 +1,21 @@
-// The people and the steps that the scenes share.
+// What people see and do in a scene.
+//
+// `Server.FILE.NAME(…)` makes the call that the page would, and so does each helper here that ends
+// in -ing. A client's `send` sends it and returns the result, or fails as it would on the page.
+// `post_call` returns the whole reply.
 import calls { Edit, ExportCall, Seen }
-import server/scenarios { TestClient, anonymous, day, move_clock }
-import ./account { joined, signed_in }
-import ./belt
-import ./bouts { ReportedScore, TitleMatch }
-import ./calendar { DaysToDefend, Span, Weekdays, march, monday_to_friday }
-import ./closures { Shutdown }
-import ./house_rules { Choices }
-import ./line
-import ./news
-import ./outcomes { Goals, Score }
-import ./players
-import ./results
-
-// The admin is the referee, and doesn't play.
-pub data Office { referee: TestClient, ann: TestClient, bo: TestClient, cy: TestClient }
-
-pub fn new_office() -> Office {
-  Office { referee: signed_in("admin"), ann: joined("Ann"), bo: joined("Bo"), cy: joined("Cy") }
-}
-
-// Ann holds the belt from Monday, March 1, 2027. Bo is first in line, and Cy is second.
-pub fn started_office() -> Office { with_first_match(new_office()) }
-
-// The same, but it's open from Monday to Friday. With five days to defend, Bo's match is due on
-// March 8.
-pub fn weekday_office(days_to_defend: DaysToDefend = 5, time_zone: Text = "UTC") -> Office {
-  office = new_office()
-  choices = Choices { days_to_defend, time_zone, weekdays: monday_to_friday }
-  _ = office.referee.send(
-    Server.house_rules.change(Edit.of(house_choices(office.referee), choices))
-  )
-  with_first_match(office)
-}
-
-fn with_first_match(take office: Office) -> Office {
-  office.referee.send(Server.belt.name_first_champion(id_of(office.ann)))
-  office.bo.send(Server.line.join())
-  office.cy.send(Server.line.join())
-  office
-}
-
-// Three weeks later, on March 22, the belt has been through everyone's hands and back to Ann's.
-pub fn office_with_history() -> Office {
-  office = started_office()
-  Office { ann, bo, cy, .. } = office
-  pass_days(2)
-  play_match(ann, bo, 10, 4)
-  bo.send(Server.line.join())
-
-  pass_days(3)
-  play_match(ann, cy, 10, 8)
-  cy.send(Server.line.join())
-
-  pass_days(4)
-  play_match(ann, bo, 6, 10)
-  ann.send(Server.line.join())
-  play_match(bo, cy, 9, 10)
-  bo.send(Server.line.join())
-
-  pass_days(9)
-  ann.send(claiming(ann))
-  pass_days(2)
-  play_match(ann, bo, 10, 2)
-  pass_days(1)
-  office
-}
+import server/scenarios { TestClient, anonymous }
+import ../belt
+import ../bouts { ReportedScore, TitleMatch }
+import ../calendar { Weekdays }
+import ../closures { Shutdown }
+import ../house_rules { Choices }
+import ../line
+import ../news
+import ../outcomes { Goals, Score }
+import ../results
+import ./accounts { id_of }
+import ./dates { march }
 
 pub fn house_choices(client: TestClient) -> Choices {
   client.send(Server.house_rules.show()).choices
@@ -138,8 +88,6 @@ pub fn try_each_match_call(challenger: TestClient) {
   }
 }
 
-pub fn in_march(first: Int, last: Int) -> Span { Span { first: march(first), last: march(last) } }
-
 pub fn office_move(first: Int, last: Int) -> Shutdown {
   Shutdown { name: "Office move", first: march(first), last: march(last) }
 }
@@ -150,13 +98,6 @@ pub fn closing(first: Int, last: Int) -> ExportCall<()> {
 
 pub fn reopening(first: Int, last: Int) -> ExportCall<()> {
   Server.closures.end(Seen.of(office_move(first, last)))
-}
-
-pub fn pass_days(days: Int) { move_clock(day * days) }
-
-pub fn id_of(client: TestClient) -> Text {
-  me = client.send(Server.players.active()).first_where(player => player.is_me)
-  me?.id else panic("everyone who can sign in is listed")
 }
 
 // Returns what the client is told when the call is refused, or "" if it works.

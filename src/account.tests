@@ -2,6 +2,7 @@ import test_tabs { open_tab }
 import unicode
 import server/scenarios { anonymous, checkpoint }
 import ./helpers/accounts { joined, mailed_code, post_join, sign_in_by_form, signed_in }
+import ./helpers/refusals { taken_name }
 import ./main { play }
 import ./people
 
@@ -33,14 +34,13 @@ test "nobody joins without the code that was mailed to their address" with scena
 test "a player can change their name, but nobody can take another's" with scenarios, test_tabs {
   play(() => {
     (_, admin) = (joined("Ann"), signed_in("admin"))
-    taken = "Another player has that name. Add an initial or a nickname."
     expect admin.send(Server.people.invite("ann", "ann2@example.com", :player)) fails e
-      and e.message == taken
+      and e.message == taken_name
 
     tab = admin.open_tab("/account")
     tab.type("Your name, as it goes on the belt", " ANN")
     tab.click("Save name")
-    expect tab.is_visible(taken)
+    expect tab.is_visible(taken_name)
     tab.type("Your name, as it goes on the belt", "Bo")
     tab.click("Save name")
     expect admin.send(Server.account.me()).name == "Bo"
@@ -48,7 +48,7 @@ test "a player can change their name, but nobody can take another's" with scenar
     if not anyone_may_join { return }
     since = checkpoint()
     _ = post_join("bo", none)
-    expect post_join("bo", mailed_code("bo", since)).contains(taken)
+    expect post_join("bo", mailed_code("bo", since)).contains(taken_name)
   })
 }
 

@@ -5,7 +5,7 @@ import ./account
 import ./helpers/accounts { id_of }
 import ./helpers/dates { pass_days }
 import ./helpers/office { Office, new_office, started_office }
-import ./helpers/steps { refusal }
+import ./helpers/refusals { refusal }
 import ./main { play }
 import ./people
 

@@ -3,7 +3,7 @@ import server/scenarios { TestClient, move_clock }
 import ./helpers/accounts { id_of }
 import ./helpers/dates { in_march, pass_days }
 import ./helpers/office { Office, started_office, weekday_office }
-import ./helpers/steps { closing, opening_on, title_match }
+import ./helpers/steps { changing_rules, closing, title_match }
 import ./holidays
 import ./line
 import ./main { play }
@@ -58,7 +58,9 @@ test "the countdown skips the match's closed weekdays, until it's overdue"
     with scenarios, test_tabs {
   play(() => {
     Office { referee, cy, .. } = weekday_office()
-    _ = referee.send(opening_on(referee, [:saturday]))  // That's only for the next match.
+
+    // That's only for the next match.
+    _ = referee.send(changing_rules(referee, it => it.weekdays = [:saturday]))
     expect title_match(cy).due.day == 8 and clock_shown(cy) == ["5 playing days left"]
     pass_days(4)
     expect clock_shown(cy) == ["1 playing day left"]

@@ -6,9 +6,9 @@ import ./belt
 import ./helpers/accounts { id_of }
 import ./helpers/dates { in_march, march, pass_days }
 import ./helpers/office { Office, weekday_office }
+import ./helpers/refusals { for_another_referee, only_for_referees, refusal, unreadable_name }
 import ./helpers/steps {
-  claiming, closing, latest_news, office_move, opening_on, play_match, refusal, reopening,
-  title_match,
+  changing_rules, claiming, closing, latest_news, march_closure, play_match, reopening, title_match,
 }
 import ./holidays
 import ./main { play }
@@ -38,7 +38,8 @@ test "a closure puts off the due date, and what has begun of it stays closed" {
     referee.send(reopening(4, 9))
     expect title_match(cy).due.day == 11
     expect latest_news(cy) == "Admin canceled what was left of the closure for “Office move”."
-    expect cy.send(Server.closures.upcoming()).listed.map(it => it.shutdown) == [office_move(4, 4)]
+    expect cy.send(Server.closures.upcoming()).listed.map(it => it.shutdown)
+      == [march_closure(4, 4)]
     expect refusal(referee, reopening(4, 4)) == "That closure has no days left to cancel."
 
     pass_days(1)
@@ -103,21 +104,24 @@ test "a closure takes away no forfeit that's been earned, but delays the next ma
 test "a referee can close the office on the due date, unless they're in the match" {
   play(() => {
     Office { referee, ann, bo, cy } = weekday_office()
-    expect refusal(cy, closing(8, 9)) == "Only a referee can do that."
+    expect refusal(cy, closing(8, 9)) == only_for_referees
     for player in [ann, bo, cy] {
       referee.send(Server.people.set_role(id_of(player), :referee))
     }
 
     pass_days(7)
-    not_neutral = "You're in the title match, so another referee has to do that."
     for player in [ann, bo] {
-      expect refusal(player, closing(8, 9)) == not_neutral
-      expect refusal(player, opening_on(player, [:monday])) == not_neutral
+      expect refusal(player, closing(8, 9)) == for_another_referee
+      expect refusal(player, changing_rules(player, it => it.weekdays = [:monday]))
+        == for_another_referee
     }
 
     cy.send(closing(8, 9))
     expect title_match(ann).due.day == 10
-    for player in [ann, bo] { expect refusal(player, reopening(8, 9)) == not_neutral }
+    for player in [ann, bo] {
+      expect refusal(player, reopening(8, 9)) == for_another_referee
+    }
+
     cy.send(reopening(8, 9))
     expect title_match(ann).due.day == 9
   })
@@ -165,12 +169,12 @@ test "a closure's name can be in any script, but can't turn text around or break
     referee = weekday_office().referee
     hidden: List<ClosureName> = ["\u{202e}Party", "Move\nday", "Move\u{2028}day", "\u{2800}"]
     for name in hidden {
-      expect refusal(referee, Server.closures.close(Shutdown { ..office_move(1, 12), name }))
-        == "Enter the name with no hidden characters."
+      expect refusal(referee, Server.closures.close(Shutdown { ..march_closure(1, 12), name }))
+        == unreadable_name
     }
 
     expect title_match(referee).due.day == 8
-    referee.send(Server.closures.close(Shutdown { ..office_move(2, 2), name: "פסח" }))
+    referee.send(Server.closures.close(Shutdown { ..march_closure(2, 2), name: "פסח" }))
     expect title_match(referee).due.day == 9
   })
 }

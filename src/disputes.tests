@@ -1,15 +1,16 @@
-import calls { Edit }
 import test_tabs { css }
 import server/scenarios
 import ./belt
 import ./helpers/accounts { id_of }
 import ./helpers/dates { in_march, pass_days }
 import ./helpers/office { Office, new_office, started_office }
+import ./helpers/refusals {
+  for_another_referee, only_for_referees, refusal, result_comes_first, too_early,
+}
 import ./helpers/steps {
-  champion_name, claiming, names_in_line, refusal, reporting, seen_report, title_match,
+  champion_name, changing_rules, claiming, names_in_line, reporting, seen_report, title_match,
 }
 import ./holidays
-import ./house_rules { Choices }
 import ./line
 import ./main { play }
 import ./outcomes { Score }
@@ -30,7 +31,7 @@ test "a false report is disputed, holds up the forfeit, and is put right by the 
     expect anns.is_visible("Reported by Bo. It's disputed, so a referee will decide.")
 
     pass_days(8)
-    expect refusal(bo, claiming(bo)) == "The reported result has to be settled first."
+    expect refusal(bo, claiming(bo)) == result_comes_first
     expect refusal(bo, Server.results.withdraw(seen_report(bo))).contains("a referee has to decide")
 
     desk = referee.open_tab("/")
@@ -48,11 +49,7 @@ test "a false report that's thrown out after the due date doesn't win the belt" 
     pass_days(1)
     bo.send(reporting(bo, 3, 10))
     ann.send(Server.results.dispute(seen_report(ann)))
-    rules = referee.send(Server.house_rules.show()).choices
-    _ = referee.send(Server.house_rules.change(Edit.of(rules, Choices {
-      ..rules,
-      days_to_defend: 3,
-    })))
+    _ = referee.send(changing_rules(referee, it => it.days_to_defend = 3))
 
     pass_days(7)
     is_excused = each(false, true)
@@ -62,11 +59,11 @@ test "a false report that's thrown out after the due date doesn't win the belt" 
 
     referee.send(Server.results.throw_out(seen_report(referee)))
 
-    expect refusal(bo, claiming(bo)) == "The champion still has time to play you."
+    expect refusal(bo, claiming(bo)) == too_early
     due = if is_excused { 18 } else { 16 }
     expect title_match(bo).due.day == due
     pass_days(due - 9)
-    expect refusal(bo, claiming(bo)) == "The champion still has time to play you."
+    expect refusal(bo, claiming(bo)) == too_early
     pass_days(1)
     bo.send(claiming(bo))
   })
@@ -136,7 +133,7 @@ test "a referee leaves an undisputed report to the players until the due date ha
     pass_days(7)
     expect refusal(referee, ruling) == "The players still have time to settle this themselves."
     pass_days(1)
-    expect refusal(cy, ruling) == "Only a referee can do that."
+    expect refusal(cy, ruling) == only_for_referees
     referee.send(ruling)
     expect title_match(ann).report is none
   })
@@ -149,7 +146,6 @@ test "a referee can't decide their own match" {
     bo.send(Server.line.join())
     bo.send(reporting(bo, 5, 10))
     referee.send(Server.results.dispute(seen_report(bo)))
-    expect refusal(referee, Server.results.decide(seen_report(bo), defense))
-      == "You're in the title match, so another referee has to do that."
+    expect refusal(referee, Server.results.decide(seen_report(bo), defense)) == for_another_referee
   })
 }

@@ -3,8 +3,9 @@ import test_tabs { css }
 import server/scenarios { kill, move_clock, start, wait }
 import ./helpers/dates { pass_days }
 import ./helpers/office { Office, started_office }
+import ./helpers/refusals { ann_has_lost, refusal, result_comes_first, too_early }
 import ./helpers/steps {
-  champion_name, claiming, names_in_line, refusal, reporting, seen_report, title_match,
+  champion_name, claiming, names_in_line, reporting, seen_report, title_match,
 }
 import ./main { play }
 import ./results
@@ -19,7 +20,7 @@ test "the challenger claims the belt once the due date is over, and not a minute
     move_clock(14h + 58m)  // It's 23:58 on the due date.
     tab = bo.open_tab("/")
     expect not tab.is_visible("Claim the belt by forfeit")
-    expect refusal(bo, claiming(bo)) == "The champion still has time to play you."
+    expect refusal(bo, claiming(bo)) == too_early
 
     wait(6m)
     expect refusal(ann, claiming(ann)) == "Only the challenger can claim a forfeit."
@@ -39,8 +40,8 @@ test "a forfeit against someone who has lost the belt is refused, after a restar
     bo.send(against_ann)
     kill()
     start([])
-    expect refusal(cy, against_ann) == "Ann has already lost the belt, so that match is over."
-    expect refusal(cy, claiming(cy)) == "The champion still has time to play you."
+    expect refusal(cy, against_ann) == ann_has_lost
+    expect refusal(cy, claiming(cy)) == too_early
   })
 }
 
@@ -50,7 +51,7 @@ test "a beaten challenger can't ignore the report and claim a forfeit" {
     pass_days(7)
     ann.send(reporting(ann, 10, 3))
     pass_days(1)
-    expect refusal(bo, claiming(bo)) == "The reported result has to be settled first."
+    expect refusal(bo, claiming(bo)) == result_comes_first
   })
 }
 
@@ -59,7 +60,7 @@ test "a challenger who has admitted a late defeat can't claim a forfeit" {
     bo = started_office().bo
     pass_days(8)
     bo.send(reporting(bo, 10, 3))
-    expect refusal(bo, claiming(bo)) == "The reported result has to be settled first."
+    expect refusal(bo, claiming(bo)) == result_comes_first
   })
 }
 
@@ -128,7 +129,7 @@ test "of a confirmation and a forfeit at once, just one passes the belt" {
       ([copy ann, copy bo], [Server.results.confirm(seen_report(ann)), claiming(bo)])
     simulate(only: [], () => {
       answers = tasks.map_index(2, i => refusal(players[i], sent[i]))
-      expect answers.sorted() == ["", "Ann has already lost the belt, so that match is over."]
+      expect answers.sorted() == ["", ann_has_lost]
     })
 
     expect title_match(bo).id.reign == 2

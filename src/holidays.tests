@@ -3,7 +3,8 @@ import server/scenarios { TestClient }
 import ./helpers/accounts { id_of }
 import ./helpers/dates { in_march, pass_days }
 import ./helpers/office { Office, started_office }
-import ./helpers/steps { claiming, play_match, refusal, title_match }
+import ./helpers/refusals { already_excused, only_for_referees, refusal, too_early }
+import ./helpers/steps { claiming, play_match, title_match }
 import ./line
 import ./main { play }
 
@@ -30,7 +31,7 @@ test "a champion's holiday puts off the due date, and the forfeit with it" with 
     expect desk.is_visible("Ann vs Bo is due by Mar 17, 2027.") and not desk.is_visible("Away now")
 
     pass_days(16)
-    expect refusal(bo, claiming(bo)) == "The champion still has time to play you."
+    expect refusal(bo, claiming(bo)) == too_early
     expect bo.send(Server.holidays.upcoming()).excused.is_empty()
     pass_days(1)
     bo.send(claiming(bo))
@@ -69,11 +70,11 @@ test "a holiday can save the belt on the due date, but not after it" with test_t
 test "only a referee excuses a holiday, never their own, and never the same day twice" {
   play(() => {
     Office { referee, ann, bo, cy } = started_office()
-    expect refusal(ann, excusing(ann, 2, 3)) == "Only a referee can do that."
+    expect refusal(ann, excusing(ann, 2, 3)) == only_for_referees
     expect refusal(referee, excusing(referee, 2, 3)).contains("Another referee has to")
     referee.send(excusing(ann, 3, 5))
-    expect refusal(referee, excusing(ann, 5, 9)) == "Some of those days are already excused."
-    expect refusal(referee, excusing(ann, 2, 3)) == "Some of those days are already excused."
+    expect refusal(referee, excusing(ann, 5, 9)) == already_excused
+    expect refusal(referee, excusing(ann, 2, 3)) == already_excused
 
     referee.send(Server.line.join())
     for player in [bo, cy] { player.send(Server.line.remove(id_of(player))) }
@@ -87,7 +88,7 @@ test "canceling a holiday puts the due date back" with test_tabs {
     referee.send(excusing(ann, 4, 20))
     ending = Server.holidays.end(Seen.of(Absence { player_id: id_of(ann), days: in_march(4, 20) }))
     expect not bo.open_tab("/holidays").is_visible("Cancel Ann's holiday")
-    expect refusal(bo, ending) == "Only a referee can do that."
+    expect refusal(bo, ending) == only_for_referees
 
     desk = referee.open_tab("/holidays")
     desk.click("Cancel Ann's holiday")

@@ -1,12 +1,12 @@
-import calls { ExportCall }
 import json
 import test_tabs
 import server/scenarios { move_clock }
 import ./helpers/accounts { id_of }
 import ./helpers/dates { in_march, pass_days }
 import ./helpers/office { Office, started_office, weekday_office }
+import ./helpers/refusals { only_for_referees, refusal, too_early }
 import ./helpers/steps {
-  claiming, latest_news, opening_on, play_match, refusal, reporting, seen_report, title_match,
+  all_news, changing_rules, claiming, latest_news, play_match, reporting, seen_report, title_match,
 }
 import ./history
 import ./holidays
@@ -14,11 +14,6 @@ import ./main { play }
 import ./results
 
 with scenarios
-
-fn moving_to(time_zone: Text?) -> ExportCall<Choices> {
-  usual = Choices(HouseRules {})
-  Server.house_rules.change(Edit.of(usual, Choices { ..usual, time_zone }))
-}
 
 test "new house rules apply from the next match, and are announced" with test_tabs {
   play(() => {
@@ -35,7 +30,7 @@ test "new house rules apply from the next match, and are announced" with test_ta
     tab = bo.open_tab("/rules")
     expect tab.is_visible("Defend it within 3 playing days, or lose it")
       and not tab.is_visible("Save")
-    expect bo.send(Server.news.list(none)).headlines[0].text
+    expect latest_news(bo)
       == "Admin set the house rules: 3 days to defend, on America/New_York time."
     expect title_match(bo).due.day == 8
     referee.send(Server.holidays.excuse(id_of(bo), in_march(2, 2)))
@@ -48,10 +43,10 @@ test "new house rules apply from the next match, and are announced" with test_ta
 test "the due date ends at the office's midnight" {
   play(() => {
     Office { referee, bo, .. } = started_office()
-    _ = referee.send(moving_to("America/New_York"))
+    _ = referee.send(changing_rules(referee, it => it.time_zone = "America/New_York"))
     pass_days(7)
     move_clock(19h + 59m)  // It's March 9 in UTC, but 23:59 on March 8 in New York.
-    expect refusal(bo, claiming(bo)) == "The champion still has time to play you."
+    expect refusal(bo, claiming(bo)) == too_early
     move_clock(1m)
     bo.send(claiming(bo))
   })
@@ -60,21 +55,28 @@ test "the due date ends at the office's midnight" {
 test "only a referee sets the time zone, to a real one, and not so as to decide a forfeit" {
   play(() => {
     Office { referee, ann, .. } = started_office()
-    expect refusal(ann, moving_to("Asia/Tokyo")) == "Only a referee can do that."
-    expect refusal(referee, moving_to("Mars/Base")) == "Choose a time zone from the list."
-    expect refusal(referee, moving_to(none)) == "Choose a time zone from the list."
+    expect refusal(ann, changing_rules(ann, it => it.time_zone = "Asia/Tokyo")) == only_for_referees
+    for unknown in [some("Mars/Base"), none] {
+      expect refusal(referee, changing_rules(referee, it => it.time_zone = unknown))
+        == "Choose a time zone from the list."
+    }
+
     pass_days(7)
     move_clock(12h)
-    expect refusal(referee, moving_to("Asia/Tokyo")).contains("whether the match is overdue")
+    expect refusal(referee, changing_rules(referee, it => it.time_zone = "Asia/Tokyo"))
+      .contains("whether the match is overdue")
     move_clock(4h)
-    expect refusal(referee, moving_to("America/New_York")).contains("whether the match is overdue")
+    expect refusal(referee, changing_rules(referee, it => it.time_zone = "America/New_York"))
+      .contains("whether the match is overdue")
   })
 }
 
 test "reigns stay in order when a new time zone puts the date back" {
   play(() => {
     Office { referee, ann, bo, .. } = started_office()
-    _ = referee.send(moving_to("Pacific/Honolulu"))  // It's still February 28 there.
+
+    // It's still February 28 there.
+    _ = referee.send(changing_rules(referee, it => it.time_zone = "Pacific/Honolulu"))
     play_match(ann, bo, 0, 10)
     reigns = bo.send(Server.history.lineage(none)).reigns
     expect reigns.map(it => "{it.began} {it.days_held}") == ["2027-03-01 0", "2027-03-01 0"]
@@ -96,7 +98,7 @@ test "a referee ticks the open weekdays, and has to leave at least one" with tes
     for title in ["Friday", "Tuesday"] { desk.click(title) }
     desk.click("Save")
     expect bo.open_tab("/rules").screen().contains("The office is open on Tuesdays and Fridays.")
-    expect bo.send(Server.news.list(none)).headlines[..2].map(it => it.text)
+    expect all_news(bo)[..2]
       == ["Admin set the office's open weekdays: Tuesday, Friday.", "Cy joined the line."]
   })
 }
@@ -114,9 +116,8 @@ test "the server refuses no weekdays at all, and sees no change in the same ones
     reply = referee.post("/_calls/house_rules/change", shut)
     expect reply.status() == 400 and reply.contains("at least one open weekday")
 
-    _ = referee.send(opening_on(referee, [
-      :friday, :monday, :tuesday, :wednesday, :thursday, :friday,
-    ]))
+    shuffled: Weekdays = [:friday, :monday, :tuesday, :wednesday, :thursday, :friday]
+    _ = referee.send(changing_rules(referee, it => it.weekdays = shuffled))
     expect latest_news(referee) == "Cy joined the line."
   })
 }
@@ -134,7 +135,7 @@ test "a match keeps its weekdays, even if its clock restarts, and the next gets 
   play(() => {
     Office { referee, ann, bo, .. } = weekday_office()
     pass_days(1)
-    _ = referee.send(opening_on(referee, [:tuesday, :wednesday, :thursday]))
+    _ = referee.send(changing_rules(referee, it => it.weekdays = [:tuesday, :wednesday, :thursday]))
     expect title_match(ann).due.day == 8
 
     pass_days(1)

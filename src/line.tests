@@ -4,11 +4,10 @@ import server/scenarios { becomes_true, wait }
 import ./belt
 import ./helpers/accounts { id_of, invited }
 import ./helpers/office { Office, new_office, started_office }
-import ./helpers/steps {
-  champion_name, names_in_line, refusal, reporting, seen_report, title_match,
-}
+import ./helpers/refusals { for_another_admin, for_another_referee, only_for_referees, refusal }
+import ./helpers/steps { champion_name, names_in_line, reporting, seen_report, title_match }
 import ./main { play }
-import ./people { for_another_admin }
+import ./people
 import ./results
 
 test "players join at the back, and one who leaves can't get their place back"
@@ -57,7 +56,7 @@ test "only a referee takes someone else out of the line" with scenarios, test_ta
   play(() => {
     Office { referee, bo, cy, .. } = started_office()
     removing = Server.line.remove(id_of(bo))
-    expect refusal(cy, removing) == "Only a referee can do that."
+    expect refusal(cy, removing) == only_for_referees
 
     desk = referee.open_tab("/")
     desk.click("Take Bo out of the line")
@@ -83,9 +82,11 @@ test "referees who are in the title match can't get rid of each other, or of any
     di.send(Server.line.join())
     bo.send(Server.line.join())
 
-    partial = "You're in the title match, so another referee has to do that."
-    for id in [di_id, id_of(bo)] { expect refusal(referee, Server.line.remove(id)) == partial }
-    expect refusal(referee, Server.people.set_disabled(id_of(bo), true)) == partial
+    for id in [di_id, id_of(bo)] {
+      expect refusal(referee, Server.line.remove(id)) == for_another_referee
+    }
+
+    expect refusal(referee, Server.people.set_disabled(id_of(bo), true)) == for_another_referee
     expect refusal(referee, Server.people.set_disabled(di_id, true)) == for_another_admin
     expect refusal(di, Server.people.set_disabled(id_of(referee), true)) == for_another_admin
   })

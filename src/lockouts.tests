@@ -1,20 +1,16 @@
 // Who may disable an account, and what the news says of it.
 import tasks
 import test_tabs { css }
-import server/scenarios { TestClient }
+import server/scenarios
 import ./helpers/accounts { id_of, invited }
 import ./helpers/office { Office, new_office, weekday_office }
-import ./helpers/steps { names_in_line, play_match, refusal, title_match }
+import ./helpers/refusals { for_another_referee, refusal }
+import ./helpers/steps { all_news, latest_news, names_in_line, play_match, title_match }
 import ./line
 import ./main { play }
-import ./news
-import ./people { not_neutral }
+import ./people
 
 with scenarios
-
-fn all_news(client: TestClient) -> List<Text> {
-  client.send(Server.news.list(none)).headlines.map(it => it.text)
-}
 
 test "a champion can't lock out the players she has beaten, even once the line is empty"
     with test_tabs {
@@ -23,7 +19,7 @@ test "a champion can't lock out the players she has beaten, even once the line i
     admin.send(Server.people.set_role(id_of(ann), :referee))
     for challenger in [bo, cy] {
       play_match(ann, challenger, 10, 3)
-      expect refusal(ann, Server.people.set_disabled(id_of(bo), true)) == not_neutral
+      expect refusal(ann, Server.people.set_disabled(id_of(bo), true)) == for_another_referee
       tab = ann.open_tab("/people")
       expect tab.count(css(".list li")) == 4 and tab.count(css(".list button")) == 0
     }
@@ -37,11 +33,11 @@ test "a challenger can't disable anyone either, but both players can enable" {
   play(() => {
     (Office { referee: admin, ann, bo, .. }, (_, di_id)) = (weekday_office(), invited("Di"))
     for player in [ann, bo] { admin.send(Server.people.set_role(id_of(player), :referee)) }
-    expect refusal(bo, Server.people.set_disabled(di_id, true)) == not_neutral
+    expect refusal(bo, Server.people.set_disabled(di_id, true)) == for_another_referee
     for (player, name) in [(ann, "Ann"), (bo, "Bo")] {
       admin.send(Server.people.set_disabled(di_id, true))
       player.send(Server.people.set_disabled(di_id, false))
-      expect all_news(bo)[0] == "{name} enabled Di's account."
+      expect latest_news(bo) == "{name} enabled Di's account."
     }
   })
 }

@@ -10,7 +10,7 @@ import ./closures { Shutdown }
 import ./helpers/accounts { id_of, signed_in }
 import ./helpers/dates { march, pass_days }
 import ./helpers/office { Office, started_office }
-import ./helpers/steps { claiming, opening_on, seen_report, title_match }
+import ./helpers/steps { changing_rules, claiming, seen_report, title_match }
 import ./holidays { Absence }
 import ./line
 import ./main { play }
@@ -251,7 +251,7 @@ fn Season.take_step(edit self, step: Step) {
     :toggle(weekday) => {
       open = Weekday.all.filter(it => @model.house_weekdays.has(it) != (it == weekday))
       if open.is_empty() { return }
-      call = opening_on(@clients[0], open)
+      call = changing_rules(@clients[0], it => it.weekdays = open)
       if @attempt(:referee, call, is_neutral) { @model.house_weekdays = open }
     }
     :pass(days) => {

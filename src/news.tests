@@ -4,7 +4,7 @@ import server/scenarios
 import ./helpers/accounts { id_of }
 import ./helpers/dates { in_march, pass_days }
 import ./helpers/office { Office, new_office, started_office }
-import ./helpers/steps { claiming, play_match, reporting, seen_report }
+import ./helpers/steps { all_news, claiming, play_match, reporting, seen_report }
 import ./helpers/text_direction { keeps_its_order }
 import ./holidays { Absence }
 import ./line
@@ -61,7 +61,7 @@ test "the news says what the referee did" {
     referee.send(Server.people.set_disabled(id_of(cy), true))
     referee.send(Server.people.set_disabled(id_of(ann), true))
 
-    expect bo.send(Server.news.list(none)).headlines[..10].map(it => it.text) == [
+    expect all_news(bo)[..10] == [
       "Admin disabled Ann's account.",
       "Admin disabled Cy's account.",
       "Admin took Cy out of the line.",

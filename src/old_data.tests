@@ -6,9 +6,8 @@ import ./calendar
 import ./closures
 import ./helpers/accounts { id_of, joined, signed_in }
 import ./helpers/dates { pass_days }
-import ./helpers/steps { house_choices, latest_news, title_match }
+import ./helpers/steps { all_news, house_choices, latest_news, title_match }
 import ./main { play_on }
-import ./news
 import ./people
 
 // The last build before playing days played started_office, and moved the office to London time.
@@ -23,8 +22,7 @@ test "data from before playing days keeps its due date, and has reminders on" wi
       == ("Ann", "Bo", 8, 7)
     expect house_choices(di).weekdays == calendar.all_week
     expect di.send(Server.closures.upcoming()).listed.is_empty()
-    expect di.send(Server.news.list(none)).headlines[0].text
-      == "Admin set the house rules: 7 days to defend, on Europe/London time."
+    expect latest_news(di) == "Admin set the house rules: 7 days to defend, on Europe/London time."
 
     since = checkpoint()
     pass_days(6)
@@ -60,7 +58,7 @@ test "a closure whose name would now be refused reads in order, and can be cance
     with scenarios {
   play_on_misleading_names(() => {
     admin = returning("admin")
-    expect admin.send(Server.news.list(none)).headlines[3].text
+    expect all_news(admin)[3]
       == "Admin closed the office for “Party”: Monday, March 1 through Friday, March 12."
 
     party = copy admin.send(Server.closures.upcoming()).listed[0].shutdown

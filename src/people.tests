@@ -3,10 +3,10 @@ import server/scenarios { TestClient, anonymous, checkpoint, kill, start }
 import ./belt
 import ./helpers/accounts { invited, listed_account, mailed_code, signed_in }
 import ./helpers/office { Office, new_office }
-import ./helpers/steps { champion_name, refusal, reporting, seen_report }
+import ./helpers/refusals { for_another_admin, for_another_referee, refusal }
+import ./helpers/steps { all_news, champion_name, latest_news, reporting, seen_report }
 import ./line
 import ./main { play }
-import ./news
 import ./outcomes { Score }
 import ./people
 import ./reset
@@ -67,11 +67,6 @@ test "an admin who is added later gets a name of their own" with scenarios {
   })
 }
 
-pub const for_another_admin = "You're in the title match, so another admin has to do that."
-pub const not_neutral = "You're in the title match, so another referee has to do that."
-
-fn latest_news(client: TestClient) -> Text { client.send(Server.news.list(none)).headlines[0].text }
-
 test "a beaten admin can't get rid of the referee, and everyone sees who is given a role"
     with scenarios {
   play(() => {
@@ -122,7 +117,7 @@ test "an invitation's news follows a new name, and keeps one after it's withdraw
   play(() => {
     Office { referee: admin, bo, .. } = new_office()
     admin.send(Server.people.invite("Ed", "ed@example.com", :player))
-    expect bo.send(Server.news.list(none)).headlines.is_empty()
+    expect all_news(bo) == []
     admin.send(Server.people.invite("Di", "di@example.com", :admin))
     admin.send(Server.people.invite("Diana", "di@example.com", :admin))
     expect latest_news(bo) == "Admin invited Diana as an admin."
@@ -194,7 +189,7 @@ fn try_deed(
 
   takes_powers = left.rank() < had.rank()
   is_refused = is_playing and (takes_powers or deed is :disable)
-  reason = if takes_powers { for_another_admin } else { not_neutral }
+  reason = if takes_powers { for_another_admin } else { for_another_referee }
   expect refusal(admin, call) == if is_refused { reason } else { "" }
   expect powers_of(admin, id) == if is_refused { had } else { left }
   if deed is :set_role(_) | :invite_again(_) and not is_refused and left != had {

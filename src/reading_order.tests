@@ -9,7 +9,8 @@ import ./closures { Shutdown }
 import ./helpers/accounts { id_of, signed_in }
 import ./helpers/dates { in_march, pass_days }
 import ./helpers/office { Office, office_with_history }
-import ./helpers/steps { claiming, office_move, refusal, reporting }
+import ./helpers/refusals { refusal }
+import ./helpers/steps { claiming, march_closure, reporting }
 import ./helpers/text_direction { is_right_to_left, keeps_its_order }
 import ./holidays
 import ./line
@@ -44,7 +45,7 @@ test "no name reorders the words around it, on any screen, in any question or in
     since = checkpoint()
     for player in [cy, bo] { player.send(Server.line.join()) }
     referee.send(Server.holidays.excuse(id_of(cy), in_march(22, 23)))
-    referee.send(Server.closures.close(Shutdown { ..office_move(22, 23), name: "פסח" }))
+    referee.send(Server.closures.close(Shutdown { ..march_closure(22, 23), name: "פסח" }))
     ann.send(Server.requests.ask(in_march(30, 31), ""))
     desk = referee.open_tab("/")
     for address in ["/", "/reigns", "/standings", "/holidays", "/news", "/people", "/rules"] {

@@ -1,19 +1,16 @@
-import calls { Edit }
 import test_tabs
 import tzdata
 import zone
-import server/scenarios {
-  Checkpoint, TestClient, checkpoint, kill, move_clock, set_peer, start, wait,
-}
+import server/scenarios { Checkpoint, checkpoint, kill, move_clock, set_peer, start, wait }
 import ./calendar
 import ./helpers/accounts { id_of, invited, joined }
 import ./helpers/dates { in_march, live_until, march, skip_to }
 import ./helpers/office { Office, weekday_office }
 import ./helpers/steps {
-  closing, house_choices, letting_ahead, play_match, reopening, reporting, seen_report, title_match,
+  changing_rules, closing, letting_ahead, play_match, reopening, reporting, seen_report,
+  title_match,
 }
 import ./holidays
-import ./house_rules { Choices }
 import ./line
 import ./main { play }
 import ./people
@@ -250,11 +247,6 @@ test "a reminder waits for the relay, unless its match, its date or its day has 
   })
 }
 
-fn move_office(referee: TestClient, time_zone: Text) {
-  saved = house_choices(referee)
-  _ = referee.send(Server.house_rules.change(Edit.of(saved, Choices { ..saved, time_zone })))
-}
-
 test "a new time zone neither repeats a day's reminders nor skips them" {
   // The match's last two playing days are March 4 and 5.
   (day, hour, time_zone, expected) = each<(Int, Int, Text, List<Text>)>(
@@ -268,7 +260,7 @@ test "a new time zone neither repeats a day's reminders nor skips them" {
     since = checkpoint()
     referee = weekday_office(days_to_defend: 4).referee
     live_until(day, hour)
-    move_office(referee, time_zone)
+    _ = referee.send(changing_rules(referee, it => it.time_zone = time_zone))
     live_until(7)
     expect reminders_since(since).filter(it => it.ends_with("play"))
       == expected.flat_map(when => to_both(when, :play))
@@ -282,7 +274,9 @@ test "if a new time zone brings yesterday back, a waiting reminder keeps to its 
     live_until(5, 8)
     set_peer("smtp", :down)
     live_until(5, 9)
-    move_office(referee, "Pacific/Honolulu")  // It's 23:00 on March 4 there.
+
+    // It's 23:00 on March 4 there.
+    _ = referee.send(changing_rules(referee, it => it.time_zone = "Pacific/Honolulu"))
     set_peer("smtp", :ok)
     wait(50m)
     expect reminders_since(since) == to_both("04 09:00", :play)

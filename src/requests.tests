@@ -5,7 +5,8 @@ import ./bouts
 import ./helpers/accounts { id_of }
 import ./helpers/dates { in_march, pass_days }
 import ./helpers/office { Office, started_office }
-import ./helpers/steps { refusal, title_match, try_each_match_call }
+import ./helpers/refusals { already_excused, only_for_referees, refusal }
+import ./helpers/steps { title_match, try_each_match_call }
 import ./main { play }
 import ./news
 
@@ -87,8 +88,8 @@ test "a request is answered only by a referee, and can't start in the past" {
     Office { referee, ann, bo, .. } = started_office()
     ann.send(Server.requests.ask(in_march(2, 9), ""))
     seen = Seen.of(Absence { player_id: id_of(ann), days: in_march(2, 9) })
-    expect refusal(ann, Server.requests.approve(seen)) == "Only a referee can do that."
-    expect refusal(bo, Server.requests.decline(seen)) == "Only a referee can do that."
+    expect refusal(ann, Server.requests.approve(seen)) == only_for_referees
+    expect refusal(bo, Server.requests.decline(seen)) == only_for_referees
     expect bo.send(Server.requests.take_back(seen)) fails e and e.kind is :not_found
     pass_days(2)
     expect refusal(bo, Server.requests.ask(in_march(2, 9), "")).contains("can't start before today")
@@ -103,7 +104,7 @@ test "only the days that are left of a request have to be free" {
     referee.send(Server.holidays.excuse(absence.player_id, in_march(3, 4)))
     approving = Server.requests.approve(Seen.of(absence))
     pass_days(3)
-    expect refusal(referee, approving) == "Some of those days are already excused."
+    expect refusal(referee, approving) == already_excused
     pass_days(1)
     referee.send(approving)
     expect title_match(ann).due.day == 20

@@ -5,8 +5,9 @@ import ./belt
 import ./helpers/accounts { id_of }
 import ./helpers/dates { pass_days }
 import ./helpers/office { Office, started_office }
+import ./helpers/refusals { ann_has_lost, match_is_over, only_for_the_players, refusal }
 import ./helpers/steps {
-  champion_name, names_in_line, play_match, refusal, reporting, seen_report, title_match,
+  champion_name, names_in_line, play_match, reporting, seen_report, title_match,
 }
 import ./main { play }
 
@@ -54,14 +55,15 @@ test "a defense is counted, and its loser rejoins only at the back" with test_ta
 test "only the two players report and confirm, and never their own report" {
   play(() => {
     Office { referee, ann, cy, .. } = started_office()
-    outsider = "Only the champion and whoever is first in line can do that."
     expect anonymous().send(reporting(cy, 0, 10)) fails e and e.kind is :signed_out
-    expect refusal(cy, reporting(cy, 0, 10)) == outsider and title_match(cy).offered.is_empty()
+    expect refusal(cy, reporting(cy, 0, 10)) == only_for_the_players
+      and title_match(cy).offered.is_empty()
 
     ann.send(reporting(ann, 10, 4))
     confirming = Server.results.confirm(seen_report(ann))
     expect refusal(ann, confirming) == "The other player has to confirm your report."
-    expect refusal(cy, confirming) == outsider and refusal(referee, confirming) == outsider
+    expect refusal(cy, confirming) == only_for_the_players
+      and refusal(referee, confirming) == only_for_the_players
   })
 }
 
@@ -94,15 +96,15 @@ test "a result against someone who has lost the belt is refused, even if they've
     Office { ann, bo, cy, .. } = started_office()
     stale = reporting(bo, 3, 10)
     play_match(ann, bo, 3, 10)
-    expect refusal(bo, stale) == "Ann has already lost the belt, so that match is over."
+    expect refusal(bo, stale) == ann_has_lost
 
     ann.send(Server.line.join())
     against_cy = reporting(bo, 10, 0)
     play_match(bo, cy, 10, 0)
-    expect refusal(bo, against_cy) == "That match has already been decided or called off."
+    expect refusal(bo, against_cy) == match_is_over
     play_match(bo, ann, 8, 10)
     bo.send(Server.line.join())
-    expect refusal(bo, stale) == "Ann has already lost the belt, so that match is over."
+    expect refusal(bo, stale) == ann_has_lost
   })
 }
 
@@ -115,18 +117,17 @@ test "no call for an earlier match touches a rematch that has the same score" {
     bo.send(Server.results.withdraw(seen))
     referee.send(Server.line.remove(id_of(bo)))
     bo.send(Server.line.join())
-    over = "That match has already been decided or called off."
-    expect refusal(bo, Server.results.report(seen.value.id, seen.value.score)) == over
+    expect refusal(bo, Server.results.report(seen.value.id, seen.value.score)) == match_is_over
 
     // Each of these would be allowed for the rematch.
     bo.send(reporting(bo, 3, 10))
     pass_days(8)
-    expect refusal(ann, Server.results.confirm(seen)) == over
-    expect refusal(ann, Server.results.dispute(seen)) == over
-    expect refusal(bo, Server.results.withdraw(seen)) == over
-    expect refusal(bo, Server.results.claim_forfeit(seen.value.id)) == over
-    expect refusal(referee, Server.results.decide(seen, seen.value.score)) == over
-    expect refusal(referee, Server.results.throw_out(seen)) == over
+    expect refusal(ann, Server.results.confirm(seen)) == match_is_over
+    expect refusal(ann, Server.results.dispute(seen)) == match_is_over
+    expect refusal(bo, Server.results.withdraw(seen)) == match_is_over
+    expect refusal(bo, Server.results.claim_forfeit(seen.value.id)) == match_is_over
+    expect refusal(referee, Server.results.decide(seen, seen.value.score)) == match_is_over
+    expect refusal(referee, Server.results.throw_out(seen)) == match_is_over
   })
 }
 

@@ -1,5 +1,4 @@
 // Letting the next player go first.
-import calls { Edit }
 import tasks
 import test_tabs { BrowserTab, css }
 import server/scenarios { TestClient, becomes_true, kill, move_clock, start, wait }
@@ -7,15 +6,14 @@ import ./belt
 import ./helpers/accounts { id_of, joined }
 import ./helpers/dates { in_march, march, pass_days }
 import ./helpers/office { Office, new_office, weekday_office }
+import ./helpers/refusals { match_is_over, only_for_the_players, refusal, too_early }
 import ./helpers/steps {
-  claiming, closing, house_choices, latest_news, letting_ahead, names_in_line, play_match, refusal,
-  reporting, seen_report, title_match,
+  all_news, changing_rules, claiming, closing, latest_news, letting_ahead, names_in_line,
+  play_match, reporting, seen_report, title_match,
 }
 import ./holidays
-import ./house_rules { Choices }
 import ./line
 import ./main { play }
-import ./news
 import ./notices { mail_from }
 import ./results
 import ./standings
@@ -34,10 +32,6 @@ fn office_and_di() -> (Office, TestClient) {
 fn fixture(client: TestClient) -> Text {
   bout = title_match(client)
   "{bout.champion.name} vs {bout.challenger.name} by {bout.due}"
-}
-
-fn all_news(client: TestClient) -> List<Text> {
-  client.send(Server.news.list(none)).headlines.map(it => it.text)
 }
 
 test "a challenger who is away lets the line go on, one place at a time" {
@@ -122,26 +116,27 @@ test "stepping back gives up a forfeit, and coming to the front again doesn't br
   play(() => {
     (Office { ann, bo, cy, .. }, _) = office_and_di()
     pass_days(8)
-    (earned, too_early) = (claiming(bo), "The champion still has time to play you.")
+    earned = claiming(bo)
     bo.send(letting_ahead(cy, was_warned: true))
     expect fixture(ann) == "Ann vs Cy by 2027-03-16"
     expect refusal(cy, claiming(cy)) == too_early
-    expect refusal(bo, claiming(bo))
-      == "Only the champion and whoever is first in line can do that."
+    expect refusal(bo, claiming(bo)) == only_for_the_players
 
     cy.send(letting_ahead(bo))
     expect fixture(ann) == "Ann vs Bo by 2027-03-16"
     expect refusal(bo, claiming(bo)) == too_early
-    expect refusal(bo, earned) == "That match has already been decided or called off."
+    expect refusal(bo, earned) == match_is_over
   })
 }
 
 test "the new match has today's house rules, even if it's set during a closure" {
   play(() => {
     (Office { referee, bo, cy, .. }, _) = office_and_di()
-    saved = house_choices(referee)
-    choices = Choices { ..saved, days_to_defend: 2, weekdays: [:tuesday, :saturday] }
-    _ = referee.send(Server.house_rules.change(Edit.of(saved, choices)))
+    _ = referee.send(changing_rules(referee, it => {
+      it.days_to_defend = 2
+      it.weekdays = [:tuesday, :saturday]
+    }))
+
     referee.send(closing(1, 2))
     bo.send(letting_ahead(cy))
     expect fixture(bo) == "Ann vs Cy by 2027-03-09"

@@ -4,14 +4,14 @@ import server/scenarios { move_clock, wait }
 import ./belt
 import ./helpers/dates { pass_days }
 import ./helpers/office { Office, weekday_office }
-import ./helpers/steps { champion_name, claiming, refusal, reporting, seen_report, title_match }
+import ./helpers/refusals { refusal, result_comes_first }
+import ./helpers/steps { champion_name, claiming, reporting, seen_report, title_match }
 import ./main { play }
 import ./outcomes { Score }
 import ./results
 
 with scenarios, test_tabs
 
-const settle_first = "The reported result has to be settled first."
 const warning = "The due date has passed, so Bo could then claim the belt by forfeit. You could lose it even if you report again. If the score is wrong, a referee can enter the true one instead."
 
 test "a champion who would open the way to a forfeit is asked first, whoever reported and when" {
@@ -25,12 +25,12 @@ test "a champion who would open the way to a forfeit is asked first, whoever rep
 
     tab = ann.open_tab("/")
     tab.click("Withdraw it")
-    expect refusal(bo, claiming(bo)) == settle_first
+    expect refusal(bo, claiming(bo)) == result_comes_first
     expect tab.is_visible(css("dialog[open]")) and tab.is_visible(warning)
 
     if each(true, false) {
       tab.click("Cancel")
-      expect refusal(bo, claiming(bo)) == settle_first
+      expect refusal(bo, claiming(bo)) == result_comes_first
       referee.send(Server.results.decide(seen_report(bo), Score { champion: 10, challenger: 3 }))
       expect champion_name(bo) == "Ann" and bo.send(Server.belt.show()).reign?.defenses.size == 1
     } else {
@@ -72,7 +72,7 @@ test "an unwarned withdrawal that arrives after midnight is refused, and the nex
     expect tab.is_visible(
       "The due date has passed, so withdrawing it could cost you the belt. To go ahead, try again."
     )
-    expect title_match(bo).report is not none and refusal(bo, claiming(bo)) == settle_first
+    expect title_match(bo).report is not none and refusal(bo, claiming(bo)) == result_comes_first
 
     tab.click("Withdraw it")
     expect tab.is_visible(warning)

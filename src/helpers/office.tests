@@ -1,5 +1,4 @@
 // The offices that scenes begin in.
-import calls { Edit }
 import server/scenarios { TestClient }
 import ../belt
 import ../calendar { DaysToDefend }
@@ -7,7 +6,7 @@ import ../house_rules { Choices }
 import ../line
 import ./accounts { id_of, joined, signed_in }
 import ./dates { monday_to_friday, pass_days }
-import ./steps { claiming, house_choices, play_match }
+import ./steps { changing_rules, claiming, play_match }
 
 // The admin is the referee, and doesn't play.
 pub data Office { referee: TestClient, ann: TestClient, bo: TestClient, cy: TestClient }
@@ -24,9 +23,7 @@ pub fn started_office() -> Office { with_first_match(new_office()) }
 pub fn weekday_office(days_to_defend: DaysToDefend = 5, time_zone: Text = "UTC") -> Office {
   office = new_office()
   choices = Choices { days_to_defend, time_zone, weekdays: monday_to_friday }
-  _ = office.referee.send(
-    Server.house_rules.change(Edit.of(house_choices(office.referee), choices))
-  )
+  _ = office.referee.send(changing_rules(office.referee, it => it = choices))
   with_first_match(office)
 }
 

@@ -7,7 +7,6 @@ import calls { Edit, ExportCall, Seen }
 import server/scenarios { TestClient, anonymous }
 import ../belt
 import ../bouts { ReportedScore, TitleMatch }
-import ../calendar { Weekdays }
 import ../closures { Shutdown }
 import ../house_rules { Choices }
 import ../line
@@ -21,14 +20,20 @@ pub fn house_choices(client: TestClient) -> Choices {
   client.send(Server.house_rules.show()).choices
 }
 
-pub fn opening_on(client: TestClient, weekdays: Weekdays) -> ExportCall<Choices> {
+// The call that makes this edit to the house rules that the client now sees.
+pub fn changing_rules(client: TestClient, make_edit: fn(edit Choices)) -> ExportCall<Choices> {
   saved = house_choices(client)
-  Server.house_rules.change(Edit.of(saved, Choices { ..saved, weekdays }))
+  var chosen = copy saved
+  make_edit(edit chosen)
+  Server.house_rules.change(Edit.of(saved, chosen))
 }
 
-pub fn latest_news(client: TestClient) -> Text {
-  client.send(Server.news.list(none)).headlines[0].text
+// The first page of the news, newest first.
+pub fn all_news(client: TestClient) -> List<Text> {
+  client.send(Server.news.list(none)).headlines.map(it => it.text)
 }
+
+pub fn latest_news(client: TestClient) -> Text { all_news(client)[0] }
 
 pub fn names_in_line(client: TestClient) -> List<Text> {
   client.send(Server.line.show()).places.map(place => Text(place.player.name))
@@ -88,20 +93,14 @@ pub fn try_each_match_call(challenger: TestClient) {
   }
 }
 
-pub fn office_move(first: Int, last: Int) -> Shutdown {
+pub fn march_closure(first: Int, last: Int) -> Shutdown {
   Shutdown { name: "Office move", first: march(first), last: march(last) }
 }
 
 pub fn closing(first: Int, last: Int) -> ExportCall<()> {
-  Server.closures.close(office_move(first, last))
+  Server.closures.close(march_closure(first, last))
 }
 
 pub fn reopening(first: Int, last: Int) -> ExportCall<()> {
-  Server.closures.end(Seen.of(office_move(first, last)))
-}
-
-// Returns what the client is told when the call is refused, or "" if it works.
-pub fn refusal<T: Owned>(client: TestClient, call: ExportCall<T>) -> Text {
-  _ = client.send(call) catch error { return error.message }
-  ""
+  Server.closures.end(Seen.of(march_closure(first, last)))
 }

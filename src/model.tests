@@ -9,6 +9,7 @@ import ./calendar { Span, Weekday }
 import ./closures { Shutdown }
 import ./helpers/accounts { id_of, signed_in }
 import ./helpers/dates { march, pass_days }
+import ./helpers/inboxes { inbox }
 import ./helpers/office { Office, started_office }
 import ./helpers/steps { changing_rules, claiming, seen_report, title_match }
 import ./holidays { Absence }
@@ -267,7 +268,7 @@ fn Season.take_step(edit self, step: Step) {
 
       // A scene begins just after 09:00, so the last of those days has had its reminders.
       for i, name in ["ann", "bo", "cy", "admin"] {
-        sent = since.outgoing_calls("MAIL {name}@example.com")
+        sent = inbox(since, name)
         subjects = sent.filter(it => it.body.contains(" vs ")).map(it => it.header("subject"))
         if days > 0 and @model.reminder_for(Who.all[i]) is some(words) {
           expect subjects.size == 1 and subjects[0].contains(words)

@@ -1,9 +1,10 @@
 import calls { Seen }
-import server/scenarios { Checkpoint, checkpoint, kill, last_as_reply, set_peer, start, wait }
+import server/scenarios { checkpoint, kill, set_peer, start, wait }
 import ./bouts { ReportedScore }
 import ./calendar
 import ./helpers/accounts { id_of }
 import ./helpers/dates { in_march, march, pass_days }
+import ./helpers/inboxes { inbox, last_told, mail_from, mail_since }
 import ./helpers/office { Office, started_office, weekday_office }
 import ./helpers/steps { closing, play_match, reopening, reporting, seen_report, title_match }
 import ./holidays { Absence }
@@ -15,23 +16,6 @@ import ./requests
 import ./results
 
 with scenarios
-
-// Returns the first line of the last mail that each person has had since then.
-fn mail_since(since: Checkpoint) -> List<Text> {
-  ["admin", "ann", "bo", "cy", "di"].filter_map(name => {
-    sent = since.outgoing_calls("MAIL {name}@example.com")
-    if sent.is_empty() { return none }
-    "{name}: {last_as_reply(sent).body.lines()[0]}"
-  })
-}
-
-pub fn mail_from<E>(step: fn() fails E) -> List<Text> {
-  wait(10s)
-  since = checkpoint()
-  step()
-  wait(10s)
-  mail_since(since)
-}
 
 test "a report is mailed to the other player, and a dispute to the referees" {
   play(() => {
@@ -161,16 +145,10 @@ test "a new due date doesn't overtake an old one that a slow relay is still taki
     wait(5s)
     referee.send(Server.holidays.end(Seen.of(absence)))
     wait(5s)
-    expect since.outgoing_calls("MAIL ann@example.com").size == 1
+    expect inbox(since, "ann").size == 1
     wait(1m)
-    expect since.outgoing_calls("MAIL ann@example.com").size == 2
+    expect inbox(since, "ann").size == 2
   })
-}
-
-// Returns the first line of the last mail to that person that has those words.
-fn last_word(since: Checkpoint, name: Str, words: Str) -> Text? {
-  sent = since.outgoing_calls("MAIL {name.lower_ascii()}@example.com")
-  copy (try sent.last_where(it => it.body.contains(words))).body.lines()[0]
 }
 
 test "both players hear that the clock has restarted, and of their new date" {
@@ -184,9 +162,9 @@ test "both players hear that the clock has restarted, and of their new date" {
     referee.send(Server.results.throw_out(seen_report(ann)))
     wait(10s)
     for name in ["Ann", "Bo"] {
-      expect last_word(since, name, "threw out")
+      expect last_told(since, name, about: "threw out")
         == "Admin threw out the report. The clock has started again."
-      expect last_word(since, name, "by the end of")
+      expect last_told(since, name, about: "by the end of")
         == "Ann defends the belt against Bo by the end of Tuesday, March 16."
     }
   })
@@ -244,9 +222,9 @@ test "whatever the relay does, everyone's last mail agrees with the page" (turns
     bout = title_match(ann)
     text =
       "Ann defends the belt against {bout.challenger.name} by the end of {spelled_out(bout.due)}."
-    expect last_word(since, "Ann", "by the end of") == text
-    expect last_word(since, Str(bout.challenger.name), "by the end of") == text
-    expect last_word(since, "Cy", "your holiday") == answer
+    expect last_told(since, "Ann", about: "by the end of") == text
+    expect last_told(since, Str(bout.challenger.name), about: "by the end of") == text
+    expect last_told(since, "Cy", about: "your holiday") == answer
   })
 }
 
@@ -285,7 +263,7 @@ test "whatever holds mail up, only a referee hears of another player's request" 
       set_peer("smtp", :ok)
       wait(10m)
       is_referee = spell.cys_role is not :player
-      heard = not since.outgoing_calls("MAIL cy@example.com").is_empty()
+      heard = not inbox(since, "cy").is_empty()
       expect heard == (was_referee and is_referee)
       was_referee = is_referee
     }
@@ -313,14 +291,14 @@ test "nothing that a player can repeat floods an inbox, or holds up other mail" 
       wait(1s)
     }
 
-    expect since.outgoing_calls("MAIL {victim}@example.com").size == 20
+    expect inbox(since, victim).size == 20
     expect mail_from(() => cy.send(Server.requests.ask(away.days, "")))
       == ["admin: Cy would like to be excused from Wednesday, March 3."]
 
     // The last of Bo's notices is late, but not lost.
     later = checkpoint()
     wait(6m)
-    expect later.outgoing_calls("MAIL {victim}@example.com").size == 1
+    expect inbox(later, victim).size == 1
   })
 }
 

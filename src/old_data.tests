@@ -6,6 +6,7 @@ import ./calendar
 import ./closures
 import ./helpers/accounts { id_of, joined, signed_in }
 import ./helpers/dates { pass_days }
+import ./helpers/inboxes { inbox }
 import ./helpers/steps { all_news, house_choices, latest_news, title_match }
 import ./main { play_on }
 import ./people
@@ -28,8 +29,7 @@ test "data from before playing days keeps its due date, and has reminders on" wi
     pass_days(6)
     wait(10s)
     for name in ["ann", "bo"] {
-      expect since.outgoing_calls("MAIL {name}@example.com").map(it => it.header("subject"))
-        == ["Time to play your title match"]
+      expect inbox(since, name).map(it => it.header("subject")) == ["Time to play your title match"]
     }
   })
 }
@@ -76,8 +76,8 @@ test "a request's mail that an earlier build left waiting goes only to those who
     }
 
     wait(10m)
-    expect since.outgoing_calls("MAIL admin@example.com").size == 1
-    expect since.outgoing_calls("MAIL ed@example.com").size == if is_demoted { 0 } else { 1 }
+    expect inbox(since, "admin").size == 1
+    expect inbox(since, "ed").size == if is_demoted { 0 } else { 1 }
   })
 }
 

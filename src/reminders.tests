@@ -5,6 +5,7 @@ import server/scenarios { Checkpoint, checkpoint, kill, move_clock, set_peer, st
 import ./calendar
 import ./helpers/accounts { id_of, invited, joined }
 import ./helpers/dates { in_march, live_until, march, skip_to }
+import ./helpers/inboxes { inbox, last_told }
 import ./helpers/office { Office, weekday_office }
 import ./helpers/steps {
   changing_rules, closing, letting_ahead, play_match, reopening, reporting, seen_report,
@@ -22,7 +23,7 @@ with scenarios
 fn reminders_since(since: Checkpoint) -> List<Text> {
   var found = List<Text>()
   for name in ["admin", "ann", "bo", "cy", "di"] {
-    for mail in since.outgoing_calls("MAIL {name}@example.com") {
+    for mail in inbox(since, name) {
       nudge = Nudge.all.first_where(it => it.subject == mail.header("subject")) else continue
       sent = zone.parse_email_date(mail.header("date"))?.moment() else panic("a mail has a date")
       found.push("{zone.format("%d %H:%M", sent)} {name} {nudge.name}")
@@ -36,19 +37,15 @@ fn to_both(when: Str, nudge: Nudge) -> List<Text> {
   ["{when} ann {nudge.name}", "{when} bo {nudge.name}"]
 }
 
-fn last_text(since: Checkpoint, name: Str) -> Text {
-  copy scenarios.last_as_reply(since.outgoing_calls("MAIL {name}@example.com")).body.lines()[0]
-}
-
 test "both players are reminded on the last two playing days, and told of the forfeit once" {
   play(() => {
     since = checkpoint()
     _ = weekday_office()
     live_until(8)
-    expect last_text(since, each("ann", "bo"))
+    expect last_told(since, each("ann", "bo"))
       == "Ann vs Bo is due by the end of Monday, March 8. Please play it, and report the result."
     live_until(12)
-    expect last_text(since, "ann")
+    expect last_told(since, "ann")
       == "Ann vs Bo was due by the end of Monday, March 8. Bo can claim the belt by forfeit."
     expect reminders_since(since)
       == to_both("05 09:00", :play) + to_both("08 09:00", :play) + to_both("09 09:00", :forfeit)
@@ -147,9 +144,9 @@ test "a waiting report is for the other player to answer, and then for the refer
     live_until(11)
     expect reminders_since(since)
       == ["05 09:00 bo answer", "08 09:00 bo answer", "09 09:00 admin rule"]
-    expect last_text(since, "bo")
+    expect last_told(since, "bo")
       == "Ann vs Bo is due by the end of Monday, March 8. Please answer the report that's waiting."
-    expect last_text(since, "admin")
+    expect last_told(since, "admin")
       == "Ann vs Bo was due by the end of Monday, March 8. A report is waiting, and you can rule on it."
   })
 }
@@ -300,7 +297,7 @@ test "a player can switch their own reminders off and on, and still gets other m
     live_until(5)
     referee.send(closing(8, 9))
     live_until(10)
-    expect last_text(since, "bo")
+    expect last_told(since, "bo")
       == "Ann defends the belt against Bo by the end of Wednesday, March 10."
 
     tab.click("Mail me reminders")

@@ -4,6 +4,7 @@ import server/two_worlds
 import ./bouts
 import ./helpers/accounts { id_of }
 import ./helpers/dates { in_march, pass_days }
+import ./helpers/inboxes { first_line, inbox }
 import ./helpers/office { Office, started_office }
 import ./helpers/refusals { already_excused, only_for_referees, refusal }
 import ./helpers/steps { title_match, try_each_match_call }
@@ -202,8 +203,8 @@ test "at no step can another player tell that a request was declined, taken back
       pry(bo, seen)
 
       // two_worlds doesn't compare mail. Bo's only one is the reminder of March 7.
-      expect since.outgoing_calls("MAIL cy@example.com").is_empty()
-      expect since.outgoing_calls("MAIL bo@example.com").map(it => copy it.body.lines()[0])
+      expect inbox(since, "cy").is_empty()
+      expect inbox(since, "bo").map(first_line)
         == if today >= 7 or step is :expire { [reminder] } else { [] }
     }
 

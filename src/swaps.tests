@@ -5,6 +5,7 @@ import server/scenarios { TestClient, becomes_true, kill, move_clock, start, wai
 import ./belt
 import ./helpers/accounts { id_of, joined }
 import ./helpers/dates { in_march, march, pass_days }
+import ./helpers/inboxes { mail_from }
 import ./helpers/office { Office, new_office, weekday_office }
 import ./helpers/refusals { match_is_over, only_for_the_players, refusal, too_early }
 import ./helpers/steps {
@@ -14,7 +15,6 @@ import ./helpers/steps {
 import ./holidays
 import ./line
 import ./main { play }
-import ./notices { mail_from }
 import ./results
 import ./standings
 

@@ -1,7 +1,7 @@
 // How a scene gets its users. Each one's address is their name at example.com.
 import test_tabs { BrowserTab }
 import server/scenarios {
-  Checkpoint, Reply, TestClient, anonymous, as_user, becomes_true, checkpoint, last_as_reply,
+  Checkpoint, Reply, TestClient, anonymous, as_user, becomes_true, checkpoint,
 }
 import ../../share/joining { anyone_may_join }
 import ../account
@@ -9,6 +9,7 @@ import ../people { Person }
 import ../players
 import ../reset
 import ../roles { Role }
+import ./inboxes { inbox, last_told }
 
 pub fn joined(name: Str) -> TestClient {
   if not anyone_may_join { return invited(name).0 }
@@ -33,9 +34,8 @@ pub fn invited(name: Str, role: Role = :player) -> (TestClient, Text) {
 // Returns the code in the newest mail to them, which starts with that or with a link that ends in
 // it.
 pub fn mailed_code(name: Str, since: Checkpoint) -> Text {
-  to_them: Text = "MAIL {name.lower_ascii()}@example.com"
-  expect becomes_true(20s, () => not since.outgoing_calls(to_them).is_empty())
-  line = copy last_as_reply(since.outgoing_calls(to_them)).body.lines()[0]
+  expect becomes_true(20s, () => not inbox(since, name).is_empty())
+  line = last_told(since, name) else panic("a mail has just come")
   Text(line.cut('#').1 else line)
 }
 

@@ -104,17 +104,6 @@ test "throwing out the champion's report, or a late one, leaves the due date as 
   })
 }
 
-test "withdrawing the challenger's timely report leaves the due date as it was" {
-  play(() => {
-    Office { ann, bo, .. } = started_office()
-    (winner, goals) = each((ann, (10, 3)), (bo, (3, 10)))
-    bo.send(reporting(bo, goals.0, goals.1))
-    pass_days(each(3, 8))
-    winner.send(Server.results.withdraw(seen_report(winner), was_warned: true))
-    expect title_match(bo).due.day == 8
-  })
-}
-
 test "a player who reports their own defeat by mistake can stop it being confirmed" {
   play(() => {
     Office { ann, bo, .. } = started_office()

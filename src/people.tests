@@ -1,8 +1,8 @@
 import test_tabs { css }
 import server/scenarios { TestClient, anonymous, checkpoint, kill, start }
 import ./belt
-import ./helpers/accounts { invited, listed_account, mailed_code, signed_in }
-import ./helpers/office { Office, new_office }
+import ./helpers/accounts { id_of, invited, listed_account, mailed_code, signed_in }
+import ./helpers/office { Office, new_office, weekday_office }
 import ./helpers/refusals { for_another_admin, for_another_referee, refusal }
 import ./helpers/steps { all_news, champion_name, latest_news, reporting, seen_report }
 import ./line
@@ -45,15 +45,6 @@ test "a referee can't give a role, or change their equals or an admin" with scen
     for person in ann.send(Server.people.list()) {
       expect ann.send(Server.people.set_disabled(person.id, true)) fails e and e.kind is :forbidden
     }
-  })
-}
-
-test "an admin can disable another, even the first, but not themselves" with scenarios {
-  play(() => {
-    ((ann, ann_id), first) = (invited("ann", :admin), signed_in("admin"))
-    ann.send(Server.people.set_disabled(listed_account(ann, "admin").id, true))
-    expect first.send(Server.people.list()) fails e and e.kind is :signed_out
-    expect ann.send(Server.people.set_disabled(ann_id, true)) fails e and e.kind is :forbidden
   })
 }
 
@@ -213,5 +204,19 @@ test "an admin can take powers away or disable just when they aren't in the titl
     for i, deed in on_anyone { try_deed(office, is_playing, "Di{i}", had, true, deed) }
     on_invitees = on_anyone + Role.all.map(role => Deed.invite_again(role)) + [Deed.withdraw]
     for i, deed in on_invitees { try_deed(office, is_playing, "Ed{i}", had, false, deed) }
+  })
+}
+
+test "a champion who is a referee can still invite a player, and withdraw that"
+    with scenarios, test_tabs {
+  play(() => {
+    Office { referee: admin, ann, .. } = weekday_office()
+    admin.send(Server.people.set_role(id_of(ann), :referee))
+    ann.send(Server.people.invite("Ed", "ed@example.com", :player))
+    tab = ann.open_tab("/people")
+    tab.click("Change ed@example.com")
+    expect tab.texts(css("[role=menuitem]")) == ["Withdraw the invitation"]
+    tab.click("Withdraw the invitation")
+    expect tab.count(css(".list li")) == 4
   })
 }

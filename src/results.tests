@@ -67,19 +67,6 @@ test "only the two players report and confirm, and never their own report" {
   })
 }
 
-test "only its winner withdraws a report, and its loser can't walk away from it" with test_tabs {
-  play(() => {
-    Office { ann, bo, .. } = started_office()
-    bo.send(reporting(bo, 10, 4))
-    seen = seen_report(bo)
-    expect refusal(bo, Server.results.withdraw(seen)).contains("Only its winner can withdraw")
-    expect refusal(bo, Server.line.remove(id_of(bo))).contains("has to be settled")
-
-    ann.open_tab("/").click("Withdraw it")
-    expect refusal(ann, Server.results.confirm(seen)) == "That report no longer stands."
-  })
-}
-
 test "nobody confirms a score that they haven't seen" {
   play(() => {
     Office { ann, bo, .. } = started_office()

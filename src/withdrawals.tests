@@ -1,11 +1,13 @@
-// Withdrawing a report, when that report is all that keeps the challenger from a forfeit.
+// Withdrawing a report: who may, and when they're warned that it opens the way to a forfeit.
 import test_tabs { css }
 import server/scenarios { move_clock, wait }
 import ./belt
+import ./helpers/accounts { id_of }
 import ./helpers/dates { pass_days }
-import ./helpers/office { Office, weekday_office }
+import ./helpers/office { Office, started_office, weekday_office }
 import ./helpers/refusals { refusal, result_comes_first }
 import ./helpers/steps { champion_name, claiming, reporting, seen_report, title_match }
+import ./line
 import ./main { play }
 import ./outcomes { Score }
 import ./results
@@ -13,6 +15,30 @@ import ./results
 with scenarios, test_tabs
 
 const warning = "The due date has passed, so Bo could then claim the belt by forfeit. You could lose it even if you report again. If the score is wrong, a referee can enter the true one instead."
+
+test "only its winner withdraws a report, and its loser can't walk away from it" {
+  play(() => {
+    Office { ann, bo, .. } = started_office()
+    bo.send(reporting(bo, 10, 4))
+    seen = seen_report(bo)
+    expect refusal(bo, Server.results.withdraw(seen)).contains("Only its winner can withdraw")
+    expect refusal(bo, Server.line.remove(id_of(bo))).contains("has to be settled")
+
+    ann.open_tab("/").click("Withdraw it")
+    expect refusal(ann, Server.results.confirm(seen)) == "That report no longer stands."
+  })
+}
+
+test "withdrawing the challenger's timely report leaves the due date as it was" {
+  play(() => {
+    Office { ann, bo, .. } = started_office()
+    (winner, goals) = each((ann, (10, 3)), (bo, (3, 10)))
+    bo.send(reporting(bo, goals.0, goals.1))
+    pass_days(each(3, 8))
+    winner.send(Server.results.withdraw(seen_report(winner), was_warned: true))
+    expect title_match(bo).due.day == 8
+  })
+}
 
 test "a champion who would open the way to a forfeit is asked first, whoever reported and when" {
   (is_by_bo, day) = each((false, 8), (true, 8), (true, 9))

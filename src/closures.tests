@@ -8,7 +8,8 @@ import ./helpers/dates { in_march, march, pass_days }
 import ./helpers/office { Office, weekday_office }
 import ./helpers/refusals { for_another_referee, only_for_referees, refusal, unreadable_name }
 import ./helpers/steps {
-  changing_rules, claiming, closing, latest_news, march_closure, play_match, reopening, title_match,
+  all_news, changing_rules, claiming, closing, latest_news, march_closure, play_match, reopening,
+  title_match,
 }
 import ./holidays
 import ./main { play }
@@ -76,6 +77,36 @@ test "a referee closes the office on the Holidays screen, where everyone sees it
     expect desk.texts(css(".closures .badge, .closures small, .closures button"))
       == ["Closed now", "Mar 4, 2027 · 1 day"]
     expect desk.is_visible("Ann vs Bo is due by Mar 9, 2027.")
+  })
+}
+
+test "a holiday and a closure are canceled after the same question, which can be declined"
+    with test_tabs {
+  play(() => {
+    Office { referee, ann, .. } = weekday_office()
+    referee.send(Server.holidays.excuse(id_of(ann), in_march(2, 5)))
+    referee.send(closing(8, 9))
+    expect title_match(ann).due == march(16)
+
+    pass_days(2)
+    (desk, earlier) = (referee.open_tab("/holidays"), all_news(ann))
+    for label in ["Cut short Ann's holiday", "Cancel “Office move”"] {
+      desk.click(label)
+      expect desk.is_visible("{label}?")
+      expect desk.is_visible("Its days after today will count again, so a match may be due sooner.")
+      desk.click("Keep it")
+      expect title_match(ann).due == march(16) and all_news(ann) == earlier
+    }
+
+    desk.click("Cut short Ann's holiday")
+    desk.click("Yes")
+    expect ann.send(Server.holidays.upcoming()).excused.map(it => it.absence.days)
+      == [in_march(2, 3)]
+    expect title_match(ann).due == march(12)
+
+    desk.click("Cancel “Office move”")
+    desk.click("Yes")
+    expect title_match(ann).due == march(10)
   })
 }
 

@@ -2,19 +2,22 @@
 // people.tests also tries it from every seat, beside the other ways to take a role's powers away.
 import tasks
 import test_tabs { css }
-import server/scenarios { becomes_true, wait }
+import server/scenarios { becomes_true, checkpoint, wait }
 import ./belt
 import ./helpers/accounts { id_of, invited, listed_account, signed_in }
+import ./helpers/dates { live_until, march }
+import ./helpers/inboxes { inbox, subjects }
 import ./helpers/office { Office, new_office, started_office, weekday_office }
 import ./helpers/refusals { for_another_admin, for_another_referee, refusal }
 import ./helpers/steps {
-  all_news, champion_name, latest_news, names_in_line, play_match, reporting, seen_report,
+  all_news, champion_name, claiming, latest_news, names_in_line, play_match, reporting, seen_report,
   title_match,
 }
 import ./line
 import ./main { play }
 import ./people
 import ./results
+import ./standings
 
 with scenarios
 
@@ -121,6 +124,39 @@ test "the news says who disabled or enabled whom, once" {
     ]
 
     expect all_news(bo) == told + earlier
+  })
+}
+
+test "a disabled champion gets no mail, loses the belt by forfeit, and keeps her record" {
+  play(() => {
+    Office { referee: admin, ann, bo, .. } = weekday_office()
+    ann_id = id_of(ann)
+    wait(10s)
+    admin.send(Server.people.set_disabled(ann_id, true))
+    since = checkpoint()
+    for day in 2..=9 {
+      last_night = checkpoint()
+      live_until(day)
+      expect subjects(last_night, "bo") == match day {
+        5 | 8 => ["Time to play your title match"]
+        9 => ["The belt can be claimed by forfeit"]
+        else => []
+      }
+    }
+
+    bo.send(claiming(bo))
+    bout = title_match(bo)
+    expect (bout.champion.name, bout.challenger.name, bout.due) == ("Bo", "Cy", march(16))
+    wait(10s)
+    expect inbox(since, "ann").is_empty()
+
+    admin.send(Server.people.set_disabled(ann_id, false))
+    signed_in("Ann").send(Server.line.join())
+    expect names_in_line(bo) == ["Cy", "Ann"]
+    expect bo.send(Server.standings.list())
+        .filter(it => it.player.id == ann_id)
+        .map(it => (it.days_held, it.reigns, it.wins, it.losses))
+      == [(8, 1, 0, 0)]
   })
 }
 

@@ -1,10 +1,14 @@
+import calls { Edit }
 import test_tabs { css }
 import server/scenarios
+import ./account
 import ./helpers/accounts { id_of }
-import ./helpers/office { Office, new_office, office_with_history, started_office }
-import ./helpers/steps { play_match }
+import ./helpers/dates { pass_days }
+import ./helpers/office { Office, new_office, office_with_history, started_office, weekday_office }
+import ./helpers/steps { all_news, latest_news, play_match }
 import ./line
 import ./main { play }
+import ./standings
 
 with scenarios
 
@@ -59,5 +63,28 @@ test "the older reigns begin where the first page ends" with test_tabs {
     expect numbers.size == 20 and numbers[0] == "22" and numbers[19] == "3"
     tab.click("Older reigns")
     expect tab.texts(css(".medal")) == ["2", "1"] and not tab.is_visible("Older reigns")
+  })
+}
+
+test "the history follows a player to a new name, even if another takes the old one"
+    with test_tabs {
+  play(() => {
+    Office { ann, bo, cy, .. } = weekday_office()
+    pass_days(2)
+    play_match(ann, bo, 10, 3)
+    pass_days(1)
+    play_match(ann, cy, 7, 10)
+    _ = ann.send(Server.account.rename(Edit.of("Ann", "Annie")))
+    _ = bo.send(Server.account.rename(Edit.of("Bo", "Ann")))
+
+    expect all_news(cy).has("Annie defended the belt against Ann, 10–3.")
+    expect latest_news(cy) == "Cy took the belt from Annie, 10–7."
+
+    // These are the reigns, the matches, and then each record with its holder.
+    expect cy.open_tab("/reigns").texts(css(".stats dd")) == ["2", "2", "3", "Annie", "1", "Annie"]
+    expect cy.send(Server.standings.list())
+        .map(it => (Text(it.player.name), it.reigns, it.wins, it.losses))
+        .sorted()
+      == [("Ann", 0, 0, 1), ("Annie", 1, 1, 1), ("Cy", 1, 1, 0)]
   })
 }

@@ -3,9 +3,10 @@ import test_tabs { css }
 import server/scenarios { becomes_true }
 import ./belt
 import ./helpers/accounts { id_of }
-import ./helpers/office { Office, new_office, started_office }
-import ./helpers/refusals { only_for_referees, refusal }
-import ./helpers/steps { names_in_line }
+import ./helpers/dates { march, pass_days }
+import ./helpers/office { Office, new_office, started_office, weekday_office }
+import ./helpers/refusals { only_for_referees, refusal, too_early }
+import ./helpers/steps { claiming, names_in_line, title_match }
 import ./main { play }
 
 test "players join at the back, and one who leaves can't get their place back"
@@ -23,6 +24,22 @@ test "players join at the back, and one who leaves can't get their place back"
     tab.click("Give up my place")
     tab.click("Join the line")
     expect tab.texts(css(".line .place, .line .name")) == ["1", "Cy", "2", "Bo"]
+  })
+}
+
+test "a challenger who leaves isn't warned of their forfeit, and the next doesn't inherit it"
+    with scenarios, test_tabs {
+  play(() => {
+    Office { bo, cy, .. } = weekday_office()
+    pass_days(8)
+    tab = bo.open_tab("/")
+    tab.click("Leave")
+    expect tab.texts(css("dialog[open] p")) == ["The only way back in is at the end of the line."]
+    tab.click("Give up my place")
+
+    bout = title_match(cy)
+    expect (bout.champion.name, bout.challenger.name, bout.due) == ("Ann", "Cy", march(16))
+    expect refusal(cy, claiming(cy)) == too_early
   })
 }
 

@@ -4,7 +4,7 @@ import ./bouts { ReportedScore }
 import ./calendar
 import ./helpers/accounts { id_of }
 import ./helpers/dates { in_march, march, pass_days }
-import ./helpers/inboxes { inbox, last_told, mail_from, mail_since }
+import ./helpers/inboxes { inbox, last_told, mail_from, mail_since, subjects }
 import ./helpers/office { Office, started_office, weekday_office }
 import ./helpers/steps { closing, play_match, reopening, reporting, seen_report, title_match }
 import ./holidays { Absence }
@@ -75,6 +75,26 @@ test "a request that was held up goes only to those who are still referees" {
     told: List<Text> = if is_demoted { ["admin"] } else { ["admin", "cy"] }
     expect mail_since(since)
       == told.map(name => "{name}: Bo would like to be excused from Monday, March 15.")
+  })
+}
+
+test "a demoted referee still gets a dispute's waiting mail, but not a request's" {
+  play(() => {
+    Office { referee: admin, ann, bo, cy } = weekday_office()
+    admin.send(Server.people.set_role(id_of(cy), :referee))
+    ann.send(reporting(ann, 10, 3))
+    wait(10s)
+    set_peer("smtp", :down)
+    bo.send(Server.results.dispute(seen_report(bo)))
+    bo.send(Server.requests.ask(in_march(15, 19), ""))
+    admin.send(Server.people.set_role(id_of(cy), :player))
+
+    wait(10m)
+    since = checkpoint()
+    set_peer("smtp", :ok)
+    wait(30m)
+    expect subjects(since, "admin").sorted() == ["A holiday to approve", "A referee is needed"]
+    expect subjects(since, "cy") == ["A referee is needed"]
   })
 }
 

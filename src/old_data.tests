@@ -6,7 +6,7 @@ import ./calendar
 import ./closures
 import ./helpers/accounts { id_of, joined, signed_in }
 import ./helpers/dates { pass_days }
-import ./helpers/inboxes { inbox }
+import ./helpers/inboxes { inbox, subjects }
 import ./helpers/steps { all_news, house_choices, latest_news, title_match }
 import ./main { play_on }
 import ./people
@@ -29,7 +29,7 @@ test "data from before playing days keeps its due date, and has reminders on" wi
     pass_days(6)
     wait(10s)
     for name in ["ann", "bo"] {
-      expect inbox(since, name).map(it => it.header("subject")) == ["Time to play your title match"]
+      expect subjects(since, name) == ["Time to play your title match"]
     }
   })
 }

@@ -3,11 +3,11 @@ import server/scenarios { TestClient, anonymous, becomes_true, checkpoint, wait 
 import server/two_worlds
 import ./bouts
 import ./helpers/accounts { id_of }
-import ./helpers/dates { in_march, pass_days }
-import ./helpers/inboxes { first_line, inbox }
-import ./helpers/office { Office, started_office }
+import ./helpers/dates { in_march, march, pass_days }
+import ./helpers/inboxes { first_line, inbox, mail_from }
+import ./helpers/office { Office, started_office, weekday_office }
 import ./helpers/refusals { already_excused, only_for_referees, refusal }
-import ./helpers/steps { title_match, try_each_match_call }
+import ./helpers/steps { all_news, title_match, try_each_match_call }
 import ./main { play }
 import ./news
 
@@ -48,6 +48,21 @@ test "a player is told that their request was declined, and can then ask again" 
     tab.click("Dismiss")
     ann.send(asking)
     expect referee.send(Server.requests.approve(seen)) fails e and e.code == "changed_elsewhere"
+  })
+}
+
+test "taking a request back brings the form back, and mails nobody" with test_tabs {
+  play(() => {
+    Office { referee, ann, .. } = weekday_office()
+    (tab, earlier) = (ann.open_tab("/holidays"), all_news(ann))
+    tab.type("Away from", "2027-03-02")
+    tab.type("Away through", "2027-03-19")
+    tab.click("Ask the referees")
+    expect not tab.is_visible("Ask the referees") and referee.send(Server.requests.list()).size == 1
+
+    expect mail_from(() => tab.click("Take back")) == []
+    expect tab.is_visible("Ask the referees") and referee.send(Server.requests.list()).is_empty()
+    expect all_news(ann) == earlier and title_match(ann).due == march(8)
   })
 }
 

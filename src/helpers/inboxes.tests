@@ -6,6 +6,10 @@ pub fn inbox(since: Checkpoint, name: Str) -> List<OutgoingCall> {
   since.outgoing_calls("MAIL {name.lower_ascii()}@example.com")
 }
 
+pub fn subjects(since: Checkpoint, name: Str) -> List<Text> {
+  inbox(since, name).map(it => it.header("subject"))
+}
+
 // All that a mail has to say is on this line. A link or a sign-off follows.
 pub fn first_line(mail: OutgoingCall) -> Text { copy mail.body.lines()[0] }
 

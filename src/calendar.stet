@@ -2,6 +2,7 @@
 import time { Date }
 import tzdata
 import zone { LocalTime }
+import ../share/spans { Span }
 
 pub type DaysToDefend = Int where 1 <= it <= 90, "Choose from 1 to 90 days."
 
@@ -24,22 +25,6 @@ pub const all_week: Weekdays = [
 
 // Days are numbered from January 1, 1970, which was a Thursday.
 pub fn weekday_on(day: Int) -> Weekday { Weekday.all[(day + 3).floor_mod(7)] }
-
-// The days of a holiday or a closure, including its first and its last.
-pub data Span { first: Date, last: Date }
-  where 0 <= time.days_between(first, last) < 60, "A holiday lasts from 1 to 60 days."
-
-pub fn Span.has_day(self, day: Int) -> Bool { @first.day_number() <= day <= @last.day_number() }
-
-pub fn Span.size(self) -> Int { time.days_between(@first, @last) + 1 }
-
-pub fn Span.overlaps(self, other: Span) -> Bool { @first <= other.last and other.first <= @last }
-
-pub fn Span.part_from(self, day: Date) -> Span {
-  require day <= @last
-
-  Span { first: if @first < day { day } else { @first }, last: @last }
-}
 
 pub fn time_in(zone_name: Str, now: Moment) -> LocalTime {
   found = tzdata.load(zone_name) else panic("a time zone is looked up before it's saved")

@@ -2,8 +2,8 @@
 import calls { Seen }
 import time { Date }
 import server/backend { Now, Tx, User }
+import ../share/spans { Span }
 import ./access
-import ./calendar { Span }
 import ./news
 import ./spelling
 import ./state { Closure, State }

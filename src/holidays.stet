@@ -3,8 +3,8 @@ import calls { Seen }
 import time { Date }
 import server/backend { Now, Tx, User }
 import ../share/names { Name }
+import ../share/spans { Span }
 import ./access
-import ./calendar { Span }
 import ./news
 import ./players { Player }
 import ./state { Holiday, State }

@@ -3,9 +3,10 @@
 import calls { ExportCall, Seen }
 import time { Date }
 import server/scenarios { TestClient, checkpoint, kill, start, wait }
+import ../share/spans { Span }
 import ./access { BoutAction }
 import ./bouts
-import ./calendar { Span, Weekday }
+import ./calendar { Weekday }
 import ./closures { Shutdown }
 import ./helpers/accounts { id_of, signed_in }
 import ./helpers/dates { march, pass_days }

@@ -9,8 +9,8 @@ import server/mail
 import server/members { Member }
 import server/rate
 import server/saved_state { Tx }
+import ../share/spans { Span }
 import ./account_mail
-import ./calendar { Span }
 import ./mail_settings { Mailer }
 import ./roles { Role }
 import ./state { Bout, database, State }

@@ -1,7 +1,6 @@
 import calls { Seen }
 import server/scenarios { checkpoint, kill, set_peer, start, wait }
 import ./bouts { ReportedScore }
-import ./calendar
 import ./helpers/accounts { id_of }
 import ./helpers/dates { in_march, march, pass_days }
 import ./helpers/inboxes { inbox, last_told, mail_from, mail_since, subjects }
@@ -221,7 +220,7 @@ test "whatever the relay does, everyone's last mail agrees with the page" (turns
         }
         :approve | :decline => {
           day = march(31).plus_days(i) else panic("that's in April")
-          asked = Absence { player_id: id_of(cy), days: calendar.Span { first: day, last: day } }
+          asked = Absence { player_id: id_of(cy), days: Span { first: day, last: day } }
           cy.send(Server.requests.ask(asked.days, ""))
           if turn.deed is :approve {
             referee.send(Server.requests.approve(Seen.of(asked)))

@@ -3,8 +3,8 @@ import calls { Seen }
 import time { Date }
 import server/backend { Now, Tx, User }
 import server/private_rows { Private }
+import ../share/spans { Span }
 import ./access
-import ./calendar { Span }
 import ./holidays { Absence }
 import ./notices
 import ./players { Player }

@@ -15,7 +15,8 @@ import server/private_rows { Private }
 import server/saved_state { Tx }
 import server/store
 import ../share/names { Name }
-import ./calendar { DaysToDefend, Span, Weekdays }
+import ../share/spans { Span }
+import ./calendar { DaysToDefend, Weekdays }
 import ./notices
 import ./outcomes { Outcome, Score }
 import ./reminders

@@ -2,7 +2,7 @@
 import calls
 import widgets/dialog
 import ../../share/names { Name }
-import ../../src/calendar { Span }
+import ../../share/spans { Span }
 import ../../src/closures { ListedClosure }
 import ./holiday_forms { span_text }
 import ./layout { Field }

@@ -1,7 +1,6 @@
 // The forms on the holidays screen.
 import locale
-import time
-import ../../src/calendar { Span }
+import ../../share/spans { Span }
 import ../../src/holidays
 import ../../src/requests
 import ./layout { Field }
@@ -48,6 +47,5 @@ pub view ExcuseForm() {
 
 pub fn span_text(days: Span) -> Text {
   if days.first == days.last { return "{locale.date(days.first)} · 1 day" }
-  count = time.days_between(days.first, days.last) + 1
-  "{locale.date(days.first, :month_and_day)} to {locale.date(days.last)} · {count} days"
+  "{locale.date(days.first, :month_and_day)} to {locale.date(days.last)} · {days.size()} days"
 }

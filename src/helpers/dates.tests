@@ -1,7 +1,8 @@
 // The days of March 2027. A scene begins on Monday the 1st, just after 09:00 UTC.
 import time { Date }
 import server/scenarios { checkpoint, move_clock, wait }
-import ../calendar { Span, Weekdays }
+import ../../share/spans { Span }
+import ../calendar { Weekdays }
 
 pub fn march(day: Int) -> Date { Date.of(2027, 3, day) else panic("March has no such day") }
 

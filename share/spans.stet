@@ -16,3 +16,17 @@ pub fn Span.part_from(self, day: Date) -> Span {
 
   Span { first: if @first < day { day } else { @first }, last: @last }
 }
+
+// ## Canceling a holiday or a closure
+
+pub fn Span.has_begun(self, today: Date) -> Bool { @first <= today }
+
+pub fn Span.has_days_to_cancel(self, today: Date) -> Bool { today < @last }
+
+// The days up to and including today survive, so canceling can't make a match overdue. This is none
+// if it hasn't begun.
+pub fn Span.kept_if_canceled(self, today: Date) -> Span? {
+  require @has_days_to_cancel(today)
+
+  if @has_begun(today) { Span { first: @first, last: today } } else { none }
+}

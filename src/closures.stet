@@ -29,8 +29,8 @@ export query upcoming(user: User, db: State, now: Now) -> Closures {
     .filter(it => today <= it.days.last)
     .map(closure => ListedClosure {
       shutdown: Shutdown(closure),
-      has_begun: closure.days.first <= today,
-      may_end: may_close and today < closure.days.last,
+      has_begun: closure.days.has_begun(today),
+      may_end: may_close and closure.days.has_days_to_cancel(today),
     })
 
   Closures { listed, may_close }
@@ -60,8 +60,7 @@ export mutation close(user: User, edit db: State, edit tx: Tx, shutdown: Shutdow
   news.announce(edit db, tx, :closed(closure))
 }
 
-// Cancels the rest of a closure. The days up to and including today stay closed, so this can't make
-// a match overdue.
+// Cancels the rest of a closure.
 export mutation end(user: User, edit db: State, edit tx: Tx, seen: Seen<Shutdown>) {
   claim if succeeds { state.keeps_due_date_fair(old db, db, db.today(tx.now)) }
   claim if succeeds and db.closures.row(seen.value.first) is some(kept) {
@@ -74,17 +73,13 @@ export mutation end(user: User, edit db: State, edit tx: Tx, seen: Seen<Shutdown
   seen.check_unchanged(Shutdown(closure))
 
   today = db.today(tx.now)
-  if closure.days.last <= today {
+  if not closure.days.has_days_to_cancel(today) {
     fail calls.invalid("That closure has no days left to cancel.")
   }
 
-  if today < closure.days.first {
-    db.closures.remove(first)
-  } else {
-    db.closures.put(first, Closure {
-      ..closure,
-      days: Span { first: closure.days.first, last: today },
-    })
+  match closure.days.kept_if_canceled(today) {
+    some(kept_days) => db.closures.put(first, Closure { ..closure, days: kept_days })
+    none => db.closures.remove(first)
   }
 
   db.reschedule(today)

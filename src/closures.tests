@@ -1,7 +1,7 @@
 import json
 import tasks
 import test_tabs { css }
-import server/scenarios
+import server/scenarios { becomes_true }
 import ./belt
 import ./helpers/accounts { id_of }
 import ./helpers/dates { in_march, march, pass_days }
@@ -11,7 +11,7 @@ import ./helpers/steps {
   all_news, changing_rules, claiming, closing, latest_news, march_closure, play_match, reopening,
   title_match,
 }
-import ./holidays
+import ./holidays { Absence }
 import ./main { play }
 import ./people
 import ./requests
@@ -110,6 +110,37 @@ test "a holiday and a closure are canceled after the same question, which can be
   })
 }
 
+test "a holiday or a closure that changes under the open question isn't canceled" with test_tabs {
+  play(() => {
+    Office { referee, ann, .. } = weekday_office()
+    absence = Absence { player_id: id_of(ann), days: in_march(2, 5) }
+    referee.send(Server.holidays.excuse(absence.player_id, absence.days))
+    referee.send(closing(2, 5))
+    (label, ending, longer) = each(
+      (
+        "Cancel Ann's holiday",
+        Server.holidays.end(Seen.of(absence)),
+        Server.holidays.excuse(absence.player_id, in_march(2, 9)),
+      ),
+      ("Cancel “Office move”", reopening(2, 5), closing(2, 9)),
+    )
+
+    // The screen hears of both calls at once, so its row stays and shows the new days.
+    desk = referee.open_tab("/holidays")
+    desk.click(label)
+    desk.set_network(:offline)
+    for call in [ending, longer] { referee.send(call) }
+    desk.set_network(:ok)
+    expect becomes_true(6m, () => desk.is_visible("Ann vs Bo is due by Mar 16, 2027."))
+    desk.click("Yes")
+    expect title_match(ann).due == march(16)
+
+    desk.click(label)
+    desk.click("Yes")
+    expect title_match(ann).due == march(12)
+  })
+}
+
 test "canceling a closure that hasn't begun puts the due date back" {
   play(() => {
     Office { referee, cy, .. } = weekday_office()
@@ -164,7 +195,7 @@ test "a closed day stops only the clock, and may be asked for or excused as well
     ann.send(Server.requests.ask(in_march(3, 4), ""))
     referee.send(Server.holidays.excuse(id_of(cy), in_march(2, 3)))
     referee.send(closing(2, 7))
-    referee.send(Server.requests.approve(Seen.of(holidays.Absence {
+    referee.send(Server.requests.approve(Seen.of(Absence {
       player_id: id_of(ann),
       days: in_march(3, 4),
     })))

@@ -24,7 +24,8 @@ export query upcoming(user: User, db: State, now: Now) -> Holidays {
       absence: Absence { player_id, days: holiday.days },
       player: Player(db, user, player_id),
       referee: db.name_of(holiday.referee_id),
-      may_end: today < holiday.days.last and access.excusing_refusal(db, user, player_id) is none,
+      may_end: holiday.days.has_days_to_cancel(today)
+        and access.excusing_refusal(db, user, player_id) is none,
     })
   }
 
@@ -62,8 +63,7 @@ pub fn check_days(db: State, player_id: Str, days: Span, today: Date) {
   }
 }
 
-// Cancels the rest of a holiday. The days up to and including today stay excused, so this can't
-// make a match overdue.
+// Cancels the rest of a holiday.
 export mutation end(user: User, edit db: State, edit tx: Tx, seen: Seen<Absence>) {
   claim if succeeds { state.keeps_due_date_fair(old db, db, db.today(tx.now)) }
 
@@ -74,17 +74,13 @@ export mutation end(user: User, edit db: State, edit tx: Tx, seen: Seen<Absence>
   seen.check_unchanged(Absence { player_id, days: holiday.days })
 
   today = db.today(tx.now)
-  if holiday.days.last <= today {
+  if not holiday.days.has_days_to_cancel(today) {
     fail calls.invalid("That holiday has no days left to cancel.")
   }
 
-  if today < holiday.days.first {
-    db.holidays.remove(key)
-  } else {
-    db.holidays.put(key, Holiday {
-      ..holiday,
-      days: Span { first: holiday.days.first, last: today },
-    })
+  match holiday.days.kept_if_canceled(today) {
+    some(kept_days) => db.holidays.put(key, Holiday { ..holiday, days: kept_days })
+    none => db.holidays.remove(key)
   }
 
   db.reschedule(today)

@@ -1,11 +1,10 @@
 // The days on which the whole office is closed.
 import calls
-import widgets/dialog
 import ../../share/names { Name }
 import ../../share/spans { Span }
 import ../../src/closures { ListedClosure }
-import ./holiday_forms { span_text }
 import ./layout { Field }
+import ./span_views { CancelButton, span_text }
 
 pub view ClosureSection(upcoming: List<ListedClosure>) {
   <section class="card stack">
@@ -23,17 +22,6 @@ pub view ClosureSection(upcoming: List<ListedClosure>) {
 view ClosureRow(listed: ListedClosure) {
   live decision = calls.deciding_on(listed.shutdown)
   live name = Name(listed.shutdown.name)
-  live verb = if listed.has_begun { "Cut short" } else { "Cancel" }
-  live label = "{@verb} “{@name}”"
-
-  action end() {
-    skip if running
-
-    detail = "Its days after today will count again, so a match may be due sooner."
-    if await dialog.confirm("{@label}?", detail: detail, accept: "Yes", decline: "Keep it") {
-      await Server.closures.end(@decision.seen)
-    }
-  }
 
   <li>
     <div>
@@ -44,7 +32,11 @@ view ClosureRow(listed: ListedClosure) {
       <small>{span_text(Span { first: listed.shutdown.first, last: listed.shutdown.last })}</small>
     </div>
     if listed.may_end {
-      <button class="small" aria-label={@label} on.click={end()}>{@verb}</button>
+      <CancelButton
+        title="“{@name}”"
+        has_begun={listed.has_begun}
+        on.end={await Server.closures.end(@decision.seen)}
+      />
     }
   </li>
 }

@@ -1,6 +1,4 @@
 // The forms on the holidays screen.
-import locale
-import ../../share/spans { Span }
 import ../../src/holidays
 import ../../src/requests
 import ./layout { Field }
@@ -43,9 +41,4 @@ pub view ExcuseForm() {
     </div>
     <button>"Excuse it"</button>
   </form>
-}
-
-pub fn span_text(days: Span) -> Text {
-  if days.first == days.last { return "{locale.date(days.first)} · 1 day" }
-  "{locale.date(days.first, :month_and_day)} to {locale.date(days.last)} · {days.size()} days"
 }

@@ -3,16 +3,16 @@ import avatar { Avatar }
 import calls
 import locale
 import time { Date }
-import widgets/dialog
 import ../../src/bouts { TitleMatch }
 import ../../src/closures
 import ../../src/holidays { ListedHoliday }
 import ../../src/requests
 import ./closure_views { CloseForm, ClosureSection }
-import ./holiday_forms { AskForm, ExcuseForm, span_text }
+import ./holiday_forms { AskForm, ExcuseForm }
 import ./layout { Shell }
 import ./player_views { PlayerName }
 import ./request_views { RequestSection }
+import ./span_views { CancelButton, span_text }
 
 view HolidaysScreen() at "/holidays" in Shell {
   live shown = await Server.holidays.upcoming()
@@ -65,18 +65,7 @@ view ExcusedSection(excused: List<ListedHoliday>, today: Date) {
 
 view HolidayRow(listed: ListedHoliday, today: Date) {
   live decision = calls.deciding_on(listed.absence)
-  live has_begun = listed.absence.days.first <= today
-  live verb = if @has_begun { "Cut short" } else { "Cancel" }
-  live label = "{@verb} {listed.player.name}'s holiday"
-
-  action end() {
-    skip if running
-
-    detail = "Its days after today will count again, so a match may be due sooner."
-    if await dialog.confirm("{@label}?", detail: detail, accept: "Yes", decline: "Keep it") {
-      await Server.holidays.end(@decision.seen)
-    }
-  }
+  live has_begun = listed.absence.days.has_begun(today)  // as the server does for a closure
 
   <li>
     <Avatar name={Str(listed.player.name)}/>
@@ -88,7 +77,11 @@ view HolidayRow(listed: ListedHoliday, today: Date) {
       <small>"{span_text(listed.absence.days)} · excused by {listed.referee}"</small>
     </div>
     if listed.may_end {
-      <button class="small" aria-label={@label} on.click={end()}>{@verb}</button>
+      <CancelButton
+        title="{listed.player.name}'s holiday"
+        has_begun={@has_begun}
+        on.end={await Server.holidays.end(@decision.seen)}
+      />
     }
   </li>
 }

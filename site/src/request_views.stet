@@ -2,8 +2,8 @@
 import avatar { Avatar }
 import calls
 import ../../src/requests { ListedRequest }
-import ./holiday_forms { span_text }
 import ./player_views { PlayerName }
+import ./span_views { span_text }
 
 pub view RequestSection(asked: List<ListedRequest>) {
   <section class="card stack">

@@ -33,8 +33,10 @@ pub fn refereeing_refusal(db: State, user: User) -> Text? {
   if is_in_title_match(db, user.id) { not_neutral } else { none }
 }
 
+pub fn is_referee(member: Member) -> Bool { member.role >= Role.referee.rank() }
+
 pub fn may_referee(db: State, member: Member) -> Bool {
-  member.role >= Role.referee.rank() and not is_in_title_match(db, member.id)
+  is_referee(member) and not is_in_title_match(db, member.id)
 }
 
 // ## The line
@@ -181,6 +183,9 @@ pub fn excusing_refusal(db: State, user: User, player_id: Str) -> Text? {
   if refereeing_refusal(db, user) is some(reason) { return reason }
   if player_id == user.id { "Another referee has to decide on your own holiday." } else { none }
 }
+
+// The mail about a request says who asked, and for when.
+pub fn may_hear_of_requests(member: Member) -> Bool { is_referee(member) }
 
 // A reason may be personal, so this is the only function that can look inside a request.
 pub fn request(db: State, user: User, player_id: Str) -> HolidayRequest? {

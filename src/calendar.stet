@@ -1,4 +1,4 @@
-// How the championship counts its days.
+// How the championship counts its days, and writes them out.
 import time { Date }
 import tzdata
 import zone { LocalTime }
@@ -32,6 +32,14 @@ pub fn time_in(zone_name: Str, now: Moment) -> LocalTime {
 }
 
 pub fn date_in(zone_name: Str, now: Moment) -> Date { time_in(zone_name, now).date }
+
+// A date as the news and the mail write it, such as "Monday, March 8".
+pub fn spelled_out(day: Date) -> Text { zone.format("%A, %B %-d", day.start_of_day()) }
+
+pub fn spelled_out_days(days: Span) -> Text {
+  if days.first == days.last { return spelled_out(days.first) }
+  "{spelled_out(days.first)} through {spelled_out(days.last)}"
+}
 
 // The last day on which a match may be played. The day on which it's set isn't counted, and nor is
 // a closed weekday or any of the days off.

@@ -1,7 +1,7 @@
 // A record of who did what, which everyone can read. It's what keeps the referees honest.
 import server/backend { Tx, User }
 import ../share/names { Name }
-import ./notices
+import ./calendar
 import ./outcomes { Outcome }
 import ./roles { Role }
 import ./state { Event, NewsItem, State }
@@ -55,7 +55,7 @@ fn describe(db: State, item: NewsItem) -> Text {
     }
     :changed_weekdays(weekdays) =>
       "{actor} set the office's open weekdays: {weekdays.map(it => Text(it.title)).join(", ")}."
-    :closed(closure) => "{actor} closed the office for “{Name(closure.name)}”: {notices.spelled_out_days(closure.days)}."
+    :closed(closure) => "{actor} closed the office for “{Name(closure.name)}”: {calendar.spelled_out_days(closure.days)}."
     :ended_closure(name) => "{actor} canceled what was left of the closure for “{Name(name)}”."
     :gave_role(id, role) => "{actor} made {db.name_of(id)} {with_article(role)}."
     :disabled(id) => "{actor} disabled {db.name_of(id)}'s account."

@@ -1,18 +1,14 @@
-// Mail for whoever has to act next, so that nobody loses the belt for not watching the page.
-import error
+// The queue of mail for whoever has to act next, so that nobody loses the belt for not watching the
+// page.
 import json { Json }
-import smtp
-import time { Date }
-import zone
 import server/jobs
-import server/mail
-import server/members { Member }
 import server/rate
 import server/saved_state { Tx }
-import ../share/spans { Span }
+import ./access
 import ./account_mail
+import ./calendar
 import ./mail_settings { Mailer }
-import ./roles { Role }
+import ./postman
 import ./state { Bout, database, State }
 
 data Notice { user_id: Text, subject: Text, text: Text, topic_key: Text = "" }
@@ -28,6 +24,7 @@ Notices is jobs.Queue {
 // What a notice is about. Only the latest word on each is still true.
 pub type Topic = due_date | report | dispute | request(player_id: Text) | answer
 
+// Waiting mail is saved under this key, so its wording has to stay as it is.
 fn Topic.key_for(self, user_id: Str) -> Text {
   match self {
     :due_date => "{user_id} due date"
@@ -38,9 +35,22 @@ fn Topic.key_for(self, user_id: Str) -> Text {
   }
 }
 
-// A request's key ends with its player's id, so with no id it's how all of them begin.
-fn Notice.is_about_a_request(self) -> Bool {
-  @topic_key.starts_with(Topic.request("").key_for(@user_id))
+// This is none for mail from before notices had topics.
+fn Topic.from_key(key: Str, user_id: Str) -> Topic? {
+  words = try key.strip_prefix("{user_id} ")
+  if words.strip_prefix("request ") is some(player_id) { return :request(player_id) }
+  match words {
+    "due date" => :due_date
+    "report" => :report
+    "dispute" => :dispute
+    "answer" => :answer
+    else => none
+  }
+}
+
+// A request's mail stays private only if its topic is read back from its key.
+pub proof fn topic_reads_back(topic: Topic, user_id: Str) {
+  claim Topic.from_key(topic.key_for(user_id), user_id) == topic
 }
 
 // The mail is saved with the change, so it outlasts a restart, and a refused change sends none.
@@ -57,7 +67,7 @@ pub fn send_to_both(db: State, edit tx: Tx, topic: Topic, subject: Str, text: St
 }
 
 pub fn send_to_referees(edit tx: Tx, topic: Topic, subject: Str, text: Str) {
-  referees = tx.members.list().items.filter(member => member.role >= Role.referee.rank())
+  referees = tx.members.list().items.filter(access.is_referee)
   for referee in referees { send(edit tx, referee.id, topic, subject, text) }
 }
 
@@ -71,14 +81,8 @@ pub fn send_for_bout(earlier: Bout?, db: State, edit tx: Tx) {
 
   subject = if is_new { "You have a title match" } else { "Your title match has a new due date" }
   players = "{db.name_of(champion_id)} defends the belt against {db.name_of(challenger_id)}"
-  send_to_both(db, edit tx, :due_date, subject, "{players} by the end of {spelled_out(bout.due)}.")
-}
-
-pub fn spelled_out(day: Date) -> Text { zone.format("%A, %B %-d", day.start_of_day()) }
-
-pub fn spelled_out_days(days: Span) -> Text {
-  if days.first == days.last { return spelled_out(days.first) }
-  "{spelled_out(days.first)} through {spelled_out(days.last)}"
+  text = "{players} by the end of {calendar.spelled_out(bout.due)}."
+  send_to_both(db, edit tx, :due_date, subject, text)
 }
 
 // Sends the notices until the server stops. account_mail logs what's wrong with the settings.
@@ -98,38 +102,12 @@ const mail_per_topic = rate.Rate { name: "notices", n: 12, per: 1h, burst: 20 }
 
 fn deliver(mailer: Mailer, site_url: Href, job: jobs.Job<Notice>) {
   Notice { user_id, subject, text, topic_key } = job.value
-  member = reader(user_id) else return
+  member = postman.reader(user_id) else return
 
   // A request is private, and its reader may have been demoted while the mail was waiting.
-  if job.value.is_about_a_request() and member.role < Role.referee.rank() { return }
+  is_about_a_request = Topic.from_key(topic_key, user_id) is some(:request(_))
+  if is_about_a_request and not access.may_hear_of_requests(member) { return }
   is_retry = job.earlier_tries > 0
   if not is_retry and not rate.spend(mail_per_topic, topic_key, 1) { fail jobs.again_in(1m) }
-  mail_to(member, mailer, site_url, subject, text, job.idempotency_key)
-}
-
-// Someone who can't sign in gets no mail.
-pub fn reader(user_id: Str) -> Member? {
-  member = try database.members().get(user_id)
-  if member.disabled or member.invited { none } else { member }
-}
-
-pub fn mail_to(
-  member: Member,
-  mailer: Mailer,
-  site_url: Href,
-  subject: Str,
-  text: Str,
-  idempotency_key: Str,
-) {
-  address = smtp.Address.parse_international(member.name)
-    else fail jobs.give_up(error.other("a member's address can't be mailed"))
-
-  message = smtp.Mail {
-    sender: smtp.Mailbox { name: "The Office Title Belt", address: mailer.sender },
-    to: [smtp.Mailbox { name: "", address }],
-    subject,
-    text: "{text}\n\n{site_url}\n",
-  }
-
-  jobs.require_sent(mail.try_send_smtp(mailer.relay, idempotency_key, message))
+  postman.mail_to(member, mailer, site_url, subject, text, job.idempotency_key)
 }

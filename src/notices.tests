@@ -1,5 +1,6 @@
 import calls { Seen }
 import server/scenarios { checkpoint, kill, set_peer, start, wait }
+import ../share/spans { Span }
 import ./bouts { ReportedScore }
 import ./helpers/accounts { id_of }
 import ./helpers/dates { in_march, march, pass_days }
@@ -13,8 +14,22 @@ import ./outcomes { Score }
 import ./people
 import ./requests
 import ./results
+import ./roles { Role }
 
 with scenarios
+
+test "each topic has the key that earlier builds saved, and is read back from it" {
+  (topic, key): (Topic, Text) = each(
+    (:due_date, "ann due date"),
+    (:report, "ann report"),
+    (:dispute, "ann dispute"),
+    (:request("bo"), "ann request bo"),
+    (:answer, "ann answer"),
+  )
+
+  expect topic.key_for("ann") == key and Topic.from_key(key, "ann") == topic
+  expect Topic.from_key("", "ann") is none
+}
 
 test "a report is mailed to the other player, and a dispute to the referees" {
   play(() => {
@@ -224,7 +239,7 @@ test "whatever the relay does, everyone's last mail agrees with the page" (turns
           cy.send(Server.requests.ask(asked.days, ""))
           if turn.deed is :approve {
             referee.send(Server.requests.approve(Seen.of(asked)))
-            answer = "Admin has approved your holiday for {spelled_out(day)}."
+            answer = "Admin has approved your holiday for {calendar.spelled_out(day)}."
           } else {
             referee.send(Server.requests.decline(Seen.of(asked)))
             cy.send(Server.requests.take_back(Seen.of(asked)))
@@ -239,8 +254,7 @@ test "whatever the relay does, everyone's last mail agrees with the page" (turns
     set_peer("smtp", :ok)
     wait(30m)
     bout = title_match(ann)
-    text =
-      "Ann defends the belt against {bout.challenger.name} by the end of {spelled_out(bout.due)}."
+    text = "Ann defends the belt against {bout.challenger.name} by the end of {calendar.spelled_out(bout.due)}."
     expect last_told(since, "Ann", about: "by the end of") == text
     expect last_told(since, Str(bout.challenger.name), about: "by the end of") == text
     expect last_told(since, "Cy", about: "your holiday") == answer

@@ -9,7 +9,7 @@ import ./access
 import ./account_mail
 import ./calendar
 import ./mail_settings { Mailer }
-import ./notices
+import ./postman
 import ./roles { Role }
 import ./state { Bout, database, Round, State }
 
@@ -84,7 +84,7 @@ fn nudge_for(db: State, bout: Bout, today: Date, member: Member) -> Nudge? {
 fn wording(db: State, bout: Bout, nudge: Nudge) -> Text {
   champion = db.name_of(db.champion_id() else panic("a match has a champion"))
   challenger = db.name_of(db.challenger_id() else panic("a match has a challenger"))
-  (pair, due) = ("{champion} vs {challenger}", "due by the end of {notices.spelled_out(bout.due)}")
+  (pair, due) = ("{champion} vs {challenger}", "due by the end of {calendar.spelled_out(bout.due)}")
   match nudge {
     :play => "{pair} is {due}. Please play it, and report the result."
     :answer => "{pair} is {due}. Please answer the report that's waiting."
@@ -180,15 +180,15 @@ pub fn deliver_all() {
 }
 
 fn deliver(mailer: Mailer, site_url: Href, job: jobs.Job<Reminder>) {
-  claim before notices.mail_to(_) { last still_stands(_, job.value, _) returned true }
+  claim before postman.mail_to(_) { last still_stands(_, job.value, _) returned true }
 
   (db, now) = (database.state(), Clock.now())
   if not still_stands(db, job.value, now) { return }
 
   // A new time zone can put the date back to one that has had its reminder.
   if db.today(now) < job.value.day { fail jobs.again_in(1m) }
-  member = notices.reader(job.value.user_id) else return
-  notices.mail_to(member, mailer, site_url, job.value.subject, job.value.text, job.idempotency_key)
+  member = postman.reader(job.value.user_id) else return
+  postman.mail_to(member, mailer, site_url, job.value.subject, job.value.text, job.idempotency_key)
 }
 
 fn still_stands(db: State, reminder: Reminder, now: Moment) -> Bool {

@@ -5,6 +5,7 @@ import server/backend { Now, Tx, User }
 import server/private_rows { Private }
 import ../share/spans { Span }
 import ./access
+import ./calendar
 import ./holidays { Absence }
 import ./notices
 import ./players { Player }
@@ -64,7 +65,7 @@ export mutation ask(user: User, edit db: State, edit tx: Tx, days: Span, reason:
   holidays.check_days(db, user.id, days, db.today(tx.now))
   db.requests.insert(user.id, Private(user.id, HolidayRequest { days, reason }))
 
-  text = "{db.name_of(user.id)} would like to be excused from {notices.spelled_out(days.first)}."
+  text = "{db.name_of(user.id)} would like to be excused from {calendar.spelled_out(days.first)}."
   notices.send_to_referees(edit tx, :request(user.id), "A holiday to approve", text)
 }
 
@@ -94,7 +95,7 @@ export mutation approve(user: User, edit db: State, edit tx: Tx, seen: Seen<Abse
   db.requests.remove(seen.value.player_id)
 
   text =
-    "{db.name_of(user.id)} has approved your holiday for {notices.spelled_out_days(days_left)}."
+    "{db.name_of(user.id)} has approved your holiday for {calendar.spelled_out_days(days_left)}."
   notices.send(edit tx, seen.value.player_id, :answer, "Your holiday was approved", text)
 }
 

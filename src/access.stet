@@ -159,15 +159,18 @@ pub fn forfeit_refusal(db: State, user_id: Str, today: Date, bout: Bout) -> Text
   none
 }
 
+// Whether the challenger could take the belt by forfeit now. Every warning of a forfeit asks this.
+pub fn is_forfeit_open(db: State, today: Date, bout: Bout) -> Bool {
+  db.challenger_id() is some(id) and forfeit_refusal(db, id, today, bout) is none
+}
+
 pub fn may_claim_forfeit(db: State, user: User, today: Date) -> Bool {
-  db.bout is some(bout) and forfeit_refusal(db, user.id, today, bout) is none
+  db.challenger_id() == user.id and db.bout is some(bout) and is_forfeit_open(db, today, bout)
 }
 
 // Whether the waiting report is all that keeps the challenger from claiming the belt.
 pub fn report_holds_off_forfeit(db: State, today: Date, bout: Bout) -> Bool {
-  challenger_id = db.challenger_id() else return false
-  forfeit_refusal(db, challenger_id, today, bout) is not none
-    and forfeit_refusal(db, challenger_id, today, Bout { ..bout, report: none }) is none
+  not is_forfeit_open(db, today, bout) and is_forfeit_open(db, today, Bout { ..bout, report: none })
 }
 
 fn ruling_refusal(db: State, user: User, today: Date, bout: Bout) -> Text? {

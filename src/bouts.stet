@@ -62,7 +62,7 @@ export query current(user: User, db: State, now: Now) -> TitleMatch? {
       db.playing_days_left(bout, today)
     },
     stoppages: if is_overdue { [] } else { stoppages_on(db, bout, today) },
-    is_claimable: access.forfeit_refusal(db, challenger_id, today, bout) is none,
+    is_claimable: access.is_forfeit_open(db, today, bout),
     report: bout.report.map(report => WaitingReport {
       reported: ReportedScore { id: MatchId(db, bout), score: report.score },
       reporter: Player(db, user, report.reporter_id),

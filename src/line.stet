@@ -43,7 +43,7 @@ export mutation join(user: User, edit db: State, edit tx: Tx) {
 
 // The call names whoever is behind the user, so that sending it twice can't cost them two places.
 // `was_warned` says whether their question spoke of a forfeit, since it may be from before
-// midnight.
+// midnight. Every release of the page sends it, so unlike results.withdraw, this needs no default.
 export mutation let_ahead(
   user: User,
   edit db: State,

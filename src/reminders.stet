@@ -66,9 +66,7 @@ fn nudge_for(db: State, bout: Bout, today: Date, member: Member) -> Nudge? {
   challenger_id = try db.challenger_id()
   is_playing = db.champion_id() == member.id or challenger_id == member.id
   if time.days_between(bout.due, today) == 1 {
-    if is_playing and access.forfeit_refusal(db, challenger_id, today, bout) is none {
-      return :forfeit
-    }
+    if is_playing and access.is_forfeit_open(db, today, bout) { return :forfeit }
 
     return if bout.report is not none and access.may_referee(db, member) { :rule } else { none }
   }

@@ -58,7 +58,8 @@ spec fn is_claimable(db: State, now: Moment) -> Bool {
 }
 
 // `was_warned` says whether the user's page spoke of a forfeit, since it may be from before
-// midnight.
+// midnight. It has a default because this call is older than its warning. A page from an earlier
+// release leaves it out, and hasn't warned anyone.
 export mutation withdraw(
   user: User,
   edit db: State,

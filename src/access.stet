@@ -2,7 +2,7 @@
 // if they may. Queries ask these too, so the page offers only what the server would allow.
 import calls
 import time { Date }
-import server/backend { User }
+import server/backend { Staff, User }
 import server/members { Member }
 import server/private_rows
 import ./roles { Role }
@@ -75,6 +75,19 @@ fn has_report_waiting(db: State, player_id: Str) -> Bool {
 }
 
 // ## Accounts
+
+// Referees and admins manage those of a lower rank, and admins each other too, but nobody their own
+// account. server/members refuses the rest by itself, so this only decides what the page offers.
+pub fn may_manage(staff: Staff, member: Member) -> Bool {
+  member.role < staff.role
+    or (member.role == staff.role and is_admin(staff) and member.id != staff.id)
+}
+
+pub fn role_giving_refusal(staff: Staff) -> Text? {
+  if is_admin(staff) { none } else { "You aren't allowed to do that." }
+}
+
+fn is_admin(staff: Staff) -> Bool { staff.role >= Role.admin.rank() }
 
 // Otherwise a beaten admin could dispute the result, and leave nobody to rule on it.
 pub fn role_refusal(db: State, staff_id: Str, member: Member, role: Role) -> Text? {

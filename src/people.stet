@@ -1,6 +1,5 @@
-// What referees and admins do to other people's accounts. Each can change those of a lower rank,
-// and admins can also demote or disable each other. Nobody can change their own, so an admin is
-// always left.
+// What referees and admins do to other people's accounts. Nobody can change their own, so an admin
+// is always left.
 //
 // Nothing here sets a password or an address, since whoever can do that can sign in as anyone, and
 // read what's private to them. People choose their own passwords, by a link that's mailed to them.
@@ -56,9 +55,8 @@ export query list(staff: Staff) -> List<Person> {
 }
 
 fn Person.new(db: State, staff: Staff, member: Member) -> Person {
-  (role, is_admin) = (roles.with_rank(member.role), staff.role >= Role.admin.rank())
-  may_change =
-    member.role < staff.role or (member.role == staff.role and is_admin and member.id != staff.id)
+  (role, may_manage) = (roles.with_rank(member.role), access.may_manage(staff, member))
+  may_give_role = may_manage and access.role_giving_refusal(staff) is none
   Person {
     id: member.id,
     name: db.name_of(member.id),
@@ -67,16 +65,13 @@ fn Person.new(db: State, staff: Staff, member: Member) -> Person {
     is_invited: member.invited,
     is_disabled: member.disabled,
     roles_offered: Role.all.filter(it => {
-      may_change
-        and is_admin
-        and it != role
-        and access.role_refusal(db, staff.id, member, it) is none
+      may_give_role and it != role and access.role_refusal(db, staff.id, member, it) is none
     }),
-    may_disable: may_change
+    may_disable: may_manage
       and not member.disabled
       and access.disabling_refusal(db, staff.id, member) is none,
-    may_enable: may_change and member.disabled,
-    may_withdraw: may_change
+    may_enable: may_manage and member.disabled,
+    may_withdraw: may_manage
       and member.invited
       and access.uninviting_refusal(db, staff.id, member) is none,
   }
@@ -94,7 +89,7 @@ data Invitation { name: UserName, email: Text, role: Role }
 
 Invitation is backend.Change {
   fn save(self, staff: Staff, edit db: State, edit tx: Tx) {
-    if @role is not :player { roles.check_at_least(staff.role, :admin) }
+    if @role is not :player { access.check(access.role_giving_refusal(staff)) }
     member = password_reset.invite(edit tx, @email, members.as_staff(staff), database)
     account.set_name(edit db, member.id, @name)
     if member.role != @role.rank() { set_role(staff, edit db, edit tx, member.id, @role) }
@@ -121,7 +116,7 @@ export mutation withdraw(staff: Staff, edit db: State, edit tx: Tx, id: Text) {
 export mutation set_role(staff: Staff, edit db: State, edit tx: Tx, id: Text, role: Role) {
   claim if is_in_match(old db, old tx.user_id) and ranks_above(old tx, id, role) { fails }
 
-  roles.check_at_least(staff.role, :admin)
+  access.check(access.role_giving_refusal(staff))
   member = member_of(tx, id)
   access.check(access.role_refusal(db, tx.user_id, member, role))
   members.set_role(edit tx, id, role.rank(), members.as_staff(staff), database)

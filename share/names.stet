@@ -1,4 +1,4 @@
-// A player's or a closure's name, as it's shown.
+// A player's or a closure's name, as it's shown. src/allowed_names.stet says which may be chosen.
 
 // In a string or in markup, a Name can't reorder the words around it, whatever was saved. So send
 // names as this, and use `Str(name)` only where one stands alone.

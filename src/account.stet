@@ -4,11 +4,9 @@ import error
 import server/backend { Password, Session, User }
 import ../share/joining { anyone_may_join }
 import ./account_mail
+import ./allowed_names { UserName }
 import ./roles { Role }
-import ./spelling
 import ./state { database, State }
-
-pub type UserName = state.UserName
 
 pub data Me { name: UserName, role: Role }
 
@@ -18,7 +16,7 @@ export query me(user: User, db: State) -> Me {
 
 export mutation rename(user: User, edit db: State, name: Edit<UserName>) -> UserName {
   chosen = name.over(own_name(db, user))
-  set_name(edit db, user.id, chosen)
+  allowed_names.give(edit db, user.id, chosen)
   chosen
 }
 
@@ -26,19 +24,8 @@ fn own_name(db: State, user: User) -> UserName {
   db.names.get(user.id) else panic("every account has a name")
 }
 
-const name_is_taken = "Another player has that name. Add an initial or a nickname."
-
-// Players know each other only by name, so two of them can't share one.
-pub fn set_name(edit db: State, user_id: Str, name: UserName) {
-  spelling.check_readable(name)
-  if db.is_name_taken(user_id, name) { fail calls.invalid(name_is_taken) }
-  db.names.put(user_id, name)
-}
-
 // The page calls this twice: the first call mails a code, and the second brings it. Without that, a
-// stranger could take someone's address, and be given their records by staff who go by it. The
-// function that's passed last runs in the transaction that adds the user. It can refuse them or
-// save rows.
+// stranger could take someone's address, and be made a referee by an admin who goes by it.
 export mutation join(
   edit session: Session,
   name: UserName,
@@ -50,9 +37,16 @@ export mutation join(
 
   if not anyone_may_join { fail calls.forbidden("You need an invitation to join.") }
   account_mail.check_can_send()
-  spelling.check_readable(name)
+
+  // The checks of `allowed_names.give` are split here. An unreadable name is refused before a code
+  // is mailed, but a taken one only with the code, in the transaction that adds the user.
+  allowed_names.check_readable(name)
   backend.sign_up_with_code(edit session, email, password, code, database, (draft, user) => {
-    set_name(edit draft.state, user.id, name) catch _ { fail error.new(400, name_is_taken) }
+    if allowed_names.is_taken(draft.state, user.id, name) {
+      fail error.new(400, allowed_names.taken_message)  // Only an error.Error can leave this.
+    }
+
+    draft.state.names.put(user.id, name)
   })
 }
 

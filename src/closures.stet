@@ -4,11 +4,9 @@ import time { Date }
 import server/backend { Now, Tx, User }
 import ../share/spans { Span }
 import ./access
+import ./allowed_names { ClosureName }
 import ./news
-import ./spelling
 import ./state { Closure, State }
-
-pub type ClosureName = state.ClosureName
 
 // This isn't a Span, whose refusal speaks of a holiday.
 pub data Shutdown { name: ClosureName, first: Date, last: Date }
@@ -46,7 +44,7 @@ export mutation close(user: User, edit db: State, edit tx: Tx, shutdown: Shutdow
   }
 
   access.check(access.refereeing_refusal(db, user))
-  spelling.check_readable(shutdown.name)
+  allowed_names.check_readable(shutdown.name)
   (today, days) = (db.today(tx.now), Span { first: shutdown.first, last: shutdown.last })
   if days.first < today { fail calls.invalid("A closure can't start before today.") }
   if db.closed_days().any(other => other.overlaps(days)) {

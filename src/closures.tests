@@ -6,7 +6,7 @@ import ./belt
 import ./helpers/accounts { id_of }
 import ./helpers/dates { in_march, march, pass_days }
 import ./helpers/office { Office, weekday_office }
-import ./helpers/refusals { for_another_referee, only_for_referees, refusal, unreadable_name }
+import ./helpers/refusals { for_another_referee, only_for_referees, refusal }
 import ./helpers/steps {
   all_news, changing_rules, claiming, closing, latest_news, march_closure, play_match, reopening,
   title_match,
@@ -223,21 +223,6 @@ test "a closure has 1 to 60 days, and a name of 1 to 60 characters" {
     }
 
     expect "{title_match(referee).due}" == "2027-05-07"
-  })
-}
-
-test "a closure's name can be in any script, but can't turn text around or break a line" {
-  play(() => {
-    referee = weekday_office().referee
-    hidden: List<ClosureName> = ["\u{202e}Party", "Move\nday", "Move\u{2028}day", "\u{2800}"]
-    for name in hidden {
-      expect refusal(referee, Server.closures.close(Shutdown { ..march_closure(1, 12), name }))
-        == unreadable_name
-    }
-
-    expect title_match(referee).due.day == 8
-    referee.send(Server.closures.close(Shutdown { ..march_closure(2, 2), name: "פסח" }))
-    expect title_match(referee).due.day == 9
   })
 }
 

@@ -1,6 +1,7 @@
 import calls { Seen }
 import test_tabs { css }
 import server/scenarios
+import ./allowed_names { ClosureName, UserName }
 import ./helpers/accounts { id_of }
 import ./helpers/dates { in_march, pass_days }
 import ./helpers/office { Office, new_office, started_office }
@@ -12,7 +13,7 @@ import ./main { play }
 import ./outcomes { Score }
 import ./people
 import ./results
-import ./state { Closure, ClosureName, UserName }
+import ./state { Closure }
 
 with scenarios
 

@@ -1,7 +1,8 @@
 // Opens data that earlier builds saved.
 import calls { Edit, Seen }
 import server/scenarios { TestClient, checkpoint, wait }
-import ./account { UserName }
+import ./account
+import ./allowed_names { UserName }
 import ./calendar
 import ./closures
 import ./helpers/accounts { id_of, joined, signed_in }

@@ -9,8 +9,8 @@ import server/members { Member }
 import server/password_reset
 import ../share/names { Name }
 import ./access
-import ./account { UserName }
 import ./account_mail
+import ./allowed_names { UserName }
 import ./line
 import ./news
 import ./roles { Role }
@@ -31,9 +31,9 @@ pub fn add_first_admin() {
 }
 
 fn free_admin_name(db: State, admin_id: Str) -> UserName {
-  if not db.is_name_taken(admin_id, "Admin") { return "Admin" }
+  if not allowed_names.is_taken(db, admin_id, "Admin") { return "Admin" }
   var number = 2
-  while db.is_name_taken(admin_id, "Admin {number}") { number += 1 }
+  while allowed_names.is_taken(db, admin_id, "Admin {number}") { number += 1 }
   "Admin {number}"
 }
 
@@ -91,7 +91,7 @@ Invitation is backend.Change {
   fn save(self, staff: Staff, edit db: State, edit tx: Tx) {
     if @role is not :player { access.check(access.role_giving_refusal(staff)) }
     member = password_reset.invite(edit tx, @email, members.as_staff(staff), database)
-    account.set_name(edit db, member.id, @name)
+    allowed_names.give(edit db, member.id, @name)
     if member.role != @role.rank() { set_role(staff, edit db, edit tx, member.id, @role) }
   }
 }

@@ -19,7 +19,7 @@ pub State is saved_state.Stored {
   fn rules(before: State, after: State, edit tx: Tx) {
     // A new field won't compile until it's listed here, as a reminder to give it a rule.
     State {
-      names,
+      names: _,
       reigns: _,
       results: _,
       line: _,
@@ -27,26 +27,13 @@ pub State is saved_state.Stored {
       bouts_set: _,
       house_rules: _,
       holidays: _,
-      closures,
+      closures: _,
       requests: _,
       news: _,
       unreminded: _,
       last_round: _,
       reminded: _,
     } = after
-
-    only_own_name = names.all_changes(before.names, (id, _, _) => id == tx.user_id)
-    tx.guard_rule(
-      "only a referee can set someone else's name",
-      only_own_name or tx.role >= Role.referee.rank(),
-    )
-
-    is_new_look = names.all_changes(before.names, (id, _, new_name) => {
-      name = new_name else return true
-      not after.is_name_taken(id, name)
-    })
-
-    tx.guard_rule("nobody is given another player's name", is_new_look)
 
     history = tx.keeps_rule("the history is never changed", history_is_fixed(before, after))
     proved require history
@@ -113,13 +100,6 @@ pub State is saved_state.Stored {
       tx.keeps_rule("people switch their own reminders", switches_are_own(before, after, tx))
     proved require switching
 
-    // A name that an earlier release saved may stay as it is. This comes after the proved rules,
-    // whose proofs would otherwise have to search through it.
-    has_readable_names = names.all_new_values(before.names, it => it, spelling.is_readable)
-    has_readable_closures =
-      closures.all_new_values(before.closures, it => it.name, spelling.is_readable)
-    tx.guard_rule("a new name is readable", has_readable_names and has_readable_closures)
-
     // This proof rests on the last of the invariants.
     no_surprise =
       is_restart(before, after, tx) or overdue_is_unchanged(before, after, before.today(tx.now))
@@ -127,6 +107,11 @@ pub State is saved_state.Stored {
     if not tx.skips_proof {
       proved require if before.is_due_truly() { no_surprise }
     }
+
+    // These aren't proved. They come last, or the proofs above would have to search through them.
+    tx.guard_rule("only a referee can set someone else's name", names_are_own(before, after, tx))
+    tx.guard_rule("nobody is given another player's name", new_names_are_free(before, after))
+    tx.guard_rule("a new name is readable", new_names_are_readable(before, after))
   }
 
   // These are true of an empty State, and each change keeps them true. A new release also tests

@@ -6,6 +6,7 @@ part rules/bout_rules
 part rules/due_date_lemmas
 part rules/due_date_rules
 part rules/line_rules
+part rules/name_rules
 part rules/referee_rules
 part rules/reminder_rules
 
@@ -16,16 +17,12 @@ import server/saved_state { Tx }
 import server/store
 import ../share/names { Name }
 import ../share/spans { Span }
+import ./allowed_names { ClosureName, UserName }
 import ./calendar { DaysToDefend, Weekdays }
 import ./notices
 import ./outcomes { Outcome, Score }
 import ./reminders
 import ./roles { Role }
-import ./spelling
-
-// A form shows the message that follows each `where`.
-pub type UserName = Text
-  where not it.is_blank() and it.char_count() <= 100, "Enter a name of up to 100 characters."
 
 // A reign has no end of its own. It lasts until the next one begins, so there's no way to save a
 // gap between two reigns, or a second champion.
@@ -49,9 +46,6 @@ pub data Report { score: Score, reporter_id: Text, made_on: Date, is_disputed: B
 pub data Result { challenger_id: Text, decided_on: Date, outcome: Outcome }
 
 pub data Holiday { days: Span, referee_id: Text }
-
-pub type ClosureName = Text
-  where not it.is_blank() and it.char_count() <= 60, "Enter a name of up to 60 characters."
 
 // Days on which the whole office is shut.
 pub data Closure { name: ClosureName, days: Span }
@@ -127,11 +121,6 @@ pub const store_options: saved_state.Options = saved_state.Options {
 }
 
 pub fn State.name_of(self, user_id: Str) -> Name { Name(@names.get(user_id) else "") }
-
-pub fn State.is_name_taken(self, asker_id: Str, name: Str) -> Bool {
-  wanted = spelling.look_of(name)
-  @names.all().to_list().any(((id, other)) => id != asker_id and spelling.look_of(other) == wanted)
-}
 
 pub fn State.current_reign(self) -> Reign? { @reigns.get(@reigns.size()) }
 

@@ -1,7 +1,8 @@
 // A user's own account.
 import editing { Draft }
 import widgets/toasts
-import ../../src/account { UserName }
+import ../../src/account
+import ../../src/allowed_names { UserName }
 import ../../src/reminders
 import ./layout { Field, Shell }
 

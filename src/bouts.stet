@@ -1,4 +1,4 @@
-// The title match between the champion and whoever is first in line, as the page shows it.
+// The title match, or bout, that the champion owes to the challenger, as the page shows it.
 import time { Date }
 import server/backend { Now, User }
 import ../share/names { Name }

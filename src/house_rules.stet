@@ -4,11 +4,9 @@ import text_search
 import tzdata
 import server/backend { Tx, User }
 import ./access
-import ./calendar { Weekday, Weekdays }
+import ./calendar { DaysToDefend, Weekday, Weekdays }
 import ./news
 import ./state { HouseRules, State }
-
-pub type DaysToDefend = calendar.DaysToDefend
 
 // The time zone is none while its field is empty.
 pub data Choices { days_to_defend: DaysToDefend, time_zone: Text?, weekdays: Weekdays }

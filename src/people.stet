@@ -128,8 +128,8 @@ export mutation set_role(staff: Staff, edit db: State, edit tx: Tx, id: Text, ro
   )
 }
 
-// For someone who has left. They're signed out and can't sign in, and they lose their place in
-// the line. Their history stays.
+// Locks someone out, or lets them back in. Disabling signs them out, stops their mail and costs
+// them their place in the line, but they keep their history, and the belt until it's claimed.
 export mutation set_disabled(
   staff: Staff,
   edit db: State,

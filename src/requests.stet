@@ -10,9 +10,7 @@ import ./holidays { Absence }
 import ./notices
 import ./players { Player }
 import ./roles { Role }
-import ./state { HolidayRequest, State }
-
-pub type Reason = state.Reason
+import ./state { HolidayRequest, Reason, State }
 
 pub data ListedRequest {
   absence: Absence,
@@ -47,7 +45,7 @@ export query list(user: User, db: State, now: Now) -> List<ListedRequest> {
   prove if access.request(db, user, user.id) is not none { player_ids.has(user.id) }
   player_ids.filter_map(player_id => {
     request = try access.request(db, user, player_id)
-    is_waiting = closing_reason(request, today) is none
+    is_waiting = why_unanswerable(request, today) is none
     if not is_waiting and player_id != user.id { return none }
     ListedRequest {
       absence: Absence { player_id, days: request.days },
@@ -114,8 +112,8 @@ export mutation decline(user: User, edit db: State, edit tx: Tx, seen: Seen<Abse
   notices.send(edit tx, seen.value.player_id, :answer, "Your holiday was declined", text)
 }
 
-// Why a request can no longer be answered, or none while it's waiting.
-fn closing_reason(request: HolidayRequest, today: Date) -> Text? {
+// This is none while the request is waiting.
+fn why_unanswerable(request: HolidayRequest, today: Date) -> Text? {
   if request.is_declined { return "That request has already been declined." }
   if request.days.last < today {
     return "That request has expired, since its last day has passed."
@@ -127,7 +125,7 @@ fn closing_reason(request: HolidayRequest, today: Date) -> Text? {
 fn request_to_answer(db: State, user: User, today: Date, seen: Seen<Absence>) -> HolidayRequest {
   access.check(access.excusing_refusal(db, user, seen.value.player_id))
   request = seen_request(db, user, seen.value.player_id, seen)
-  if closing_reason(request, today) is some(reason) { fail calls.invalid(reason) }
+  if why_unanswerable(request, today) is some(reason) { fail calls.invalid(reason) }
   request
 }
 

@@ -9,6 +9,7 @@ part rules/line_rules
 part rules/name_rules
 part rules/referee_rules
 part rules/reminder_rules
+part rules/request_rules
 
 import time { Date }
 import server/members
@@ -28,9 +29,11 @@ import ./roles { Role }
 // gap between two reigns, or a second champion.
 pub data Reign { champion_id: Text, began: Date }
 
-// The match that the champion owes to whoever is first in line. It keeps the number of days and the
-// weekdays that the house rules gave when it was set. They count from `set_on`, which moves if the
-// clock restarts.
+// The match that the champion owes to whoever is first in line. The page and the documents call it
+// a match, but that's a keyword, so the code says bout.
+//
+// It keeps the number of days and the weekdays that the house rules gave when it was set. They
+// count from `set_on`, which moves if the clock restarts.
 pub data Bout {
   number: Int,
   set_on: Date,

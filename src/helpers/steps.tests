@@ -1,8 +1,8 @@
 // What people see and do in a scene.
 //
-// `Server.FILE.NAME(…)` makes the call that the page would, and so does each helper here that ends
-// in -ing. A client's `send` sends it and returns the result, or fails as it would on the page.
-// `post_call` returns the whole reply.
+// `Server.FILE.NAME(…)` makes the call that the page would, and so does each helper here that
+// returns an ExportCall. A client's `send` sends it and returns the result, or fails as it would on
+// the page. `post_call` returns the whole reply.
 import calls { Edit, ExportCall, Seen }
 import server/scenarios { TestClient, anonymous }
 import ../belt

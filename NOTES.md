@@ -29,7 +29,7 @@ None.
 ### Due dates
 10. Whenever someone is waiting, the champion owes a match to whoever is first. Its due date gives the match's full number of playing days, and falls on one. A playing day is one on which the office is open and neither player is excused. The office is open on at least one weekday, and a match keeps the weekdays that it was set with, even if its clock restarts.
 11. Only a referee's decision moves a due date, and never into the past. There are two kinds:
-    - **A holiday or a closure** is set beforehand, so it can't start in the past, and its days stay excused or closed once they've begun. Nobody excuses their own holiday, and closures never overlap. No change to the office's calendar or to a holiday makes a match overdue, or takes away a forfeit that's been earned.
+    - **A holiday or a closure** is set by a referee, beforehand, so it can't start in the past, and its days stay excused or closed once they've begun. Nobody excuses their own holiday, and closures never overlap. No change to the office's calendar or to a holiday makes a match overdue, or takes away a forfeit that's been earned.
     - **Throwing out a report** that the challenger made on or before the due date starts the clock again from that day, so the champion has the match's full days before any forfeit. That's the only way that a date that has passed can move.
 
 ### Referees
@@ -58,7 +58,7 @@ None.
 
 ### Matches
 - Each side scores from 0 to 99 goals, and there are no draws.
-- A match can be played and reported after its due date, until the challenger claims the forfeit.
+- A match can be played and reported after its due date, until the challenger claims the forfeit. Whenever they could claim it, the champion's screen says so.
 - The page warns of a forfeit whenever a swap would give one up, or a withdrawal would open one. Before such a withdrawal, it says that the champion could lose the belt even if they report again, and that a referee can enter the true score. If the page hadn't warned them, as just after midnight, the step is refused, and they can try again.
 - A forfeit isn't a win or a loss in the standings. A reign that begins and ends on one day is held for 0 days.
 

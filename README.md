@@ -1,24 +1,51 @@
 # The Office Title Belt
 
-A web app for an office's foosball championship. There's one belt, and a line of challengers whom its holder can't dodge. It shows the next title match and its due date, the chain of reigns, the standings and the news, and it mails whoever has to act next. It counts only the days that the office is open, and sends reminders before they run out. Anyone in the line can let the player behind them go first. SPEC.md is the brief, and NOTES.md has the rules.
+This is a web app for an office's foosball championship. One player holds the belt, and the others join a line to challenge for it. The champion has to play whoever is first in line by a due date, or that challenger can take the belt by forfeit. One player reports the score, and the other confirms it.
 
-## Starting it
-It's written in Stet. Its tests and `stet run --watch` need Node 22.15 or later.
+The app shows the next match, the chain of reigns, the standings and the news. It counts only the days that the office is open, and mails whoever has to act next. Anyone in the line can let the player behind them go first. Referees settle disputes and excuse holidays. SPEC.md is the brief, and NOTES.md has the rules.
 
-    ADMIN_EMAIL=you@example.com ADMIN_PASSWORD=… stet run --watch
+## How far you can trust it
+The app is written in Stet, whose compiler proves things about a program. It proves that whatever the server saves:
+- There's exactly one champion once the first is named, and reigns never overlap.
+- The belt passes only to whoever is first in line. That takes a confirmed score, a referee's ruling, or a forfeit after the due date.
+- People join the line only at the back, even after a defeat. Nobody moves back except by their own choice.
+- A due date gives the players their full number of playing days.
 
-1. Open http://127.0.0.1:8081 and sign in. With no mail settings, each mail is printed, including the code that a newcomer needs to join.
-2. Set the office's time zone and open weekdays under Rules, and name the first champion. Shutdowns go under Holidays.
+It also proves that a result or a forfeit is refused if it's against someone who has already lost the belt.
+
+The rules for names aren't proved, but are checked on each save. Everything that the page shows is only tested. So are the mail, which day it is in the office, and most of what concerns accounts. [What's proved](#whats-proved) and the two sections after it have the detail.
+
+## Playing a first match
+You need Stet, and Node 22.15 or later. Start the server from this folder:
+
+    ADMIN_EMAIL=admin@example.com ADMIN_PASSWORD=a-password stet run --watch
+
+1. Open http://127.0.0.1:8081, and sign in as `admin@example.com` with the password `a-password`. You're called Admin.
+2. Under "First champion", choose Admin. Press "Hand over the belt", and then "Name them".
+3. Open the same address in a private window, and press "Create an account". Enter `bo@example.com`, the name `Bo` and the password `a-password`, and press "Join".
+4. With no mail settings, the server prints each mail in its terminal. Copy the code under "Your code to join" into the form, and press "Join" again.
+5. As Bo, press "Join the line". A match against Admin appears, which is due in seven days.
+6. Enter 7 for Admin's goals and 10 for Bo's, and press "Report the result".
+7. Back in the first window, press "Confirm the result". Bo now holds the belt, and the news says "Bo took the belt from Admin, 10–7."
+
+Press Ctrl-C to stop the server. It saves in the folder data/, and the history can't be edited, so delete that folder before you start a real championship.
+
+## Setting up an office
+1. Start the server with your own address and password. [Putting it online](#putting-it-online) has the other settings. It also starts with none, but then there's nobody to name a champion.
+2. Set the office's time zone and open weekdays under Rules, and any closures under Holidays. Then name the first champion.
 3. Under People, in your menu, make some more referees, since nobody referees their own match. Admins can demote or disable each other, except while they're in the title match themselves.
 
-The server also starts with no settings, but then there's nobody to name a champion.
+If no referee is left outside the title match and no admin will appoint one, start the server with a new ADMIN_EMAIL. That adds an admin who isn't in the match.
 
-## Three limits
+## Limits
 - **A forfeit stands over a report that the champion makes after the due date,** since the app can't know whether they played. So a challenger can play late, lose, and still claim the belt, until that result is settled. The champion's screen says so meanwhile.
 - **Referees are trusted, including those further back in the line.** One could cancel a closure or the champion's holiday, shorten the days to defend, and take out everyone ahead. A challenger who is a referee gets those powers back by letting someone go first. An admin in the title match may still appoint a referee or an admin, who could be a friend. A referee who isn't in the match can also disable the champion, who then can't sign in and gets no mail. The news shows each of those steps.
 - **Two players' names can still look alike.** They count as the same if they differ only in capitals, spaces or known invisible characters. Letters that only resemble each other count as different, such as a Latin and a Cyrillic A, or I and l. So do `Yıldız` and `YILDIZ`, since Turkish pairs its capitals differently. A font may also leave some other character blank.
-
-If no neutral referee is left and no admin will appoint one, the way out is to start the server with a new ADMIN_EMAIL. That adds an admin who isn't in the match.
+- **Mail can be lost or late.** It's dropped after about three days without a relay, and its dates give no year. A match's waiting notice may still go once the match is over.
+- **A request for a holiday stops no clock** until it's approved, so a slow referee can cost a champion the belt.
+- **A beaten challenger can step back or leave before the score is in,** and the match then has no result. Leave doesn't warn a challenger that they're giving up a forfeit.
+- **A challenger's false report of a win keeps the champion's report out.** It blocks no forfeit unless it's disputed.
+- **An unanswered report can hold the line for a whole holiday,** since a referee can't rule on it until it's disputed or overdue.
 
 ## What's proved
 A *report* is a score that one player has given, and that doesn't count yet. A *result* is a settled score or a forfeit. The *challenger* is whoever is first in line, and a *neutral referee* is one who is neither the champion nor the challenger at that moment.
@@ -104,7 +131,7 @@ These are proved of the queries and mutations that there are today. A new one ne
 - No player or closure is given a name that doesn't show, or that has a control character, a line break or one that reverses text.
 
 ## What's only tested
-`stet test` plays scenes with the real page and server: several people at once, stale screens, lost replies, crashes and restarts. It also compares the server with a plain model over generated seasons, and breaks each rule on purpose to see it refused. Only tests cover:
+`stet test` plays scenes with the real page and server: several people at once, stale screens, lost replies, crashes and restarts. It also compares the server with a plain model over generated seasons, and breaks each rule on purpose to see it refused. Only tests cover the following.
 
 - Everything that the page shows, and all the mail. The tests of long names on a phone need Chromium.
 - That a name doesn't reorder the words around it. Scenes check the text of the screens, questions and mail. test/reading_order.py checks where Chromium draws each character of some news and reigns, and needs Python 3.
@@ -120,8 +147,9 @@ These are proved of the queries and mutations that there are today. A new one ne
 - That the longest requests are answered promptly. test/largest_calls.py tries that on the built server, and needs Python 3.
 
 ## The code
-- src/state.stet has what's saved, src/rules.stet what must hold of it, and src/access.stet who may do what. Start there.
-- The other files in src/ export what the screens in site/src/ call. Their tests are beside them.
+- Start with src/state.stet, which has what's saved. src/rules.stet says what must hold of it, and src/access.stet says who may do what. The code calls a match a bout.
+- Most other files in src/ export what the screens in site/src/ call. The code in share/ runs on both sides.
+- The tests are in src/, filed by subject, and what they share is in src/helpers/. Run `stet prove` for the proofs, and `stet test --scripts` for the tests.
 - After changing a saved type, run `stet accept`, and commit what it writes.
 
 The page uses Stet's look, data table, dialog, toasts, menus, combobox, avatars and icons. It leaves out tabs, since each screen has its own address, and sortable, since the only way to reorder the line is to step back one place. Players are picked from a plain select, and weekdays with checkboxes, and not from the combobox, since those lists are short.
@@ -130,7 +158,7 @@ The page uses Stet's look, data table, dialog, toasts, menus, combobox, avatars 
 Stet's pages are experimental.
 
 For a hosting service, run `stet release --verify --target x86_64-linux-gnu` and then `stet deploy docker`, which adds a Dockerfile and out/backup. Ship everything in out/, and give it these settings. `stet doc DEPLOY BACKUPS` has the rest.
-- HOST=0.0.0.0 serves other machines, and PORT is 8080 by default. HOSTS lists the names that people call it by, separated by commas, such as notes.example.com or a router's nas.lan or nas.fritz.box. The server refuses any other, apart from an address or a local name such as localhost.
+- HOST=0.0.0.0 serves other machines, and PORT is 8080 by default. HOSTS lists the names that people call it by, separated by commas, such as belt.example.com or a router's nas.lan or nas.fritz.box. The server refuses any other, apart from an address or a local name such as localhost.
 - STET_BEHIND_PROXY=https says that a proxy in front of it handles TLS. With no proxy, as on a local network, set it to `none`. Passwords and cookies then travel unencrypted.
 - DATA is the folder that it saves in, which has to be on a disk that lasts. After the first start, set DATA_THERE=1, so that it won't start empty if that disk is missing. Back it up with `out/backup --from FOLDER --to NEW_FOLDER`, and never with cp.
 - ADMIN_EMAIL and ADMIN_PASSWORD add an admin. Use an address that's yours, since its mail can reset the password. If no admin can sign in, a new address adds another.
